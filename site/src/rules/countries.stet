@@ -1,0 +1,44 @@
+import text_search
+
+// A country's two-letter ISO code, such as "IT".
+pub type Country = Text
+
+const listing: [u8] = embed "countries.txt"
+
+// Each line of the listing has a code, a space and a name, in the order of the names.
+const names = Map.of(listing.utf8_lossy().lines(), line => (Text(line[..2]), Text(line[3..])))
+
+pub fn is_known(country: Str) -> Bool { names.has(country) }
+
+pub fn name(country: Str) -> Text { names.get(country) else country }
+
+// A flag's emoji is its code, spelled in the "regional indicator" letters.
+pub fn flag(country: Str) -> Text {
+  var letters = ""
+  for letter in country.bytes { letters.push_char(Char(0x1F1E6 + Int(letter) - 'A')) }
+  letters
+}
+
+// The countries whose name has this text. A country with that very code comes first, and then those
+// whose name begins with it.
+pub fn search(typed: Str) -> List<Country> {
+  wanted = text_search.fold(typed.trim())
+  names.keys()
+    .filter(code => code.lower_ascii() == wanted or text_search.contains(name(code), wanted))
+    .sorted_by(
+      code => (code.lower_ascii() != wanted, not text_search.fold(name(code)).starts_with(wanted))
+    )
+}
+
+pub fn named(typed: Str) -> Country? {
+  wanted = text_search.fold(typed.trim())
+  for code, full_name in names {
+    if text_search.fold(full_name) == wanted { return code }
+  }
+
+  none
+}
+
+expect name("AR") == "Argentina" and flag("IT") == "🇮🇹"
+expect search("ital") == ["IT"] and search("us")[0] == "US" and search("oman") == ["OM", "RO"]
+expect named(" turkiye ") == "TR" and named("Ital") is none

@@ -1,0 +1,135 @@
+// Pairs each entry with its exit, and works out what's known of a stay that lacks one of the two.
+import ./countries { Country }
+import ./crossings { Crossing }
+import ./days { Day, Span }
+
+// The two ends of a count that a missing stamp has left open.
+pub type Bound = lowest | highest
+
+pub fn Bound.opposite(self) -> Bound {
+  if self is :lowest { :highest } else { :lowest }
+}
+
+pub type Evidence =
+  | both_stamps
+  | no_entry
+  | no_exit
+  | no_exit_yet  // It's the latest entry, so she may be there still.
+  | still_there
+
+pub data Stay {
+  country: Country,
+  evidence: Evidence,
+  sure: Span,      // The days that she was certainly there.
+  possible: Span,  // Those, and every day that the other stamps leave room for.
+  crossing_id: Int,
+}
+
+pub fn Stay.span(self, bound: Bound) -> Span {
+  if bound is :lowest { @sure } else { @possible }
+}
+
+pub fn Stay.lacks_stamp(self) -> Bool { @evidence is :no_entry | :no_exit | :no_exit_yet }
+
+// Whether the crossing at `at` puts her in a country on a day. For the lowest count, that takes a
+// stamp on the day or at both ends of the stay. For the highest, one end is enough, and the stay
+// may run to the crossing next to it.
+pub spec fn places_her(
+  route: [Crossing],
+  at: Int,
+  today: Int,
+  country: Country,
+  day: Int,
+  bound: Bound,
+) -> Bool {
+  require 0 <= at < route.size
+
+  here = route[at]
+  is_latest = at + 1 == route.size
+  previous_day = if at == 0 { days.earliest } else { route[at - 1].day }
+  next_day = if is_latest { today } else { route[at + 1].day }
+  has_entry = at > 0 and route[at - 1].entered == country
+  has_exit = if is_latest { here.is_still_there } else { route[at + 1].left == country }
+
+  after_entering = if has_exit or bound is :highest {
+    here.day <= day <= next_day
+  } else {
+    day == here.day
+  }
+
+  before_leaving = if has_entry or bound is :highest {
+    previous_day <= day <= here.day
+  } else {
+    day == here.day
+  }
+
+  (here.entered == country and after_entering) or (here.left == country and before_leaving)
+}
+
+// Whether the stays cover just the days that the first `count` crossings account for.
+pub spec fn match_stamps(stays: [Stay], route: [Crossing], count: Int, today: Int) -> Bool {
+  require count <= route.size
+
+  every country: Country {
+    every day: Int {
+      every bound: Bound {
+        (any stay in stays { stay.country == country and stay.span(bound).has(day) })
+          == any at in 0..count { places_her(route, at, today, country, day, bound) }
+      }
+    }
+  }
+}
+
+// `route` has the crossings in the order that they happened.
+pub fn along(route: [Crossing], today: Day) -> List<Stay> {
+  claim match_stamps(result, route, route.size, today)
+
+  var found = List<Stay>()
+  for at in 0..route.size {
+    invariant match_stamps(found, route, at, today)
+
+    if unentered_stay(route, at) is some(stay) { found.push(stay) }
+    if entered_stay(route, at, today) is some(stay) { found.push(stay) }
+  }
+
+  found
+}
+
+// The stay that this crossing ends, unless the one before it began that stay.
+fn unentered_stay(route: [Crossing], at: Int) -> Stay? {
+  exit = route[at]
+  country = try exit.left
+  if at > 0 and route[at - 1].entered == country { return none }
+
+  Stay {
+    country,
+    evidence: :no_entry,
+    sure: Span { first: exit.day, last: exit.day },
+    possible: Span {
+      first: if at > 0 { route[at - 1].day } else { days.earliest },
+      last: exit.day,
+    },
+    crossing_id: exit.id,
+  }
+}
+
+// The stay that this crossing begins.
+fn entered_stay(route: [Crossing], at: Int, today: Day) -> Stay? {
+  entry = route[at]
+  country = try entry.entered
+  (evidence, last) = match route.get(at + 1) {
+    some(next) if next.left == country => (Evidence.both_stamps, next.day)
+    some(next) => (Evidence.no_exit, next.day)
+    none if entry.is_still_there => (Evidence.still_there, today)
+    none => (Evidence.no_exit_yet, today)
+  }
+
+  is_closed = evidence is :both_stamps | :still_there
+  Stay {
+    country,
+    evidence,
+    sure: Span { first: entry.day, last: if is_closed { last } else { entry.day } },
+    possible: Span { first: entry.day, last },
+    crossing_id: entry.id,
+  }
+}
