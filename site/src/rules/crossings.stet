@@ -11,3 +11,10 @@ pub data Crossing {
   // The traveller has said that she hasn't left since. That only matters for her latest crossing.
   is_still_there: Bool = false,
 }
+
+// Whether this says nothing that `other` doesn't.
+pub fn Crossing.repeats(self, other: Crossing) -> Bool {
+  @day == other.day
+    and (@left is none or @left == other.left)
+    and (@entered is none or @entered == other.entered)
+}

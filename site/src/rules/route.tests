@@ -1,0 +1,68 @@
+import random
+import ./helpers { stamps }
+
+fn order_of(lines: [Str]) -> List<Int> { in_order(stamps(lines)).map(it => it.id) }
+
+expect order_of([]).is_empty()
+
+test "stamps can be entered in any order" {
+  expect order_of(["2024-05-01 IT>AR", "2023-01-01 >IT", "2024-06-01 AR>"]) == [1, 0, 2]
+}
+
+test "a day trip is read as out and back, whichever was entered first" {
+  expect order_of(["2024-01-01 >IT", "2024-02-01 CH>IT", "2024-02-01 IT>CH"]) == [0, 2, 1]
+  expect order_of(["2024-02-01 UY>", "2024-02-01 >UY"]) == [1, 0]
+}
+
+test "a much later stamp can settle the order of the first day" {
+  lines = [
+    "2024-01-01 CH>IT", "2024-01-01 IT>CH", "2024-02-01 CH>IT", "2024-02-01 IT>CH",
+    "2024-03-01 IT>",
+  ]
+  expect order_of(lines) == [1, 0, 3, 2, 4]
+}
+
+test "a tie keeps the order of entry" {
+  expect order_of(["2024-01-01 CH>IT", "2024-01-01 IT>CH"]) == [0, 1]
+}
+
+test "a crossing that's recorded twice counts once" {
+  expect order_of(["2024-01-01 >IT", "2024-01-01 >IT", "2024-01-09 IT>"]) == [0, 2]
+  expect order_of(["2024-01-01 >IT", "2024-01-01 AR>IT", "2024-01-09 IT>"]) == [1, 2]
+}
+
+test "a border that's really crossed twice in a day isn't taken for a repeat" {
+  lines = [
+    "2024-01-01 >IT", "2024-02-01 IT>CH", "2024-02-01 IT>CH", "2024-02-01 CH>IT", "2024-03-01 CH>",
+  ]
+  expect order_of(lines) == [0, 1, 3, 2, 4]
+  expect order_of(lines[..4]) == [0, 1, 3, 2]
+}
+
+test "a day with too many crossings to reorder keeps them as entered" {
+  lines = List.filled_by(20, i => if i % 2 == 0 { "2024-02-01 IT>CH" } else { "2024-02-01 CH>IT" })
+  expect order_of(lines.map(line => line[..])) == List.filled_by(20, i => i)
+}
+
+test "a fully stamped journey is put together again after a shuffle" (
+  hops: List<(Bool, Bool)>,
+  seed: u64,
+) {
+  places: List<Text> = ["AR", "IT", "CH"]
+  var journey: List<Crossing> = [Crossing { id: 0, day: 0, entered: "AR" }]
+  var place = 0, day = 0
+  for i, (goes_east, is_next_day) in hops {
+    if is_next_day or i % 4 == 0 { day += 1 }
+    next = (place + if goes_east { 1 } else { 2 }) % 3
+    journey.push(Crossing { id: i + 1, day, left: places[place], entered: places[next] })
+    place = next
+  }
+
+  var shuffled = copy journey, rng = random.new(seed)
+  rng.shuffle(edit shuffled)
+  found = in_order(shuffled)
+  expect count_missing(none, found) == 0
+  expect nights(found) == nights(journey)
+}
+
+fn nights(route: [Crossing]) -> List<Country?> { by_day(route).map(it => it.last()?.entered) }
