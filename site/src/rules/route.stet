@@ -25,7 +25,8 @@ pub fn in_order(crossings: [Crossing]) -> List<Crossing> {
   var days: List<List<Reading>> = [[Reading {}]]
   for same_day in by_day(crossings) { days.push(best_readings(same_day, days[days.size - 1])) }
 
-  var chosen = days[days.size - 1].min_by(it => it.cost()) else panic("every day has a reading")
+  var chosen: read Reading =
+    days[days.size - 1].min_by(it => it.cost()) else panic("every day has a reading")
   var backward = List<Crossing>()
   for earlier in reverse days[..days.size - 1] {
     backward.append(chosen.crossings.reversed())

@@ -1,0 +1,51 @@
+// Where she is on each day: the stamps say so up to today, and the plan says so from then on.
+import ./countries { Country }
+import ./crossings { Crossing }
+import ./days { Day, Span }
+import ./plan { Base, Plan, Trip }
+import ./stays { Bound, Stay }
+import ./tally { Tally }
+
+pub data Itinerary { stays: List<Stay>, plan: Plan }
+
+// Unless she has chosen a base, it's wherever her latest crossing leaves her.
+pub fn Itinerary.new(route: [Crossing], today: Day, base: Country?, trips: [Trip]) -> Itinerary {
+  Itinerary {
+    stays: stays.along(route, today),
+    plan: Plan {
+      today,
+      base: if base is some(country) {
+        Base { country, is_sure: true }
+      } else {
+        latest_place(route)
+      },
+      trips,
+    },
+  }
+}
+
+fn latest_place(route: [Crossing]) -> Base? {
+  latest = try route.last()
+  Base { country: try latest.entered, is_sure: latest.is_still_there }
+}
+
+// Whether she spends any part of a day in any of these countries.
+pub spec fn Itinerary.is_in(self, area: [Country], day: Int, bound: Bound) -> Bool {
+  is_recorded_in(@stays, area, day, bound) or @plan.is_in(area, day, bound)
+}
+
+pub spec fn is_recorded_in(recorded: [Stay], area: [Country], day: Int, bound: Bound) -> Bool {
+  any stay in recorded { area.has(stay.country) and stay.span(bound).has(day) }
+}
+
+// The days that the stamps alone put her in any of these countries.
+pub fn recorded_days(recorded: [Stay], area: [Country], within: Span, bound: Bound) -> Tally {
+  claim every day: Int {
+    result.has(day) == (within.has(day) and is_recorded_in(recorded, area, day, bound))
+  }
+
+  Tally.covering(
+    recorded.filter(stay => area.has(stay.country)).map(stay => stay.span(bound)),
+    within,
+  )
+}
