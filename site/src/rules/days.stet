@@ -3,9 +3,10 @@ import time
 
 // The days that can be entered, which are those of the years 1900 to 2199. Anything else is a slip
 // of the keys, such as the year 202.
-pub type Day = Int where earliest <= it <= 84_005
+pub type Day = Int where earliest <= it <= latest
 
 pub const earliest = -25_567
+pub const latest = 84_005
 
 // The days from `first` to `last`, with both included. It's empty if `last` is the earlier.
 pub data Span { first: Int, last: Int }

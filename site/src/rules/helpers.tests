@@ -1,6 +1,10 @@
 import time
 import ./crossings { Crossing }
 import ./days { Day, Span }
+import ./itinerary { Itinerary }
+import ./limits { Length, Limit, Period, Rule, Unit }
+import ./meter { Meter }
+import ./plan { Trip }
 
 pub fn on(date: Str) -> Day {
   days.from_date(time.Date.parse(date) else panic("that isn't a date")) else panic("out of range")
@@ -18,4 +22,19 @@ pub fn stamps(lines: [Str]) -> List<Crossing> {
 
 fn code(text: Str) -> Text? {
   if text.is_empty() { none } else { text }
+}
+
+pub fn rolling(amount: Int, unit: Unit) -> Period { :rolling(Length { amount, unit }) }
+
+pub fn on_italy(rule: Rule, most: Int, since: Str? = none) -> Limit {
+  Limit { id: 0, name: "", area: ["IT"], rule, most, since: since.map(date => on(date)) }
+}
+
+// Today is the last day of 2024, and the calendar runs from 2023 to 2026.
+pub fn measured(limit: Limit, lines: [Str], base: Text? = none, trips: [Trip] = []) -> Meter {
+  Meter(
+    limit,
+    Itinerary(stamps(lines), on("2024-12-31"), base, trips),
+    span("2023-01-01", "2026-12-31"),
+  )
 }

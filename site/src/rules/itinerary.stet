@@ -31,11 +31,13 @@ fn latest_place(route: [Crossing]) -> Base? {
 
 // Whether she spends any part of a day in any of these countries.
 pub spec fn Itinerary.is_in(self, area: [Country], day: Int, bound: Bound) -> Bool {
-  is_recorded_in(@stays, area, day, bound) or @plan.is_in(area, day, bound)
+  is_recorded_in(@stays, area, day, bound) or @plan.places_her(area, day, bound)
 }
 
 pub spec fn is_recorded_in(recorded: [Stay], area: [Country], day: Int, bound: Bound) -> Bool {
-  any stay in recorded { area.has(stay.country) and stay.span(bound).has(day) }
+  any stay in recorded {
+    area.has(stay.country) and stay.span(bound).first <= day <= stay.span(bound).last
+  }
 }
 
 // The days that the stamps alone put her in any of these countries.

@@ -17,7 +17,19 @@ pub data Base { country: Country, is_sure: Bool }
 
 pub data Plan { today: Day, base: Base?, trips: List<Trip> }
 
+// She's at her base for part of a day unless trips take up the nights before and after it.
+pub spec fn Plan.places_her(self, area: [Country], day: Int, bound: Bound) -> Bool {
+  is_visiting = any trip in @trips { area.has(trip.country) and trip.first <= day <= trip.last }
+  wakes_away = any trip in @trips { trip.first < day <= trip.last }
+  sleeps_away = any trip in @trips { trip.first <= day < trip.last }
+  is_based = @base is some(base) and area.has(base.country) and (base.is_sure or bound is :highest)
+  (day >= @today and is_visiting)
+    or (day > @today and is_based and not (wakes_away and sleeps_away))
+}
+
 pub fn Plan.is_in(self, area: [Country], day: Int, bound: Bound) -> Bool {
+  claim result == @places_her(area, day, bound)
+
   // A plan never rewrites the past.
   claim if day < @today { not result }
 
@@ -30,7 +42,6 @@ fn Plan.is_based_in(self, area: [Country], bound: Bound) -> Bool {
   @base is some(base) and (base.is_sure or bound is :highest) and area.has(base.country)
 }
 
-// She's at her base for part of a day unless trips take up the nights before and after it.
 fn Plan.is_away_all_day(self, day: Int) -> Bool {
   @trips.any(trip => trip.first < day <= trip.last)
     and @trips.any(trip => trip.first <= day < trip.last)

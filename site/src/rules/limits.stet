@@ -1,0 +1,81 @@
+// The limits that the user enters, and what their counts mean. The page has none of its own.
+import ./countries { Country }
+import ./days { Day }
+import ./itinerary { Itinerary }
+import ./stays { Bound }
+import ./tally { days_where }
+
+// A length is at most a century, so that every window stays within the calendar.
+pub table Unit | singular: Str | in_a_century: Int {
+  days         | "day"         | 36_525
+  months       | "month"       | 1200
+  years        | "year"        | 100
+}
+
+pub data Length { amount: Int, unit: Unit } where 1 <= amount <= unit.in_a_century
+
+pub type DayCount = Int where 0 <= it <= 36_525
+
+pub type Period = rolling(Length) | calendar_year | in_total
+
+pub type Rule =
+  | present(Period)
+  | absent(Period)
+  // Residence is broken by more than the limit's `most` days away in a row.
+  | residence(goal: Length?)
+
+pub data Limit {
+  key id: Int,
+  name: Text,
+  area: List<Country>,
+  rule: Rule,
+  most: DayCount,
+  since: Day? = none,
+}
+
+// The day that's this long after `day`, or before it if `direction` is -1. Months and years go by
+// the calendar, and land on a month's last day if the month is too short.
+fn Length.step(self, day: Int, direction: Int) -> Int {
+  if @unit is :days { return day + direction * @amount }
+  months = if @unit is :years { @amount * 12 } else { @amount }
+  date = days.to_date(day).plus_months(direction * months) else panic("it's within a century")
+  date.day_number()
+}
+
+pub fn Length.first_day(self, last: Int) -> Int { @step(last, -1) + 1 }
+
+pub fn Length.last_day(self, first: Int) -> Int {
+  next = @step(first, 1)
+
+  // A year from 29 February runs to the end of the next February.
+  is_cut_short = @unit is not :days and days.to_date(next).day < days.to_date(first).day
+  if is_cut_short { next } else { next - 1 }
+}
+
+// The first day of the window that ends on `day`.
+pub fn Limit.window_start(self, day: Int) -> Int {
+  start = match @rule {
+    :present(period) | :absent(period) => match period {
+      :rolling(length) => length.first_day(day)
+      :calendar_year => day + 1 - days.to_date(day).day_of_year()
+      :in_total => days.earliest
+    }
+    // More than `most` days in a row is the same as every day of a window that's one day longer.
+    :residence(_) => day - @most
+  }
+
+  if @since is some(since) { max(start, since) } else { start }
+}
+
+// Whether a day counts toward the limit. She's away for the most days when she's there for fewest.
+pub spec fn Limit.counts(self, itinerary: Itinerary, day: Int, bound: Bound) -> Bool {
+  if @rule is :present(_) {
+    itinerary.is_in(@area, day, bound)
+  } else {
+    not itinerary.is_in(@area, day, bound.opposite())
+  }
+}
+
+pub spec fn Limit.exact_count(self, itinerary: Itinerary, day: Int, bound: Bound) -> Int {
+  days_where(@window_start(day), day, each_day => @counts(itinerary, each_day, bound))
+}

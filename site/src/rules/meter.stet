@@ -1,0 +1,103 @@
+// A limit's running count, for every day of the calendar that the page shows.
+import ./days { Span }
+import ./itinerary { Itinerary, recorded_days }
+import ./limits { Limit }
+import ./stays { Bound }
+import ./tally { Tally, days_where }
+
+// The lowest and highest that a count can be. They're equal unless a stamp is missing.
+pub data Range { lowest: Int, highest: Int }
+
+pub type Meter {
+  pub readonly limit: Limit,
+  pub readonly itinerary: Itinerary,
+  pub readonly calendar: Span,
+  window_starts: List<Int>,
+  reach: Span,  // The calendar, and the days before it that its first windows take in.
+  lowest: Tally,
+  highest: Tally,
+}
+  claim @window_starts.size == @calendar.size() and @reach.last == @calendar.last
+  claim every i, start in @window_starts {
+    start == @limit.window_start(@calendar.first + i) and start >= @reach.first
+  }
+  claim holds_counted_days(@lowest, @limit, @itinerary, @reach, :lowest)
+  claim holds_counted_days(@highest, @limit, @itinerary, @reach, :highest)
+
+pub fn Meter.new(limit: Limit, itinerary: Itinerary, calendar: Span) -> Meter {
+  claim result.limit == limit and result.itinerary == itinerary and result.calendar == calendar
+
+  window_starts = List.filled_by(calendar.size(), i => limit.window_start(calendar.first + i))
+  reach = Span { first: window_starts.min() else calendar.first, last: calendar.last }
+  Meter {
+    limit,
+    itinerary,
+    calendar,
+    window_starts,
+    reach,
+    lowest: counted_days(limit, itinerary, reach, :lowest),
+    highest: counted_days(limit, itinerary, reach, :highest),
+  }
+}
+
+pub spec fn holds_counted_days(
+  tally: Tally,
+  limit: Limit,
+  itinerary: Itinerary,
+  within: Span,
+  bound: Bound,
+) -> Bool {
+  every day in within.first..=within.last { tally.has(day) == limit.counts(itinerary, day, bound) }
+}
+
+pub fn counted_days(limit: Limit, itinerary: Itinerary, within: Span, bound: Bound) -> Tally {
+  claim holds_counted_days(result, limit, itinerary, within, bound)
+
+  counts_presence = limit.rule is :present(_)
+  presence = if counts_presence { bound } else { bound.opposite() }
+  recorded = recorded_days(itinerary.stays, limit.area, within, presence)
+  marks = List.filled_by(within.size(), i => {
+    day = within.first + i
+    is_there = recorded.count(day, day) == 1 or itinerary.plan.is_in(limit.area, day, presence)
+    is_there == counts_presence
+  })
+
+  Tally(within.first, marks)
+}
+
+// The days that are looked at for the count on `day`.
+pub fn Meter.window(self, day: Int) -> Span {
+  require @calendar.has(day)
+  claim result == Span { first: @limit.window_start(day), last: day }
+
+  Span { first: @window_starts[day - @calendar.first], last: day }
+}
+
+pub fn Meter.count(self, day: Int, bound: Bound) -> Int {
+  require @calendar.has(day)
+  claim result == @limit.exact_count(@itinerary, day, bound)
+
+  // However the records overlap, a window never counts more days than it has.
+  claim 0 <= result <= @window(day).size()
+
+  @count_between(@window(day).first, day, bound)
+}
+
+fn Meter.count_between(self, first: Int, last: Int, bound: Bound) -> Int {
+  require first >= @reach.first and last <= @reach.last
+  claim result == days_where(first, last, day => @limit.counts(@itinerary, day, bound))
+
+  if bound is :lowest { @lowest.count(first, last) } else { @highest.count(first, last) }
+}
+
+pub fn Meter.range(self, day: Int) -> Range {
+  require @calendar.has(day)
+
+  Range { lowest: @count(day, :lowest), highest: @count(day, :highest) }
+}
+
+pub fn Meter.is_over(self, day: Int, bound: Bound) -> Bool {
+  require @calendar.has(day)
+
+  @count(day, bound) > @limit.most
+}
