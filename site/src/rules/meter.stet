@@ -17,7 +17,8 @@ pub type Meter {
   lowest: Tally,
   highest: Tally,
 }
-  claim @window_starts.size == @calendar.size() and @reach.last == @calendar.last
+  claim @reach.first <= @calendar.first and @reach.last == @calendar.last
+  claim @window_starts.size == @calendar.size()
   claim every i, start in @window_starts {
     start == @limit.window_start(@calendar.first + i) and start >= @reach.first
   }
@@ -28,7 +29,11 @@ pub fn Meter.new(limit: Limit, itinerary: Itinerary, calendar: Span) -> Meter {
   claim result.limit == limit and result.itinerary == itinerary and result.calendar == calendar
 
   window_starts = List.filled_by(calendar.size(), i => limit.window_start(calendar.first + i))
-  reach = Span { first: window_starts.min() else calendar.first, last: calendar.last }
+  reach = Span {
+    first: min(window_starts.min() else calendar.first, calendar.first),
+    last: calendar.last,
+  }
+
   Meter {
     limit,
     itinerary,
@@ -88,6 +93,13 @@ fn Meter.count_between(self, first: Int, last: Int, bound: Bound) -> Int {
   claim result == days_where(first, last, day => @limit.counts(@itinerary, day, bound))
 
   if bound is :lowest { @lowest.count(first, last) } else { @highest.count(first, last) }
+}
+
+pub fn Meter.is_counted(self, day: Int, bound: Bound) -> Bool {
+  require @calendar.has(day)
+  claim result == @limit.counts(@itinerary, day, bound)
+
+  @count_between(day, day, bound) == 1
 }
 
 pub fn Meter.range(self, day: Int) -> Range {
