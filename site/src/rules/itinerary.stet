@@ -51,3 +51,7 @@ pub fn recorded_days(recorded: [Stay], area: [Country], within: Span, bound: Bou
     within,
   )
 }
+
+pub fn Itinerary.with_trip(self, trip: Trip) -> Itinerary {
+  Itinerary { ..self, plan: Plan { ..@plan, trips: @plan.trips + [trip] } }
+}

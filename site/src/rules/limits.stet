@@ -76,6 +76,16 @@ pub spec fn Limit.counts(self, itinerary: Itinerary, day: Int, bound: Bound) -> 
   }
 }
 
+pub spec fn Limit.count_between(
+  self,
+  itinerary: Itinerary,
+  first: Int,
+  last: Int,
+  bound: Bound,
+) -> Int {
+  days_where(first, last, day => @counts(itinerary, day, bound))
+}
+
 pub spec fn Limit.exact_count(self, itinerary: Itinerary, day: Int, bound: Bound) -> Int {
-  days_where(@window_start(day), day, each_day => @counts(itinerary, each_day, bound))
+  @count_between(itinerary, @window_start(day), day, bound)
 }

@@ -3,7 +3,7 @@ import ./days { Span }
 import ./itinerary { Itinerary, recorded_days }
 import ./limits { Limit }
 import ./stays { Bound }
-import ./tally { Tally, days_where }
+import ./tally { Tally }
 
 // The lowest and highest that a count can be. They're equal unless a stamp is missing.
 pub data Range { lowest: Int, highest: Int }
@@ -12,8 +12,8 @@ pub type Meter {
   pub readonly limit: Limit,
   pub readonly itinerary: Itinerary,
   pub readonly calendar: Span,
+  pub readonly reach: Span,  // The calendar, and the days before it that its windows take in.
   window_starts: List<Int>,
-  reach: Span,  // The calendar, and the days before it that its first windows take in.
   lowest: Tally,
   highest: Tally,
 }
@@ -88,9 +88,9 @@ pub fn Meter.count(self, day: Int, bound: Bound) -> Int {
   @count_between(@window(day).first, day, bound)
 }
 
-fn Meter.count_between(self, first: Int, last: Int, bound: Bound) -> Int {
+pub fn Meter.count_between(self, first: Int, last: Int, bound: Bound) -> Int {
   require first >= @reach.first and last <= @reach.last
-  claim result == days_where(first, last, day => @limit.counts(@itinerary, day, bound))
+  claim result == @limit.count_between(@itinerary, first, last, bound)
 
   if bound is :lowest { @lowest.count(first, last) } else { @highest.count(first, last) }
 }

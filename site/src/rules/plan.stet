@@ -46,5 +46,3 @@ fn Plan.is_away_all_day(self, day: Int) -> Bool {
   @trips.any(trip => trip.first < day <= trip.last)
     and @trips.any(trip => trip.first <= day < trip.last)
 }
-
-pub fn Plan.with_trip(self, trip: Trip) -> Plan { Plan { ..self, trips: @trips + [trip] } }

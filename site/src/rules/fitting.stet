@@ -1,0 +1,133 @@
+// Tries a trip against the limits. Every meter here measures the itinerary without that trip.
+import ./days { Span }
+import ./itinerary { Itinerary }
+import ./limits { Limit }
+import ./meter { Meter, counted_days, holds_counted_days }
+import ./plan { Trip }
+import ./stays { Bound }
+import ./tally { Tally }
+
+part fitting_proofs
+
+// A trip exceeds a limit on a day when the count is over and the trip has a share in that: the day
+// is one of its own and counts, or it has raised that day's count. So it answers for a later trip
+// that it pushes over, but not for an excess that it has nothing to do with.
+pub spec fn exceeds(meter: Meter, trip: Trip, day: Int, bound: Bound) -> Bool {
+  require meter.calendar.first <= day <= meter.calendar.last
+
+  (limit, without, planned) = (meter.limit, meter.itinerary, meter.itinerary.with_trip(trip))
+  is_own_day = day <= trip.last and limit.counts(planned, day, bound)
+  is_raised = any side: Bound {
+    limit.exact_count(planned, day, side) > limit.exact_count(without, day, side)
+  }
+
+  day >= trip.first
+    and limit.exact_count(planned, day, bound) > limit.most
+    and (is_own_day or is_raised)
+}
+
+// A trip only fits if it does however the missing stamps turn out.
+pub spec fn fits(meters: [Meter], trip: Trip) -> Bool {
+  every meter in meters {
+    every day in meter.calendar.first..=meter.calendar.last {
+      not exceeds(meter, trip, day, :highest)
+    }
+  }
+}
+
+// With `:highest`, this is the first day that the trip may exceed the limit. With `:lowest`, it's
+// the first that it certainly does.
+pub fn first_excess(meter: Meter, trip: Trip, bound: Bound) -> Int? {
+  claim if result is some(day) { meter.calendar.has(day) and exceeds(meter, trip, day, bound) }
+  claim every day in meter.calendar.first..=meter.calendar.last {
+    if exceeds(meter, trip, day, bound) { result is some(first) and first <= day }
+  }
+
+  trial = Trial(meter, trip)
+  for day in max(trip.first, meter.calendar.first)..=meter.calendar.last {
+    if trial.exceeds_on(meter, day, bound) { return day }
+  }
+
+  none
+}
+
+// The first of `starts` on which a trip of this length to this country would fit every limit.
+pub fn earliest_start(meters: [Meter], trip: Trip, starts: Span) -> Int? {
+  require days.earliest <= starts.first and starts.last <= days.latest - (trip.last - trip.first)
+  claim if result is some(day) { starts.has(day) and fits(meters, trip.starting(day)) }
+  claim every day in starts.first..=starts.last {
+    if fits(meters, trip.starting(day)) { result is some(first) and first <= day }
+  }
+
+  for day in starts.first..=starts.last {
+    if fits_all(meters, trip.starting(day)) { return day }
+  }
+
+  none
+}
+
+fn fits_all(meters: [Meter], trip: Trip) -> Bool {
+  claim result == fits(meters, trip)
+
+  for meter in meters {
+    if first_excess(meter, trip, :highest) is not none { return false }
+  }
+
+  true
+}
+
+// A trip changes only its own days, so a trial counts those again and takes the rest from the
+// meter.
+type Trial { trip: Trip, planned: Itinerary, lowest: Tally, highest: Tally }
+
+spec fn Trial.is_for(self, meter: Meter) -> Bool {
+  adds_trip(@planned, meter.itinerary, @trip)
+    and holds_counted_days(@lowest, meter.limit, @planned, @trip.span(), :lowest)
+    and holds_counted_days(@highest, meter.limit, @planned, @trip.span(), :highest)
+}
+
+fn Trial.new(meter: Meter, trip: Trip) -> Trial {
+  claim result.trip == trip and result.is_for(meter)
+
+  planned = meter.itinerary.with_trip(trip)
+  lowest = counted_days(meter.limit, planned, trip.span(), :lowest)
+  highest = counted_days(meter.limit, planned, trip.span(), :highest)
+  Trial { trip, planned, lowest, highest }
+}
+
+fn Trial.exceeds_on(self, meter: Meter, day: Int, bound: Bound) -> Bool {
+  proved require @is_for(meter) and meter.calendar.has(day) and day >= @trip.first
+  claim result == exceeds(meter, @trip, day, bound)
+
+  if @count(meter, day, bound) <= meter.limit.most { return false }
+  (day <= @trip.last and @count_own(meter, day, day, bound) == 1)
+    or @count(meter, day, :lowest) > meter.count(day, :lowest)
+    or @count(meter, day, :highest) > meter.count(day, :highest)
+}
+
+fn Trial.count(self, meter: Meter, day: Int, bound: Bound) -> Int {
+  proved require @is_for(meter) and meter.calendar.has(day) and day >= @trip.first
+  claim result == meter.limit.exact_count(@planned, day, bound)
+
+  window = meter.window(day)
+  own = window.overlap(@trip.span())
+  if own.last < own.first {
+    proof other_days_are_unchanged(meter, @trip, @planned, window.first, day, bound)
+    return meter.count(day, bound)
+  }
+
+  proof other_days_are_unchanged(meter, @trip, @planned, window.first, own.first - 1, bound)
+  proof other_days_are_unchanged(meter, @trip, @planned, own.last + 1, day, bound)
+  proof counts_add_up(meter.limit, @planned, window.first, own.first, own.last, bound)
+  proof counts_add_up(meter.limit, @planned, window.first, own.last + 1, day, bound)
+  meter.count_between(window.first, own.first - 1, bound)
+    + @count_own(meter, own.first, own.last, bound)
+    + meter.count_between(own.last + 1, day, bound)
+}
+
+fn Trial.count_own(self, meter: Meter, first: Int, last: Int, bound: Bound) -> Int {
+  proved require @is_for(meter) and @trip.first <= first and last <= @trip.last
+  claim result == meter.limit.count_between(@planned, first, last, bound)
+
+  if bound is :lowest { @lowest.count(first, last) } else { @highest.count(first, last) }
+}

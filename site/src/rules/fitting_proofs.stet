@@ -1,0 +1,56 @@
+part of fitting
+
+// What would hurt her is to take a trip that was said to fit, and so end up over a limit. On any
+// day that she may be over with such a trip, she'd be at least as far over without it.
+pub proof fn a_trip_that_fits_does_no_harm(meter: Meter, trip: Trip, planned: Itinerary, day: Int) {
+  require fits([meter], trip) and planned == meter.itinerary.with_trip(trip)
+  require meter.calendar.first <= day <= meter.calendar.last
+  claim meter.limit.exact_count(planned, day, :highest)
+    <= max(meter.limit.most, meter.limit.exact_count(meter.itinerary, day, :highest))
+
+  if day < trip.first {
+    other_days_are_unchanged(meter, trip, planned, meter.limit.window_start(day), day, :highest)
+  }
+}
+
+spec fn adds_trip(planned: Itinerary, without: Itinerary, trip: Trip) -> Bool {
+  planned.stays == without.stays
+    and planned.plan.today == without.plan.today
+    and planned.plan.base == without.plan.base
+    and planned.plan.trips == without.plan.trips + [trip]
+}
+
+proof fn other_days_are_unchanged(
+  meter: Meter,
+  trip: Trip,
+  planned: Itinerary,
+  first: Int,
+  last: Int,
+  bound: Bound,
+) {
+  require adds_trip(planned, meter.itinerary, trip)
+  require last < first or last < trip.first or trip.last < first
+  decreases max(last + 1 - first, 0)
+  claim meter.limit.count_between(planned, first, last, bound)
+    == meter.limit.count_between(meter.itinerary, first, last, bound)
+
+  if first <= last {
+    other_days_are_unchanged(meter, trip, planned, first, last - 1, bound)
+  }
+}
+
+proof fn counts_add_up(
+  limit: Limit,
+  itinerary: Itinerary,
+  first: Int,
+  middle: Int,
+  last: Int,
+  bound: Bound,
+) {
+  require first <= middle <= last + 1
+  claim limit.count_between(itinerary, first, last, bound)
+    == limit.count_between(itinerary, first, middle - 1, bound)
+      + limit.count_between(itinerary, middle, last, bound)
+
+  range_list_join(first, middle, last + 1)
+}
