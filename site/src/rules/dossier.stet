@@ -1,0 +1,87 @@
+// Everything that the user has entered. It's all that the page saves.
+import json { Json }
+import ./countries { Country }
+import ./crossings { Crossing }
+import ./days { Day, Span }
+import ./limits { Limit }
+import ./plan { Trip }
+
+// How far the page looks ahead, which is five years.
+pub const days_ahead = 1827
+
+// The id of a crossing, a limit or a trip that hasn't been saved yet.
+pub const unsaved = 0
+
+pub data Dossier {
+  crossings: List<Crossing> = [],
+  limits: List<Limit> = [],
+  trips: List<Trip> = [],
+  base: Country? = none,
+  last_id: Int = 0,
+}
+
+pub Dossier is Json
+
+pub type Change =
+  | put_crossing(Crossing)
+  | put_limit(Limit)
+  | put_trip(Trip)
+  | remove(id: Int)
+  | set_base(Country?)
+  | replace(Dossier)
+
+pub fn Dossier.apply(edit self, change: Change) {
+  // No limit ever appears that the user didn't enter, or bring in a backup.
+  claim if change is not :put_limit(_) | :replace(_) {
+    every limit in @limits { (old @limits).has(limit) }
+  }
+
+  match change {
+    :put_crossing(crossing) => {
+      id = @id_for(crossing.id)
+      put(edit @crossings, Crossing { ..crossing, id }, it => it.id == id)
+    }
+    :put_limit(limit) => {
+      id = @id_for(limit.id)
+      put(edit @limits, Limit { ..limit, id }, it => it.id == id)
+    }
+    :put_trip(trip) => {
+      id = @id_for(trip.id)
+      put(edit @trips, Trip { ..trip, id }, it => it.id == id)
+    }
+    :remove(id) => {
+      @crossings.retain(it => it.id != id)
+      @limits.retain(it => it.id != id)
+      @trips.retain(it => it.id != id)
+    }
+    :set_base(base) => @base = base
+    :replace(other) => self = other
+  }
+}
+
+fn Dossier.id_for(edit self, id: Int) -> Int {
+  if id != unsaved { return id }
+  @last_id += 1
+  @last_id
+}
+
+fn put<T>(edit items: List<T>, take item: T, is_replaced: fn(T) -> Bool) {
+  if items.find_where(is_replaced) is some(at) { items[at] = item } else { items.push(item) }
+}
+
+// After a flight to the west, the latest stamp can be a day ahead of the device's clock.
+pub fn Dossier.today(self, by_the_clock: Day) -> Day {
+  max(by_the_clock, @crossings.map(it => it.day).max() else by_the_clock)
+}
+
+// The days that the page counts and can show.
+pub fn Dossier.calendar(self, today: Day) -> Span {
+  var calendar = Span { first: today - 365, last: today + days_ahead }
+  for crossing in @crossings { calendar.first = min(calendar.first, crossing.day - 31) }
+  for limit in @limits {
+    calendar.first = min(calendar.first, limit.since else continue)
+  }
+
+  for trip in @trips { calendar.last = max(calendar.last, trip.last) }
+  calendar
+}

@@ -1,0 +1,21 @@
+test "an edit keeps its place, and an id is never used twice" {
+  var dossier = Dossier {}
+  for day in 1..=3 {
+    dossier.apply(:put_crossing(Crossing { id: unsaved, day, entered: "IT" }))
+  }
+
+  dossier.apply(:put_crossing(Crossing { id: 1, day: 9, left: "IT" }))
+  dossier.apply(:remove(3))
+  dossier.apply(:put_trip(Trip { id: unsaved, country: "AR", first: 20, last: 30 }))
+  expect dossier.crossings.map(it => (it.id, Int(it.day))) == [(1, 9), (2, 2)]
+  expect dossier.trips[0].id == 4
+}
+
+test "today is never before the latest stamp" {
+  dossier = Dossier { crossings: [Crossing { id: 1, day: 100, entered: "IT" }] }
+  expect dossier.today(99) == 100 and dossier.today(101) == 101
+}
+
+test "a dossier reads back as it was saved" (dossier: Dossier) {
+  expect json.decode<Dossier>(json.encode(dossier)) == dossier
+}
