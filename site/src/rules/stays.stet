@@ -31,6 +31,11 @@ pub fn Stay.span(self, bound: Bound) -> Span {
 
 pub fn Stay.lacks_stamp(self) -> Bool { @evidence is :no_entry | :no_exit | :no_exit_yet }
 
+// This is so when the very first stamp is an exit.
+pub fn Stay.has_no_known_start(self) -> Bool {
+  @evidence is :no_entry and @possible.first == days.earliest
+}
+
 // Whether the crossing at `at` puts her in a country on a day. For the lowest count, that takes a
 // stamp on the day or at both ends of the stay. For the highest, one end is enough, and the stay
 // may run to the crossing next to it.

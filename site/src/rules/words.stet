@@ -1,0 +1,52 @@
+// How days and counts are written. A date names its month, since 3/4 is read two ways.
+import ./countries
+import ./days { Span }
+import ./stays { Stay }
+
+pub const month_names: List<Text> = [
+  "Jan", "Feb", "Mar", "Apr", "May", "Jun", "Jul", "Aug", "Sep", "Oct", "Nov", "Dec",
+]
+
+pub fn date(day: Int) -> Text {
+  it = days.to_date(day)
+  "{it.day} {month_names[it.month - 1]} {it.year}"
+}
+
+pub fn dates(span: Span) -> Text {
+  if span.first == span.last { date(span.first) } else { "{date(span.first)} – {date(span.last)}" }
+}
+
+pub fn number_range(lowest: Int, highest: Int) -> Text {
+  if lowest == highest {
+    lowest.with_commas()
+  } else {
+    "{lowest.with_commas()}–{highest.with_commas()}"
+  }
+}
+
+pub fn day_range(lowest: Int, highest: Int) -> Text {
+  if lowest == 1 and highest == 1 { "1 day" } else { "{number_range(lowest, highest)} days" }
+}
+
+pub fn day_count(count: Int) -> Text { day_range(count, count) }
+
+pub fn stay_length(stay: Stay) -> Text {
+  if stay.has_no_known_start() {
+    "1 day or more"
+  } else {
+    day_range(stay.sure.size(), stay.possible.size())
+  }
+}
+
+pub fn stay_summary(stay: Stay) -> Text {
+  when = match stay.evidence {
+    :both_stamps => dates(stay.sure)
+    :no_entry => "left {date(stay.sure.last)} with no entry"
+    :no_exit | :no_exit_yet => "entered {date(stay.sure.first)} with no exit"
+    :still_there => "since {date(stay.sure.first)}"
+  }
+
+  "{countries.name(stay.country)}, {when}: {stay_length(stay)}"
+}
+
+expect date(0) == "1 Jan 1970" and day_count(1) == "1 day" and day_range(1, 1200) == "1–1,200 days"

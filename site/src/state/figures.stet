@@ -1,0 +1,18 @@
+// Everything that's worked out from the dossier, and that more than one view shows.
+import ../rules/itinerary { Itinerary }
+import ../rules/route { in_order }
+import ./session
+
+const ink_count = 8
+
+pub live crossings = in_order(session.current.crossings)
+pub live calendar = session.current.calendar(session.today)
+pub live journey = Itinerary(@crossings, session.today, session.current.base, session.current.trips)
+
+// The countries that she has been to, in the order of her first visits.
+pub live visited = Set.of(@journey.stays.map(it => it.country)).keys()
+
+// Which of the style sheet's colors a country is drawn in.
+pub fn ink(country: Str) -> Int {
+  (@visited.find_where(it => it == country) else @visited.size) % ink_count
+}

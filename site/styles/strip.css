@@ -1,0 +1,23 @@
+/* The strip is a stack of lanes. Each has a label, and a track that runs along the calendar. */
+.strip { --label-width: 20rem; background: var(--sheet); border: 1px solid var(--rule); border-radius: 0.75rem; overflow: clip; print-color-adjust: exact }
+
+.lane { display: grid; grid-template-columns: var(--label-width) minmax(0, 1fr) }
+.lane-label { display: flex; align-items: center; justify-content: space-between; gap: 0.5rem; padding-inline: 1rem; border-inline-end: 1px solid var(--rule) }
+
+.track { position: relative; min-height: 1.9rem; overflow: clip; user-select: none }
+.block, .gridline { position: absolute; inset-block: 0 }
+.future { background: color-mix(in srgb, var(--rule) 30%, transparent); border-left: 1px solid var(--muted-foreground) }
+.gridline { border-left: 1px solid color-mix(in srgb, var(--rule) 45%, transparent) }
+.gridline.major { border-color: var(--rule) }
+
+.axis { border-bottom: 1px solid var(--rule) }
+.tick { position: absolute; bottom: 0.15rem; padding-left: 0.3rem; font-size: 0.75rem; color: var(--muted-foreground); white-space: nowrap }
+.tick.major { color: var(--foreground); font-weight: 600 }
+
+.bar { inset-block: 0.3rem; min-width: 2px; display: grid; place-items: center; container-type: inline-size; border-radius: 3px; background: var(--ink); color: var(--sheet); font-size: 0.7rem; font-weight: 600; line-height: 1 }
+.doubtful { background: repeating-linear-gradient(135deg, color-mix(in srgb, var(--ink) 40%, transparent) 0 2px, transparent 2px 5px); outline: 1px dashed var(--ink); outline-offset: -1px; color: var(--foreground) }
+.lone-stamp { inset-block: 0.1rem; min-width: 3px; border-radius: 2px; background: var(--doubt); pointer-events: none }
+
+@container (width < 1.2rem) {
+  .bar:not(.doubtful) > span { color: transparent }
+}
