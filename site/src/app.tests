@@ -1,8 +1,51 @@
 import test_tabs { css, open_tab }
 
-test "the example's stays are drawn by country" with test_tabs {
+with test_tabs
+
+// In every test, today is 1 March 2027.
+
+test "the example's stays are drawn by country" {
   tab = open_tab("/")
   expect tab.texts(css(".stay-lane .country"))
     == ["Argentina", "Italy", "United Kingdom", "Switzerland"]
   expect tab.texts(css(".stay-lane.ink-2 .bar")) == ["20", "?"]
+}
+
+test "the strip zooms in to single days, and back out" {
+  tab = open_tab("/")
+  overview = tab.texts(css(".tick"))
+  tab.type("Counts on", "2024-02-29")
+  for _ in 0..8 { tab.click("Zoom in") }
+  expect tab.texts(css(".tick")).has("29 Feb") and tab.count(css(".tick")) == 14
+  tab.click("Whole record")
+  expect tab.texts(css(".tick")) == overview
+}
+
+test "the arrow keys move the day, and a day off the calendar doesn't" {
+  tab = open_tab("/")
+  tab.press_in("Day on the strip", "left")
+  expect tab.texts(css(".cursor-date")) == ["28 Feb 2027"]
+    and tab.value("Counts on") == "2027-02-28"
+  tab.type("Counts on", "0002-02-28")
+  expect tab.texts(css(".cursor-date")) == ["28 Feb 2027"]
+  tab.click("Zoom in")
+  expect tab.value("Counts on") == "2027-02-28"
+  tab.click(css("button", text: "Today"))
+  expect tab.value("Counts on") == "2027-03-01"
+}
+
+test "a drag pans the strip, and a click pins the day under it" {
+  tab = open_tab("/")
+  lugano = css(".stay-lane.ink-3 .bar")
+  tab.type("Counts on", "2024-11-03")
+  for _ in 0..6 { tab.click("Zoom in") }
+  before = tab.bounding_box(lugano).x
+  tab.point_at(css(".axis .track"), 300.0, 10.0)
+  tab.pointer_down()
+  tab.point_at(css(".axis .track"), 400.0, 10.0)
+  tab.pointer_up()
+  expect (tab.bounding_box(lugano).x - before - 100.0).abs() < 1.0
+  expect tab.value("Counts on") == "2024-11-03"
+  tab.click(lugano)
+  expect tab.value("Counts on") == "2024-11-01"
 }

@@ -1,16 +1,25 @@
 /* The strip is a stack of lanes. Each has a label, and a track that runs along the calendar. */
 .strip { --label-width: 20rem; background: var(--sheet); border: 1px solid var(--rule); border-radius: 0.75rem; overflow: clip; print-color-adjust: exact }
 
+.toolbar { display: flex; flex-wrap: wrap; align-items: center; gap: 0.5rem; padding: 0.5rem 1rem; border-bottom: 1px solid var(--rule) }
+.toolbar p { margin-inline-start: auto; font-size: 0.8rem }
+.toolbar .zoom { --gap: 0 }
+
 .lane { display: grid; grid-template-columns: var(--label-width) minmax(0, 1fr) }
 .lane-label { display: flex; align-items: center; justify-content: space-between; gap: 0.5rem; padding-inline: 1rem; border-inline-end: 1px solid var(--rule) }
 
-.track { position: relative; min-height: 1.9rem; overflow: clip; user-select: none }
+.track { position: relative; min-height: 1.9rem; overflow: clip; user-select: none; touch-action: pan-y; cursor: crosshair }
 .block, .gridline { position: absolute; inset-block: 0 }
 .future { background: color-mix(in srgb, var(--rule) 30%, transparent); border-left: 1px solid var(--muted-foreground) }
 .gridline { border-left: 1px solid color-mix(in srgb, var(--rule) 45%, transparent) }
 .gridline.major { border-color: var(--rule) }
 
-.axis { border-bottom: 1px solid var(--rule) }
+.cursor { position: absolute; inset-block: 0; width: 2px; translate: -1px; background: var(--primary-text); opacity: 0.7; pointer-events: none }
+.cursor-date { position: absolute; top: 0.2rem; translate: -50%; z-index: 1; padding: 0.05rem 0.5rem; border-radius: 1rem; background: var(--primary); color: var(--primary-foreground); font-size: 0.75rem; font-weight: 600; white-space: nowrap }
+
+.axis { position: sticky; top: 0; z-index: 3; background: var(--sheet); border-bottom: 1px solid var(--rule) }
+.axis .track { height: 2.8rem; outline-offset: -2px }
+.day-field { display: flex; align-items: center; gap: 0.5rem; white-space: nowrap }
 .tick { position: absolute; bottom: 0.15rem; padding-left: 0.3rem; font-size: 0.75rem; color: var(--muted-foreground); white-space: nowrap }
 .tick.major { color: var(--foreground); font-weight: 600 }
 

@@ -2,6 +2,8 @@
 import ../rules/days { Span }
 import ../rules/words
 
+const fewest_days_shown = 14.0
+
 pub data Frame { start: F64, length: F64 }
 
 pub fn Frame.showing(span: Span) -> Frame {
@@ -18,6 +20,29 @@ pub fn Frame.width(self, span: Span) -> F64 { F64(span.size()) / @length * 100.0
 // The days that are at least partly in view.
 pub fn Frame.span(self) -> Span {
   Span { first: whole(@start.floor()), last: whole((@start + @length).ceil()) - 1 }
+}
+
+// The day that's drawn at `share` of the width, from 0 to 1.
+pub fn Frame.day_at(self, share: F64) -> Int { whole((@start + share * @length).floor()) }
+
+// Follows a gesture that has moved by `shift` to `anchor`, which are shares of the width, and has
+// grown about that point by `scale`. The frame never leaves the calendar.
+pub fn Frame.follow(self, anchor: F64, shift: F64, scale: F64, calendar: Span) -> Frame {
+  length = (@length / scale).clamp(fewest_days_shown, F64(calendar.size()))
+  held = @start + (anchor - shift) * @length
+  Frame { start: held - anchor * length, length }.inside(calendar)
+}
+
+pub fn Frame.inside(self, calendar: Span) -> Frame {
+  length = min(@length, F64(calendar.size()))
+  Frame { start: max(min(@start, F64(calendar.last + 1) - length), F64(calendar.first)), length }
+}
+
+// The same frame if all of these days are in view, and otherwise one that has them in its middle.
+pub fn Frame.revealing(self, span: Span) -> Frame {
+  if @span().has(span.first) and @span().has(span.last) { return self }
+  length = max(@length, F64(span.size()) * 1.5)
+  Frame { start: (F64(span.first + span.last + 1) - length) / 2.0, length }
 }
 
 fn whole(number: F64) -> Int {

@@ -16,3 +16,18 @@ test "a day takes its share of the width" {
   expect frame.percent(on("2024-01-06")) == 25.0 and frame.middle(on("2024-01-06")) == 27.5
   expect frame.span() == span("2024-01-01", "2024-01-20")
 }
+
+test "zooming keeps the day under the pointer where it is" {
+  zoomed =
+    Frame { start: 100.0, length: 400.0 }.follow(0.25, 0.0, 2.0, Span { first: 0, last: 999 })
+  expect zoomed == Frame { start: 150.0, length: 200.0 }
+}
+
+test "no gesture takes the frame off the calendar" (gestures: List<(u8, i8, u8)>) {
+  calendar = Span { first: 0, last: 999 }
+  var frame = Frame.showing(calendar)
+  for (anchor, shift, scale) in gestures {
+    frame = frame.follow(F64(anchor) / 255.0, F64(shift) / 20.0, F64(scale) / 50.0, calendar)
+    expect frame.span().overlap(calendar) == frame.span() and frame.span().size() >= 14
+  }
+}

@@ -1,18 +1,51 @@
+import icons { Icon }
+import ../rules/days
+import ../rules/words
+import ../state/figures
+import ../state/session
 import ./stay_rows { StayRows }
 import ./track { Track }
 import ./viewport
 
 pub view Strip() {
   <section class="strip" aria-label="Timeline">
+    <Toolbar/>
     <Axis/>
     <StayRows/>
   </section>
 }
 
+view Toolbar() {
+  <div class="toolbar">
+    <p class="muted wide-only">"Drag to pan. Pinch, or hold Ctrl and scroll, to zoom."</p>
+    <div class="row zoom">
+      <button class="ghost icon" aria-label="Zoom out" on.click={viewport.zoom(0.5)}>
+        <Icon name={icons.zoom_out}/>
+      </button>
+      <button class="ghost icon" aria-label="Zoom in" on.click={viewport.zoom(2.0)}>
+        <Icon name={icons.zoom_in}/>
+      </button>
+      <button class="ghost" on.click={viewport.show_overview()}>"Whole record"</button>
+    </div>
+  </div>
+}
+
 view Axis() {
   <div class="lane axis">
-    <div class="lane-label"></div>
-    <Track>
+    <div class="lane-label">
+      <DayField/>
+      <button class="ghost small" on.click={viewport.pin(session.today)}>"Today"</button>
+    </div>
+    <Track
+      role="slider"
+      tabindex="0"
+      aria-label="Day on the strip"
+      aria-valuemin={figures.calendar.first}
+      aria-valuemax={figures.calendar.last}
+      aria-valuenow={viewport.day}
+      aria-valuetext={words.date(viewport.day)}
+      on.keydown={press_key(event)}
+    >
       for tick in viewport.ticks {
         <span
           class="tick"
@@ -22,6 +55,55 @@ view Axis() {
           {tick.label}
         </span>
       }
+      <span
+        class="cursor-date"
+        style.left="clamp(3rem, {viewport.shown.middle(viewport.day)}%, 100% - 3rem)"
+      >
+        if viewport.day == session.today { "Today" } else { {words.date(viewport.day)} }
+      </span>
     </Track>
   </div>
+}
+
+// A date that's half typed, such as one in the year 0002, stays in the field and moves nothing.
+view DayField() {
+  var typed = some(days.to_date(viewport.pinned_day))
+
+  fn show_pinned_day() { @typed = days.to_date(viewport.pinned_day) }
+
+  task follow_pin {
+    restart on viewport.pinned_day
+
+    show_pinned_day()
+  }
+
+  <label class="day-field">
+    "Counts on"
+    <input
+      type="date"
+      min="{days.to_date(figures.calendar.first)}"
+      max="{days.to_date(figures.calendar.last)}"
+      value={edit @typed}
+      on.input={
+        if @typed is some(date) and figures.calendar.has(date.day_number()) {
+          viewport.pin(date.day_number())
+        }
+      }
+      on.blur={show_pinned_day()}
+    />
+  </label>
+}
+
+fn press_key(event: KeyEvent) {
+  if event.ctrl or event.meta or event.alt { return }
+  step = if event.shift { 30 } else { 1 }
+  match event.key {
+    "ArrowLeft" => viewport.pin(viewport.pinned_day - step)
+    "ArrowRight" => viewport.pin(viewport.pinned_day + step)
+    "+" | "=" => viewport.zoom(2.0)
+    "-" => viewport.zoom(0.5)
+    else => return
+  }
+
+  event.prevent_default()
 }

@@ -1,11 +1,21 @@
 // The part of a row that runs along the calendar. Every row's track shows the same days.
+import extra/gestures
 import ../rules/days { Span }
 import ../state/figures
 import ../state/session
 import ./viewport
 
 pub view Track(children: view(), ...div) {
-  <div class="track" ...>
+  <div
+    class="track"
+    on.pointerdown={if event.button == 0 { viewport.press(event) }}
+    on.pointermove={viewport.move(event)}
+    on.pointerup={viewport.lift(event)}
+    on.pointercancel={viewport.cancel(event)}
+    on.pointerleave={viewport.stop_hovering()}
+    on.wheel={turn_wheel(event)}
+    ...
+  >
     <Block class="future" span={Span { first: session.today + 1, last: figures.calendar.last }}/>
     for tick in viewport.ticks {
       <div
@@ -15,7 +25,16 @@ pub view Track(children: view(), ...div) {
       ></div>
     }
     children()
+    <div class="cursor" style.left="{viewport.shown.middle(viewport.day)}%"></div>
   </div>
+}
+
+// A plain turn of the wheel is left to scroll the page.
+fn turn_wheel(event: PointerEvent) {
+  motion = gestures.wheel(event)
+  if motion.scale == 1.0 and motion.dx.abs() <= motion.dy.abs() { return }
+  event.prevent_default()
+  viewport.follow(motion, event.width)
 }
 
 // A box over some days of a track, cut to those that are in view.
