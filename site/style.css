@@ -1,5 +1,6 @@
 @import "stet/look";
 @import "./styles/strip.css";
+@import "./styles/limits.css";
 
 @palette { color: #1f4e79; gray: warm }
 
@@ -23,7 +24,13 @@
 .ink-6 { --ink: light-dark(#7d5b43, #cfab90) }
 .ink-7 { --ink: light-dark(#566278, #a6b2c9) }
 
+.tone-fine { color: var(--fine) }
+.tone-doubt { color: var(--doubt) }
+.tone-over { color: var(--over) }
+
 html, body { background: var(--paper) }
+
+p { margin-block: 0 }
 
 .page { display: grid; grid-template-columns: minmax(0, 1fr); gap: 1rem; max-width: 100rem; margin-inline: auto; padding: 1rem clamp(0.5rem, 2vw, 2rem) 3rem }
 

@@ -49,3 +49,21 @@ test "a drag pans the strip, and a click pins the day under it" {
   tab.click(lugano)
   expect tab.value("Counts on") == "2024-11-01"
 }
+
+test "each limit's count follows the chosen day" {
+  tab = open_tab("/")
+
+  // She was in Argentina from 2 October to 6 December, and moved to Italy 1,289 days ago.
+  expect tab.texts(css(".reading strong")) == ["64", "66", "1,290"]
+  expect tab.texts(css(".margin")) == ["51 to spare", "24 to spare"]
+  expect tab.texts(css(".aside")) == [
+    "Counting 2 Mar 2026 – 1 Mar 2027",
+    "Counting 3 Sep 2026 – 1 Mar 2027",
+    "If unbroken, it reaches 4 years on 19 Aug 2027.",
+  ]
+
+  // That's 59 and 29 whole days in Argentina, and up to 34 in the United Kingdom.
+  tab.type("Counts on", "2026-01-30")
+  expect tab.texts(css(".reading strong")) == ["88–122", "31", "895"]
+  expect tab.texts(css(".margin")) == ["may be over", "59 to spare"]
+}

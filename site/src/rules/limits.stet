@@ -31,7 +31,7 @@ pub data Limit {
   rule: Rule,
   most: DayCount,
   since: Day? = none,
-}
+} where area.size > 0
 
 // The day that's this long after `day`, or before it if `direction` is -1. Months and years go by
 // the calendar, and land on a month's last day if the month is too short.

@@ -8,6 +8,10 @@ import ./tally { Tally }
 // The lowest and highest that a count can be. They're equal unless a stamp is missing.
 pub data Range { lowest: Int, highest: Int }
 
+pub fn Range.raised_to(self, other: Range) -> Range {
+  Range { lowest: max(@lowest, other.lowest), highest: max(@highest, other.highest) }
+}
+
 pub type Meter {
   pub readonly limit: Limit,
   pub readonly itinerary: Itinerary,

@@ -2,7 +2,7 @@
 // limit allows, and falls to nothing when one of them lasts too long.
 import ./itinerary { Itinerary }
 import ./limits { Limit }
-import ./meter { Meter }
+import ./meter { Meter, Range }
 import ./stays { Bound }
 
 // How many days of unbroken residence she has on `day`, if none before `first` count.
@@ -24,7 +24,12 @@ pub spec fn unbroken_days(
 }
 
 // The days of unbroken residence, for each day of the meter's calendar.
-pub fn runs(meter: Meter, bound: Bound) -> List<Int> {
+pub fn ranges(meter: Meter) -> List<Range> {
+  (shortest, longest) = (runs(meter, :lowest), runs(meter, :highest))
+  List.filled_by(shortest.size, i => Range { lowest: shortest[i], highest: longest[i] })
+}
+
+fn runs(meter: Meter, bound: Bound) -> List<Int> {
   claim result.size == meter.calendar.size()
   claim every i, run in result {
     run == unbroken_days(

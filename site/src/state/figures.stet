@@ -1,5 +1,6 @@
 // Everything that's worked out from the dossier, and that more than one view shows.
 import ../rules/itinerary { Itinerary }
+import ../rules/meter { Meter }
 import ../rules/route { in_order }
 import ./session
 
@@ -8,6 +9,7 @@ const ink_count = 8
 pub live crossings = in_order(session.current.crossings)
 pub live calendar = session.current.calendar(session.today)
 pub live journey = Itinerary(@crossings, session.today, session.current.base, session.current.trips)
+pub live meters = session.current.limits.map(limit => Meter(limit, @journey, @calendar))
 
 // The countries that she has been to, in the order of her first visits.
 pub live visited = Set.of(@journey.stays.map(it => it.country)).keys()

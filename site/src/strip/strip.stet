@@ -3,6 +3,7 @@ import ../rules/days
 import ../rules/words
 import ../state/figures
 import ../state/session
+import ./limit_rows { LimitRows }
 import ./stay_rows { StayRows }
 import ./track { Track }
 import ./viewport
@@ -12,6 +13,7 @@ pub view Strip() {
     <Toolbar/>
     <Axis/>
     <StayRows/>
+    <LimitRows/>
   </section>
 }
 

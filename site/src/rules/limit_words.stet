@@ -1,0 +1,112 @@
+// What the page says about a limit.
+import ./countries
+import ./limits { Length, Limit, Period }
+import ./meter { Range }
+import ./standing { Excess, Standing }
+import ./words
+
+pub type Tone = fine | doubt | over
+
+pub data Remark { tone: Tone, text: Text }
+
+pub fn title(limit: Limit) -> Text {
+  if not limit.name.is_blank() { return limit.name }
+  match limit.rule {
+    :present(_) => "Days in {area(limit, "or")}"
+    :absent(_) => "Days away from {area(limit, "and")}"
+    :residence(_) => "Residence in {area(limit, "or")}"
+  }
+}
+
+pub fn sentence(limit: Limit) -> Text {
+  most = words.day_count(limit.most)
+  rule = match limit.rule {
+    :present(within) => "At most {most} in {area(limit, "or")} {period(within)}"
+    :absent(within) => "At most {most} away from {area(limit, "and")} {period(within)}"
+    :residence(none) => "At most {most} in a row away from {area(limit, "and")}"
+    :residence(some(goal)) =>
+      "{length(goal)} in {area(limit, "or")} with at most {most} away in a row"
+  }
+
+  if limit.since is some(day) { "{rule}, from {words.date(day)}" } else { rule }
+}
+
+fn area(limit: Limit, conjunction: Str) -> Text {
+  names = limit.area.map(it => countries.name(it))
+  if names.size <= 1 { return names.join("") }
+  "{names[..names.size - 1].join(", ")} {conjunction} {names[names.size - 1]}"
+}
+
+fn period(within: Period) -> Text {
+  match within {
+    :rolling(window) if window.amount == 1 => "in any one {window.unit.singular}"
+    :rolling(window) => "in any {length(window)}"
+    :calendar_year => "in a calendar year"
+    :in_total => "in total"
+  }
+}
+
+fn length(it: Length) -> Text { it.amount.with_noun(it.unit.singular, it.unit.name) }
+
+// How far a count is from its limit.
+pub fn margin(count: Range, most: Int) -> Remark {
+  if count.highest <= most {
+    Remark {
+      tone: :fine,
+      text: "{words.number_range(most - count.highest, most - count.lowest)} to spare",
+    }
+  } else if count.lowest > most {
+    Remark {
+      tone: :over,
+      text: "{words.number_range(count.lowest - most, count.highest - most)} over",
+    }
+  } else {
+    Remark { tone: :doubt, text: "may be over" }
+  }
+}
+
+// When the residence that she has on `day` is long enough, if nothing breaks it first.
+pub fn goal_date(goal: Length, run: Range, day: Int) -> Text? {
+  if run.highest == 0 { return none }
+  earliest = words.date(goal.last_day(day + 1 - run.highest))
+  when = if run.lowest == run.highest {
+    "on {earliest}"
+  } else if run.lowest == 0 {
+    "on {earliest} at the earliest"
+  } else {
+    "between {earliest} and {words.date(goal.last_day(day + 1 - run.lowest))}"
+  }
+
+  "If unbroken, it reaches {length(goal)} {when}."
+}
+
+pub fn remarks(limit: Limit, it: Standing) -> List<Remark> {
+  is_residence = limit.rule is :residence(_)
+  (past_verb, verb) = if is_residence { ("broken", "break") } else { ("exceeded", "exceed") }
+  so_far = match it.past {
+    some(excess) => about(excess, "It was first {past_verb}", "It may have been {past_verb}")
+    none if is_residence => Remark { tone: :fine, text: "Never broken so far." }
+    none => Remark {
+      tone: :fine,
+      text: "Never exceeded so far. Its peak was {words.day_range(it.peak.lowest, it.peak.highest)}.",
+    }
+  }
+
+  ahead = it.future else return [so_far]
+  [so_far, about(ahead, "Your plans would {verb} it", "Your plans may {verb} it")]
+}
+
+fn about(excess: Excess, if_certain: Str, if_possible: Str) -> Remark {
+  earliest = words.date(excess.possible)
+  match excess.certain {
+    some(day) if day == excess.possible => Remark {
+      tone: :over,
+      text: "{if_certain} on {earliest}.",
+    }
+    some(day) => Remark {
+      tone: :over,
+      text: "{if_certain} between {earliest} and {words.date(day)}.",
+    }
+    none => Remark { tone: :doubt, text: "{if_possible} on {earliest}, as a stamp is missing." }
+  }
+}

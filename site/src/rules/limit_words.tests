@@ -1,0 +1,35 @@
+import ./helpers { measured, on, on_italy, rolling }
+
+fn said(lines: [Str]) -> List<Text> {
+  meter = measured(on_italy(:present(rolling(30, :days)), 10), lines)
+  remarks(meter.limit, standing.of(meter)).map(it => it.text)
+}
+
+test "a limit's past is told apart from what's only possible" {
+  expect said(["2024-01-01 >IT", "2024-01-10 IT>"])
+    == ["Never exceeded so far. Its peak was 10 days."]
+  expect said(["2024-12-21 >IT", "2024-12-31 IT>"])[0] == "It was first exceeded on 31 Dec 2024."
+  expect said(["2024-01-01 >IT", "2024-01-20 >AR"])
+    == ["It may have been exceeded on 11 Jan 2024, as a stamp is missing."]
+  expect said(["2024-01-01 >IT", "2024-01-06 >IT", "2024-02-01 IT>"])
+    == ["It was first exceeded between 11 Jan 2024 and 15 Jan 2024."]
+  expect said(["2024-12-22 >IT"]) == [
+    "Never exceeded so far. Its peak was 1–10 days.",
+    "Your plans may exceed it on 1 Jan 2025, as a stamp is missing.",
+  ]
+}
+
+test "a count that's at its limit isn't over" {
+  expect margin(Range { lowest: 85, highest: 90 }, 90).text == "0–5 to spare"
+  expect margin(Range { lowest: 90, highest: 91 }, 90).text == "may be over"
+  expect margin(Range { lowest: 91, highest: 93 }, 90).text == "1–3 over"
+}
+
+test "a doubt about residence is a doubt about the day that it's long enough" {
+  year = Length { amount: 1, unit: :years }
+  expect goal_date(year, Range { lowest: 1, highest: 10 }, on("2024-01-10"))
+    == "If unbroken, it reaches 1 year between 31 Dec 2024 and 9 Jan 2025."
+  expect goal_date(year, Range { lowest: 0, highest: 10 }, on("2024-01-10"))
+    == "If unbroken, it reaches 1 year on 31 Dec 2024 at the earliest."
+  expect goal_date(year, Range { lowest: 0, highest: 0 }, on("2024-01-10")) is none
+}
