@@ -1,6 +1,7 @@
 @import "stet/look";
 @import "./styles/strip.css";
 @import "./styles/limits.css";
+@import "./styles/forms.css";
 
 @palette { color: #1f4e79; gray: warm }
 
@@ -37,5 +38,7 @@ p { margin-block: 0 }
 .masthead { display: flex; flex-wrap: wrap; align-items: center; justify-content: space-between; gap: 0.5rem }
 .masthead h1 { font-size: 1.75rem; font-weight: 400 }
 .masthead em { color: var(--primary-text); font-weight: 700 }
+.masthead .tools { --gap: 0 }
+.example-note { display: flex; align-items: center; justify-content: space-between; gap: 1rem; padding: 0.25rem 0.25rem 0.25rem 0.9rem; border-radius: 0.6rem; background: color-mix(in srgb, var(--primary-text) 12%, var(--sheet)) }
 
 .country::before { content: attr(data-flag) / ""; margin-inline-end: 0.45em }

@@ -1,12 +1,33 @@
+import widgets/shortcuts { Command }
+import widgets/toasts
 import widgets/tooltips
+import ./forms/editor { OpenForm }
+import ./masthead { Masthead }
+import ./state/session
 import ./strip/strip { Strip }
 
+type Shortcut = undo | redo
+
+const commands = [
+  Command { id: Shortcut.undo, label: "Undo", keys: "mod+z" },
+  Command { id: Shortcut.redo, label: "Redo", keys: "mod+shift+z" },
+]
+
 view Page() {
-  <main class="page">
-    <header class="masthead">
-      <h1>"Days " <em>"Here"</em> " and " <em>"Away"</em></h1>
-    </header>
+  var listener = shortcuts.Listener()
+
+  fn press_key(event: KeyEvent) {
+    match @listener.press(event, commands) else return {
+      :undo => session.step_back()
+      :redo => session.step_forward()
+    }
+  }
+
+  <main class="page" on.keydown={press_key(event)}>
+    <Masthead/>
     <Strip/>
+    <OpenForm/>
+    <toasts.ToastList/>
     <tooltips.Tooltips/>
   </main>
 }

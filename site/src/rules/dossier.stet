@@ -60,9 +60,9 @@ pub fn Dossier.apply(edit self, change: Change) {
 }
 
 fn Dossier.id_for(edit self, id: Int) -> Int {
-  if id != unsaved { return id }
-  @last_id += 1
-  @last_id
+  given = if id == unsaved { @last_id + 1 } else { id }
+  @last_id = max(@last_id, given)
+  given
 }
 
 fn put<T>(edit items: List<T>, take item: T, is_replaced: fn(T) -> Bool) {

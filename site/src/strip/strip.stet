@@ -1,4 +1,6 @@
 import icons { Icon }
+import ../forms/crossing_draft { CrossingDraft }
+import ../forms/editor
 import ../rules/days
 import ../rules/words
 import ../state/figures
@@ -19,6 +21,12 @@ pub view Strip() {
 
 view Toolbar() {
   <div class="toolbar">
+    <button
+      class.primary={not session.is_example}
+      on.click={editor.open(:crossing(CrossingDraft {}))}
+    >
+      <Icon name={icons.stamp}/>"Add a crossing"
+    </button>
     <p class="muted wide-only">"Drag to pan. Pinch, or hold Ctrl and scroll, to zoom."</p>
     <div class="row zoom">
       <button class="ghost icon" aria-label="Zoom out" on.click={viewport.zoom(0.5)}>

@@ -24,6 +24,12 @@ pub live ticks = @shown.ticks()
 pub live pinned_day = in_calendar(@chosen_day else session.today)
 pub live day = in_calendar(@hovered_day else @pinned_day)
 
+task start_over_with_dossier {
+  restart on session.is_example
+
+  (@chosen_frame, @chosen_day) = (none, none)
+}
+
 fn in_calendar(wanted: Int) -> Int { wanted.clamp(figures.calendar.first, figures.calendar.last) }
 
 pub fn follow(motion: gestures.Motion, width: F64) {

@@ -1,0 +1,76 @@
+import ../rules/days { Span }
+import ../rules/dossier { unsaved }
+import ../rules/words
+import ../state/session
+import ../strip/viewport
+import ./crossing_draft { CrossingDraft }
+import ./editor
+import ./parts { CountryField, FormDialog }
+
+pub view CrossingForm(initial: CrossingDraft) {
+  var draft = initial
+  var advice = ""
+  var last_saved: Int? = none
+
+  live is_latest = @draft.date is some(date)
+    and session.current.crossings.all(
+      other => other.id == @draft.id or other.day <= date.day_number()
+    )
+
+  fn save() -> Bool {
+    crossing = @draft.finish(session.today) catch mistake {
+      @advice = mistake.advice
+      return false
+    }
+
+    session.apply(:put_crossing(crossing))
+    viewport.bring_into_view(Span { first: crossing.day, last: crossing.day })
+    @last_saved = crossing.day
+    true
+  }
+
+  // The next crossing is most often the way back.
+  fn start_next() {
+    @draft = CrossingDraft { left: @draft.entered, entered: @draft.left }
+    @advice = ""
+    Window.focus("crossing-date")
+  }
+
+  <FormDialog
+    noun="crossing"
+    id={@draft.id}
+    advice={@advice}
+    on.save={if save() { editor.close() }}
+  >
+    view more_buttons() {
+      if @draft.id == unsaved {
+        <button type="button" on.click={if save() { start_next() }}>
+          "Save and add another"
+        </button>
+      }
+    }
+    <label>
+      "Date"
+      <input id="crossing-date" type="date" autofocus value={edit @draft.date}/>
+      if not @draft.date_hint.is_empty() { <small>{@draft.date_hint}</small> }
+    </label>
+    <div class="pair">
+      <CountryField label="Left" typed={edit @draft.left}/>
+      <CountryField label="Entered" typed={edit @draft.entered}/>
+    </div>
+    <small class="muted">
+      "Leave one blank if you have only one stamp. An overnight journey is two crossings: the exit on one day and the entry on the next."
+    </small>
+    if @is_latest and not @draft.entered.is_blank() {
+      <label>
+        <input type="checkbox" checked={edit @draft.is_still_there}/>"I haven’t left since"
+      </label>
+    }
+    <label>
+      "Note" <input placeholder="Passport page, flight, reason…" value={edit @draft.note}/>
+    </label>
+    if @last_saved is some(day) {
+      <p class="tone-fine" role="status">"Saved the crossing of {words.date(day)}."</p>
+    }
+  </FormDialog>
+}

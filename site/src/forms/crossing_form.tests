@@ -1,0 +1,77 @@
+import test_tabs { css, open_tab, role }
+import ../pages { fill_crossing, open_with }
+
+with test_tabs
+
+test "her own record has none of the example in it, and outlasts a reload" {
+  tab = open_tab("/")
+  expect tab.count(css(".limit-lane")) == 3
+  tab.click("Go to my own record")
+  tab.click("Add a crossing")
+  fill_crossing(tab, "2027-02-20", "", "italy")
+  tab.click("I haven’t left since")
+  tab.click("Save")
+  tab.reload()
+  expect tab.is_visible(role(:img, "Italy, since 20 Feb 2027: 10 days"))
+  expect tab.count(css(".stay-lane .bar")) == 1 and tab.count(css(".limit-lane")) == 0
+}
+
+test "the next crossing starts as the way back, and a second click saves nothing" {
+  tab = open_with([])
+  tab.click("Add a crossing")
+  fill_crossing(tab, "2024-02-20", "", "Italy")
+  tab.click("Save and add another")
+  tab.click("Save and add another")
+  expect tab.texts(role(:alert)) == ["Enter the date on the stamp, with its full year."]
+  expect tab.value("Left") == "Italy" and tab.value("Entered") == ""
+  tab.type("Date", "2024-03-01")
+  tab.click("Save")
+  expect tab.texts(css(".stay-lane .bar")) == ["11"]
+}
+
+test "a mistake is explained, and saves nothing" {
+  tab = open_with([])
+  tab.click("Add a crossing")
+  for (date, left, entered, advice) in [
+    ("2027-03-02", "", "Italy", "That date is still to come. Plan it as a trip instead."),
+    ("0202-03-02", "", "Italy", "Enter the date on the stamp, with its full year."),
+    ("1024-03-02", "", "Italy", "Check the year: it reads 1024."),
+    ("2027-03-01", "Itly", "", "“Itly” isn’t in the list of countries."),
+    ("2027-03-01", "Italy", "Italy", "To leave a country and come back, enter two crossings."),
+    ("2027-03-01", "", "", "Enter the country that you left, the one that you entered, or both."),
+  ] {
+    fill_crossing(tab, date, left, entered)
+    tab.click("Save")
+    expect tab.texts(role(:alert)) == [advice]
+  }
+
+  tab.click("Cancel")
+  expect tab.is_disabled("Undo")
+  tab.click("Add a crossing")
+  expect tab.value("Date") == ""
+}
+
+test "a crossing can be undone and redone" {
+  tab = open_with(["2024-01-01 >IT"])
+  tab.click("Add a crossing")
+  fill_crossing(tab, "2024-01-05", "Italy", "")
+  tab.click("Save")
+  tab.press("ctrl+z")
+  expect tab.texts(css(".stay-lane .bar")) == ["?"]
+  tab.click("Redo")
+  expect tab.texts(css(".stay-lane .bar")) == ["5"]
+}
+
+test "two tabs with forms open both keep their crossings, and neither can undo the other's" {
+  first = open_with([])
+  second = open_tab("/")
+  first.click("Add a crossing")
+  second.click("Add a crossing")
+  fill_crossing(first, "2024-01-01", "", "Italy")
+  fill_crossing(second, "2024-01-05", "Italy", "")
+  first.click("Save")
+  second.click("Save")
+  expect first.texts(css(".stay-lane .bar")) == ["5"] and first.is_disabled("Undo")
+  second.click("Undo")
+  expect first.texts(css(".stay-lane .bar")) == ["?"]
+}

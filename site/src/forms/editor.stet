@@ -1,0 +1,26 @@
+// Which form is open.
+import ../state/session
+import ./crossing_draft { CrossingDraft }
+import ./crossing_form { CrossingForm }
+
+pub type Form = crossing(CrossingDraft)
+
+var open_form: Form? = none
+
+pub fn open(form: Form) { @open_form = form }
+
+pub fn close() { @open_form = none }
+
+// A save in another tab can end the example, and a form from it mustn't go into her own dossier.
+task close_with_dossier {
+  restart on session.is_example
+
+  close()
+}
+
+pub view OpenForm() {
+  match @open_form {
+    some(:crossing(draft)) => <CrossingForm initial={draft}/>
+    none => {}
+  }
+}
