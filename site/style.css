@@ -2,6 +2,7 @@
 @import "./styles/strip.css";
 @import "./styles/limits.css";
 @import "./styles/forms.css";
+@import "./styles/records.css";
 
 @palette { color: #1f4e79; gray: warm }
 

@@ -3,6 +3,8 @@ import widgets/toasts
 import widgets/tooltips
 import ./forms/editor { OpenForm }
 import ./masthead { Masthead }
+import ./records/missing_stamps { MissingStamps }
+import ./records/tables { Tables }
 import ./state/session
 import ./strip/strip { Strip }
 
@@ -26,6 +28,10 @@ view Page() {
   <main class="page" on.keydown={press_key(event)}>
     <Masthead/>
     <Strip/>
+    <div class="below">
+      <Tables key={session.is_example}/>
+      <div class="stack"><MissingStamps/></div>
+    </div>
     <OpenForm/>
     <toasts.ToastList/>
     <tooltips.Tooltips/>

@@ -1,4 +1,5 @@
 import time
+import ../rules/countries
 import ../rules/crossings { Crossing }
 import ../rules/days { Day }
 import ../rules/dossier { unsaved }
@@ -19,8 +20,8 @@ pub fn CrossingDraft.of(crossing: Crossing) -> CrossingDraft {
   CrossingDraft {
     id: crossing.id,
     date: days.to_date(crossing.day),
-    left: entries.country_text(crossing.left),
-    entered: entries.country_text(crossing.entered),
+    left: countries.name_or_blank(crossing.left),
+    entered: countries.name_or_blank(crossing.entered),
     note: crossing.note,
     is_still_there: crossing.is_still_there,
   }

@@ -17,5 +17,3 @@ pub fn country(typed: Str) -> Country? {
     else fail Mistake { advice: "“{typed.trim()}” isn’t in the list of countries." }
   found
 }
-
-pub fn country_text(code: Country?) -> Text { code.map(it => countries.name(it)) else "" }

@@ -12,6 +12,8 @@ pub fn is_known(country: Str) -> Bool { names.has(country) }
 
 pub fn name(country: Str) -> Text { names.get(country) else country }
 
+pub fn name_or_blank(country: Country?) -> Text { country.map(it => name(it)) else "" }
+
 // A flag's emoji is its code, spelled in the "regional indicator" letters.
 pub fn flag(country: Str) -> Text {
   var letters = ""

@@ -10,6 +10,7 @@ pub live crossings = in_order(session.current.crossings)
 pub live calendar = session.current.calendar(session.today)
 pub live journey = Itinerary(@crossings, session.today, session.current.base, session.current.trips)
 pub live meters = session.current.limits.map(limit => Meter(limit, @journey, @calendar))
+pub live doubtful = @journey.stays.filter(it => it.lacks_stamp())
 
 // The countries that she has been to, in the order of her first visits.
 pub live visited = Set.of(@journey.stays.map(it => it.country)).keys()

@@ -27,6 +27,12 @@ view Toolbar() {
     >
       <Icon name={icons.stamp}/>"Add a crossing"
     </button>
+    if not figures.doubtful.is_empty() {
+      <button class="ghost tone-doubt" on.click={Window.focus("missing")}>
+        <Icon name={icons.circle_question_mark}/>
+        {figures.doubtful.size.with_noun("missing stamp", "missing stamps")}
+      </button>
+    }
     <p class="muted wide-only">"Drag to pan. Pinch, or hold Ctrl and scroll, to zoom."</p>
     <div class="row zoom">
       <button class="ghost icon" aria-label="Zoom out" on.click={viewport.zoom(0.5)}>

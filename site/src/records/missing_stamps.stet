@@ -1,0 +1,67 @@
+import ../forms/crossing_draft { CrossingDraft }
+import ../forms/editor
+import ../rules/countries
+import ../rules/crossings { Crossing }
+import ../rules/stays { Stay }
+import ../rules/words
+import ../state/figures
+import ../state/session
+
+pub view MissingStamps() {
+  <section id="missing" class="panel" tabindex="-1">
+    <h2>"Missing stamps"</h2>
+    if figures.doubtful.is_empty() {
+      <p class="muted">"None. Every count is a single, exact number."</p>
+    }
+    for stay in figures.doubtful.reversed() key (stay.crossing_id, stay.evidence) {
+      <Gap stay={stay}/>
+    }
+  </section>
+}
+
+view Gap(stay: Stay) {
+  live name = countries.name(stay.country)
+  live lacking = if stay.evidence is :no_entry { "entry" } else { "exit" }
+
+  <div class="gap">
+    <div class="blank-stamp" aria-hidden="true"><b>{stay.country}</b> {@lacking}</div>
+    <div>
+      <h3>
+        if stay.evidence is :no_entry { "Left" } else { "Entered" }
+        " {@name} on {words.date(stay.sure.first)}"
+      </h3>
+      <p class="muted">
+        "There’s no {@lacking}. {when_missing(stay)} The stay counts as {words.stay_length(stay)}."
+      </p>
+      <div class="row">
+        <button class="small" on.click={add_stamp(stay)}>"Add the {@lacking}"</button>
+        if stay.evidence is :no_exit_yet {
+          <button class="small" on.click={confirm_still_there(stay)}>"I’m still there"</button>
+        }
+      </div>
+    </div>
+  </div>
+}
+
+fn when_missing(stay: Stay) -> Text {
+  (first, last) = (words.date(stay.possible.first), words.date(stay.possible.last))
+  if stay.has_no_known_start() { return "It came before your first stamp, of {last}." }
+  when = if first == last { "on {first}" } else { "between {first} and {last}" }
+  if stay.evidence is :no_exit_yet { "If you left, it was {when}." } else { "It was {when}." }
+}
+
+fn add_stamp(stay: Stay) {
+  var draft = CrossingDraft { date_hint: when_missing(stay) }
+  if stay.evidence is :no_entry {
+    draft.entered = countries.name(stay.country)
+  } else {
+    draft.left = countries.name(stay.country)
+  }
+
+  editor.open(:crossing(draft))
+}
+
+fn confirm_still_there(stay: Stay) {
+  entry = session.current.crossings.first_where(it => it.id == stay.crossing_id) else return
+  session.apply(:put_crossing(Crossing { ..entry, is_still_there: true }))
+}

@@ -1,0 +1,70 @@
+// What the tables under the strip list.
+import fields { Fields }
+import time
+import ../rules/countries { Country }
+import ../rules/crossings { Crossing }
+import ../rules/days { Span }
+import ../rules/itinerary { recorded_days }
+import ../rules/stays { Bound, Stay }
+
+pub data CrossingRow {
+  id: Int,
+  date: time.Date,
+  left: Text,
+  entered: Text,
+  note: Text,
+  warning: Text,
+}
+
+pub CrossingRow is Fields
+
+// The latest comes first. `route` leaves out the repeats, but they're listed so they can be
+// deleted.
+pub fn of_crossings(entered: [Crossing], route: [Crossing], found: [Stay]) -> List<CrossingRow> {
+  counted = Set.of(route.map(it => it.id))
+  repeats = entered.filter(it => not counted.has(it.id))
+  doubtful = found.filter(stay => stay.lacks_stamp())
+  (route + repeats).sorted_by(it => it.day).reversed().map(crossing => CrossingRow {
+    id: crossing.id,
+    date: days.to_date(crossing.day),
+    left: countries.name_or_blank(crossing.left),
+    entered: countries.name_or_blank(crossing.entered),
+    note: crossing.note,
+    warning: if counted.has(crossing.id) {
+      what_is_missing(crossing.id, doubtful)
+    } else {
+      "repeat, counted once"
+    },
+  })
+}
+
+fn what_is_missing(id: Int, doubtful: [Stay]) -> Text {
+  doubtful
+    .filter(stay => stay.crossing_id == id)
+    .map(stay => if stay.evidence is :no_entry { "no entry" } else { "no exit" })
+    .join(", ")
+}
+
+pub data YearRow { year: Text, country: Text, lowest: Int, highest: Int }
+
+pub YearRow is Fields
+
+// The days in each country, for each year from that of `record.first` up to `record.last`.
+pub fn of_years(found: [Stay], visited: [Country], record: Span) -> List<YearRow> {
+  var years = List<YearRow>()
+  for year in days.to_date(record.first).year..=days.to_date(record.last).year {
+    span = days.whole_year(year).overlap(Span { ..record, first: days.earliest })
+    for country in visited {
+      highest = days_in(found, country, span, :highest)
+      if highest == 0 { continue }
+      lowest = days_in(found, country, span, :lowest)
+      years.push(YearRow { year: "{year}", country: countries.name(country), lowest, highest })
+    }
+  }
+
+  years
+}
+
+fn days_in(found: [Stay], country: Country, span: Span, bound: Bound) -> Int {
+  recorded_days(found, [country], span, bound).count(span.first, span.last)
+}
