@@ -1,6 +1,7 @@
 .limit-lane { grid-template-rows: auto 1fr; border-top: 1px solid var(--rule); break-inside: avoid }
 .limit-lane .lane-label { grid-row: span 2; display: grid; grid-template-columns: minmax(0, 1fr); align-content: start; gap: 0; padding-block: 0.6rem; position: relative }
 .limit-lane h2 { padding-inline-end: 2rem; font-size: 1.1rem; overflow-wrap: anywhere }
+.limit-lane .edit { position: absolute; top: 0.45rem; right: 0.6rem }
 .limit-lane .track { grid-area: 2 / 2; min-height: 5rem }
 
 .reading { display: flex; align-items: baseline; gap: 0.4rem; white-space: nowrap; font-size: 0.8rem }

@@ -28,7 +28,7 @@ pub fn CrossingDraft.of(crossing: Crossing) -> CrossingDraft {
 }
 
 pub fn CrossingDraft.finish(self, today: Day) -> Crossing {
-  day = entries.day(@date, "Enter the date on the stamp, with its full year.")
+  day = entries.day(@date, "Enter the date on the stamp.")
 
   if day > today {
     fail Mistake { advice: "That date is still to come. Plan it as a trip instead." }

@@ -22,7 +22,7 @@ test "the next crossing starts as the way back, and a second click saves nothing
   fill_crossing(tab, "2024-02-20", "", "Italy")
   tab.click("Save and add another")
   tab.click("Save and add another")
-  expect tab.texts(role(:alert)) == ["Enter the date on the stamp, with its full year."]
+  expect tab.texts(role(:alert)) == ["Enter the date on the stamp."]
   expect tab.value("Left") == "Italy" and tab.value("Entered") == ""
   tab.type("Date", "2024-03-01")
   tab.click("Save")
@@ -34,7 +34,6 @@ test "a mistake is explained, and saves nothing" {
   tab.click("Add a crossing")
   for (date, left, entered, advice) in [
     ("2027-03-02", "", "Italy", "That date is still to come. Plan it as a trip instead."),
-    ("0202-03-02", "", "Italy", "Enter the date on the stamp, with its full year."),
     ("1024-03-02", "", "Italy", "Check the year: it reads 1024."),
     ("2027-03-01", "Itly", "", "“Itly” isn’t in the list of countries."),
     ("2027-03-01", "Italy", "Italy", "To leave a country and come back, enter two crossings."),
@@ -44,6 +43,11 @@ test "a mistake is explained, and saves nothing" {
     tab.click("Save")
     expect tab.texts(role(:alert)) == [advice]
   }
+
+  // The browser itself turns down a year that's half typed.
+  fill_crossing(tab, "0202-03-02", "", "Italy")
+  tab.click("Save")
+  expect tab.count(css("#crossing-date:invalid")) == 1
 
   tab.click("Cancel")
   expect tab.is_disabled("Undo")

@@ -2,8 +2,10 @@
 import ../state/session
 import ./crossing_draft { CrossingDraft }
 import ./crossing_form { CrossingForm }
+import ./limit_draft { LimitDraft }
+import ./limit_form { LimitForm }
 
-pub type Form = crossing(CrossingDraft)
+pub type Form = crossing(CrossingDraft) | limit(LimitDraft)
 
 var open_form: Form? = none
 
@@ -21,6 +23,7 @@ task close_with_dossier {
 pub view OpenForm() {
   match @open_form {
     some(:crossing(draft)) => <CrossingForm initial={draft}/>
+    some(:limit(draft)) => <LimitForm initial={draft}/>
     none => {}
   }
 }

@@ -17,3 +17,7 @@ pub fn country(typed: Str) -> Country? {
     else fail Mistake { advice: "“{typed.trim()}” isn’t in the list of countries." }
   found
 }
+
+pub fn whole_number(typed: Str, advice: Str) -> Int {
+  typed.trim().to_int() else fail Mistake { advice }
+}

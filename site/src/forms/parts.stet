@@ -1,4 +1,5 @@
 // The views that the forms share.
+import icons { Icon }
 import widgets/combobox
 import widgets/dialog
 import widgets/toasts
@@ -27,7 +28,7 @@ pub view FormDialog(
 
   // A stray click outside this kind of dialog doesn't throw away what's been typed.
   <dialog.AlertDialog class="editor" aria-label={@title} on.close={editor.close()}>
-    <form novalidate on.submit={on.save()}>
+    <form on.submit={on.save()}>
       <h2>{@title}</h2>
       if session.is_example {
         <p class="tone-doubt">"This is the example, so nothing here is kept."</p>
@@ -44,6 +45,12 @@ pub view FormDialog(
       </footer>
     </form>
   </dialog.AlertDialog>
+}
+
+pub view EditButton(what: Str, ...button) {
+  <button class="ghost icon small edit" aria-label="Edit {what}" ...>
+    <Icon name={icons.pencil}/>
+  </button>
 }
 
 pub view CountryField(label: Str, edit typed: Text) {

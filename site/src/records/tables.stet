@@ -1,8 +1,8 @@
-import icons { Icon }
 import extra/data_table
 import widgets/tabs
 import ../forms/crossing_draft { CrossingDraft }
 import ../forms/editor
+import ../forms/parts { EditButton }
 import ../rules/days { Span }
 import ../rules/words
 import ../state/figures
@@ -57,13 +57,7 @@ view CrossingTable() {
           if not row.warning.is_empty() { <span class="badge warning">{row.warning}</span> " " }
           {row.note}
         }
-        "actions" => <button
-          class="ghost icon small"
-          aria-label="Edit the crossing of {date}"
-          on.click={edit_crossing(row.id)}
-        >
-          <Icon name={icons.pencil}/>
-        </button>
+        "actions" => <EditButton what="the crossing of {date}" on.click={edit_crossing(row.id)}/>
         else => "{@table.cell_text(row, field)}"
       }
     }

@@ -1,4 +1,7 @@
 import icons { Icon }
+import ../forms/editor
+import ../forms/limit_draft { LimitDraft }
+import ../forms/parts { EditButton }
 import ../rules/days { Span }
 import ../rules/limit_words { Remark }
 import ../rules/limits { Limit }
@@ -72,6 +75,10 @@ view ResidenceRow(meter: Meter) {
 view Label(limit: Limit, count: Range, children: view()) {
   <div class="lane-label">
     <h2>{limit_words.title(limit)}</h2>
+    <EditButton
+      what={limit_words.title(limit)}
+      on.click={editor.open(:limit(LimitDraft.of(limit)))}
+    />
     <p class="reading">
       <strong>{words.number_range(count.lowest, count.highest)}</strong> children()
     </p>

@@ -1,6 +1,7 @@
 import icons { Icon }
 import ../forms/crossing_draft { CrossingDraft }
 import ../forms/editor
+import ../forms/limit_draft { LimitDraft }
 import ../rules/days
 import ../rules/words
 import ../state/figures
@@ -26,6 +27,9 @@ view Toolbar() {
       on.click={editor.open(:crossing(CrossingDraft {}))}
     >
       <Icon name={icons.stamp}/>"Add a crossing"
+    </button>
+    <button on.click={editor.open(:limit(LimitDraft {}))}>
+      <Icon name={icons.ruler}/>"Add a limit"
     </button>
     if not figures.doubtful.is_empty() {
       <button class="ghost tone-doubt" on.click={Window.focus("missing")}>

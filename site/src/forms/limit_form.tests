@@ -1,0 +1,71 @@
+import test_tabs { BrowserTab, css, role }
+import ../pages { open_with }
+
+with test_tabs
+
+fn start_limit(kind: Str, names: [Str]) -> BrowserTab {
+  tab = open_with(["2027-01-01 >IT", "2027-01-10 IT>FR", "2027-01-20 FR>IT", "2027-03-01 IT>"])
+  tab.click("Add a limit")
+  tab.click(kind)
+  for name in names {
+    tab.type("Countries", name)
+    tab.click(role(:option, name))
+  }
+
+  tab
+}
+
+test "a rolling limit counts several countries as one, and can be edited and deleted" {
+  tab = start_limit("Days present", ["Italy", "France"])
+  tab.type("Most days allowed", "90")
+  tab.type("Period’s length", "180")
+  expect tab.is_visible("At most 90 days in Italy or France in any 180 days.")
+  tab.click("Save")
+  expect tab.texts(css(".reading strong")) == ["60"]
+
+  tab.click("Edit Days in Italy or France")
+  tab.type("Period’s length", "1")
+  tab.type("Unit", "months")
+  tab.click("Save")
+  expect tab.texts(css(".reading strong")) == ["28"]
+
+  tab.click("Edit Days in Italy or France")
+  tab.click("Delete")
+  expect tab.count(css(".limit-lane")) == 0
+}
+
+test "days absent need a day to count from" {
+  tab = start_limit("Days absent", ["Italy"])
+  tab.type("Most days allowed", "8")
+  tab.type("Within", "In total")
+  tab.click("Save")
+  expect tab.texts(role(:alert)) == ["Enter the day to count from."]
+  tab.click("Use my first entry, 1 Jan 2027")
+  tab.click("Save")
+  expect tab.texts(css(".reading strong")) == ["9"] and tab.texts(css(".margin")) == ["1 over"]
+  expect tab.is_visible("It was first exceeded on 19 Jan 2027.")
+}
+
+test "residence starts again after too long an absence" {
+  tab = start_limit("Unbroken residence", ["Italy"])
+  tab.type("Most days away in a row", "8")
+  tab.type("Residence needed", "2")
+  tab.type("Unit", "years")
+  tab.type("Count from", "2027-01-01")
+  tab.click("Save")
+  expect tab.texts(css(".reading strong")) == ["41"]
+  expect tab.is_visible("It was first broken on 19 Jan 2027.")
+  expect tab.is_visible("If unbroken, it reaches 2 years on 19 Jan 2029.")
+}
+
+test "a first day that's half typed isn't taken for a blank" {
+  tab = start_limit("Days present", ["Italy"])
+  tab.type("Most days allowed", "90")
+  tab.type("Period’s length", "180")
+  tab.type("Count from", "0027-02-01")
+  tab.click("Save")
+  expect tab.count(css(".limit-lane")) == 0
+  tab.type("Count from", "2027-02-01")
+  tab.click("Save")
+  expect tab.texts(css(".reading strong")) == ["29"]
+}
