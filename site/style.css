@@ -1,5 +1,6 @@
 @import "stet/look";
 @import "./styles/strip.css";
+@import "./styles/trips.css";
 @import "./styles/limits.css";
 @import "./styles/forms.css";
 @import "./styles/records.css";

@@ -5,6 +5,7 @@ import ./forms/editor { OpenForm }
 import ./masthead { Masthead }
 import ./records/missing_stamps { MissingStamps }
 import ./records/tables { Tables }
+import ./state/dragging
 import ./state/session
 import ./strip/strip { Strip }
 
@@ -19,6 +20,7 @@ view Page() {
   var listener = shortcuts.Listener()
 
   fn press_key(event: KeyEvent) {
+    if event.key == "Escape" { dragging.cancel() }
     match @listener.press(event, commands) else return {
       :undo => session.step_back()
       :redo => session.step_forward()

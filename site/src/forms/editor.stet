@@ -1,11 +1,13 @@
 // Which form is open.
+import ../rules/plan { Trip }
 import ../state/session
 import ./crossing_draft { CrossingDraft }
 import ./crossing_form { CrossingForm }
 import ./limit_draft { LimitDraft }
 import ./limit_form { LimitForm }
+import ./trip_form { TripForm }
 
-pub type Form = crossing(CrossingDraft) | limit(LimitDraft)
+pub type Form = crossing(CrossingDraft) | limit(LimitDraft) | trip(Trip?)
 
 var open_form: Form? = none
 
@@ -24,6 +26,7 @@ pub view OpenForm() {
   match @open_form {
     some(:crossing(draft)) => <CrossingForm initial={draft}/>
     some(:limit(draft)) => <LimitForm initial={draft}/>
+    some(:trip(trip)) => <TripForm key={trip?.id} initial={trip}/>
     none => {}
   }
 }

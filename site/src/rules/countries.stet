@@ -8,6 +8,8 @@ const listing: [u8] = embed "countries.txt"
 // Each line of the listing has a code, a space and a name, in the order of the names.
 const names = Map.of(listing.utf8_lossy().lines(), line => (Text(line[..2]), Text(line[3..])))
 
+pub fn all() -> List<Country> { names.keys() }
+
 pub fn is_known(country: Str) -> Bool { names.has(country) }
 
 pub fn name(country: Str) -> Text { names.get(country) else country }

@@ -96,7 +96,7 @@ pub fn remarks(limit: Limit, it: Standing) -> List<Remark> {
   [so_far, about(ahead, "Your plans would {verb} it", "Your plans may {verb} it")]
 }
 
-fn about(excess: Excess, if_certain: Str, if_possible: Str) -> Remark {
+pub fn about(excess: Excess, if_certain: Str, if_possible: Str) -> Remark {
   earliest = words.date(excess.possible)
   match excess.certain {
     some(day) if day == excess.possible => Remark {

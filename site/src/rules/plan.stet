@@ -46,3 +46,36 @@ fn Plan.is_away_all_day(self, day: Int) -> Bool {
   @trips.any(trip => trip.first < day <= trip.last)
     and @trips.any(trip => trip.first <= day < trip.last)
 }
+
+// The runs of days from today up to `last` that the plan may have her in a country.
+pub fn Plan.spans_in(self, country: Country, last: Int) -> List<Span> {
+  var spans = List<Span>()
+  for day in @today..=last {
+    if not @is_in([country], day, :highest) { continue }
+    if spans.last()?.last == day - 1 {
+      spans[spans.size - 1].last = day
+    } else {
+      spans.push(Span { first: day, last: day })
+    }
+  }
+
+  spans
+}
+
+// What a drag has hold of.
+pub type Grip = whole | start | end
+
+// Moves the trip, or one end of it, by as many of these days as keeps it inside `room`.
+pub fn Trip.shifted(self, grip: Grip, shift: Int, room: Span) -> Trip {
+  claim result.id == @id and result.country == @country
+  claim if grip is :whole { result.last - result.first == @last - @first }
+  claim if room.has(@first) and room.has(@last) { room.has(result.first) and room.has(result.last) }
+
+  // A trip that has already begun may stay where it is.
+  (earliest, latest) = (min(room.first, @first), max(room.last, @last))
+  match grip {
+    :whole => @starting(@first + shift.clamp(earliest - @first, latest - @last))
+    :start => Trip { ..self, first: (@first + shift).clamp(earliest, @last) }
+    :end => Trip { ..self, last: (@last + shift).clamp(@first, latest) }
+  }
+}

@@ -2,18 +2,25 @@
 import ../rules/itinerary { Itinerary }
 import ../rules/meter { Meter }
 import ../rules/route { in_order }
+import ./dragging
 import ./session
 
 const ink_count = 8
 
 pub live crossings = in_order(session.current.crossings)
 pub live calendar = session.current.calendar(session.today)
-pub live journey = Itinerary(@crossings, session.today, session.current.base, session.current.trips)
+pub live journey = Itinerary(@crossings, session.today, session.current.base, dragging.trips)
 pub live meters = session.current.limits.map(limit => Meter(limit, @journey, @calendar))
 pub live doubtful = @journey.stays.filter(it => it.lacks_stamp())
 
 // The countries that she has been to, in the order of her first visits.
 pub live visited = Set.of(@journey.stays.map(it => it.country)).keys()
+
+pub fn meters_without(trip_id: Int) -> List<Meter> {
+  others = session.current.trips.filter(it => it.id != trip_id)
+  without = Itinerary(@crossings, session.today, session.current.base, others)
+  session.current.limits.map(limit => Meter(limit, without, @calendar))
+}
 
 // Which of the style sheet's colors a country is drawn in.
 pub fn ink(country: Str) -> Int {

@@ -6,9 +6,11 @@ import ../rules/days
 import ../rules/words
 import ../state/figures
 import ../state/session
+import ./base_row { BaseRow }
 import ./limit_rows { LimitRows }
 import ./stay_rows { StayRows }
 import ./track { Track }
+import ./trip_rows { TripRows }
 import ./viewport
 
 pub view Strip() {
@@ -16,6 +18,8 @@ pub view Strip() {
     <Toolbar/>
     <Axis/>
     <StayRows/>
+    <BaseRow/>
+    <TripRows/>
     <LimitRows/>
   </section>
 }
@@ -31,6 +35,7 @@ view Toolbar() {
     <button on.click={editor.open(:limit(LimitDraft {}))}>
       <Icon name={icons.ruler}/>"Add a limit"
     </button>
+    <button on.click={editor.open(:trip(none))}><Icon name={icons.plane}/>"Plan a trip"</button>
     if not figures.doubtful.is_empty() {
       <button class="ghost tone-doubt" on.click={Window.focus("missing")}>
         <Icon name={icons.circle_question_mark}/>

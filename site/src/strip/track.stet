@@ -1,6 +1,7 @@
 // The part of a row that runs along the calendar. Every row's track shows the same days.
 import extra/gestures
 import ../rules/days { Span }
+import ../state/dragging
 import ../state/figures
 import ../state/session
 import ./viewport
@@ -8,10 +9,16 @@ import ./viewport
 pub view Track(children: view(), ...div) {
   <div
     class="track"
-    on.pointerdown={if event.button == 0 { viewport.press(event) }}
-    on.pointermove={viewport.move(event)}
-    on.pointerup={viewport.lift(event)}
-    on.pointercancel={viewport.cancel(event)}
+    on.pointerdown={if event.button == 0 and not dragging.is_holding { viewport.press(event) }}
+    on.pointermove={move_pointer(event)}
+    on.pointerup={
+      dragging.let_go(event)
+      viewport.lift(event)
+    }
+    on.pointercancel={
+      dragging.cancel()
+      viewport.cancel(event)
+    }
     on.pointerleave={viewport.stop_hovering()}
     on.wheel={turn_wheel(event)}
     ...
@@ -27,6 +34,14 @@ pub view Track(children: view(), ...div) {
     children()
     <div class="cursor" style.left="{viewport.shown.middle(viewport.day)}%"></div>
   </div>
+}
+
+fn move_pointer(event: PointerEvent) {
+  if dragging.is_holding {
+    dragging.move(event, viewport.shown.length)
+  } else {
+    viewport.move(event)
+  }
 }
 
 // A plain turn of the wheel is left to scroll the page.

@@ -1,6 +1,7 @@
 // What part of the calendar is in view, and which day the counts are shown for.
 import extra/gestures
 import ../rules/days { Span }
+import ../state/dragging
 import ../state/figures
 import ../state/session
 import ./frame { Frame }
@@ -22,7 +23,10 @@ pub live shown = (@chosen_frame else Frame.showing(@overview)).inside(figures.ca
 pub live ticks = @shown.ticks()
 
 pub live pinned_day = in_calendar(@chosen_day else session.today)
-pub live day = in_calendar(@hovered_day else @pinned_day)
+
+// While a trip is dragged, the counts are those of its last day.
+pub live day =
+  in_calendar(dragging.dragged.map(it => Int(it.last)) else @hovered_day else @pinned_day)
 
 task start_over_with_dossier {
   restart on session.is_example

@@ -1,0 +1,46 @@
+// What the page tells her about one trip. The meters measure the itinerary without it.
+import ./days { Span }
+import ./fitting { first_excess }
+import ./limit_words { Remark }
+import ./limits { Limit }
+import ./meter { Meter }
+import ./plan { Trip }
+import ./standing { Excess }
+
+pub data Objection { limit: Limit, excess: Excess }
+
+// The limits that the trip may exceed, with the soonest first.
+pub fn objections(meters: [Meter], trip: Trip) -> List<Objection> {
+  var found = List<Objection>()
+  for meter in meters {
+    possible = first_excess(meter, trip, :highest) else continue
+    excess = Excess { possible, certain: first_excess(meter, trip, :lowest) }
+    found.push(Objection { limit: meter.limit, excess })
+  }
+
+  found.sorted_by(it => it.excess.possible)
+}
+
+// The earliest start that fits, with the whole trip inside `future`.
+pub fn earliest_start(meters: [Meter], trip: Trip, future: Span) -> Int? {
+  fitting.earliest_start(meters, trip, Span {
+    ..future,
+    last: future.last - (trip.last - trip.first),
+  })
+}
+
+pub fn remarks(found: [Objection], has_limits: Bool) -> List<Remark> {
+  if not has_limits {
+    return [Remark { tone: :doubt, text: "There’s no limit to check it against yet." }]
+  }
+
+  if found.is_empty() {
+    return [Remark { tone: :fine, text: "This trip fits your limits." }]
+  }
+
+  found.map(it => {
+    verb = if it.limit.rule is :residence(_) { "break" } else { "exceed" }
+    deed = "{verb} “{limit_words.title(it.limit)}”"
+    limit_words.about(it.excess, "It would {deed}", "It may {deed}")
+  })
+}

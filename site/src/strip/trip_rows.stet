@@ -1,0 +1,144 @@
+import ../forms/editor
+import ../forms/parts { EditButton }
+import ../rules/countries
+import ../rules/limit_words { Remark }
+import ../rules/meter { Meter }
+import ../rules/plan { Grip, Trip }
+import ../rules/verdict { Objection }
+import ../rules/words
+import ../state/dragging
+import ../state/figures
+import ../state/session
+import ./limit_rows { RemarkLine }
+import ./stay_rows { CountryName }
+import ./track { Block, Track }
+import ./viewport
+
+var chosen_id: Int? = none
+
+// The trip whose verdict is shown, which is the newest unless she has chosen another.
+live selected_id = (session.current.trips.first_where(it => it.id == @chosen_id)
+  else session.current.trips.last())?.id
+
+pub fn select(id: Int) { @chosen_id = id }
+
+pub view TripRows() {
+  for trip in dragging.trips {
+    <TripRow trip={trip} is_selected={trip.id == @selected_id}/>
+  }
+}
+
+view TripRow(trip: Trip, is_selected: Bool) {
+  // These meters don't depend on the trip's dates, so they last through a drag.
+  live id = trip.id
+  live meters = if is_selected { figures.meters_without(@id) } else { [] }
+  live objections = verdict.objections(@meters, trip)
+
+  <div class="lane trip-lane ink-{figures.ink(trip.country)}" class.selected={is_selected}>
+    <div class="lane-label">
+      <button class="plain" aria-pressed={is_selected} on.click={select(trip.id)}>
+        "Trip to " <CountryName country={trip.country}/>
+        <small class="muted trip-dates">
+          "{words.dates(trip.span())} · {words.day_count(trip.span().size())}"
+        </small>
+      </button>
+      <EditButton
+        what="the trip to {countries.name(trip.country)}"
+        on.click={editor.open(:trip(trip))}
+      />
+    </div>
+    <Track>
+      <TripBar trip={trip}/>
+      if @objections.first() is some(first) {
+        <div
+          class="first-excess"
+          style.left="{viewport.shown.middle(first.excess.possible)}%"
+        ></div>
+      }
+    </Track>
+    <div class="verdict" role="status">
+      if is_selected {
+        <Verdict trip={trip} meters={@meters} objections={@objections}/>
+      } else {
+        <button class="link" on.click={select(trip.id)}>"Check this trip"</button>
+      }
+    </div>
+  </div>
+}
+
+view TripBar(trip: Trip) {
+  fn grab(grip: Grip, event: PointerEvent) {
+    select(trip.id)
+    dragging.grab(trip, grip, event)
+  }
+
+  <Block
+    class="trip"
+    span={trip.span()}
+    role="slider"
+    tabindex="0"
+    aria-label="Dates of the trip to {countries.name(trip.country)}"
+    aria-valuemin={dragging.future.first}
+    aria-valuemax={dragging.future.last}
+    aria-valuenow={trip.first}
+    aria-valuetext={words.dates(trip.span())}
+    on.focus={select(trip.id)}
+    on.pointerdown={grab(:whole, event)}
+    on.keydown={press_key(trip, event)}
+  >
+    <div class="grip grip-start" on.pointerdown={grab(:start, event)}></div>
+    <div class="grip grip-end" on.pointerdown={grab(:end, event)}></div>
+  </Block>
+}
+
+fn press_key(trip: Trip, event: KeyEvent) {
+  if event.ctrl or event.meta or event.alt { return }
+  step = if event.shift { 7 } else { 1 }
+  (grip, shift) = match event.key {
+    "ArrowLeft" => (Grip.whole, -step)
+    "ArrowRight" => (Grip.whole, step)
+    "ArrowDown" => (Grip.end, -step)
+    "ArrowUp" => (Grip.end, step)
+    else => return
+  }
+
+  event.prevent_default()
+  put(trip.shifted(grip, shift, dragging.future))
+}
+
+fn put(trip: Trip) {
+  session.apply(:put_trip(trip))
+  viewport.bring_into_view(trip.span())
+}
+
+view Verdict(trip: Trip, meters: [Meter], objections: [Objection]) {
+  // The search depends only on where the trip goes and how long it is, so moving it costs nothing.
+  live from_today = trip.starting(session.today)
+  live earliest = verdict.earliest_start(meters, @from_today, dragging.future)
+
+  if trip.first < session.today {
+    <RemarkLine
+      remark={Remark {
+        tone: :doubt,
+        text: "Its days before today don’t count until you enter its crossings.",
+      }}
+    />
+  }
+  if trip.last >= session.today {
+    for at, remark in verdict.remarks(objections, not meters.is_empty()) key at {
+      <RemarkLine remark={remark}/>
+    }
+  }
+  if not meters.is_empty() {
+    <p class="earliest">
+      if @earliest is some(day) {
+        <span>"Earliest start that fits: " <strong>{words.date(day)}</strong></span>
+        <button class="small" disabled={day == trip.first} on.click={put(trip.starting(day))}>
+          "Move it there"
+        </button>
+      } else {
+        <span>"No start fits in the next five years."</span>
+      }
+    </p>
+  }
+}

@@ -1,0 +1,114 @@
+import test_tabs { BrowserTab, css, open_tab, role }
+import ../pages { open_with }
+import ../rules/helpers { on, on_italy, rolling }
+
+with test_tabs
+
+const bar = "Dates of the trip to Italy"
+
+// She has used 59 of her 90 days, and plans 40 more.
+fn visitor() -> BrowserTab {
+  trip = Trip { id: 0, country: "IT", first: on("2027-04-01"), last: on("2027-05-10") }
+  open_with(
+    ["2027-01-01 >IT", "2027-02-28 IT>"],
+    [on_italy(:present(rolling(180, :days)), 90)],
+    [trip],
+  )
+}
+
+fn dates(tab: BrowserTab) -> Text { tab.texts(css(".trip-dates")).join("; ") }
+
+// Presses on the middle of something, and moves by this many days without letting go.
+fn pull(tab: BrowserTab, target: Str, by_days: F64) {
+  track = css(".trip-lane .track")
+  (lane, held) = (tab.bounding_box(track), tab.bounding_box(target))
+  (x, y) = (held.x + held.width / 2.0 - lane.x, lane.height / 2.0)
+  tab.point_at(track, x, y)
+  tab.pointer_down()
+
+  // The strip shows a year on each side of today.
+  tab.point_at(track, x + by_days * lane.width / 731.0, y)
+}
+
+test "a trip shows its first day over, and can be moved to the earliest start that fits" {
+  tab = visitor()
+  expect tab.texts(css(".verdict .remark")) == ["It would exceed “Days in Italy” on 2 May 2027."]
+
+  // Its last window may hold only 50 of the old days, so it's 10 January to 8 July.
+  expect tab.texts(css(".earliest strong")) == ["30 May 2027"]
+  tab.click("Move it there")
+  expect dates(tab) == "30 May 2027 – 8 Jul 2027 · 40 days"
+  expect tab.texts(css(".verdict .remark")) == ["This trip fits your limits."]
+  tab.press_in(bar, "left")
+  expect tab.texts(css(".verdict .remark")) == ["It would exceed “Days in Italy” on 29 Jun 2027."]
+}
+
+test "the verdict follows a drag, which is saved as one step when it's let go" {
+  tab = visitor()
+  pull(tab, bar, 10.0)
+  expect tab.texts(css(".verdict .remark")) == ["It would exceed “Days in Italy” on 12 May 2027."]
+  expect tab.is_visible("Your plans would exceed it on 12 May 2027.") and tab.is_disabled("Undo")
+  expect tab.texts(css(".earliest strong")) == ["30 May 2027"]
+  tab.pointer_up()
+  expect dates(tab) == "11 Apr 2027 – 20 May 2027 · 40 days"
+  tab.click("Undo")
+  expect dates(tab) == "1 Apr 2027 – 10 May 2027 · 40 days" and tab.is_disabled("Undo")
+}
+
+test "a drag stops at today, and Escape gives it up" {
+  tab = visitor()
+  pull(tab, bar, -100.0)
+  expect dates(tab) == "1 Mar 2027 – 9 Apr 2027 · 40 days"
+  tab.press("escape")
+  tab.pointer_up()
+  expect dates(tab) == "1 Apr 2027 – 10 May 2027 · 40 days" and tab.is_disabled("Undo")
+}
+
+test "dragging an end changes the length, until no start fits" {
+  tab = visitor()
+  pull(tab, css(".grip-end"), 51.0)
+  tab.pointer_up()
+  expect dates(tab) == "1 Apr 2027 – 30 Jun 2027 · 91 days"
+  expect tab.is_visible("No start fits in the next five years.")
+  pull(tab, css(".grip-start"), 200.0)
+  tab.pointer_up()
+  expect dates(tab) == "30 Jun 2027 · 1 day"
+}
+
+test "a trip that another tab deletes during a drag stays deleted" {
+  tab = visitor()
+  other = open_tab("/")
+  pull(tab, bar, 10.0)
+  other.click("Edit the trip to Italy")
+  other.click("Delete")
+  tab.pointer_up()
+  expect dates(tab) == "" and dates(other) == ""
+}
+
+test "a new trip is checked along with those that are already planned" {
+  tab = visitor()
+  tab.click("Plan a trip")
+  tab.type("Going to", "Italy")
+  tab.type("First day", "2027-03-10")
+  tab.type("Last day", "2027-03-09")
+  tab.click("Save")
+  expect tab.texts(role(:alert)) == ["The last day can’t be before the first."]
+  tab.type("Last day", "2027-03-14")
+  tab.click("Save")
+  expect tab.texts(css(".selected .trip-dates")) == ["10 Mar 2027 – 14 Mar 2027 · 5 days"]
+  expect tab.texts(css(".verdict .remark")) == ["It would exceed “Days in Italy” on 27 Apr 2027."]
+}
+
+test "the days between trips are spent where she says" {
+  tab = visitor()
+  tab.type("Between trips", "Italy")
+  expect tab.is_visible("Your plans would exceed it on 2 Apr 2027.")
+}
+
+test "a trip whose dates have passed counts for nothing, and says so" {
+  trip = Trip { id: 0, country: "IT", first: on("2027-02-01"), last: on("2027-02-20") }
+  tab = open_with([], [on_italy(:present(:calendar_year), 5)], [trip])
+  expect tab.texts(css(".reading strong")) == ["0"]
+  expect tab.texts(css(".verdict .remark"))
+    == ["Its days before today don’t count until you enter its crossings."]
+}
