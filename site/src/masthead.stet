@@ -1,4 +1,5 @@
 import icons { Icon }
+import ./records/file_menu { FileMenu }
 import ./state/session
 
 pub view Masthead() {
@@ -31,6 +32,7 @@ pub view Masthead() {
       >
         <Icon name={icons.redo_2}/>
       </button>
+      <FileMenu/>
     </div>
   </header>
   if session.is_unreadable {

@@ -69,6 +69,10 @@ fn put<T>(edit items: List<T>, take item: T, is_replaced: fn(T) -> Bool) {
   if items.find_where(is_replaced) is some(at) { items[at] = item } else { items.push(item) }
 }
 
+pub fn Dossier.is_empty(self) -> Bool {
+  @crossings.is_empty() and @limits.is_empty() and @trips.is_empty()
+}
+
 // After a flight to the west, the latest stamp can be a day ahead of the device's clock.
 pub fn Dossier.today(self, by_the_clock: Day) -> Day {
   max(by_the_clock, @crossings.map(it => it.day).max() else by_the_clock)

@@ -1,0 +1,56 @@
+import test_tabs { BrowserTab, css, open_tab }
+import ../pages { open_with }
+import ../rules/helpers { on_italy }
+
+with test_tabs
+
+fn exported(tab: BrowserTab, item: Str) -> Text {
+  tab.click("Export")
+  tab.click(item)
+  (tab.downloads().last() else panic("nothing was downloaded")).text()
+}
+
+fn open_file(tab: BrowserTab, text: Str) {
+  tab.add_file("backup.json", "application/json", text.bytes)
+  tab.type(css("input[type=file]"), "backup.json")
+}
+
+test "a backup carries the record to another browser" {
+  tab = open_with(["2027-01-01 >IT", "2027-01-10 IT>"], [on_italy(:present(:calendar_year), 90)])
+  phone = open_tab("/", browser: "phone")
+  open_file(phone, exported(tab, "Download a backup"))
+  phone.reload()
+  expect phone.texts(css(".reading strong")) == ["10"]
+}
+
+test "a backup only replaces her record if she agrees" {
+  tab = open_with(["2027-01-01 >IT", "2027-01-10 IT>"])
+  open_file(tab, `{"days_here_and_away":{}}`)
+  tab.click("Cancel")
+  expect tab.count(css(".bar")) == 1
+  open_file(tab, `{"days_here_and_away":{}}`)
+  tab.click("Replace")
+  expect tab.count(css(".bar")) == 0
+  tab.click("Undo")
+  expect tab.count(css(".bar")) == 1
+}
+
+test "a file that isn't a sound backup changes nothing" {
+  tab = open_with(["2027-01-01 >IT", "2027-01-10 IT>"])
+  backup = exported(tab, "Download a backup")
+  open_file(
+    tab,
+    each("\{}", backup[..40], backup.replace("IT", "??"), backup.replace(`"id":2`, `"id":1`)),
+  )
+  expect tab.is_visible("That isn’t a backup from this page, or it’s damaged.")
+  expect tab.texts(css(".bar")) == ["10"]
+}
+
+test "the spreadsheet leaves a missing stamp's date blank" {
+  tab = open_with(["2027-01-01 AR>IT", "2027-01-10 IT>FR"])
+  expect exported(tab, "Download the stays as CSV").lines()[1..] == [
+    "Argentina,,2027-01-01,1,,No entry stamp",
+    "Italy,2027-01-01,2027-01-10,10,10,",
+    "France,2027-01-10,,1,51,No exit stamp",
+  ]
+}
