@@ -4,6 +4,7 @@
 @import "./styles/limits.css";
 @import "./styles/forms.css";
 @import "./styles/records.css";
+@import "./styles/phone-and-paper.css";
 
 @palette { color: #1f4e79; gray: warm }
 
@@ -33,7 +34,7 @@
 
 html, body { background: var(--paper) }
 
-p { margin-block: 0 }
+h1, p { margin-block: 0 }
 
 .page { display: grid; grid-template-columns: minmax(0, 1fr); gap: 1rem; max-width: 100rem; margin-inline: auto; padding: 1rem clamp(0.5rem, 2vw, 2rem) 3rem }
 

@@ -3,6 +3,7 @@ import widgets/shortcuts { Command }
 import widgets/toasts
 import widgets/tooltips
 import ./forms/editor { OpenForm }
+import ./guide { Guide }
 import ./masthead { Masthead }
 import ./records/missing_stamps { MissingStamps }
 import ./records/tables { Tables }
@@ -32,8 +33,9 @@ view Page() {
     <Masthead/>
     <Strip/>
     <div class="below">
+      <MissingStamps/>
       <Tables key={session.is_example}/>
-      <div class="stack"><MissingStamps/></div>
+      <Guide/>
     </div>
     <OpenForm/>
     <dialog.ConfirmDialog/>

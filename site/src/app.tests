@@ -67,3 +67,21 @@ test "each limit's count follows the chosen day" {
   expect tab.texts(css(".reading strong")) == ["88–122", "31", "895"]
   expect tab.texts(css(".margin")) == ["may be over", "59 to spare"]
 }
+
+test "an empty record says how to begin, and a change to the example never reaches it" {
+  tab = open_tab("/")
+  tab.click("Move it there")
+  tab.click("Go to my own record")
+  expect tab.is_visible("Add your first crossing") and tab.is_visible("Add your first limit")
+  expect tab.is_disabled("Undo") and tab.stored(:unsent, "dossier") is none
+  tab.click("See the example")
+  expect tab.count(css(".limit-lane")) == 3
+}
+
+test "the page fits a phone" {
+  tab = open_tab("/")
+  tab.resize(360, 740)
+  expect not tab.overflows_horizontally(css("html"))
+  tab.click("Edit Residence")
+  expect not tab.overflows_horizontally(css("dialog"))
+}

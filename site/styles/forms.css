@@ -1,4 +1,5 @@
 .editor { width: 33rem }
+.editor form { grid-template-columns: minmax(0, 1fr); gap: 0.85rem }
 .editor footer { flex-wrap: wrap }
 .editor .delete { margin-inline-end: auto; color: var(--over) }
 

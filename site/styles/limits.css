@@ -13,7 +13,7 @@
 .remark { display: flex; align-items: start; gap: 0.35em }
 .remark svg { flex: none; width: 1.1em; height: 1lh }
 /* Its words change as the pointer moves, so whether it wraps mustn't depend on them. */
-.aside { flex: 1 0 14rem; text-align: end }
+.aside { flex: 1 0 13.25rem; text-align: end }
 
 .window { background: color-mix(in srgb, var(--primary-text) 9%, transparent); border-left: 1px solid color-mix(in srgb, var(--primary-text) 40%, transparent) }
 

@@ -27,6 +27,12 @@
 .doubtful { background: repeating-linear-gradient(135deg, color-mix(in srgb, var(--ink) 40%, transparent) 0 2px, transparent 2px 5px); outline: 1px dashed var(--ink); outline-offset: -1px; color: var(--foreground) }
 .lone-stamp { inset-block: 0.1rem; min-width: 3px; border-radius: 2px; background: var(--doubt); pointer-events: none }
 
+.invitation { display: flex; flex-wrap: wrap; align-items: center; gap: 1rem 1.5rem; padding: 2rem clamp(1rem, 4vw, 3rem); border-top: 1px solid var(--rule) }
+.axis + .invitation { border-top: 0 }
+.invitation > svg { width: 3.5rem; height: 3.5rem; padding: 0.8rem; rotate: -6deg; border: 2px dashed; border-radius: 0.75rem; color: var(--primary-text) }
+.invitation > div { flex: 1 1 14rem }
+.invitation h2 { font-family: var(--font-heading); font-size: 1.35rem }
+
 @container (width < 1.2rem) {
   .bar:not(.doubtful) > span { color: transparent }
 }

@@ -31,7 +31,8 @@ view Gap(stay: Stay) {
         " {@name} on {words.date(stay.sure.first)}"
       </h3>
       <p class="muted">
-        "There’s no {@lacking}. {when_missing(stay)} The stay counts as {words.stay_length(stay)}."
+        "There’s no {@lacking}. {when_missing(stay)} The stay counts as "
+        <strong>{words.stay_length(stay)}</strong>"."
       </p>
       <div class="row">
         <button class="small" on.click={add_stamp(stay)}>"Add the {@lacking}"</button>

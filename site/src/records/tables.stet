@@ -17,7 +17,7 @@ table Listing | title: Str {
 pub view Tables() {
   var listing = Listing.crossings
 
-  <section class="panel" aria-label="Records">
+  <section class="panel tables" aria-label="Records">
     <tabs.Tabs
       id="records"
       aria-label="Tables"

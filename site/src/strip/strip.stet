@@ -2,6 +2,7 @@ import icons { Icon }
 import ../forms/crossing_draft { CrossingDraft }
 import ../forms/editor
 import ../forms/limit_draft { LimitDraft }
+import ../guide { NoCrossings, NoLimits }
 import ../rules/days
 import ../rules/words
 import ../state/figures
@@ -17,10 +18,10 @@ pub view Strip() {
   <section class="strip" aria-label="Timeline">
     <Toolbar/>
     <Axis/>
-    <StayRows/>
-    <BaseRow/>
+    if session.current.crossings.is_empty() { <NoCrossings/> } else { <StayRows/> }
+    if not session.current.is_empty() { <BaseRow/> }
     <TripRows/>
-    <LimitRows/>
+    if session.current.limits.is_empty() { <NoLimits/> } else { <LimitRows/> }
   </section>
 }
 

@@ -1,0 +1,30 @@
+/* On a narrow screen, each lane's label goes above its track, which then has the whole width. */
+@media screen and (width < 48rem) {
+  .example-note { order: 1; flex: 1 1 100% }
+  .toolbar { gap: 0.35rem; padding-inline: 0.5rem }
+  .toolbar > button { padding-inline: 0.5rem; font-size: 0.8rem }
+  .toolbar .zoom { margin-inline-start: auto }
+
+  .lane { display: flex; flex-direction: column }
+  .lane-label { padding: 0.3rem 0.6rem 0; border: 0 }
+  .stay-lane .lane-label { font-size: 0.8rem }
+  .axis { position: static }
+  .tick { font-size: 0.62rem; padding-left: 0.1rem }
+  .trip-lane .track { min-height: 2.6rem }
+  .trip-lane.selected .lane-label { box-shadow: none }
+  .verdict { gap: 0.3rem; padding-block: 0.5rem }
+  .earliest { flex: 1 1 100%; justify-content: space-between }
+  .editor .segmented button { min-width: 0; height: auto; padding-inline: 0.25rem; white-space: normal }
+  .aside { flex-basis: 100%; text-align: start }
+}
+
+@media print {
+  :root { --paper: white; --sheet: white }
+  .page { display: block; padding: 0 }
+  .toolbar, .tools, .edit, .trip::before, .page button:not(.plain, th *, [role="tab"]) { display: none }
+  .strip { --label-width: 17rem; margin-top: 1rem }
+  .axis { position: static }
+  .below { display: block }
+  .panel { display: block; margin-top: 1rem }
+  .gap, .guide { break-inside: avoid }
+}
