@@ -59,7 +59,8 @@ pub view CrossingForm(initial: CrossingDraft) {
       <CountryField label="Entered" typed={edit @draft.entered}/>
     </div>
     <small class="muted">
-      "Leave one blank if you have only one stamp. An overnight journey is two crossings: the exit on one day and the entry on the next."
+      "Leave one blank if you have only one stamp. An overnight journey is two crossings: an exit "
+      "and an entry. If a day has several, enter them in the order that they happened."
     </small>
     if @is_latest and not @draft.entered.is_blank() {
       <label>

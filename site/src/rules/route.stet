@@ -8,16 +8,14 @@ import ./crossings { Crossing }
 const most_to_reorder = 6
 
 // One way to read a day's crossings, after the reading of the day before whose index is `follows`.
-// It counts the stamps that are missing and the records that are repeats, up to the end of its day.
-type Reading {
-  crossings: List<Crossing> = [],
-  missing: Int = 0,
-  repeats: Int = 0,
-  follows: Int = 0,
-}
+// It counts the stamps that are missing up to the end of its day.
+type Reading { crossings: List<Crossing> = [], missing: Int = 0, follows: Int = 0 }
 
-// A record is only taken for a repeat if that explains the stamps better.
-fn Reading.cost(self) -> (Int, Int) { (@missing, @repeats) }
+// At the end of the record, an entry lacks its exit too, unless she's still there.
+fn Reading.missing_if_last(self) -> Int {
+  latest = @crossings.last() else return 0
+  @missing + Int(latest.entered is not none and not latest.is_still_there)
+}
 
 fn Reading.ends_in(self) -> Country? { @crossings.last()?.entered }
 
@@ -26,7 +24,7 @@ pub fn in_order(crossings: [Crossing]) -> List<Crossing> {
   for same_day in by_day(crossings) { days.push(best_readings(same_day, days[days.size - 1])) }
 
   var chosen: read Reading =
-    days[days.size - 1].min_by(it => it.cost()) else panic("every day has a reading")
+    days[days.size - 1].min_by(it => it.missing_if_last()) else panic("every day has a reading")
   var backward = List<Crossing>()
   for earlier in reverse days[..days.size - 1] {
     backward.append(chosen.crossings.reversed())
@@ -49,13 +47,11 @@ fn by_day(crossings: [Crossing]) -> List<List<Crossing>> {
 // place.
 fn best_readings(same_day: [Crossing], day_before: [Reading]) -> List<Reading> {
   var best = Map<Country?, Reading>()
-  for order in orders_of(same_day) {
-    crossings = without_repeats(order)
+  for crossings in orders_of(without_repeats(same_day)) {
     for follows, before in day_before {
       missing = before.missing + count_missing(before.ends_in(), crossings)
-      repeats = before.repeats + order.size - crossings.size
-      reading = Reading { crossings, missing, repeats, follows }
-      if best.get(reading.ends_in()) is some(rival) and rival.cost() <= reading.cost() { continue }
+      reading = Reading { crossings, missing, follows }
+      if best.get(reading.ends_in()) is some(rival) and rival.missing <= missing { continue }
       best[reading.ends_in()] = reading
     }
   }
@@ -75,15 +71,22 @@ fn orders_of(crossings: [Crossing]) -> List<List<Crossing>> {
   orders
 }
 
-// Two records of one crossing, as from a stamp and a boarding pass, count as one.
-fn without_repeats(order: [Crossing]) -> List<Crossing> {
+// Two records of one crossing, as from a stamp and a boarding pass, count as one. The fuller one is
+// kept, or else the first. But if she crossed back that day, she may really have crossed twice.
+fn without_repeats(same_day: [Crossing]) -> List<Crossing> {
   var kept = List<Crossing>()
-  for crossing in order {
-    if kept.last() is some(previous) and crossing.repeats(previous) { continue }
-    kept.push(crossing)
+  for at, crossing in same_day {
+    is_repeat = same_day[..at].any(other => crossing.repeats(other))
+      or same_day[at + 1..].any(other => crossing.repeats(other) and not other.repeats(crossing))
+    if not is_repeat or is_crossed_back(crossing, same_day) { kept.push(crossing) }
   }
 
   kept
+}
+
+fn is_crossed_back(crossing: Crossing, same_day: [Crossing]) -> Bool {
+  (crossing.entered is none or same_day.any(other => other.left == crossing.entered))
+    and (crossing.left is none or same_day.any(other => other.entered == crossing.left))
 }
 
 fn count_missing(starts_in: Country?, crossings: [Crossing]) -> Int {

@@ -1,5 +1,6 @@
 import random
 import ./helpers { stamps }
+import ./stays
 
 fn order_of(lines: [Str]) -> List<Int> { in_order(stamps(lines)).map(it => it.id) }
 
@@ -66,3 +67,39 @@ test "a fully stamped journey is put together again after a shuffle" (
 }
 
 fn nights(route: [Crossing]) -> List<Country?> { by_day(route).map(it => it.last()?.entered) }
+
+test "a day trip at the end of the record isn't used to close an earlier stay" {
+  expect order_of(["2024-01-01 >UY", "2024-02-01 >UY", "2024-02-01 UY>"]) == [0, 1, 2]
+}
+
+test "a second exit on one day doesn't hide a missing entry" {
+  expect order_of(["2024-02-01 UY>", "2024-02-01 >UY", "2024-02-01 UY>"]) == [0, 1, 2]
+}
+
+type Pause = Int where 0 <= it <= 2
+
+test "whichever stamp is lost, the true days are between the fewest and the most" (
+  visits: List<(Bool, Pause, Pause)>,
+  pick: u8,
+) {
+  var journey = List<Crossing>(), truth = Set<(Text, Int)>(), day = 0
+  for (is_italy, before, length) in visits {
+    country: Text = if is_italy { "IT" } else { "AR" }
+    day += before
+    journey.push(Crossing { id: journey.size, day, entered: country })
+    for there in day..=day + length { truth.add((country, there)) }
+    day += length
+    journey.push(Crossing { id: journey.size, day, left: country })
+  }
+
+  if journey.is_empty() { return }
+  lost = Int(pick) % journey.size
+  found = stays.along(in_order(journey.filter(it => it.id != lost)), day + 3)
+  for stay in found {
+    for there in stay.sure.first..=stay.sure.last { expect truth.has((stay.country, there)) }
+  }
+
+  for (country, there) in truth {
+    expect found.any(stay => stay.country == country and stay.possible.has(there))
+  }
+}
