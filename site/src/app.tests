@@ -1,4 +1,5 @@
-import test_tabs { css, open_tab }
+import test_tabs { css, open_blank_tab, open_tab, role, wait }
+import ./pages { open_with }
 
 with test_tabs
 
@@ -84,4 +85,26 @@ test "the page fits a phone" {
   expect not tab.overflows_horizontally(css("html"))
   tab.click("Edit Residence")
   expect not tab.overflows_horizontally(css("dialog"))
+}
+
+test "today is the device's own, and moves on at its midnight" {
+  device = open_blank_tab()
+  device.set_time_zone("Pacific/Honolulu")
+  tab = open_with(["2027-02-20 >IT"], device: device)
+  tab.click("I’m still there")
+  expect tab.texts(css(".bar")) == ["9"]
+  wait(62m)
+  expect tab.texts(css(".bar")) == ["10"] and tab.value("Counts on") == "2027-03-01"
+}
+
+test "a saved record that can't be read is reported" {
+  tab = open_tab("/")
+  tab.store(:unsent, "dossier", "[broken")
+  tab.reload()
+  expect tab.has_text(role(:alert), "can’t be read")
+}
+
+test "no run of clicks and typing breaks the page" {
+  set_time_limit(120s)
+  open_tab("/").run_random_steps(120)
 }

@@ -1,6 +1,6 @@
 // What the page tests share. In every one of them, today is 1 March 2027.
 import json
-import test_tabs { BrowserTab, open_tab }
+import test_tabs { BrowserTab, open_blank_tab }
 import ./rules/crossings { Crossing }
 import ./rules/dossier { Dossier, unsaved }
 import ./rules/helpers { stamps }
@@ -8,7 +8,12 @@ import ./rules/limits { Limit }
 import ./rules/plan { Trip }
 
 // Opens the page with a dossier of the user's own.
-pub fn open_with(lines: [Str], entered_limits: [Limit] = [], trips: [Trip] = []) -> BrowserTab {
+pub fn open_with(
+  lines: [Str],
+  entered_limits: [Limit] = [],
+  trips: [Trip] = [],
+  device: BrowserTab? = none,
+) -> BrowserTab {
   var own = Dossier {}
   for crossing in stamps(lines) {
     own.apply(:put_crossing(Crossing { ..crossing, id: unsaved }))
@@ -17,7 +22,8 @@ pub fn open_with(lines: [Str], entered_limits: [Limit] = [], trips: [Trip] = [])
   for limit in entered_limits { own.apply(:put_limit(limit)) }
   for trip in trips { own.apply(:put_trip(trip)) }
 
-  tab = open_tab("/")
+  tab = device else open_blank_tab()
+  tab.visit("/")
   tab.store(:unsent, "dossier", json.encode(own))
   tab.reload()
   tab

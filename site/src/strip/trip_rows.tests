@@ -1,4 +1,4 @@
-import test_tabs { BrowserTab, css, open_tab, role }
+import test_tabs { BrowserTab, css, open_blank_tab, open_tab, role }
 import ../pages { open_with }
 import ../rules/helpers { on, on_italy, rolling }
 
@@ -7,12 +7,13 @@ with test_tabs
 const bar = "Dates of the trip to Italy"
 
 // She has used 59 of her 90 days, and plans 40 more.
-fn visitor() -> BrowserTab {
+fn visitor(device: BrowserTab? = none) -> BrowserTab {
   trip = Trip { id: 0, country: "IT", first: on("2027-04-01"), last: on("2027-05-10") }
   open_with(
     ["2027-01-01 >IT", "2027-02-28 IT>"],
     [on_italy(:present(rolling(180, :days)), 90)],
     [trip],
+    device,
   )
 }
 
@@ -111,4 +112,17 @@ test "a trip whose dates have passed counts for nothing, and says so" {
   expect tab.texts(css(".reading strong")) == ["0"]
   expect tab.texts(css(".verdict .remark"))
     == ["Its days before today don’t count until you enter its crossings."]
+}
+
+test "a finger drags a trip, and one that's interrupted leaves it where it was" {
+  device = open_blank_tab()
+  device.add_touch_screen()
+  tab = visitor(device)
+  track = css(".trip-lane .track")
+  x = tab.bounding_box(bar).x - tab.bounding_box(track).x + 20.0
+  tab.finger_down(track, x, 15.0)
+  tab.finger_move(track, x - 200.0, 15.0)
+  expect dates(tab) == "1 Mar 2027 – 9 Apr 2027 · 40 days"
+  tab.cancel_touch()
+  expect dates(tab) == "1 Apr 2027 – 10 May 2027 · 40 days"
 }

@@ -1,0 +1,58 @@
+import test_tabs { BrowserTab, css, role }
+import ../pages { open_with }
+import ../rules/helpers { on, on_italy, rolling }
+
+with test_tabs
+
+// She's in Italy on days 20,800 to 20,802, and comes back on 20,810 for one day or up to three.
+fn open_short_stays() -> BrowserTab {
+  open_with(
+    ["2026-12-13 >IT", "2026-12-15 IT>", "2026-12-23 >IT", "2026-12-25 >FR"],
+    [on_italy(:present(rolling(3, :days)), 2)],
+  )
+}
+
+expect on("2026-12-13") == 20_800
+
+test "the curves have each day's lowest and highest count, and what's over the limit" {
+  tab = open_short_stays()
+  first_stay = "M20513 0H20800V-1H20801V-2H20802V-3H20803V-2H20804V-1H20805V0"
+  expect tab.attribute(css("path.lowest"), "d") == "{first_stay}H20810V-1H20813V0H21244V0Z"
+  expect tab.attribute(css("path.highest"), "d")
+    == "{first_stay}H20810V-1H20811V-2H20812V-3H20813V-2H20814V-1H20815V0H21244V0Z"
+  expect tab.attribute(css("path.over"), "d") == "M20513 -2H20802V-3H20803V-2H21244V-2Z"
+  expect tab.attribute(css("path.maybe-over"), "d")
+    == "M20513 -2H20802V-3H20803V-2H20812V-3H20813V-2H21244V-2Z"
+}
+
+fn is_near(a: F64, b: F64) -> Bool { (a - b).abs() < 1.5 }
+
+test "the stay, the window, the curve and the limit's line are drawn to one scale" {
+  tab = open_short_stays()
+  tab.type("Counts on", "2026-12-15")
+  for _ in 0..4 { tab.click("Zoom in") }
+  stay = tab.bounding_box(role(:img, "Italy, 13 Dec 2026 – 15 Dec 2026: 3 days"))
+  (window, over) = (tab.bounding_box(css(".window")), tab.bounding_box(css("path.over")))
+  day_width = tab.bounding_box(css(".axis .track")).width * 16.0 / 731.0
+
+  expect is_near(stay.width, 3.0 * day_width)
+  expect is_near(window.x, stay.x) and is_near(window.width, stay.width)
+  expect is_near(over.y + over.height, tab.bounding_box(css(".threshold")).y)
+  expect is_near(tab.bounding_box(css(".ink-0 .bar.doubtful")).width, 3.0 * day_width)
+
+  // A curve's box runs from the first day in its path to the last.
+  path = tab.attribute(css("path.over"), "d") else panic("it has no path")
+  first_day = path[1..6].to_int() else panic("it doesn't begin with a day")
+  end_day = path[path.size - 9..path.size - 4].to_int() else panic("it doesn't end with a day")
+  expect is_near(stay.x - over.x, F64(20_800 - first_day) * day_width)
+  expect is_near(over.width, F64(end_day - first_day) * day_width)
+}
+
+test "the count follows the pointer, and goes back when it leaves" {
+  tab = open_short_stays()
+  for _ in 0..2 { tab.click("Zoom in") }
+  tab.hover(role(:img, "Italy, 13 Dec 2026 – 15 Dec 2026: 3 days"))
+  expect tab.texts(css(".reading strong")) == ["2"]
+  tab.hover(css("h1"))
+  expect tab.texts(css(".reading strong")) == ["0"]
+}
