@@ -79,3 +79,10 @@ test "two tabs with forms open both keep their crossings, and neither can undo t
   second.click("Undo")
   expect first.texts(css(".stay-lane .bar")) == ["?"]
 }
+
+test "a country is completed on leaving its field, if only one matches" {
+  tab = open_with([])
+  tab.click("Add a crossing")
+  fill_crossing(tab, "2024-01-01", "argen", "united")
+  expect tab.value("Left") == "Argentina" and tab.value("Entered") == "united"
+}

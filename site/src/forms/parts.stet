@@ -65,6 +65,7 @@ pub view CountryField(label: Str, edit typed: Text) {
       placeholder="Country"
       on.input={@typed = value}
       on.pick={@typed = countries.name(value)}
+      on.blur={if @matches is [only] { @typed = countries.name(only) }}
     >
       view row(country) { <CountryName country={country}/> }
     </combobox.Combobox>

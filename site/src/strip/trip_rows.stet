@@ -22,6 +22,11 @@ live selected_id = (session.current.trips.first_where(it => it.id == @chosen_id)
 
 pub fn select(id: Int) { @chosen_id = id }
 
+fn show(trip: Trip) {
+  select(trip.id)
+  viewport.bring_into_view(trip.span())
+}
+
 pub view TripRows() {
   for trip in dragging.trips {
     <TripRow trip={trip} is_selected={trip.id == @selected_id}/>
@@ -36,7 +41,7 @@ view TripRow(trip: Trip, is_selected: Bool) {
 
   <div class="lane trip-lane ink-{figures.ink(trip.country)}" class.selected={is_selected}>
     <div class="lane-label">
-      <button class="plain" aria-pressed={is_selected} on.click={select(trip.id)}>
+      <button class="plain" aria-pressed={is_selected} on.click={show(trip)}>
         "Trip to " <CountryName country={trip.country}/>
         <small class="muted trip-dates">
           "{words.dates(trip.span())} · {words.day_count(trip.span().size())}"
@@ -60,7 +65,7 @@ view TripRow(trip: Trip, is_selected: Bool) {
       if is_selected {
         <Verdict trip={trip} meters={@meters} objections={@objections}/>
       } else {
-        <button class="link" on.click={select(trip.id)}>"Check this trip"</button>
+        <button class="link" on.click={show(trip)}>"Check this trip"</button>
       }
     </div>
   </div>

@@ -126,3 +126,11 @@ test "a finger drags a trip, and one that's interrupted leaves it where it was" 
   tab.cancel_touch()
   expect dates(tab) == "1 Apr 2027 – 10 May 2027 · 40 days"
 }
+
+test "a trip's label brings it back into view" {
+  tab = visitor()
+  for _ in 0..5 { tab.click("Zoom in") }
+  expect tab.count(css(".trip")) == 0
+  tab.click(css(".trip-lane .plain"))
+  expect tab.count(css(".trip")) == 1
+}
