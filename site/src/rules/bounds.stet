@@ -46,18 +46,5 @@ proof fn window_is_within_bounds(
 
   if first <= last {
     window_is_within_bounds(limit, known, truth, first, last - 1, bound)
-    day_is_within_bounds(limit, known, truth, last, bound)
   }
-}
-
-proof fn day_is_within_bounds(
-  limit: Limit,
-  known: Itinerary,
-  truth: Itinerary,
-  day: Int,
-  bound: Bound,
-) {
-  require fills_in(truth.stays, known.stays) and truth.plan == known.plan
-  claim if limit.counts(known, day, :lowest) { limit.counts(truth, day, bound) }
-  claim if limit.counts(truth, day, bound) { limit.counts(known, day, :highest) }
 }

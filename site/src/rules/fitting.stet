@@ -1,7 +1,6 @@
 // Tries a trip against the limits. Every meter here measures the itinerary without that trip.
 import ./days { Span }
 import ./itinerary { Itinerary }
-import ./limits { Limit }
 import ./meter { Meter, counted_days, holds_counted_days }
 import ./plan { Trip }
 import ./stays { Bound }
@@ -118,8 +117,6 @@ fn Trial.count(self, meter: Meter, day: Int, bound: Bound) -> Int {
 
   proof other_days_are_unchanged(meter, @trip, @planned, window.first, own.first - 1, bound)
   proof other_days_are_unchanged(meter, @trip, @planned, own.last + 1, day, bound)
-  proof counts_add_up(meter.limit, @planned, window.first, own.first, own.last, bound)
-  proof counts_add_up(meter.limit, @planned, window.first, own.last + 1, day, bound)
   meter.count_between(window.first, own.first - 1, bound)
     + @count_own(meter, own.first, own.last, bound)
     + meter.count_between(own.last + 1, day, bound)

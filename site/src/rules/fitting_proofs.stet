@@ -38,19 +38,3 @@ proof fn other_days_are_unchanged(
     other_days_are_unchanged(meter, trip, planned, first, last - 1, bound)
   }
 }
-
-proof fn counts_add_up(
-  limit: Limit,
-  itinerary: Itinerary,
-  first: Int,
-  middle: Int,
-  last: Int,
-  bound: Bound,
-) {
-  require first <= middle <= last + 1
-  claim limit.count_between(itinerary, first, last, bound)
-    == limit.count_between(itinerary, first, middle - 1, bound)
-      + limit.count_between(itinerary, middle, last, bound)
-
-  range_list_join(first, middle, last + 1)
-}

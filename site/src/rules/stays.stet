@@ -91,6 +91,7 @@ pub fn along(route: [Crossing], today: Day) -> List<Stay> {
 
   var found = List<Stay>()
   for at in 0..route.size {
+    // The stays so far cover just what the crossings so far account for.
     invariant match_stamps(found, route, at, today)
 
     if unentered_stay(route, at) is some(stay) { found.push(stay) }
