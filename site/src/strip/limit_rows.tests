@@ -56,3 +56,16 @@ test "the count follows the pointer, and goes back when it leaves" {
   tab.hover(css("h1"))
   expect tab.texts(css(".reading strong")) == ["0"]
 }
+
+test "residence is drawn and read at both of its bounds" {
+  tab = open_with(
+    ["2026-12-13 >IT", "2026-12-15 >IT", "2026-12-16 IT>"],
+    [on_italy(:residence(none), 0, since: "2026-12-13")],
+  )
+  tab.type("Counts on", "2026-12-16")
+  expect tab.texts(css(".reading strong")) == ["2–4"]
+  expect tab.attribute(css("path.lowest"), "d")
+    == "M20513 0H20800V-1H20801V0H20802V-1H20803V-2H20804V0H21244V0Z"
+  expect tab.attribute(css("path.highest"), "d")
+    == "M20513 0H20800V-1H20801V-2H20802V-3H20803V-4H20804V0H21244V0Z"
+}

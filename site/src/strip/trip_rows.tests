@@ -134,3 +134,20 @@ test "a trip's label brings it back into view" {
   tab.click(css(".trip-lane .plain"))
   expect tab.count(css(".trip")) == 1
 }
+
+test "the mark on a trip is in the middle of its 32nd day, which is the first that's over" {
+  tab = visitor()
+  (trip, mark) = (tab.bounding_box(bar), tab.bounding_box(css(".first-excess")))
+  expect (mark.x + mark.width / 2.0 - trip.x - trip.width * 31.5 / 40.0).abs() < 0.6
+}
+
+test "a trip that's only over at the highest count is said to be in doubt" {
+  trip = Trip { id: 0, country: "IT", first: on("2027-04-01"), last: on("2027-05-10") }
+  tab = open_with(
+    ["2027-01-01 >IT", "2027-02-28 >AR"],
+    [on_italy(:present(rolling(180, :days)), 90)],
+    [trip],
+  )
+  expect tab.texts(css(".verdict .remark"))
+    == ["It may exceed “Days in Italy” on 2 May 2027, as a stamp is missing."]
+}
