@@ -19,12 +19,12 @@
 }
 
 @media print {
-  :root { --paper: white; --sheet: white }
-  .page { display: block; padding: 0 }
+  html:root { --paper: white; --sheet: white }
+  main.page { display: block; padding: 0 }
   .toolbar, .tools, .edit, .trip::before, .page button:not(.plain, th *, [role="tab"]) { display: none }
   .strip { --label-width: 17rem; margin-top: 1rem }
   .axis { position: static }
   .below { display: block }
   .panel { display: block; margin-top: 1rem }
-  .gap, .guide { break-inside: avoid }
+  .gap, .guide { margin-top: 1rem; break-inside: avoid }
 }
