@@ -1,6 +1,7 @@
 import test_tabs { BrowserTab, css, open_blank_tab, open_tab, role }
 import ../pages { open_with }
 import ../rules/helpers { on, on_italy, rolling }
+import ../rules/limits { Limit }
 
 with test_tabs
 
@@ -21,7 +22,7 @@ fn dates(tab: BrowserTab) -> Text { tab.texts(css(".trip-dates")).join("; ") }
 
 // Presses on the middle of something, and moves by this many days without letting go.
 fn pull(tab: BrowserTab, target: Str, by_days: F64) {
-  track = css(".trip-lane .track")
+  track = css(".trip-lane.selected .track")
   (lane, held) = (tab.bounding_box(track), tab.bounding_box(target))
   (x, y) = (held.x + held.width / 2.0 - lane.x, lane.height / 2.0)
   tab.point_at(track, x, y)
@@ -150,4 +151,84 @@ test "a trip that's only over at the highest count is said to be in doubt" {
   )
   expect tab.texts(css(".verdict .remark"))
     == ["It may exceed “Days in Italy” on 2 May 2027, as a stamp is missing."]
+}
+
+fn trip_to(country: Str, first: Str, last: Str) -> Trip {
+  Trip { id: 0, country, first: on(first), last: on(last) }
+}
+
+const argentina = trip_to("AR", "2027-04-01", "2027-05-30")
+const overlaps_argentina = "It overlaps your trip to Argentina, 1 Apr 2027 – 30 May 2027."
+const it_fits = "This trip fits your limits."
+
+// She lives in Italy, and may be away for this many days in any 365.
+fn resident(most: Int, trips: [Trip]) -> BrowserTab {
+  limit = on_italy(:absent(rolling(365, :days)), most, since: "2025-01-10")
+  tab = open_with(["2025-01-10 >IT"], [Limit { ..limit, name: "Abroad" }], trips)
+  tab.click("I’m still there")
+  tab
+}
+
+fn said(tab: BrowserTab) -> List<Text> { tab.texts(css(".verdict .remark")) }
+
+fn offered(tab: BrowserTab) -> Text { tab.texts(css(".earliest strong")).join("; ") }
+
+test "the earliest start doesn't put a trip on top of another" {
+  tab = resident(70, [argentina, trip_to("GB", "2027-09-01", "2027-09-30")])
+  expect said(tab) == ["It would exceed “Abroad” on 14 Sep 2027."]
+  expect offered(tab) == "19 Mar 2028"
+  tab.click("Move it there")
+  expect said(tab) == [it_fits]
+}
+
+test "nor on top of another to the same country" {
+  tab = open_with(
+    ["2026-06-01 >AR"],
+    [on_italy(:present(rolling(180, :days)), 90)],
+    [trip_to("IT", "2027-04-01", "2027-06-19"), trip_to("IT", "2027-08-01", "2027-09-29")],
+  )
+  tab.click("I’m still there")
+  expect offered(tab) == "18 Sep 2027"
+}
+
+test "two trips that overlap each say so, and neither is said to fit" {
+  tab = resident(70, [argentina, trip_to("GB", "2027-03-20", "2027-04-18")])
+  expect said(tab) == [overlaps_argentina] and offered(tab) == "19 Mar 2028"
+  tab.click("Check this trip")
+  expect said(tab) == ["It overlaps your trip to United Kingdom, 20 Mar 2027 – 18 Apr 2027."]
+  expect offered(tab) == "6 Feb 2028"
+}
+
+test "an overlap comes before the limits, and shows without any" {
+  tab = resident(70, [argentina, trip_to("GB", "2027-05-20", "2027-06-18")])
+  expect said(tab) == [overlaps_argentina, "It would exceed “Abroad” on 11 Jun 2027."]
+  tab.click("Edit Abroad")
+  tab.click("Delete")
+  expect said(tab) == [overlaps_argentina, "There’s no limit to check it against yet."]
+}
+
+test "a trip may begin on the day that another ends, but no sooner" {
+  tab = resident(200, [
+    trip_to("AR", "2027-03-10", "2027-04-10"),
+    trip_to("BR", "2027-04-10", "2027-04-30"),
+  ])
+  expect said(tab) == [it_fits] and offered(tab) == "10 Apr 2027"
+  tab.press_in("Dates of the trip to Brazil", "left")
+  expect said(tab) == ["It overlaps your trip to Argentina, 10 Mar 2027 – 10 Apr 2027."]
+}
+
+test "a day trip overlaps a longer one, unless it's on its first or last day" {
+  (day, remark) =
+    each(("2027-04-15", overlaps_argentina), ("2027-04-01", it_fits), ("2027-05-30", it_fits))
+  expect said(resident(200, [argentina, trip_to("UY", day, day)])) == [remark]
+}
+
+test "the warning follows a drag across another trip, and the trip can be saved there" {
+  tab = resident(200, [argentina, trip_to("GB", "2027-06-10", "2027-06-29")])
+  pull(tab, "Dates of the trip to United Kingdom", -20.0)
+  expect said(tab) == [overlaps_argentina]
+  tab.pointer_up()
+  tab.reload()
+  expect tab.texts(css(".selected .trip-dates")) == ["21 May 2027 – 9 Jun 2027 · 20 days"]
+  expect said(tab) == [overlaps_argentina]
 }
