@@ -50,12 +50,22 @@ pub fn first_excess(meter: Meter, trip: Trip, bound: Bound) -> Int? {
   none
 }
 
-// The first of `starts` on which a trip of this length to this country would fit every limit.
-pub fn earliest_start(meters: [Meter], trip: Trip, starts: Span) -> Int? {
+// The first of `starts` on which a trip of this length to this country would fit every limit, and
+// overlap none of the others. A day counts once, so the counts alone would favor an overlap.
+pub fn earliest_start(
+  meters: [Meter],
+  trip: Trip,
+  others: [Trip],
+  today: Int,
+  starts: Span,
+) -> Int? {
   require days.earliest <= starts.first and starts.last <= days.latest - (trip.last - trip.first)
   claim if result is some(day) { starts.has(day) and fits(meters, trip.starting(day)) }
+  claim if result is some(day) { trip.starting(day).is_clear_of(others, today) }
   claim every day in starts.first..=starts.last {
-    if fits(meters, trip.starting(day)) { result is some(first) and first <= day }
+    if fits(meters, trip.starting(day)) and trip.starting(day).is_clear_of(others, today) {
+      result is some(first) and first <= day
+    }
   }
 
   for day in starts.first..=starts.last {

@@ -10,6 +10,7 @@ fn visitor(trips: [Trip] = []) -> Meter {
   measured(limit, ["2024-11-01 >IT", "2024-12-31 IT>"], trips: trips)
 }
 
+const today = on("2024-12-31")
 const starts = span("2024-12-31", "2026-06-30")
 
 test "the 91st day is the first that's over" {
@@ -20,16 +21,18 @@ test "the 91st day is the first that's over" {
 
 test "a trip fits once enough old days have left the window" {
   // Its 40 days leave room for 50 old ones, so its last window is 12 November to 10 May.
-  expect earliest_start([visitor()], trip_to("IT", "2025-02-01", "2025-03-12"), starts)
+  expect earliest_start([visitor()], trip_to("IT", "2025-02-01", "2025-03-12"), [], today, starts)
     == on("2025-04-01")
 }
 
 test "a trip that's longer than the limit never fits" {
-  expect earliest_start([visitor()], trip_to("IT", "2025-01-01", "2025-04-01"), starts) is none
+  expect earliest_start([visitor()], trip_to("IT", "2025-01-01", "2025-04-01"), [], today, starts)
+    is none
 }
 
 test "with no limits, any trip fits at once" {
-  expect earliest_start([], trip_to("IT", "2025-01-01", "2025-06-01"), starts) == starts.first
+  expect earliest_start([], trip_to("IT", "2025-01-01", "2025-06-01"), [], today, starts)
+    == starts.first
 }
 
 test "a trip answers for a later one that it pushes over" {
@@ -48,7 +51,7 @@ test "a missing stamp can leave a trip in doubt, and then it doesn't fit" {
   trip = trip_to("IT", "2025-02-01", "2025-03-12")
   expect first_excess(meter, trip, :highest) == on("2025-03-02")
   expect first_excess(meter, trip, :lowest) is none
-  expect earliest_start([meter], trip, starts) == on("2025-04-01")
+  expect earliest_start([meter], trip, [], today, starts) == on("2025-04-01")
 }
 
 test "a long trip breaks residence on its first day too many" {

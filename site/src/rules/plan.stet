@@ -12,6 +12,27 @@ pub fn Trip.starting(self, first: Int) -> Trip {
   Trip { ..self, first, last: first + (@last - @first) }
 }
 
+// One trip may begin on the day that another ends, and a trip that's over is in nobody's way.
+pub fn Trip.overlaps(self, other: Trip, today: Int) -> Bool {
+  claim result == (min(@last, other.last) >= today and needs_two_places(self, other))
+
+  @first < other.last and other.first < @last and @last >= today and other.last >= today
+}
+
+// She can't spend one night on two trips, or make one on a day that the other takes up entirely.
+spec fn needs_two_places(a: Trip, b: Trip) -> Bool {
+  any day in a.first..=a.last {
+    shares_night = day < a.last and day < b.last
+    b.first <= day <= b.last and (shares_night or a.first < day < a.last or b.first < day < b.last)
+  }
+}
+
+pub fn Trip.is_clear_of(self, others: [Trip], today: Int) -> Bool {
+  claim result == every other in others { not @overlaps(other, today) }
+
+  not others.any(other => @overlaps(other, today))
+}
+
 // A base isn't sure if it only comes from an entry that has no exit.
 pub data Base { country: Country, is_sure: Bool }
 

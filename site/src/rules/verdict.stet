@@ -21,15 +21,25 @@ pub fn objections(meters: [Meter], trip: Trip) -> List<Objection> {
   found.sorted_by(it => it.excess.possible)
 }
 
-// The earliest start that fits, with the whole trip inside `future`.
-pub fn earliest_start(meters: [Meter], trip: Trip, future: Span) -> Int? {
-  fitting.earliest_start(meters, trip, Span {
+// The earliest start that fits, with the whole trip inside `future`, which begins today.
+pub fn earliest_start(meters: [Meter], trip: Trip, others: [Trip], future: Span) -> Int? {
+  fitting.earliest_start(meters, trip, others, future.first, Span {
     ..future,
     last: future.last - (trip.last - trip.first),
   })
 }
 
-pub fn remarks(found: [Objection], has_limits: Bool) -> List<Remark> {
+pub fn remarks(
+  trip: Trip,
+  others: [Trip],
+  today: Int,
+  found: [Objection],
+  has_limits: Bool,
+) -> List<Remark> {
+  // Only "This trip fits your limits" has the tone that's fine.
+  claim result.any(it => it.tone is :fine)
+    == (has_limits and found.is_empty() and trip.is_clear_of(others, today))
+
   if not has_limits {
     return [Remark { tone: :doubt, text: "There’s no limit to check it against yet." }]
   }

@@ -1,6 +1,7 @@
 // Everything that's worked out from the dossier, and that more than one view shows.
 import ../rules/itinerary { Itinerary }
 import ../rules/meter { Meter }
+import ../rules/plan { Trip }
 import ../rules/route { in_order }
 import ./dragging
 import ./session
@@ -16,10 +17,10 @@ pub live doubtful = @journey.stays.filter(it => it.lacks_stamp())
 // The countries that she has been to, in the order of her first visits.
 pub live visited = Set.of(@journey.stays.map(it => it.country)).keys()
 
-pub fn meters_without(trip_id: Int) -> List<Meter> {
-  others = session.current.trips.filter(it => it.id != trip_id)
-  without = Itinerary(@crossings, session.today, session.current.base, others)
-  session.current.limits.map(limit => Meter(limit, without, @calendar))
+// The meters as they'd be if these were her only trips.
+pub fn meters_with(trips: [Trip]) -> List<Meter> {
+  planned = Itinerary(@crossings, session.today, session.current.base, trips)
+  session.current.limits.map(limit => Meter(limit, planned, @calendar))
 }
 
 // Which of the style sheet's colors a country is drawn in.

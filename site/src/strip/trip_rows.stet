@@ -34,9 +34,11 @@ pub view TripRows() {
 }
 
 view TripRow(trip: Trip, is_selected: Bool) {
-  // These meters don't depend on the trip's dates, so they last through a drag.
+  // The other trips and their meters don't depend on this trip's dates, so they last through a
+  // drag.
   live id = trip.id
-  live meters = if is_selected { figures.meters_without(@id) } else { [] }
+  live others = if is_selected { session.current.trips.filter(it => it.id != @id) } else { [] }
+  live meters = if is_selected { figures.meters_with(@others) } else { [] }
   live objections = verdict.objections(@meters, trip)
 
   <div class="lane trip-lane ink-{figures.ink(trip.country)}" class.selected={is_selected}>
@@ -63,7 +65,7 @@ view TripRow(trip: Trip, is_selected: Bool) {
     </Track>
     <div class="verdict" role="status">
       if is_selected {
-        <Verdict trip={trip} meters={@meters} objections={@objections}/>
+        <Verdict trip={trip} others={@others} meters={@meters} objections={@objections}/>
       } else {
         <button class="link" on.click={show(trip)}>"Check this trip"</button>
       }
@@ -116,10 +118,11 @@ fn put(trip: Trip) {
   viewport.bring_into_view(trip.span())
 }
 
-view Verdict(trip: Trip, meters: [Meter], objections: [Objection]) {
+view Verdict(trip: Trip, others: [Trip], meters: [Meter], objections: [Objection]) {
   // The search depends only on where the trip goes and how long it is, so moving it costs nothing.
   live from_today = trip.starting(session.today)
-  live earliest = verdict.earliest_start(meters, @from_today, dragging.future)
+  live earliest = verdict.earliest_start(meters, @from_today, others, dragging.future)
+  live remarks = verdict.remarks(trip, others, session.today, objections, not meters.is_empty())
 
   if trip.first < session.today {
     <RemarkLine
@@ -130,7 +133,7 @@ view Verdict(trip: Trip, meters: [Meter], objections: [Objection]) {
     />
   }
   if trip.last >= session.today {
-    for at, remark in verdict.remarks(objections, not meters.is_empty()) key at {
+    for at, remark in @remarks key at {
       <RemarkLine remark={remark}/>
     }
   }

@@ -232,3 +232,46 @@ test "the warning follows a drag across another trip, and the trip can be saved 
   expect tab.texts(css(".selected .trip-dates")) == ["21 May 2027 – 9 Jun 2027 · 20 days"]
   expect said(tab) == [overlaps_argentina]
 }
+
+// The days are few and close to today, so that trips often touch, tie or have ended.
+type Offset = Int where -3 <= it <= 5
+type Nights = Int where 0 <= it <= 4
+type Crowd = List<(Offset, Nights)> where 2 <= it.size <= 4
+
+const destinations: List<(Text, Text)> = [
+  ("UY", "Uruguay"), ("AR", "Argentina"), ("UY", "Uruguay"), ("BR", "Brazil"),
+]
+
+// This is the rule in the ticket's words, and shares no code with the page.
+fn in_the_way(first: Int, last: Int, others: [Trip], today: Int) -> List<Trip> {
+  if last < today { return [] }
+  others
+    .filter(it => it.last >= today and first < it.last and it.first < last)
+    .sorted_by(it => (it.first, it.id))
+}
+
+test "however trips lie, each is warned of just those in its way, and offered the first free day" (
+  crowd: Crowd,
+  has_limit: Bool,
+) {
+  set_time_limit(120s)
+  today = on("2027-03-01")
+  trips = List.filled_by(crowd.size, at => {
+    first = today + crowd[at].0
+    Trip { id: 10 + at, country: destinations[at].0, first, last: first + crowd[at].1 }
+  })
+
+  tab = if has_limit { resident(365, trips) } else { open_with([], [], trips) }
+  for at, trip in trips {
+    tab.click(css(".trip-lane:nth-child({at + 1} of .trip-lane) .plain"))
+    others = trips.filter(it => it.id != trip.id)
+    warnings = in_the_way(trip.first, trip.last, others, today)
+      .map(it => "It overlaps your trip to {destinations[it.id - 10].1}, {words.dates(it.span())}.")
+    expect said(tab).filter(it => it.starts_with("It overlaps")) == warnings
+    expect said(tab).has(it_fits) == (has_limit and trip.last >= today and warnings.is_empty())
+
+    var free = today
+    while not in_the_way(free, free + crowd[at].1, others, today).is_empty() { free += 1 }
+    expect offered(tab) == if has_limit { words.date(free) } else { "" }
+  }
+}
