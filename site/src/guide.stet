@@ -50,7 +50,7 @@ pub view Guide() {
       </li>
       <li class="key-over">
         <strong>"A trip only fits "</strong>
-        "if it does at the highest count, and pushes no later trip over. Drag it, or use the arrow keys: ← → move it, and ↑ ↓ change its length."
+        "if it does at the highest count, overlaps no other trip, and pushes no later one over. Drag it, or use the arrow keys: ← → move it, and ↑ ↓ change its length."
       </li>
     </ul>
     <p class="muted">

@@ -69,7 +69,8 @@ pub fn earliest_start(
   }
 
   for day in starts.first..=starts.last {
-    if fits_all(meters, trip.starting(day)) { return day }
+    moved = trip.starting(day)
+    if moved.is_clear_of(others, today) and fits_all(meters, moved) { return day }
   }
 
   none

@@ -1,4 +1,5 @@
 // What the page tells her about one trip. The meters measure the itinerary without it.
+import ./countries
 import ./days { Span }
 import ./fitting { first_excess }
 import ./limit_words { Remark }
@@ -6,6 +7,7 @@ import ./limits { Limit }
 import ./meter { Meter }
 import ./plan { Trip }
 import ./standing { Excess }
+import ./words
 
 pub data Objection { limit: Limit, excess: Excess }
 
@@ -29,6 +31,7 @@ pub fn earliest_start(meters: [Meter], trip: Trip, others: [Trip], future: Span)
   })
 }
 
+// The trips that it overlaps come first. `others` are in the order that she entered them.
 pub fn remarks(
   trip: Trip,
   others: [Trip],
@@ -40,17 +43,28 @@ pub fn remarks(
   claim result.any(it => it.tone is :fine)
     == (has_limits and found.is_empty() and trip.is_clear_of(others, today))
 
+  overlapped = others.filter(other => trip.overlaps(other, today)).sorted_by(other => other.first)
+  warnings = overlapped.map(overlap_warning)
   if not has_limits {
-    return [Remark { tone: :doubt, text: "There’s no limit to check it against yet." }]
+    return warnings + [Remark { tone: :doubt, text: "There’s no limit to check it against yet." }]
   }
 
-  if found.is_empty() {
+  if warnings.is_empty() and found.is_empty() {
     return [Remark { tone: :fine, text: "This trip fits your limits." }]
   }
 
-  found.map(it => {
-    verb = if it.limit.rule is :residence(_) { "break" } else { "exceed" }
-    deed = "{verb} “{limit_words.title(it.limit)}”"
-    limit_words.about(it.excess, "It would {deed}", "It may {deed}")
-  })
+  warnings + found.map(limit_warning)
+}
+
+fn overlap_warning(other: Trip) -> Remark {
+  Remark {
+    tone: :over,
+    text: "It overlaps your trip to {countries.name(other.country)}, {words.dates(other.span())}.",
+  }
+}
+
+fn limit_warning(it: Objection) -> Remark {
+  verb = if it.limit.rule is :residence(_) { "break" } else { "exceed" }
+  deed = "{verb} “{limit_words.title(it.limit)}”"
+  limit_words.about(it.excess, "It would {deed}", "It may {deed}")
 }

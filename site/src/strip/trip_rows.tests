@@ -160,6 +160,7 @@ fn trip_to(country: Str, first: Str, last: Str) -> Trip {
 const argentina = trip_to("AR", "2027-04-01", "2027-05-30")
 const overlaps_argentina = "It overlaps your trip to Argentina, 1 Apr 2027 – 30 May 2027."
 const it_fits = "This trip fits your limits."
+const generous = on_italy(:present(rolling(30, :days)), 30)
 
 // She lives in Italy, and may be away for this many days in any 365.
 fn resident(most: Int, trips: [Trip]) -> BrowserTab {
@@ -224,7 +225,8 @@ test "a day trip overlaps a longer one, unless it's on its first or last day" {
 }
 
 test "the warning follows a drag across another trip, and the trip can be saved there" {
-  tab = resident(200, [argentina, trip_to("GB", "2027-06-10", "2027-06-29")])
+  tab = open_with([], [generous], [argentina, trip_to("GB", "2027-06-10", "2027-06-29")])
+  expect said(tab) == [it_fits]
   pull(tab, "Dates of the trip to United Kingdom", -20.0)
   expect said(tab) == [overlaps_argentina]
   tab.pointer_up()
@@ -261,7 +263,7 @@ test "however trips lie, each is warned of just those in its way, and offered th
     Trip { id: 10 + at, country: destinations[at].0, first, last: first + crowd[at].1 }
   })
 
-  tab = if has_limit { resident(365, trips) } else { open_with([], [], trips) }
+  tab = open_with([], if has_limit { [generous] } else { [] }, trips)
   for at, trip in trips {
     tab.click(css(".trip-lane:nth-child({at + 1} of .trip-lane) .plain"))
     others = trips.filter(it => it.id != trip.id)
