@@ -37,7 +37,7 @@ view TripRow(trip: Trip, is_selected: Bool) {
   // The other trips and their meters don't depend on this trip's dates, so they last through a
   // drag.
   live id = trip.id
-  live others = if is_selected { session.current.trips.filter(it => it.id != @id) } else { [] }
+  live others = if is_selected { dragging.trips.filter(it => it.id != @id) } else { [] }
   live meters = if is_selected { figures.meters_with(@others) } else { [] }
   live objections = verdict.objections(@meters, trip)
 

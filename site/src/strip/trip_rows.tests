@@ -235,6 +235,15 @@ test "the warning follows a drag across another trip, and the trip can be saved 
   expect said(tab) == [overlaps_argentina]
 }
 
+test "a trip that's checked in the middle of another's drag goes by where that one is now" {
+  tab = open_with([], [generous], [argentina, trip_to("GB", "2027-06-10", "2027-06-29")])
+  pull(tab, "Dates of the trip to United Kingdom", -20.0)
+  tab.focus("Dates of the trip to Argentina")
+  expect said(tab) == ["It overlaps your trip to United Kingdom, 21 May 2027 – 9 Jun 2027."]
+  tab.press("escape")
+  expect said(tab) == [it_fits]
+}
+
 // The days are few and close to today, so that trips often touch, tie or have ended.
 type Offset = Int where -3 <= it <= 5
 type Nights = Int where 0 <= it <= 4
