@@ -1,6 +1,7 @@
 import test_tabs { BrowserTab, css, open_tab }
 import ../pages { open_with }
-import ../rules/helpers { on_italy }
+import ../rules/helpers { on, on_italy }
+import ../rules/plan { Trip }
 
 with test_tabs
 
@@ -21,6 +22,20 @@ test "a backup carries the record to another browser" {
   open_file(phone, exported(tab, "Download a backup"))
   phone.reload()
   expect phone.texts(css(".reading strong")) == ["10"]
+}
+
+test "a backup with trips that overlap opens, and their shared days count once" {
+  trips = [
+    Trip { id: 0, country: "IT", first: on("2027-04-01"), last: on("2027-04-10") },
+    Trip { id: 0, country: "IT", first: on("2027-04-06"), last: on("2027-04-15") },
+  ]
+  tab = open_with([], [on_italy(:present(:calendar_year), 90)], trips)
+  phone = open_tab("/", browser: "phone")
+  open_file(phone, exported(tab, "Download a backup"))
+  expect phone.texts(css(".verdict .remark"))
+    == ["It overlaps your trip to Italy, 1 Apr 2027 – 10 Apr 2027."]
+  phone.type("Counts on", "2027-04-30")
+  expect phone.texts(css(".reading strong")) == ["15"]
 }
 
 test "a backup only replaces her record if she agrees" {

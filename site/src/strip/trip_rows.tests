@@ -224,6 +224,37 @@ test "a day trip overlaps a longer one, unless it's on its first or last day" {
   expect said(resident(200, [argentina, trip_to("UY", day, day)])) == [remark]
 }
 
+test "warnings go by first day, and in a tie as entered" {
+  tab = open_with(
+    [],
+    [],
+    [
+      trip_to("UY", "2027-04-10", "2027-04-20"),
+      trip_to("BR", "2027-04-10", "2027-04-10"),
+      argentina,
+      argentina,
+    ],
+  )
+  expect said(tab)[..3] == [
+    overlaps_argentina,
+    "It overlaps your trip to Uruguay, 10 Apr 2027 – 20 Apr 2027.",
+    "It overlaps your trip to Brazil, 10 Apr 2027.",
+  ]
+}
+
+test "a side trip fits once the longer trip is split around it" {
+  tab = resident(70, [
+    trip_to("AR", "2027-04-01", "2027-04-15"),
+    trip_to("AR", "2027-04-17", "2027-05-30"),
+    trip_to("UY", "2027-04-15", "2027-04-17"),
+  ])
+  expect said(tab) == [it_fits]
+
+  // She's away from 2 April to 29 May, just as on the one long trip.
+  tab.type("Counts on", "2027-06-30")
+  expect tab.texts(css(".reading strong")) == ["58"]
+}
+
 test "the warning follows a drag across another trip, and the trip can be saved there" {
   tab = open_with([], [generous], [argentina, trip_to("GB", "2027-06-10", "2027-06-29")])
   expect said(tab) == [it_fits]
