@@ -19,8 +19,9 @@ The page opens on a made-up example, which is never saved. **Go to my own record
 2. **Add a limit,** for one country or several. It can be over a rolling period, each calendar year
    or in total. Move the pointer along the strip to slide its window, and click to pin a day.
 3. **Plan a trip,** and drag it or either of its ends. The page shows the first day that it would
-   exceed each limit, and the earliest start that fits. The arrow keys move it too, and Escape
-   gives up a drag.
+   exceed each limit, any trips that it overlaps, and the earliest start that fits. The arrow keys
+   move it too, and Escape gives up a drag. To plan a side trip, split the longer trip around it:
+   Argentina until 15 April, Uruguay from 15 to 17 April, and Argentina again from 17 April.
 
 Drag the strip to pan, and pinch or Ctrl-scroll to zoom. Ctrl+Z undoes a change. **Export** gives a
 backup, a spreadsheet of stays or a printout.
@@ -48,6 +49,13 @@ silent, the page does this:
 - A trip exceeds a limit on a day that's over, if that's one of its own counted days or it has
   raised that day's count. So it answers for a later trip that it pushes over. It only fits if it
   does at the highest count.
+- Two trips overlap when each begins before the other's last day, whatever their countries. So one
+  may begin on the day that another ends. A trip that ended before today overlaps nothing.
+- A trip that overlaps another is never said to fit, though you can still save it there. It has a
+  warning for each trip that it overlaps, by their first days, and in a tie as you entered them.
+  These come before the lines about limits, and show even when there are no limits.
+- The earliest start is the first on which the trip fits every limit and overlaps no other trip.
+  It's only shown once you have a limit.
 
 ## What's proved
 
@@ -62,9 +70,14 @@ The rules are in site/src/rules. These hold for every input, whenever the call r
 - The days of unbroken residence follow the rule above, at both bounds (residence.stet).
 - The first day that's found over a limit is over, and no earlier day that was searched is. The
   same goes for the first day that a trip exceeds one (standing.stet, fitting.stet).
-- The earliest start fits, no earlier one that was searched does, and none is given only if none of
-  them fits. A trip that fits leaves the highest count within each limit, or no higher than it was
-  without the trip (fitting.stet, fitting_proofs.stet).
+- Two trips that haven't ended overlap just when they'd need you in two places: they share a night,
+  or one falls on a day that the other takes up entirely (plan.stet).
+- Given your other trips, the earliest start fits the limits and overlaps none of them. No earlier
+  start that was searched does both, and none is given only if none of them does. A trip that fits
+  leaves the highest count within each limit, or no higher than it was without the trip
+  (fitting.stet, fitting_proofs.stet).
+- Given your other trips, a verdict has a line in green just when the trip overlaps none of them,
+  you have limits, and none was found to be exceeded (verdict.stet).
 - Moving a trip keeps its length, and a plan never changes the past (plan.stet).
 - No change to a record adds a limit, apart from entering one or opening a backup (dossier.stet).
 
@@ -73,6 +86,8 @@ The rules are in site/src/rules. These hold for every input, whenever the call r
 - Putting the crossings in order, and spotting repeats. Generated journeys are shuffled, or lose a
   stamp, and are compared with the truth.
 - Which day a window starts on, the day that residence is long enough, and which days are searched.
+- Which other trips a trip is checked against, and the words and order of its warnings. Generated
+  trips are put on the page, and what it says is compared with the rule.
 - That the true unbroken residence is between its two bounds, which only has examples.
 - All that the page says and draws, dragging, the forms, undo, saving in two tabs, the files, and
   keeping the example's limits out of your record.
