@@ -2,6 +2,7 @@
 import ./countries
 import ./limits { Length, Limit, Period }
 import ./meter { Range }
+import ./residence
 import ./standing { Excess, Standing }
 import ./words
 
@@ -65,16 +66,13 @@ pub fn margin(count: Range, most: Int) -> Remark {
   }
 }
 
-// When the residence that she has on `day` is long enough, if nothing breaks it first.
 pub fn goal_date(goal: Length, run: Range, day: Int) -> Text? {
-  if run.highest == 0 { return none }
-  earliest = words.date(goal.last_day(day + 1 - run.highest))
-  when = if run.lowest == run.highest {
-    "on {earliest}"
-  } else if run.lowest == 0 {
-    "on {earliest} at the earliest"
-  } else {
-    "between {earliest} and {words.date(goal.last_day(day + 1 - run.lowest))}"
+  reached = try residence.goal_day(goal, run, day)
+  earliest = words.date(reached.earliest)
+  when = match reached.latest {
+    some(latest) if latest == reached.earliest => "on {earliest}"
+    some(latest) => "between {earliest} and {words.date(latest)}"
+    none => "on {earliest} at the earliest"
   }
 
   "If unbroken, it reaches {length(goal)} {when}."

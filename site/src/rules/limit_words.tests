@@ -33,3 +33,9 @@ test "a doubt about residence is a doubt about the day that it's long enough" {
     == "If unbroken, it reaches 1 year on 31 Dec 2024 at the earliest."
   expect goal_date(year, Range { lowest: 0, highest: 0 }, on("2024-01-10")) is none
 }
+
+test "two starts that are long enough on the same day give that one day" {
+  month = Length { amount: 1, unit: :months }
+  expect goal_date(month, Range { lowest: 1, highest: 2 }, on("2023-01-31"))
+    == "If unbroken, it reaches 1 month on 28 Feb 2023."
+}

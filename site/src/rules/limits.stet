@@ -1,4 +1,5 @@
 // The limits that the user enters, and what their counts mean. The page has none of its own.
+import time
 import ./countries { Country }
 import ./days { Day }
 import ./itinerary { Itinerary }
@@ -33,6 +34,18 @@ pub data Limit {
   since: Day? = none,
 } where area.size > 0
 
+// Whether one period of this length can hold both days. Months are counted as an age is: the time
+// is up once the first day's date has come round again, or been passed in a month that's too short.
+pub spec fn Length.holds(self, first: Int, last: Int) -> Bool {
+  (from, to) = (time.date_of_epoch_day(first), time.date_of_epoch_day(last))
+  whole_months = (to.year - from.year) * 12 + to.month - from.month - Int(to.day < from.day)
+  match @unit {
+    :days => last - first < @amount
+    :months => whole_months < @amount
+    :years => whole_months < 12 * @amount
+  }
+}
+
 // The day that's this long after `day`, or before it if `direction` is -1. Months and years go by
 // the calendar, and land on a month's last day if the month is too short.
 fn Length.step(self, day: Int, direction: Int) -> Int {
@@ -42,9 +55,15 @@ fn Length.step(self, day: Int, direction: Int) -> Int {
   date.day_number()
 }
 
-pub fn Length.first_day(self, last: Int) -> Int { @step(last, -1) + 1 }
+pub fn Length.first_day(self, last: Int) -> Int {
+  claim every day: Int { (result <= day) == @holds(day, last) }
+
+  @step(last, -1) + 1
+}
 
 pub fn Length.last_day(self, first: Int) -> Int {
+  claim every day: Int { (day <= result) == @holds(first, day) }
+
   next = @step(first, 1)
 
   // A year from 29 February runs to the end of the next February.
@@ -52,8 +71,37 @@ pub fn Length.last_day(self, first: Int) -> Int {
   if is_cut_short { next } else { next - 1 }
 }
 
+// A window that was too short would hide an excess, and one that was too long would invent one.
+pub proof fn windows_are_as_long_as_their_names(length: Length, last: Day) {
+  spec size = last + 1 - length.first_day(last)
+  claim if length.unit is :days { size == length.amount }
+  claim if length.unit is :months { 28 * length.amount <= size <= 31 * length.amount }
+  claim if length.unit is :years { 365 * length.amount <= size <= 366 * length.amount }
+}
+
+// Whether the count on `day` takes in `earlier`, which is that day or one before it.
+pub spec fn Limit.looks_back_to(self, earlier: Int, day: Int) -> Bool {
+  is_in_period = match @rule {
+    :present(period) | :absent(period) => match period {
+      :rolling(length) => length.holds(earlier, day)
+      :calendar_year => time.date_of_epoch_day(earlier).year == time.date_of_epoch_day(day).year
+      :in_total => earlier >= days.earliest
+    }
+    :residence(_) => day - earlier <= @most
+  }
+
+  is_in_period and (@since is not some(since) or since <= earlier)
+}
+
 // The first day of the window that ends on `day`.
 pub fn Limit.window_start(self, day: Int) -> Int {
+  claim every earlier: time.DayNumber {
+    if earlier <= day { (result <= earlier) == @looks_back_to(earlier, day) }
+  }
+
+  // No limit overlooks the day that it's counted on, once it has begun.
+  claim (result <= day) == (day >= (@since else day)) or day < days.earliest
+
   start = match @rule {
     :present(period) | :absent(period) => match period {
       :rolling(length) => length.first_day(day)

@@ -1,7 +1,7 @@
 // Unbroken residence. It begins on a day that she's there, runs on through the absences that the
 // limit allows, and falls to nothing when one of them lasts too long.
 import ./itinerary { Itinerary }
-import ./limits { Limit }
+import ./limits { Length, Limit }
 import ./meter { Meter, Range }
 import ./stays { Bound }
 
@@ -59,4 +59,38 @@ fn runs(meter: Meter, bound: Bound) -> List<Int> {
 
 fn first_counted(meter: Meter) -> Int {
   max(meter.limit.since else meter.calendar.first, meter.calendar.first)
+}
+
+// The day that completes the residence that she needs. It has no latest if she may have none now.
+pub data GoalDay { earliest: Int, latest: Int? }
+
+// Whether `last` is the final day of a whole period of this length that begins on `first`.
+pub spec fn completes(goal: Length, first: Int, last: Int) -> Bool {
+  goal.holds(first, last) and not goal.holds(first, last + 1)
+}
+
+// When the residence that she has on `day` is long enough, if nothing breaks it first.
+pub fn goal_day(goal: Length, run: Range, day: Int) -> GoalDay? {
+  claim (result is none) == (run.highest == 0)
+  claim if result is some(it) {
+    completes(goal, day + 1 - run.highest, it.earliest) and match it.latest {
+      some(latest) => run.lowest != 0 and completes(goal, day + 1 - run.lowest, latest)
+      none => run.lowest == 0
+    }
+  }
+
+  // However long she has really lived there, her own day is never outside the two.
+  claim every length in max(run.lowest, 1)..=run.highest {
+    every last: Int {
+      if completes(goal, day + 1 - length, last) {
+        result is some(it) and it.earliest <= last <= (it.latest else last)
+      }
+    }
+  }
+
+  if run.highest == 0 { return none }
+  GoalDay {
+    earliest: goal.last_day(day + 1 - run.highest),
+    latest: if run.lowest == 0 { none } else { goal.last_day(day + 1 - run.lowest) },
+  }
 }
