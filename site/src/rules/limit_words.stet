@@ -51,6 +51,12 @@ fn length(it: Length) -> Text { it.amount.with_noun(it.unit.singular, it.unit.na
 
 // How far a count is from its limit.
 pub fn margin(count: Range, most: Int) -> Remark {
+  // It's green just when every count in the range is allowed, and red just when none is.
+  claim if count.lowest <= count.highest {
+    (result.tone is :fine) == (every days in count.lowest..=count.highest { days <= most })
+      and (result.tone is :over) == (every days in count.lowest..=count.highest { days > most })
+  }
+
   if count.highest <= most {
     Remark {
       tone: :fine,
@@ -79,6 +85,10 @@ pub fn goal_date(goal: Length, run: Range, day: Int) -> Text? {
 }
 
 pub fn remarks(limit: Limit, it: Standing) -> List<Remark> {
+  // The first line is about the past, and a second is about her plans.
+  claim result.map(line => line.tone)
+    == [tone_of(it.past)] + if it.future is none { [] } else { [tone_of(it.future)] }
+
   is_residence = limit.rule is :residence(_)
   (past_verb, verb) = if is_residence { ("broken", "break") } else { ("exceeded", "exceed") }
   so_far = match it.past {
@@ -94,7 +104,14 @@ pub fn remarks(limit: Limit, it: Standing) -> List<Remark> {
   [so_far, about(ahead, "Your plans would {verb} it", "Your plans may {verb} it")]
 }
 
+pub spec fn tone_of(found: Excess?) -> Tone {
+  excess = found else return :fine
+  if excess.certain is none { :doubt } else { :over }
+}
+
 pub fn about(excess: Excess, if_certain: Str, if_possible: Str) -> Remark {
+  claim result.tone == tone_of(excess)
+
   earliest = words.date(excess.possible)
   match excess.certain {
     some(day) if day == excess.possible => Remark {

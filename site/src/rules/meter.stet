@@ -108,6 +108,8 @@ pub fn Meter.is_counted(self, day: Int, bound: Bound) -> Bool {
 
 pub fn Meter.range(self, day: Int) -> Range {
   require @calendar.has(day)
+  claim result.lowest == @limit.exact_count(@itinerary, day, :lowest)
+  claim result.highest == @limit.exact_count(@itinerary, day, :highest)
 
   Range { lowest: @count(day, :lowest), highest: @count(day, :highest) }
 }

@@ -1,5 +1,6 @@
 // Unbroken residence. It begins on a day that she's there, runs on through the absences that the
 // limit allows, and falls to nothing when one of them lasts too long.
+import ./days { Day }
 import ./itinerary { Itinerary }
 import ./limits { Length, Limit }
 import ./meter { Meter, Range }
@@ -23,8 +24,45 @@ pub spec fn unbroken_days(
   if is_away and (so_far == 0 or is_away_too_long) { 0 } else { so_far + 1 }
 }
 
+// A residence limit's count is over just when she has been away for more than `most` days in a row.
+pub proof fn too_long_means_in_a_row(limit: Limit, itinerary: Itinerary, day: Day, bound: Bound) {
+  require limit.rule is :residence(_)
+  claim (limit.exact_count(itinerary, day, bound) > limit.most)
+    == every earlier in day - limit.most..=day {
+      earlier >= (limit.since else earlier)
+        and not itinerary.is_in(limit.area, earlier, bound.opposite())
+    }
+
+  every_day_or_fewer(limit, itinerary, limit.window_start(day), day, bound)
+}
+
+proof fn every_day_or_fewer(
+  limit: Limit,
+  itinerary: Itinerary,
+  first: Int,
+  last: Int,
+  bound: Bound,
+) {
+  decreases max(last + 1 - first, 0)
+
+  spec count = limit.count_between(itinerary, first, last, bound)
+  claim count <= max(last + 1 - first, 0)
+  claim (count >= last + 1 - first)
+    == every day in first..=last { limit.counts(itinerary, day, bound) }
+
+  if first <= last { every_day_or_fewer(limit, itinerary, first, last - 1, bound) }
+}
+
 // The days of unbroken residence, for each day of the meter's calendar.
 pub fn ranges(meter: Meter) -> List<Range> {
+  spec first = meter.calendar.first
+  spec since = max(meter.limit.since else first, first)
+  claim result.size == meter.calendar.size()
+  claim every i, run in result {
+    run.lowest == unbroken_days(meter.limit, meter.itinerary, since, first + i, :lowest)
+      and run.highest == unbroken_days(meter.limit, meter.itinerary, since, first + i, :highest)
+  }
+
   (shortest, longest) = (runs(meter, :lowest), runs(meter, :highest))
   List.filled_by(shortest.size, i => Range { lowest: shortest[i], highest: longest[i] })
 }
