@@ -34,13 +34,19 @@ pub spec fn fits(meters: [Meter], trip: Trip) -> Bool {
   }
 }
 
+// Whether `found` is the calendar's first day on which the trip exceeds the limit, or none if it
+// never does.
+pub spec fn is_first_excess(found: Int?, meter: Meter, trip: Trip, bound: Bound) -> Bool {
+  (found is not some(day) or (meter.calendar.has(day) and exceeds(meter, trip, day, bound)))
+    and every day in meter.calendar.first..=meter.calendar.last {
+      if exceeds(meter, trip, day, bound) { found is some(first) and first <= day }
+    }
+}
+
 // With `:highest`, this is the first day that the trip may exceed the limit. With `:lowest`, it's
 // the first that it certainly does.
 pub fn first_excess(meter: Meter, trip: Trip, bound: Bound) -> Int? {
-  claim if result is some(day) { meter.calendar.has(day) and exceeds(meter, trip, day, bound) }
-  claim every day in meter.calendar.first..=meter.calendar.last {
-    if exceeds(meter, trip, day, bound) { result is some(first) and first <= day }
-  }
+  claim is_first_excess(result, meter, trip, bound)
 
   trial = Trial(meter, trip)
   for day in max(trip.first, meter.calendar.first)..=meter.calendar.last {

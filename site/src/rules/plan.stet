@@ -9,6 +9,9 @@ pub data Trip { key id: Int, country: Country, first: Day, last: Day } where fir
 pub fn Trip.span(self) -> Span { Span { first: @first, last: @last } }
 
 pub fn Trip.starting(self, first: Int) -> Trip {
+  claim result.id == @id and result.country == @country
+  claim result.first == first and result.last - result.first == @last - @first
+
   Trip { ..self, first, last: first + (@last - @first) }
 }
 

@@ -1,7 +1,7 @@
 // What the page tells her about one trip. The meters measure the itinerary without it.
 import ./countries
 import ./days { Span }
-import ./fitting { first_excess }
+import ./fitting { first_excess, fits, is_first_excess }
 import ./limit_words { Remark }
 import ./limits { Limit }
 import ./meter { Meter }
@@ -11,13 +11,66 @@ import ./words
 
 pub data Objection { limit: Limit, excess: Excess }
 
-// The limits that the trip may exceed, with the soonest first.
-pub fn objections(meters: [Meter], trip: Trip) -> List<Objection> {
+pub data Verdict { objections: List<Objection>, remarks: List<Remark> }
+
+// `others` are in the order that she entered them.
+pub fn of(meters: [Meter], trip: Trip, others: [Trip], today: Int) -> Verdict {
+  claim are_objections(result.objections, meters, trip)
+
+  // Only "This trip fits your limits" has the tone that's fine.
+  claim result.remarks.any(it => it.tone is :fine)
+    == (not meters.is_empty() and fits(meters, trip) and trip.is_clear_of(others, today))
+
+  // Otherwise there's a line for each trip in the way, and one for each limit or for having none.
+  claim result.remarks.size == max(
+    others.count(it => trip.overlaps(it, today)) + result.objections.size + Int(meters.is_empty()),
+    1,
+  )
+
+  found = objections(meters, trip)
+  Verdict { objections: found, remarks: remarks(trip, others, today, found, not meters.is_empty()) }
+}
+
+// Whether this names the meter's limit, the first day that the trip may exceed it, and the first
+// that it certainly does.
+pub spec fn Objection.is_from(self, meter: Meter, trip: Trip) -> Bool {
+  opaque
+
+  @limit == meter.limit
+    and is_first_excess(@excess.possible, meter, trip, :highest)
+    and is_first_excess(@excess.certain, meter, trip, :lowest)
+}
+
+// Whether these are the limits that the trip may exceed, and no others, with the soonest first.
+pub spec fn are_objections(found: [Objection], meters: [Meter], trip: Trip) -> Bool {
+  (every it in found {
+    any meter in meters { it.is_from(meter, trip) }
+  })
+    and (every meter in meters {
+      is_first_excess(none, meter, trip, :highest) or any it in found { it.is_from(meter, trip) }
+    })
+    and every i in 1..found.size { found[i - 1].excess.possible <= found[i].excess.possible }
+}
+
+fn objections(meters: [Meter], trip: Trip) -> List<Objection> {
+  claim are_objections(result, meters, trip)
+  claim result.is_empty() == fits(meters, trip)
+
   var found = List<Objection>()
-  for meter in meters {
+  for at, meter in meters {
+    invariant every it in found {
+      any done in meters[..at] { it.is_from(done, trip) }
+    }
+
+    invariant every done in meters[..at] {
+      is_first_excess(none, done, trip, :highest) or any it in found { it.is_from(done, trip) }
+    }
+
     possible = first_excess(meter, trip, :highest) else continue
     excess = Excess { possible, certain: first_excess(meter, trip, :lowest) }
-    found.push(Objection { limit: meter.limit, excess })
+    objection = Objection { limit: meter.limit, excess }
+    prove objection.is_from(meter, trip)
+    found.push(objection)
   }
 
   found.sorted_by(it => it.excess.possible)
@@ -25,21 +78,35 @@ pub fn objections(meters: [Meter], trip: Trip) -> List<Objection> {
 
 // The earliest start that fits, with the whole trip inside `future`, which begins today.
 pub fn earliest_start(meters: [Meter], trip: Trip, others: [Trip], future: Span) -> Int? {
+  spec nights = trip.last - trip.first
+  claim if result is some(day) {
+    future.has(day)
+      and future.has(day + nights)
+      and can_start(meters, trip, others, future.first, day)
+  }
+
+  claim every day in future.first..=future.last - nights {
+    if can_start(meters, trip, others, future.first, day) { result is some(first) and first <= day }
+  }
+
   fitting.earliest_start(meters, trip, others, future.first, Span {
     ..future,
     last: future.last - (trip.last - trip.first),
   })
 }
 
-// The trips that it overlaps come first. `others` are in the order that she entered them.
-pub fn remarks(
+pub spec fn can_start(meters: [Meter], trip: Trip, others: [Trip], today: Int, day: Int) -> Bool {
+  fits(meters, trip.starting(day)) and trip.starting(day).is_clear_of(others, today)
+}
+
+// The trips that it overlaps come first.
+fn remarks(
   trip: Trip,
   others: [Trip],
   today: Int,
   found: [Objection],
   has_limits: Bool,
 ) -> List<Remark> {
-  // Only "This trip fits your limits" has the tone that's fine.
   claim result.any(it => it.tone is :fine)
     == (has_limits and found.is_empty() and trip.is_clear_of(others, today))
 

@@ -4,7 +4,7 @@ import ../rules/countries
 import ../rules/limit_words { Remark }
 import ../rules/meter { Meter }
 import ../rules/plan { Grip, Trip }
-import ../rules/verdict { Objection }
+import ../rules/verdict
 import ../rules/words
 import ../state/dragging
 import ../state/figures
@@ -39,7 +39,7 @@ view TripRow(trip: Trip, is_selected: Bool) {
   live id = trip.id
   live others = if is_selected { dragging.trips.filter(it => it.id != @id) } else { [] }
   live meters = if is_selected { figures.meters_with(@others) } else { [] }
-  live objections = verdict.objections(@meters, trip)
+  live found = verdict.of(@meters, trip, @others, session.today)
 
   <div class="lane trip-lane ink-{figures.ink(trip.country)}" class.selected={is_selected}>
     <div class="lane-label">
@@ -56,7 +56,7 @@ view TripRow(trip: Trip, is_selected: Bool) {
     </div>
     <Track>
       <TripBar trip={trip}/>
-      if @objections.first() is some(first) {
+      if @found.objections.first() is some(first) {
         <div
           class="first-excess"
           style.left="{viewport.shown.middle(first.excess.possible)}%"
@@ -65,7 +65,7 @@ view TripRow(trip: Trip, is_selected: Bool) {
     </Track>
     <div class="verdict" role="status">
       if is_selected {
-        <Verdict trip={trip} others={@others} meters={@meters} objections={@objections}/>
+        <Verdict trip={trip} others={@others} meters={@meters} remarks={@found.remarks}/>
       } else {
         <button class="link" on.click={show(trip)}>"Check this trip"</button>
       }
@@ -118,11 +118,10 @@ fn put(trip: Trip) {
   viewport.bring_into_view(trip.span())
 }
 
-view Verdict(trip: Trip, others: [Trip], meters: [Meter], objections: [Objection]) {
+view Verdict(trip: Trip, others: [Trip], meters: [Meter], remarks: [Remark]) {
   // The search depends only on where the trip goes and how long it is, so moving it costs nothing.
   live from_today = trip.starting(session.today)
   live earliest = verdict.earliest_start(meters, @from_today, others, dragging.future)
-  live remarks = verdict.remarks(trip, others, session.today, objections, not meters.is_empty())
 
   if trip.first < session.today {
     <RemarkLine
@@ -133,7 +132,7 @@ view Verdict(trip: Trip, others: [Trip], meters: [Meter], objections: [Objection
     />
   }
   if trip.last >= session.today {
-    for at, remark in @remarks key at {
+    for at, remark in remarks key at {
       <RemarkLine remark={remark}/>
     }
   }
