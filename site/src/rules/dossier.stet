@@ -75,17 +75,39 @@ pub fn Dossier.is_empty(self) -> Bool {
 
 // After a flight to the west, the latest stamp can be a day ahead of the device's clock.
 pub fn Dossier.today(self, by_the_clock: Day) -> Day {
+  claim result >= by_the_clock and every crossing in @crossings { crossing.day <= result }
+  claim result == by_the_clock or any crossing in @crossings { crossing.day == result }
+
   max(by_the_clock, @crossings.map(it => it.day).max() else by_the_clock)
 }
 
 // The days that the page counts and can show.
 pub fn Dossier.calendar(self, today: Day) -> Span {
+  claim result.has(today - 365) and result.has(today + 5 * 365 + 2)
+  claim every crossing in @crossings { result.first < crossing.day }
+  claim every limit in @limits { result.first <= (limit.since else today) }
+  claim every trip in @trips { trip.last <= result.last }
+
   var calendar = Span { first: today - 365, last: today + days_ahead }
   for crossing in @crossings { calendar.first = min(calendar.first, crossing.day - 31) }
   for limit in @limits {
     calendar.first = min(calendar.first, limit.since else continue)
   }
 
+  if @year_before_first_exit() is some(year) { calendar.first = min(calendar.first, year.last) }
   for trip in @trips { calendar.last = max(calendar.last, trip.last) }
   calendar
+}
+
+// If her first stamp is an exit, she may have been there for all of the year before. A limit that
+// starts again each year only shows that on the year's last day.
+fn Dossier.year_before_first_exit(self) -> Span? {
+  first_day = try @crossings.map(it => it.day).min()
+  left = @crossings.filter(it => it.day == first_day).filter_map(it => it.left)
+  is_counted = @limits.any(
+    limit => limit.rule is :present(:calendar_year)
+      and limit.since is none
+      and left.any(country => limit.area.has(country))
+  )
+  if is_counted { days.whole_year(days.to_date(first_day).year - 1) } else { none }
 }

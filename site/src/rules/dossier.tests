@@ -1,3 +1,5 @@
+import ./helpers { on, on_italy, stamps }
+
 test "an edit keeps its place, and an id is never used twice" {
   var dossier = Dossier {}
   for day in 1..=3 {
@@ -18,4 +20,16 @@ test "today is never before the latest stamp" {
 
 test "a dossier reads back as it was saved" (dossier: Dossier) {
   expect json.decode<Dossier>(json.encode(dossier)) == dossier
+}
+
+fn calendar_of(lines: [Str], limit: Limit) -> Span {
+  Dossier { crossings: stamps(lines), limits: [limit] }.calendar(on("2027-03-01"))
+}
+
+test "the calendar goes back to the year before only if a first exit may have filled it" {
+  yearly = on_italy(:present(:calendar_year), 182)
+  expect calendar_of(["2020-03-01 IT>AR"], yearly).first == on("2019-12-31")
+  expect calendar_of(["2020-03-01 AR>IT", "2020-04-01 IT>"], yearly).first == on("2020-01-30")
+  expect calendar_of(["2020-03-01 IT>AR"], Limit { ..yearly, since: on("2020-02-01") }).first
+    == on("2020-01-30")
 }

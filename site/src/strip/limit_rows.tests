@@ -69,3 +69,9 @@ test "residence is drawn and read at both of its bounds" {
   expect tab.attribute(css("path.highest"), "d")
     == "M20513 0H20800V-1H20801V-2H20802V-3H20803V-4H20804V0H21244V0Z"
 }
+
+test "a stay before her first stamp may have filled the year before it" {
+  tab = open_with(["2020-03-01 IT>AR"], [on_italy(:present(:calendar_year), 182)])
+  expect tab.texts(css(".remarks .remark"))
+    == ["It may have been exceeded on 31 Dec 2019, as a stamp is missing."]
+}
