@@ -7,7 +7,7 @@ import ./limits { Limit }
 import ./plan { Trip }
 
 // How far the page looks ahead, which is five years.
-pub const days_ahead = 1827
+const days_ahead = 1827
 
 // The id of a crossing, a limit or a trip that hasn't been saved yet.
 pub const unsaved = 0
@@ -81,9 +81,19 @@ pub fn Dossier.today(self, by_the_clock: Day) -> Day {
   max(by_the_clock, @crossings.map(it => it.day).max() else by_the_clock)
 }
 
+// The days that a trip can be put on.
+pub fn future(today: Day) -> Span {
+  claim every day: Int {
+    result.has(day) == (0 <= day - today <= days_ahead and Day.of(day) is not none)
+  }
+
+  Span { first: today, last: min(today + days_ahead, days.latest) }
+}
+
 // The days that the page counts and can show.
 pub fn Dossier.calendar(self, today: Day) -> Span {
   claim result.has(today - 365) and result.has(today + 5 * 365 + 2)
+  claim future(today).last <= result.last
   claim every crossing in @crossings { result.first < crossing.day }
   claim every limit in @limits { result.first <= (limit.since else today) }
   claim every trip in @trips { trip.last <= result.last }

@@ -1,6 +1,5 @@
 // The trip that's being dragged. The dossier only changes when it's let go, as one step to undo.
-import ../rules/days { Span }
-import ../rules/dossier { days_ahead }
+import ../rules/dossier
 import ../rules/plan { Grip, Trip }
 import ./session
 
@@ -10,7 +9,7 @@ var hold: Hold? = none
 var shift = 0
 
 pub live is_holding = @hold is not none
-pub live future = Span { first: session.today, last: session.today + days_ahead }
+pub live future = dossier.future(session.today)
 
 pub live dragged = @hold.map(held => held.trip.shifted(held.grip, @shift, @future))
 

@@ -1,6 +1,7 @@
 import ../forms/editor
 import ../forms/parts { EditButton }
 import ../rules/countries
+import ../rules/days
 import ../rules/limit_words { Remark }
 import ../rules/meter { Meter }
 import ../rules/plan { Grip, Trip }
@@ -120,8 +121,8 @@ fn put(trip: Trip) {
 
 view Verdict(trip: Trip, others: [Trip], meters: [Meter], remarks: [Remark]) {
   // The search depends only on where the trip goes and how long it is, so moving it costs nothing.
-  live from_today = trip.starting(session.today)
-  live earliest = verdict.earliest_start(meters, @from_today, others, dragging.future)
+  live undated = trip.starting(days.earliest)
+  live earliest = verdict.earliest_start(meters, @undated, others, dragging.future)
 
   if trip.first < session.today {
     <RemarkLine

@@ -317,3 +317,16 @@ test "however trips lie, each is warned of just those in its way, and offered th
     expect offered(tab) == if has_limit { words.date(free) } else { "" }
   }
 }
+
+// The form refuses such a stamp, but a backup or a wrong clock can bring one in.
+test "a stamp from the last days that can be entered leaves the trips working" {
+  tab = open_with(
+    ["2199-12-25 >IT"],
+    [generous],
+    [trip_to("AR", "2199-12-26", "2199-12-31"), argentina],
+  )
+  expect tab.is_visible("No start fits in the next five years.")
+  tab.press_in(css(".trip"), "right")
+  expect tab.texts(css(".selected .trip-dates")) == ["26 Dec 2199 – 31 Dec 2199 · 6 days"]
+  expect said(tab) == [it_fits] and offered(tab) == "25 Dec 2199"
+}
