@@ -85,14 +85,62 @@ pub spec fn match_stamps(stays: [Stay], route: [Crossing], count: Int, today: In
   }
 }
 
+// Whether the crossing at `at` leaves a country that the one before it didn't enter.
+pub spec fn lacks_entry(route: [Crossing], at: Int) -> Bool {
+  require 0 <= at < route.size
+
+  route[at].left is not none and (at == 0 or route[at - 1].entered != route[at].left)
+}
+
+// Whether it enters a country that the next doesn't leave, and that she isn't said to be in still.
+pub spec fn lacks_exit(route: [Crossing], at: Int) -> Bool {
+  require 0 <= at < route.size
+
+  is_closed = if at + 1 == route.size {
+    route[at].is_still_there
+  } else {
+    route[at + 1].left == route[at].entered
+  }
+
+  route[at].entered is not none and not is_closed
+}
+
+// How many stamps the first `count` crossings lack.
+pub spec fn missing_stamps(route: [Crossing], count: Int) -> Int {
+  require count <= route.size
+
+  range_list(0, count).sum(at => Int(lacks_entry(route, at)) + Int(lacks_exit(route, at)))
+}
+
+// Whether the stays show each stamp that the first `count` crossings lack, and no other.
+pub spec fn expose_missing_stamps(stays: [Stay], route: [Crossing], count: Int) -> Bool {
+  require count <= route.size
+
+  stays.count(it => it.lacks_stamp()) == missing_stamps(route, count) and every at in 0..count {
+    (not lacks_entry(route, at) or any it in stays {
+      it.crossing_id == route[at].id and it.country == route[at].left and it.evidence is :no_entry
+    })
+      and (not lacks_exit(route, at) or any it in stays {
+        it.crossing_id == route[at].id
+          and it.country == route[at].entered
+          and it.evidence is :no_exit | :no_exit_yet
+      })
+  }
+}
+
 // `route` has the crossings in the order that they happened.
 pub fn along(route: [Crossing], today: Day) -> List<Stay> {
   claim match_stamps(result, route, route.size, today)
+  claim expose_missing_stamps(result, route, route.size)
+
+  // No count is in doubt unless a stamp is shown to be missing.
+  claim every stay in result { stay.lacks_stamp() or stay.sure == stay.possible }
 
   var found = List<Stay>()
   for at in 0..route.size {
     // The stays so far cover just what the crossings so far account for.
     invariant match_stamps(found, route, at, today)
+    invariant expose_missing_stamps(found, route, at)
 
     if unentered_stay(route, at) is some(stay) { found.push(stay) }
     if entered_stay(route, at, today) is some(stay) { found.push(stay) }
