@@ -3,6 +3,7 @@
 // If that doesn't settle it, they stay as they were entered.
 import ./countries { Country }
 import ./crossings { Crossing }
+import ./repeats { counted_by_day }
 
 // Six crossings can be put in 720 orders. A day that has more keeps the order they were entered in.
 const most_to_reorder = 6
@@ -21,7 +22,9 @@ fn Reading.ends_in(self) -> Country? { @crossings.last()?.entered }
 
 pub fn in_order(crossings: [Crossing]) -> List<Crossing> {
   var days: List<List<Reading>> = [[Reading {}]]
-  for same_day in by_day(crossings) { days.push(best_readings(same_day, days[days.size - 1])) }
+  for same_day in counted_by_day(crossings) {
+    days.push(best_readings(same_day, days[days.size - 1]))
+  }
 
   var chosen: read Reading =
     days[days.size - 1].min_by(it => it.missing_if_last()) else panic("every day has a reading")
@@ -34,20 +37,11 @@ pub fn in_order(crossings: [Crossing]) -> List<Crossing> {
   backward.reversed()
 }
 
-fn by_day(crossings: [Crossing]) -> List<List<Crossing>> {
-  var groups = Map<Int, List<Crossing>>()
-  for crossing in crossings.sorted_by(it => it.day) {
-    groups.get_or_insert(crossing.day, []).push(crossing)
-  }
-
-  groups.values()
-}
-
 // Later days depend only on where this one ends, so this keeps the best reading for each such
 // place.
 fn best_readings(same_day: [Crossing], day_before: [Reading]) -> List<Reading> {
   var best = Map<Country?, Reading>()
-  for crossings in orders_of(without_repeats(same_day)) {
+  for crossings in orders_of(same_day) {
     for follows, before in day_before {
       missing = before.missing + count_missing(before.ends_in(), crossings)
       reading = Reading { crossings, missing, follows }
@@ -69,24 +63,6 @@ fn orders_of(crossings: [Crossing]) -> List<List<Crossing>> {
   }
 
   orders
-}
-
-// Two records of one crossing, as from a stamp and a boarding pass, count as one. The fuller one is
-// kept, or else the first. But if she crossed back that day, she may really have crossed twice.
-fn without_repeats(same_day: [Crossing]) -> List<Crossing> {
-  var kept = List<Crossing>()
-  for at, crossing in same_day {
-    is_repeat = same_day[..at].any(other => crossing.repeats(other))
-      or same_day[at + 1..].any(other => crossing.repeats(other) and not other.repeats(crossing))
-    if not is_repeat or is_crossed_back(crossing, same_day) { kept.push(crossing) }
-  }
-
-  kept
-}
-
-fn is_crossed_back(crossing: Crossing, same_day: [Crossing]) -> Bool {
-  (crossing.entered is none or same_day.any(other => other.left == crossing.entered))
-    and (crossing.left is none or same_day.any(other => other.entered == crossing.left))
 }
 
 fn count_missing(starts_in: Country?, crossings: [Crossing]) -> Int {

@@ -1,5 +1,6 @@
 import random
 import ./helpers { stamps }
+import ./repeats { by_day }
 import ./stays
 
 fn order_of(lines: [Str]) -> List<Int> { in_order(stamps(lines)).map(it => it.id) }

@@ -1,0 +1,107 @@
+// Sorts crossings into days, and leaves out any that's only a second record of another.
+import ./crossings { Crossing }
+
+// The crossings that count, for each day that has any. A day's are in the order they were entered.
+pub fn counted_by_day(crossings: [Crossing]) -> List<List<Crossing>> {
+  claim are_days_in_order(result)
+  claim every counted in result {
+    counted == not_ignored(crossings.filter(it => it.day == counted[0].day))
+  }
+
+  // No stamp is made up, and none is lost.
+  claim every counted in result {
+    every it in counted { crossings.has(it) }
+  }
+
+  claim every crossing in crossings {
+    any counted in result { counted.any(it => crossing.repeats(it)) }
+  }
+
+  by_day(crossings).map(same_day => without_repeats(same_day))
+}
+
+// Whether each list has crossings of one day, which is later than that of the list before it.
+pub spec fn are_days_in_order(days: [List<Crossing>]) -> Bool {
+  (every same_day in days {
+    same_day.size > 0 and same_day.all(it => it.day == same_day[0].day)
+  })
+    and every later in 0..days.size {
+      every earlier in 0..later { days[earlier][0].day < days[later][0].day }
+    }
+}
+
+pub fn by_day(crossings: [Crossing]) -> List<List<Crossing>> {
+  claim are_days_in_order(result)
+  claim every same_day in result {
+    same_day == crossings.filter(it => it.day == same_day[0].day)
+  }
+
+  claim every crossing in crossings { result.any(same_day => same_day.has(crossing)) }
+
+  crossings.group_by(it => it.day).values().sorted_by(same_day => same_day[0].day)
+}
+
+// Two records of one crossing, as from a stamp and a boarding pass, count as one. The fuller one is
+// kept, or else the first. But if she crossed back that day, she may really have crossed twice.
+pub spec fn is_ignored(same_day: [Crossing], at: Int) -> Bool {
+  require 0 <= at < same_day.size
+
+  this = same_day[at]
+  has_better_record = any place, other in same_day {
+    this.repeats(other) and (place < at or not other.repeats(this))
+  }
+
+  left_again = this.entered is none or any other in same_day { other.left == this.entered }
+  came_back = this.left is none or any other in same_day { other.entered == this.left }
+  has_better_record and not (left_again and came_back)
+}
+
+pub spec fn not_ignored(same_day: [Crossing]) -> [Crossing] {
+  range_list(0, same_day.size).filter(at => not is_ignored(same_day, at)).map(at => same_day[at])
+}
+
+fn without_repeats(same_day: [Crossing]) -> List<Crossing> {
+  claim result == not_ignored(same_day)
+  claim every it in result { same_day.has(it) }
+  claim every crossing in same_day { result.any(it => crossing.repeats(it)) }
+
+  var kept = List<Crossing>()
+  for at, crossing in same_day {
+    invariant kept
+      == range_list(0, at).filter(i => not is_ignored(same_day, i)).map(i => same_day[i])
+
+    is_repeat = same_day[..at].any(other => crossing.repeats(other))
+      or same_day[at + 1..].any(other => crossing.repeats(other) and not other.repeats(crossing))
+    if not is_repeat or is_crossed_back(crossing, same_day) { kept.push(crossing) }
+  }
+
+  prove every at in 0..same_day.size { kept.any(it => same_day[at].repeats(it)) } by {
+    some_record_is_kept(same_day, at)
+  }
+
+  kept
+}
+
+// A record only gives way to one that's fuller or earlier, and that can't go on for ever.
+proof fn some_record_is_kept(same_day: [Crossing], at: Int) {
+  require 0 <= at < same_day.size
+  decreases (Int(same_day[at].left is none) + Int(same_day[at].entered is none), at)
+  claim not_ignored(same_day).any(it => same_day[at].repeats(it))
+
+  if is_ignored(same_day, at) {
+    prove every place, other in same_day {
+      if same_day[at].repeats(other) and (place < at or not other.repeats(same_day[at])) {
+        not_ignored(same_day).any(it => other.repeats(it))
+      }
+    } by {
+      some_record_is_kept(same_day, place)
+    }
+  } else {
+    prove not_ignored(same_day).has(same_day[at])
+  }
+}
+
+fn is_crossed_back(crossing: Crossing, same_day: [Crossing]) -> Bool {
+  (crossing.entered is none or same_day.any(other => other.left == crossing.entered))
+    and (crossing.left is none or same_day.any(other => other.entered == crossing.left))
+}
