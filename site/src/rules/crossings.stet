@@ -18,3 +18,9 @@ pub fn Crossing.repeats(self, other: Crossing) -> Bool {
     and (@left is none or @left == other.left)
     and (@entered is none or @entered == other.entered)
 }
+
+pub spec fn is_in_date_order(route: [Crossing]) -> Bool {
+  every later in 0..route.size {
+    every earlier in 0..later { route[earlier].day <= route[later].day }
+  }
+}

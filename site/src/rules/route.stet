@@ -2,34 +2,106 @@
 // time of day, so a day's crossings are read in the order that leaves the fewest stamps missing.
 // If that doesn't settle it, they stay as they were entered.
 import ./countries { Country }
-import ./crossings { Crossing }
-import ./repeats { counted_by_day }
+import ./crossings { Crossing, is_in_date_order }
+import ./repeats { are_days_in_order, counted_by_day }
+import ./stays { missing_stamps }
+
+part route_proofs
 
 // Six crossings can be put in 720 orders. A day that has more keeps the order they were entered in.
 const most_to_reorder = 6
 
-// One way to read a day's crossings, after the reading of the day before whose index is `follows`.
-// It counts the stamps that are missing up to the end of its day.
-type Reading { crossings: List<Crossing> = [], missing: Int = 0, follows: Int = 0 }
-
-// At the end of the record, an entry lacks its exit too, unless she's still there.
-fn Reading.missing_if_last(self) -> Int {
-  latest = @crossings.last() else return 0
-  @missing + Int(latest.entered is not none and not latest.is_still_there)
+pub spec fn is_order_of(order: [Crossing], same_day: [Crossing]) -> Bool {
+  if same_day.size > most_to_reorder { order == same_day } else { is_permutation(order, same_day) }
 }
 
-fn Reading.ends_in(self) -> Country? { @crossings.last()?.entered }
+// Whether the route goes through these days in turn, with each day's crossings in some order.
+pub spec fn is_reading(route: [Crossing], days: [List<Crossing>]) -> Bool {
+  latest = days.last() else return route.is_empty()
+  cut = route.size - latest.size
+  cut >= 0 and is_order_of(route[cut..], latest) and is_reading(route[..cut], days[..days.size - 1])
+}
+
+pub spec fn as_entered(days: [List<Crossing>]) -> [Crossing] { days.flat_map(it => it) }
+
+// Whether no reading has fewer stamps missing, and it takes fewer to depart from the order of
+// entry.
+pub spec fn is_best_reading(route: [Crossing], days: [List<Crossing>]) -> Bool {
+  missing = missing_stamps(route, route.size)
+  entered = as_entered(days)
+  is_reading(route, days)
+    and (route == entered or missing < missing_stamps(entered, entered.size))
+    and every other: List<Crossing> {
+      if is_reading(other, days) { missing <= missing_stamps(other, other.size) }
+    }
+}
 
 pub fn in_order(crossings: [Crossing]) -> List<Crossing> {
-  var days: List<List<Reading>> = [[Reading {}]]
-  for same_day in counted_by_day(crossings) {
-    days.push(best_readings(same_day, days[days.size - 1]))
+  claim is_best_reading(result, counted_by_day(crossings))
+
+  // The dates never run backward, no stamp is made up, and none is lost.
+  claim is_in_date_order(result)
+  claim every it in result { crossings.has(it) }
+  claim every crossing in crossings { result.any(it => crossing.repeats(it)) }
+
+  days = counted_by_day(crossings)
+  route = best_route(days)
+  proof a_reading_keeps_its_days(route, days)
+  route
+}
+
+// One way to read a day's crossings, after the reading of the day before whose index is `follows`.
+// It counts the stamps that are missing up to the end of its day.
+type Reading {
+  crossings: List<Crossing> = [],
+  missing: Int = 0,
+  follows: Int = 0,
+  route: ProofOnly<List<Crossing>> = proof_only([]),
+}
+
+// Where a day leaves her, and whether that entry lacks its exit if no other crossing follows.
+data Ending { country: Country?, is_open: Bool }
+
+fn Reading.ending(self) -> Ending {
+  claim result == ending_of(@crossings)
+
+  latest = @crossings.last() else return Ending { country: none, is_open: false }
+  Ending {
+    country: latest.entered,
+    is_open: latest.entered is not none and not latest.is_still_there,
+  }
+}
+
+fn best_route(days: [List<Crossing>]) -> List<Crossing> {
+  proved require days.all(it => it.size > 0)
+  claim is_best_reading(result, days)
+
+  var readings: List<List<Reading>> = [[Reading {}]]
+  for at, same_day in days {
+    invariant readings.size == at + 1
+      and are_linked(readings)
+      and are_best(readings[at], days[..at])
+
+    next = best_readings(same_day, readings[at])
+    proof stay_best(readings[at], next, days[..at + 1])
+    readings.push(next)
   }
 
-  var chosen: read Reading =
-    days[days.size - 1].min_by(it => it.missing_if_last()) else panic("every day has a reading")
+  chosen = readings[days.size].min_by(it => it.missing + Int(it.ending().is_open))
+    else panic("every day has a reading")
+  proof least_is_best(readings[days.size], chosen, days)
+  trace_back(readings, chosen)
+}
+
+fn trace_back(readings: [List<Reading>], last: Reading) -> List<Crossing> {
+  proved require are_linked(readings) and is_linked(last, readings, readings.size - 1)
+  claim result == last.route
+
+  var chosen: read Reading = last
   var backward = List<Crossing>()
-  for earlier in reverse days[..days.size - 1] {
+  for at, earlier in reverse readings[..readings.size - 1] {
+    invariant is_linked(chosen, readings, at) and chosen.route + backward.reversed() == last.route
+
     backward.append(chosen.crossings.reversed())
     chosen = earlier[chosen.follows]
   }
@@ -37,37 +109,106 @@ pub fn in_order(crossings: [Crossing]) -> List<Crossing> {
   backward.reversed()
 }
 
-// Later days depend only on where this one ends, so this keeps the best reading for each such
-// place.
+// What comes later depends only on how this day ends, so this keeps the best reading for each
+// ending.
 fn best_readings(same_day: [Crossing], day_before: [Reading]) -> List<Reading> {
-  var best = Map<Country?, Reading>()
-  for crossings in orders_of(same_day) {
+  proved require day_before.size > 0
+  claim every it in result { is_next(it, same_day, day_before) }
+  claim every order: List<Crossing> {
+    if is_order_of(order, same_day) { day_before.all(before => is_matched(result, before, order)) }
+  }
+
+  claim prefers_entered(result, same_day, day_before[0])
+
+  var best = List<Reading>()
+  orders = orders_of(same_day)
+  for at, crossings in orders {
+    invariant every it in best { is_next(it, same_day, day_before) }
+    invariant every order in orders[..at] {
+      day_before.all(before => is_matched(best, before, order))
+    }
+
+    invariant if at == 0 { best.is_empty() } else { prefers_entered(best, same_day, day_before[0]) }
+
     for follows, before in day_before {
-      missing = before.missing + count_missing(before.ends_in(), crossings)
-      reading = Reading { crossings, missing, follows }
-      if best.get(reading.ends_in()) is some(rival) and rival.missing <= missing { continue }
-      best[reading.ends_in()] = reading
+      invariant every it in best { is_next(it, same_day, day_before) }
+      invariant every order in orders[..at] { day_before.all(it => is_matched(best, it, order)) }
+      invariant day_before[..follows].all(it => is_matched(best, it, crossings))
+      invariant if at == 0 and follows == 0 {
+        best.is_empty()
+      } else {
+        prefers_entered(best, same_day, day_before[0])
+      }
+
+      missing = before.missing + count_missing(before.ending().country, crossings)
+      keep_if_best(edit best, Reading {
+        crossings,
+        missing,
+        follows,
+        route: proof_only(before.route + crossings),
+      })
     }
   }
 
-  best.values()
+  best
+}
+
+fn keep_if_best(edit best: List<Reading>, take reading: Reading) {
+  claim every it in best {
+    identical(it, reading) or any was in old best { identical(it, was) }
+  }
+
+  claim has_as_good(best, ending_of(reading.crossings), reading.missing)
+  claim every ending: Ending {
+    every missing: Int {
+      if has_as_good(old best, ending, missing) { has_as_good(best, ending, missing) }
+    }
+  }
+
+  claim best.size > 0 and match (old best).first() {
+    some(was) => identical(best[0], was)
+      or (ending_of(best[0].crossings) == ending_of(was.crossings)
+        and best[0].missing < was.missing)
+    none => identical(best[0], reading)
+  }
+
+  match best.find_where(rival => rival.ending() == reading.ending()) {
+    some(at) => if reading.missing < best[at].missing { best[at] = reading }
+    none => best.push(reading)
+  }
 }
 
 // The order that they're given in comes first.
 fn orders_of(crossings: [Crossing]) -> List<List<Crossing>> {
+  claim are_all_orders(result, crossings)
+
   if crossings.size <= 1 or crossings.size > most_to_reorder { return [crossings] }
 
   var orders = List<List<Crossing>>()
   for at, first in crossings {
-    for rest in orders_of(crossings[..at] + crossings[at + 1..]) { orders.push([first] + rest) }
+    invariant are_orders_up_to(orders, crossings, at)
+
+    rests = orders_of(crossings[..at] + crossings[at + 1..])
+    proof add_orders_from(orders, rests, crossings, at)
+    orders.append(rests.map(rest => [first] + rest))
+  }
+
+  prove every order: List<Crossing> {
+    if is_order_of(order, crossings) { orders.has(order) }
+  } by {
+    begins_with_one_of(order, crossings)
   }
 
   orders
 }
 
 fn count_missing(starts_in: Country?, crossings: [Crossing]) -> Int {
+  claim result == missing_from(starts_in, crossings)
+
   var place = starts_in, missing = 0
-  for crossing in crossings {
+  for at, crossing in crossings {
+    invariant missing == missing_from(starts_in, crossings[..at])
+
     if crossing.left != place {
       missing += Int(place is not none) + Int(crossing.left is not none)
     }

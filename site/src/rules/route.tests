@@ -104,3 +104,61 @@ test "whichever stamp is lost, the true days are between the fewest and the most
     expect found.any(stay => stay.country == country and stay.possible.has(there))
   }
 }
+
+test "of two day trips, the one that she's still back from is read as the later" {
+  var day = stamps([
+    "2024-01-01 >IT", "2024-02-01 IT>FR", "2024-02-01 FR>IT", "2024-02-01 IT>CH",
+    "2024-02-01 CH>IT",
+  ])
+  day[2].is_still_there = true
+  expect in_order(day).map(it => it.id) == [0, 3, 4, 1, 2]
+}
+
+test "a tie on one day keeps the order of entry, even if another day is put right" {
+  lines = ["2024-01-01 CH>IT", "2024-01-01 IT>CH", "2024-02-01 UY>", "2024-02-01 >UY"]
+  expect order_of(lines) == [0, 1, 3, 2]
+}
+
+test "six crossings on a day are put in order, and seven aren't" {
+  lines = [
+    "2024-02-01 PY>", "2024-02-01 BR>PY", "2024-02-01 UY>BR", "2024-02-01 AR>UY",
+    "2024-02-01 CL>AR", "2024-02-01 >CL",
+  ]
+  expect order_of(lines) == [5, 4, 3, 2, 1, 0]
+  expect order_of(lines + ["2024-02-01 >BO"]) == [0, 1, 2, 3, 4, 5, 6]
+}
+
+type Place = Int where 0 <= it <= 2
+type Hop = (Place, Place, Bool)
+type Hops = List<Hop> where it.size <= 3
+type BusyDays = List<Hops> where it.size <= 4
+
+// The proof only speaks of the whole record as entered, and this is the same rule for each day.
+test "a day only departs from the order of entry if that leaves fewer stamps missing" (
+  busy: BusyDays,
+) {
+  places: List<Country?> = [none, "IT", "CH"]
+  var entered = List<Crossing>()
+  for day, hops in busy {
+    for (from, to, is_still_there) in hops {
+      if from == to { continue }
+      entered.push(Crossing {
+        id: entered.size,
+        day,
+        left: places[from],
+        entered: places[to],
+        is_still_there,
+      })
+    }
+  }
+
+  found = in_order(entered)
+  for day in 0..busy.size {
+    put_back = found.sorted_by(it => (it.day, if it.day == day { it.id } else { 0 }))
+    expect put_back == found or listed_as_missing(put_back) > listed_as_missing(found)
+  }
+}
+
+fn listed_as_missing(route: [Crossing]) -> Int {
+  stays.along(route, 9).count(it => it.lacks_stamp())
+}
