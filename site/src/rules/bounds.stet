@@ -1,7 +1,9 @@
 // The proof that the truth lies between the lowest and the highest count. Nothing here is run.
-import ./days
+import ./countries { Country }
+import ./days { Day }
 import ./itinerary { Itinerary }
 import ./limits { Limit }
+import ./residence { unbroken_days }
 import ./stays { Bound, Stay }
 import ./tally { days_where }
 
@@ -27,7 +29,51 @@ pub proof fn truth_is_within_bounds(
   claim limit.exact_count(known, day, :lowest) <= limit.exact_count(truth, day, bound)
   claim limit.exact_count(truth, day, bound) <= limit.exact_count(known, day, :highest)
 
+  prove brackets(known, truth, limit.area)
+
   window_is_within_bounds(limit, known, truth, limit.window_start(day), day, bound)
+}
+
+// Whether she's really there on each day that she surely is, and only on days that she may be.
+pub spec fn brackets(known: Itinerary, truth: Itinerary, area: [Country]) -> Bool {
+  every day: Int {
+    every bound: Bound {
+      (not known.is_in(area, day, :lowest) or truth.is_in(area, day, bound))
+        and (not truth.is_in(area, day, bound) or known.is_in(area, day, :highest))
+    }
+  }
+}
+
+// Whether a limit's true count on a day, and her true residence since `since`, are in their ranges.
+pub spec fn is_within_bounds(
+  limit: Limit,
+  known: Itinerary,
+  truth: Itinerary,
+  since: Day,
+  day: Day,
+  bound: Bound,
+) -> Bool {
+  (count, run) =
+    (limit.exact_count(truth, day, bound), unbroken_days(limit, truth, since, day, bound))
+  limit.exact_count(known, day, :lowest) <= count
+    and count <= limit.exact_count(known, day, :highest)
+    and unbroken_days(limit, known, since, day, :lowest) <= run
+    and run <= unbroken_days(limit, known, since, day, :highest)
+}
+
+pub proof fn counts_are_within_bounds(
+  limit: Limit,
+  known: Itinerary,
+  truth: Itinerary,
+  since: Day,
+  day: Day,
+  bound: Bound,
+) {
+  require brackets(known, truth, limit.area)
+  claim is_within_bounds(limit, known, truth, since, day, bound)
+
+  window_is_within_bounds(limit, known, truth, limit.window_start(day), day, bound)
+  residence_is_within_bounds(limit, known, truth, since, day, bound)
 }
 
 proof fn window_is_within_bounds(
@@ -38,7 +84,8 @@ proof fn window_is_within_bounds(
   last: Int,
   bound: Bound,
 ) {
-  require fills_in(truth.stays, known.stays) and truth.plan == known.plan
+  require brackets(known, truth, limit.area)
+  require Int.min_value() <= first and last <= Int.max_value()
   decreases max(last + 1 - first, 0)
   claim days_where(first, last, day => limit.counts(known, day, :lowest))
     <= days_where(first, last, day => limit.counts(truth, day, bound))
@@ -46,5 +93,26 @@ proof fn window_is_within_bounds(
 
   if first <= last {
     window_is_within_bounds(limit, known, truth, first, last - 1, bound)
+  }
+}
+
+proof fn residence_is_within_bounds(
+  limit: Limit,
+  known: Itinerary,
+  truth: Itinerary,
+  since: Day,
+  day: Day,
+  bound: Bound,
+) {
+  require brackets(known, truth, limit.area)
+  decreases max(day + 1 - since, 0)
+  claim 0
+    <= unbroken_days(limit, known, since, day, :lowest)
+    <= unbroken_days(limit, truth, since, day, bound)
+    <= unbroken_days(limit, known, since, day, :highest)
+
+  window_is_within_bounds(limit, known, truth, limit.window_start(day), day, bound.opposite())
+  if since < day {
+    residence_is_within_bounds(limit, known, truth, since, day - 1, bound)
   }
 }
