@@ -9,7 +9,26 @@ import ./tally { Tally }
 pub data Itinerary { stays: List<Stay>, plan: Plan }
 
 // Unless she has chosen a base, it's wherever her latest crossing leaves her.
+pub spec fn Itinerary.is_from(
+  self,
+  route: [Crossing],
+  today: Day,
+  base: Country?,
+  trips: [Trip],
+) -> Bool {
+  latest = route.last()
+  is_sure = base is not none or latest?.is_still_there == true
+  stays.match_stamps(@stays, route, route.size, today)
+    and @plan.today == today
+    and @plan.trips == trips
+    and @plan.base?.country == (if base is none { latest?.entered } else { base })
+    and (@plan.base is not some(it) or it.is_sure == is_sure)
+}
+
 pub fn Itinerary.new(route: [Crossing], today: Day, base: Country?, trips: [Trip]) -> Itinerary {
+  claim result.is_from(route, today, base, trips)
+  claim stays.expose_missing_stamps(result.stays, route, route.size)
+
   Itinerary {
     stays: stays.along(route, today),
     plan: Plan {
