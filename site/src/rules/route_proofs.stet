@@ -217,7 +217,7 @@ proof fn add_orders_from(
   }
 }
 
-proof fn a_reading_keeps_its_days(route: [Crossing], days: [List<Crossing>]) {
+pub proof fn a_reading_keeps_its_days(route: [Crossing], days: [List<Crossing>]) {
   require is_reading(route, days) and are_days_in_order(days)
   claim is_in_date_order(route)
   claim every it in route {
