@@ -4,8 +4,9 @@ import time
 import ../rules/countries { Country }
 import ../rules/crossings { Crossing }
 import ../rules/days { Span }
-import ../rules/itinerary { recorded_days }
+import ../rules/itinerary { is_recorded_in, recorded_days }
 import ../rules/stays { Bound, Stay }
+import ../rules/tally { days_where }
 
 pub data CrossingRow {
   id: Int,
@@ -66,5 +67,8 @@ pub fn of_years(found: [Stay], visited: [Country], record: Span) -> List<YearRow
 }
 
 fn days_in(found: [Stay], country: Country, span: Span, bound: Bound) -> Int {
+  claim result
+    == days_where(span.first, span.last, day => is_recorded_in(found, [country], day, bound))
+
   recorded_days(found, [country], span, bound).count(span.first, span.last)
 }

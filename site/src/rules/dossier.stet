@@ -36,6 +36,23 @@ pub fn Dossier.apply(edit self, change: Change) {
     every limit in @limits { (old @limits).has(limit) }
   }
 
+  // Entering a limit brings in that one alone, just as she gave it.
+  claim if change is :put_limit(entered) {
+    @limits.any(it => it == Limit { ..entered, id: it.id })
+      and @limits.all(it => (old @limits).has(it) or it == Limit { ..entered, id: it.id })
+  }
+
+  // A limit that went missing would let a trip be said to fit. One only goes if she names it.
+  claim every limit in old @limits {
+    @limits.has(limit) or match change {
+      :put_limit(entered) => limit.id
+        == if entered.id == unsaved { old @last_id + 1 } else { entered.id }
+      :remove(id) => limit.id == id
+      :replace(_) => true
+      else => false
+    }
+  }
+
   match change {
     :put_crossing(crossing) => {
       id = @id_for(crossing.id)

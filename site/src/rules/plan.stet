@@ -73,8 +73,20 @@ fn Plan.is_away_all_day(self, day: Int) -> Bool {
 
 // The runs of days from today up to `last` that the plan may have her in a country.
 pub fn Plan.spans_in(self, country: Country, last: Int) -> List<Span> {
+  claim every day: Int {
+    result.any(span => span.has(day)) == (day <= last and @places_her([country], day, :highest))
+  }
+
+  claim every i in 1..result.size { result[i - 1].last + 1 < result[i].first }
+
   var spans = List<Span>()
-  for day in @today..=last {
+  for day in @today..last + 1 {
+    invariant spans.all(span => span.first <= span.last < day)
+    invariant every i in 1..spans.size { spans[i - 1].last + 1 < spans[i].first }
+    invariant every past: Int {
+      spans.any(span => span.has(past)) == (past < day and @places_her([country], past, :highest))
+    }
+
     if not @is_in([country], day, :highest) { continue }
     if spans.last()?.last == day - 1 {
       spans[spans.size - 1].last = day

@@ -7,11 +7,20 @@ const most_steps = 1000
 
 pub data Step { span: Span, count: Range }
 
+pub spec fn Step.covers(self, day: Int, count: Range) -> Bool {
+  @span.has(day) and @count.lowest >= count.lowest and @count.highest >= count.highest
+}
+
 // Where several days have to share a step, it takes their peak, so that no excess is drawn away.
 pub fn steps(span: Span, count_on: fn(Int) -> Range) -> List<Step> {
+  claim every day in span.first..=span.last { result.any(step => step.covers(day, count_on(day))) }
+
   stride = max(span.size().ceil_div(most_steps), 1)
   var found = List<Step>()
-  for day in span.first..=span.last {
+  for day in span.first..span.last + 1 {
+    invariant every done in span.first..day { found.any(step => step.covers(done, count_on(done))) }
+    invariant found.all(step => step.span.first <= step.span.last < day)
+
     count = count_on(day)
     if found.is_empty() or day % stride == 0 {
       found.push(Step { span: Span { first: day, last: day }, count })

@@ -30,7 +30,7 @@ view CountRow(meter: Meter) {
   live count = meter.range(viewport.day)
   live window = meter.window(viewport.day)
   live margin = limit_words.margin(@count, meter.limit.most)
-  live steps = curve.steps(viewport.shown.span().overlap(meter.calendar), day => meter.range(day))
+  live steps = count_steps(meter, viewport.shown.span())
 
   <Label limit={meter.limit} count={@count}>
     <span>"of {words.day_count(meter.limit.most)}"</span>
@@ -50,10 +50,7 @@ view ResidenceRow(meter: Meter) {
   live run = @runs[viewport.day - meter.calendar.first]
   live goal = if meter.limit.rule is :residence(length) { length } else { none }
   live began = viewport.day + 1 - @run.highest
-  live steps = curve.steps(
-    viewport.shown.span().overlap(meter.calendar),
-    day => @runs[day - meter.calendar.first],
-  )
+  live steps = run_steps(@runs, meter.calendar, viewport.shown.span())
 
   <Label limit={meter.limit} count={@run}><span>"days unbroken"</span></Label>
   <Track>
@@ -70,6 +67,15 @@ view ResidenceRow(meter: Meter) {
       {text}
     }
   </Remarks>
+}
+
+fn count_steps(meter: Meter, shown: Span) -> List<Step> {
+  curve.steps(shown.overlap(meter.calendar), day => meter.range(day))
+}
+
+// `runs` has an item for each day of the calendar.
+fn run_steps(runs: [Range], calendar: Span, shown: Span) -> List<Step> {
+  curve.steps(shown.overlap(calendar), day => runs[day - calendar.first])
 }
 
 view Label(limit: Limit, count: Range, children: view()) {
