@@ -1,0 +1,168 @@
+// The proofs stop at the rules' functions. This checks what the page feeds them and shows of their
+// answers, against a slow model that counts one day at a time and shares no rule with them.
+import test_tabs { css }
+import ../pages { open_with }
+import ../rules/days
+import ../rules/helpers { on, rolling }
+import ../rules/limits { Limit, Rule }
+import ../rules/words
+
+with test_tabs
+
+// The model's days are counted from today. Nothing changes in it after `horizon`.
+const today = on("2027-03-01")
+const horizon = 60
+
+type Short = Int where 0 <= it <= 5
+type Near = Int where -12 <= it <= 12
+type Kind = present | absent | residence
+
+data Visit { is_italy: Bool, first: Int, last: Int }
+data Cap { kind: Kind, extra_days: Short, most: Short, since: Near }
+data Life { stays: List<Visit>, trips: List<Visit>, lives_in_italy: Bool }
+
+fn Visit.country(self) -> Text {
+  if @is_italy { "IT" } else { "AR" }
+}
+
+fn Life.is_in_italy(self, day: Int) -> Bool {
+  visits = if day < 0 { @stays } else { @stays + @trips }
+  is_home_for_a_night =
+    [day - 1, day].any(night => not @trips.any(it => it.first <= night < it.last))
+  visits.any(it => it.is_italy and it.first <= day <= it.last)
+    or (day > 0 and @lives_in_italy and is_home_for_a_night)
+}
+
+fn Life.with_trip(self, trip: Visit) -> Life { Life { ..self, trips: @trips + [trip] } }
+
+fn Cap.window(self) -> Int {
+  @most + 1 + if @kind is :residence { 0 } else { @extra_days }
+}
+
+fn Cap.counts(self, life: Life, day: Int) -> Bool { life.is_in_italy(day) == (@kind is :present) }
+
+fn Cap.count(self, life: Life, day: Int) -> Int {
+  from_to(max(day + 1 - @window(), @since), day).count(it => @counts(life, it))
+}
+
+fn Cap.unbroken(self, life: Life, last: Int) -> Int {
+  var began: Int? = none, away = 0
+  for day in @since..=last {
+    away = if life.is_in_italy(day) { 0 } else { away + 1 }
+    if away == 0 and began is none { began = day }
+    if away > @most { began = none }
+  }
+
+  began.map(day => last + 1 - day) else 0
+}
+
+fn Cap.first_over(self, life: Life, first: Int, last: Int) -> Int? {
+  from_to(first, last).first_where(day => @count(life, day) > @most)
+}
+
+fn Cap.first_exceeded_by(self, trip: Visit, without: Life) -> Int? {
+  life = without.with_trip(trip)
+  from_to(trip.first, horizon).first_where(day => {
+    has_share =
+      (day <= trip.last and @counts(life, day)) or @count(life, day) > @count(without, day)
+    @count(life, day) > @most and has_share
+  })
+}
+
+fn Cap.remarks(self, life: Life) -> List<Text> {
+  (done, verb) = if @kind is :residence { ("broken", "break") } else { ("exceeded", "exceed") }
+  peak = from_to(-horizon, 0).map(day => @count(life, day)).max() else 0
+  so_far: Text = match @first_over(life, -horizon, 0) {
+    some(day) => "It was first {done} on {date(day)}."
+    none if @kind is :residence => "Never broken so far."
+    none => "Never exceeded so far. Its peak was {peak.with_noun("day", "days")}."
+  }
+
+  ahead = @first_over(life, 1, horizon) else return [so_far]
+  [so_far, "Your plans would {verb} it on {date(ahead)}."]
+}
+
+fn Cap.as_limit(self, name: Text) -> Limit {
+  rule: Rule = match @kind {
+    :present => :present(rolling(@window(), :days))
+    :absent => :absent(rolling(@window(), :days))
+    :residence => :residence(none)
+  }
+
+  Limit { id: 0, name, area: ["IT"], rule, most: @most, since: today + @since }
+}
+
+fn from_to(first: Int, last: Int) -> List<Int> {
+  List.filled_by(max(last + 1 - first, 0), i => first + i)
+}
+
+fn date(day: Int) -> Text { words.date(today + day) }
+
+// Each is whether it's to Italy, the days between it and the one next to it, and its nights.
+type Leg = (Bool, Short, Short)
+type Legs = List<Leg> where 1 <= it.size <= 3
+
+test "the page's counts, standings and verdict are those of a day-by-day model" (
+  past: Legs,
+  planned: (Leg, Leg),
+  caps: (Cap, Cap),
+  lives_in_italy: Bool,
+  chosen_day: Near,
+) {
+  set_time_limit(120s)
+
+  // She enters her latest stamp first, so each day's are in the wrong order.
+  var stays = List<Visit>(), stamps = List<Text>(), reached = 0
+  for (is_italy, gap, nights) in past {
+    stay = Visit { is_italy, first: reached - gap - nights, last: reached - gap }
+    stamps.push("{days.to_date(today + stay.last)} {stay.country()}>")
+    stamps.push("{days.to_date(today + stay.first)} >{stay.country()}")
+    stays.push(stay)
+    reached = stay.first
+  }
+
+  // The trip that's checked is the newer, and here it's the sooner too.
+  trip = Visit { is_italy: planned.0.0, first: planned.0.1, last: planned.0.1 + planned.0.2 }
+  start = trip.last + planned.1.1
+  other = Visit { is_italy: planned.1.0, first: start, last: start + planned.1.2 }
+  without = Life { stays, trips: [other], lives_in_italy }
+  life = without.with_trip(trip)
+  named: List<(Text, Cap)> = [("One", caps.0), ("Two", caps.1)]
+
+  tab = open_with(
+    stamps.map(line => line[..]),
+    named.map(((name, cap)) => cap.as_limit(name)),
+    life.trips.map(it => Trip {
+      id: 0,
+      country: it.country(),
+      first: today + it.first,
+      last: today + it.last,
+    }),
+  )
+  if lives_in_italy { tab.type("Between trips", "Italy") }
+  tab.type("Counts on", "{days.to_date(today + chosen_day)}")
+
+  expect tab.texts(css(".reading strong")) == named.map(((_, cap)) => {
+    "{if cap.kind is :residence { cap.unbroken(life, chosen_day) } else { cap.count(life, chosen_day) }}"
+  })
+
+  expect tab.texts(css(".remarks .remark")) == caps.0.remarks(life) + caps.1.remarks(life)
+
+  var warnings = List<(Int, Text)>()
+  for (name, cap) in named {
+    day = cap.first_exceeded_by(trip, without) else continue
+    verb = if cap.kind is :residence { "break" } else { "exceed" }
+    warnings.push((day, "It would {verb} “{name}” on {date(day)}."))
+  }
+
+  if warnings.is_empty() { warnings.push((0, "This trip fits your limits.")) }
+  expect tab.texts(css(".verdict .remark")) == warnings.sorted_by(it => it.0).map(it => it.1)
+
+  earliest = from_to(0, 40).first_where(first => {
+    moved = Visit { ..trip, first, last: first + trip.last - trip.first }
+    (moved.last <= other.first or other.last <= moved.first)
+      and named.all(((_, cap)) => cap.first_exceeded_by(moved, without) is none)
+  })
+
+  expect tab.texts(css(".earliest strong")).first() == earliest.map(day => date(day))
+}
