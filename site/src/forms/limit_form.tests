@@ -1,5 +1,5 @@
-import test_tabs { BrowserTab, css, role }
-import ../pages { open_with }
+import test_tabs { BrowserTab, css, open_tab, role }
+import ../pages { fill_crossing, open_with }
 
 with test_tabs
 
@@ -68,4 +68,15 @@ test "a first day that's half typed isn't taken for a blank" {
   tab.type("Count from", "2027-02-01")
   tab.click("Save")
   expect tab.texts(css(".reading strong")) == ["29"]
+}
+
+test "an example's limit that's open when another tab begins her record can't be saved into it" {
+  (example, own) = (open_tab("/"), open_tab("/"))
+  example.click("Edit Time abroad")
+  expect example.count(css("dialog form")) == 1
+  own.click("Go to my own record")
+  own.click("Add a crossing")
+  fill_crossing(own, "2027-02-20", "", "Italy")
+  own.click("Save")
+  expect example.count(css("dialog form")) == 0 and example.count(css(".limit-lane")) == 0
 }

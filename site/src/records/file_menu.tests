@@ -55,7 +55,15 @@ test "a file that isn't a sound backup changes nothing" {
   backup = exported(tab, "Download a backup")
   open_file(
     tab,
-    each("\{}", backup[..40], backup.replace("IT", "??"), backup.replace(`"id":2`, `"id":1`)),
+    each(
+      "\{}",
+      backup[..40],
+      backup.replace("IT", "??"),
+      backup.replace(`"id":2`, `"id":1`),
+      // The next crossing would be given this id, and so take its place.
+      backup.replace(`"id":2`, `"id":3`),
+      backup.replace(`"id":2`, `"id":2,"entered":"IT"`),
+    ),
   )
   expect tab.is_visible("That isn’t a backup from this page, or it’s damaged.")
   expect tab.texts(css(".bar")) == ["10"]
@@ -68,4 +76,11 @@ test "the spreadsheet leaves a missing stamp's date blank" {
     "Italy,2027-01-01,2027-01-10,10,10,",
     "France,2027-01-10,,1,51,No exit stamp",
   ]
+}
+
+test "the spreadsheet gives no exit for a stay that she's still on" {
+  tab = open_with(["2027-02-20 >IT"])
+  tab.click("I’m still there")
+  expect exported(tab, "Download the stays as CSV").lines()[1..]
+    == ["Italy,2027-02-20,,10,10,Still there"]
 }

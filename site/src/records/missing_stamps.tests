@@ -1,4 +1,4 @@
-import test_tabs { css }
+import test_tabs { css, role }
 import ../pages { open_with }
 import ../rules/helpers { on_italy }
 
@@ -33,4 +33,15 @@ test "an exit with no entry is exposed too" {
   expect tab.texts(css(".reading strong")) == ["1–10"]
   tab.click("Add the entry")
   expect tab.value("Entered") == "Italy" and tab.value("Left") == ""
+}
+
+test "each kind of missing stamp says when it could be from" {
+  tab = open_with(["2026-12-01 AR>", "2027-01-10 IT>", "2027-02-20 >FR"])
+  expect tab.texts(css(".gap p")) == [
+    "There’s no exit. If you left, it was between 20 Feb 2027 and 1 Mar 2027. The stay counts as 1–10 days.",
+    "There’s no entry. It was between 1 Dec 2026 and 10 Jan 2027. The stay counts as 1–41 days.",
+    "There’s no entry. It came before your first stamp, of 1 Dec 2026. The stay counts as 1 day or more.",
+  ]
+  expect tab.is_visible(role(:img, "Italy, left 10 Jan 2027 with no entry: 1–41 days"))
+  expect tab.is_visible(role(:img, "France, entered 20 Feb 2027 with no exit: 1–10 days"))
 }

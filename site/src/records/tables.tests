@@ -30,3 +30,10 @@ test "each year counts a day once, and gives a range where a stamp is missing" {
   expect tab.texts(css("tbody td")).chunks(3).map(row => row.join(" "))
     == ["2027 Argentina 1–51", "2027 Italy 10", "2026 Italy 12", "2026 Switzerland 1"]
 }
+
+test "a year is listed from its first day, even if she's only possibly there in it" {
+  tab = open_with(["2026-03-01 IT>", "2026-12-20 >AR", "2027-01-10 >FR", "2027-01-12 FR>"])
+  tab.click("Days by year")
+  expect tab.texts(css("tbody td")).chunks(3).map(row => row.join(" "))
+    == ["2027 Argentina 0–10", "2027 France 3", "2026 Italy 1–60", "2026 Argentina 1–12"]
+}

@@ -39,3 +39,19 @@ test "two starts that are long enough on the same day give that one day" {
   expect goal_date(month, Range { lowest: 1, highest: 2 }, on("2023-01-31"))
     == "If unbroken, it reaches 1 month on 28 Feb 2023."
 }
+
+test "a limit is read back as she entered it" {
+  abroad = Limit {
+    ..on_italy(:absent(rolling(1, :years)), 180, since: "2024-01-31"),
+    area: ["IT", "SM"],
+  }
+
+  expect sentence(abroad)
+    == "At most 180 days away from Italy and San Marino in any one year, from 31 Jan 2024"
+  expect sentence(on_italy(:present(:calendar_year), 1))
+    == "At most 1 day in Italy in a calendar year"
+  expect sentence(on_italy(:present(:in_total), 9)) == "At most 9 days in Italy in total"
+  expect sentence(on_italy(:residence(none), 90)) == "At most 90 days in a row away from Italy"
+  expect sentence(on_italy(:residence(Length { amount: 2, unit: :years }), 90))
+    == "2 years in Italy with at most 90 days away in a row"
+}

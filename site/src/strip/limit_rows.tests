@@ -75,3 +75,14 @@ test "a stay before her first stamp may have filled the year before it" {
   expect tab.texts(css(".remarks .remark"))
     == ["It may have been exceeded on 31 Dec 2019, as a stamp is missing."]
 }
+
+test "a margin and a remark are green, amber or red by what they say" {
+  (most, tone, margin) =
+    each((20, "fine", "0–10 to spare"), (15, "doubt", "may be over"), (9, "over", "1–11 over"))
+  tab = open_with(
+    ["2027-01-01 >IT", "2027-01-09 IT>", "2027-02-01 >IT", "2027-02-11 >FR"],
+    [on_italy(:present(:calendar_year), most)],
+  )
+  expect tab.texts(css(".margin.tone-{tone}")) == [margin]
+  expect tab.count(css(".remarks .remark:first-child.tone-{tone}")) == 1
+}

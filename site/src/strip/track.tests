@@ -86,6 +86,11 @@ test "after an exit she has no base until she chooses one" {
   expect tab.texts(css(".base-lane option"))[0] == "No country (last stamp)"
   tab.type("Between trips", "Italy")
   expect covered(tab, ".at-base") == ["2027-03-02 2028-02-29"]
+
+  // It runs to the end of the five years.
+  tab.type("Counts on", "2032-03-01")
+  (bar, axis) = (tab.bounding_box(css(".at-base")), tab.bounding_box(css(".axis .track")))
+  expect (bar.x - axis.x).abs() < 0.5 and (bar.width - axis.width).abs() < 0.5
   tab.type("Between trips", "No country (last stamp)")
   expect tab.count(css(".at-base")) == 0
 }

@@ -1,5 +1,5 @@
 import test_tabs { BrowserTab, css, open_blank_tab, open_tab, role }
-import ../pages { open_with }
+import ../pages { fill_crossing, open_with }
 import ../rules/helpers { on, on_italy, rolling }
 import ../rules/limits { Limit }
 
@@ -329,4 +329,33 @@ test "a stamp from the last days that can be entered leaves the trips working" {
   tab.press_in(css(".trip"), "right")
   expect tab.texts(css(".selected .trip-dates")) == ["26 Dec 2199 – 31 Dec 2199 · 6 days"]
   expect said(tab) == [it_fits] and offered(tab) == "25 Dec 2199"
+}
+
+test "during a drag, the counts are those of the trip's last day" {
+  tab = visitor()
+  pull(tab, bar, 10.0)
+  expect tab.texts(css(".cursor-date")) == ["20 May 2027"]
+  expect tab.texts(css(".reading strong")) == ["99"]
+}
+
+test "with Shift, an arrow key moves a trip or its end by a week" {
+  tab = visitor()
+  tab.press_in(bar, "shift+right")
+  tab.press_in(bar, "shift+down")
+  expect dates(tab) == "8 Apr 2027 – 10 May 2027 · 33 days"
+}
+
+test "a trip that's under way is checked from today, and its earlier days once they're stamped" {
+  unstamped = "Its days before today don’t count until you enter its crossings."
+  tab = open_with(
+    [],
+    [on_italy(:present(:calendar_year), 5)],
+    [trip_to("IT", "2027-02-20", "2027-03-10")],
+  )
+  expect said(tab) == [unstamped, "It would exceed “Days in Italy” on 6 Mar 2027."]
+  tab.click("Add a crossing")
+  fill_crossing(tab, "2027-02-20", "", "Italy")
+  tab.click("I haven’t left since")
+  tab.click("Save")
+  expect said(tab) == [unstamped, "It would exceed “Days in Italy” on 25 Feb 2027."]
 }
