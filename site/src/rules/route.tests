@@ -162,3 +162,21 @@ test "a day only departs from the order of entry if that leaves fewer stamps mis
 fn listed_as_missing(route: [Crossing]) -> Int {
   stays.along(route, 9).count(it => it.lacks_stamp())
 }
+
+// These are the cases that lost_stamps.stet has to leave out, since the stamps also fit a simpler
+// story.
+test "two lost stamps go unseen if another order of a day's crossings explains them" {
+  lines = ["2024-01-01 >IT", "2024-02-01 >IT", "2024-02-01 IT>", "2024-03-01 IT>"]
+  expect order_of(lines) == [0, 2, 1, 3]
+  expect stays.along(in_order(stamps(lines)), helpers.on("2024-12-31"))
+    .all(it => not it.lacks_stamp())
+}
+
+test "a second record on a day that she crossed back is believed, and shows as a missing stamp" {
+  lines = [
+    "2024-01-01 >IT", "2024-02-01 IT>CH", "2024-02-01 CH>IT", "2024-02-01 IT>CH", "2024-03-01 IT>",
+  ]
+  found = stays.along(in_order(stamps(lines)), helpers.on("2024-12-31"))
+  expect found.filter(it => it.lacks_stamp()).map(it => "{it.country} {it.evidence.name}")
+    == ["CH no_exit", "IT no_entry"]
+}
