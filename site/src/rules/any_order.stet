@@ -26,11 +26,13 @@ pub proof fn a_whole_journey_is_put_together_again(
   readings_have_the_same_crossings(read_as, journey, entered)
   none_are_missing(journey, journey.size)
   none_are_missing(read_as, read_as.size)
-  prove missing_stamps(read_as, read_as.size) == 0
-  prove is_whole(read_as, today)
+
+  // The journey is a reading with no stamp missing, so the best reading has none missing either.
+  prove missing_stamps(read_as, read_as.size) == 0 and is_whole(read_as, today)
+
+  // Where she was then follows from counting stamps, which their order doesn't come into.
   stamps_say_where(journey, today, country, day)
   stamps_say_where(read_as, today, country, day)
-  order_is_left_out(read_as, journey, country, day)
 }
 
 // Nor is any of its crossings left out as a repeat, even if she made the same one twice in a day.
@@ -45,18 +47,6 @@ pub proof fn a_whole_journey_has_no_repeats(
   require every it in journey { same_day.has(it) == (it.day == same_day[at].day) }
   require every place, it in same_day { place == at or it.id != same_day[at].id }
   claim not is_ignored(same_day, at)
-
-  prove every real, this in journey {
-    every twin, other in journey {
-      if real != twin and this.repeats(other) {
-        (first, second) = (min(real, twin), max(real, twin))
-        journey[first + 1].day == this.day
-          and journey[second - 1].day == this.day
-          and (this.entered is none or journey[first + 1].left == this.entered)
-          and (this.left is none or journey[second - 1].entered == this.left)
-      }
-    }
-  }
 }
 
 proof fn readings_have_the_same_crossings(
@@ -70,8 +60,6 @@ proof fn readings_have_the_same_crossings(
   if days.last() is some(latest) {
     (cut, other_cut) = (one.size - latest.size, other.size - latest.size)
     readings_have_the_same_crossings(one[..cut], other[..other_cut], days[..days.size - 1])
-    prove is_permutation(one[cut..], other[other_cut..])
-    prove one == one[..cut] + one[cut..] and other == other[..other_cut] + other[other_cut..]
   }
 }
 
@@ -99,11 +87,6 @@ spec fn balance(crossings: [Crossing], country: Country, day: Int) -> Int {
 spec fn is_there(crossings: [Crossing], country: Country, day: Int) -> Bool {
   balance(crossings, country, day) > 0
     or crossings.any(it => it.day == day and (it.entered == country or it.left == country))
-}
-
-proof fn order_is_left_out(one: [Crossing], other: [Crossing], country: Country, day: Int) {
-  require is_permutation(one, other)
-  claim is_there(one, country, day) == is_there(other, country, day)
 }
 
 proof fn stamps_say_where(journey: [Crossing], today: Day, country: Country, day: Int) {

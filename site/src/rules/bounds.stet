@@ -31,6 +31,7 @@ pub proof fn truth_is_within_bounds(
 
   prove brackets(known, truth, limit.area)
 
+  // What's true of each day is true of a window's count.
   window_is_within_bounds(limit, known, truth, limit.window_start(day), day, bound)
 }
 
@@ -72,6 +73,7 @@ pub proof fn counts_are_within_bounds(
   require brackets(known, truth, limit.area)
   claim is_within_bounds(limit, known, truth, since, day, bound)
 
+  // A day more in the area never lowers the days present or the residence, or raises the days away.
   window_is_within_bounds(limit, known, truth, limit.window_start(day), day, bound)
   residence_is_within_bounds(limit, known, truth, since, day, bound)
 }

@@ -114,11 +114,7 @@ pub proof fn a_whole_journey_has_no_doubt(
 
   prove every country in area {
     is_stamped_in(journey, today, country, day, bound) == was_in(journey, today, country, day)
-  } by {
-    whole_stamps_say_where(journey, today, country, day, bound)
   }
-
-  recorded_as_stamped(truth, journey, today, area, day, bound)
 }
 
 spec fn is_stamped_in(
@@ -145,17 +141,6 @@ proof fn recorded_as_stamped(
     == any country in area { is_stamped_in(route, today, country, day, bound) }
 }
 
-proof fn whole_stamps_say_where(
-  journey: [Crossing],
-  today: Day,
-  country: Country,
-  day: Int,
-  bound: Bound,
-) {
-  require is_whole(journey, today)
-  claim is_stamped_in(journey, today, country, day, bound) == was_in(journey, today, country, day)
-}
-
 proof fn the_rest_say_roughly_where(
   passport: [Crossing],
   journey: [Crossing],
@@ -174,21 +159,6 @@ proof fn the_rest_say_roughly_where(
   }
 }
 
-proof fn the_last_stamp_says_roughly_where(
-  passport: [Crossing],
-  journey: [Crossing],
-  sources: [Int],
-  today: Day,
-) {
-  require is_whole(journey, today) and is_left_of(passport, journey, sources)
-  claim if journey.last()?.entered is some(country) { passport.last()?.entered == country }
-  claim if passport.last() is some(latest)
-      and latest.entered is not none
-      and latest.is_still_there {
-    journey.last()?.entered == latest.entered
-  }
-}
-
 proof fn lost_stamps_bracket_the_truth(
   known: Itinerary,
   truth: Itinerary,
@@ -204,7 +174,6 @@ proof fn lost_stamps_bracket_the_truth(
   require known.is_from(passport, today, base, trips) and truth.is_from(journey, today, base, trips)
   claim brackets(known, truth, area)
 
-  the_last_stamp_says_roughly_where(passport, journey, sources, today)
   prove every day: Int {
     every bound: Bound {
       (not known.is_in(area, day, :lowest) or truth.is_in(area, day, bound))

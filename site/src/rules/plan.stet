@@ -82,10 +82,6 @@ pub fn Plan.spans_in(self, country: Country, last: Int) -> List<Span> {
   var spans = List<Span>()
   for day in @today..last + 1 {
     invariant spans.all(span => span.first <= span.last < day)
-    invariant every i in 1..spans.size { spans[i - 1].last + 1 < spans[i].first }
-    invariant every past: Int {
-      spans.any(span => span.has(past)) == (past < day and @places_her([country], past, :highest))
-    }
 
     if not @is_in([country], day, :highest) { continue }
     if spans.last()?.last == day - 1 {

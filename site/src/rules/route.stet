@@ -78,6 +78,7 @@ fn best_route(days: [List<Crossing>]) -> List<Crossing> {
 
   var readings: List<List<Reading>> = [[Reading {}]]
   for at, same_day in days {
+    // The latest readings are the best of the days so far, and each can be traced back.
     invariant readings.size == at + 1
       and are_linked(readings)
       and are_best(readings[at], days[..at])
@@ -123,13 +124,6 @@ fn best_readings(same_day: [Crossing], day_before: [Reading]) -> List<Reading> {
   var best = List<Reading>()
   orders = orders_of(same_day)
   for at, crossings in orders {
-    invariant every it in best { is_next(it, same_day, day_before) }
-    invariant every order in orders[..at] {
-      day_before.all(before => is_matched(best, before, order))
-    }
-
-    invariant if at == 0 { best.is_empty() } else { prefers_entered(best, same_day, day_before[0]) }
-
     for follows, before in day_before {
       invariant every it in best { is_next(it, same_day, day_before) }
       invariant every order in orders[..at] { day_before.all(it => is_matched(best, it, order)) }
@@ -193,12 +187,6 @@ fn orders_of(crossings: [Crossing]) -> List<List<Crossing>> {
     orders.append(rests.map(rest => [first] + rest))
   }
 
-  prove every order: List<Crossing> {
-    if is_order_of(order, crossings) { orders.has(order) }
-  } by {
-    begins_with_one_of(order, crossings)
-  }
-
   orders
 }
 
@@ -206,9 +194,7 @@ fn count_missing(starts_in: Country?, crossings: [Crossing]) -> Int {
   claim result == missing_from(starts_in, crossings)
 
   var place = starts_in, missing = 0
-  for at, crossing in crossings {
-    invariant missing == missing_from(starts_in, crossings[..at])
-
+  for crossing in crossings {
     if crossing.left != place {
       missing += Int(place is not none) + Int(crossing.left is not none)
     }

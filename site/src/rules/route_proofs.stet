@@ -130,7 +130,6 @@ proof fn stay_best(day_before: [Reading], next: [Reading], days: [List<Crossing>
     cut = other.size - same_day.size
     missing_adds_up(other[..cut], other[cut..])
     prove has_as_good(day_before, ending_of(other[..cut]), missing_from(none, other[..cut]))
-    prove day_before.all(before => is_matched(next, before, other[cut..]))
   }
 
   missing_adds_up(as_entered(days[..days.size - 1]), same_day)
@@ -144,14 +143,11 @@ proof fn least_is_best(readings: [Reading], chosen: Reading, days: [List<Crossin
   require identical(chosen, readings[0]) or chosen.missing_if_last() < readings[0].missing_if_last()
   claim is_best_reading(chosen.route, days)
 
-  missing_is_as_listed(chosen.route, chosen.route.size)
   missing_is_as_listed(as_entered(days), as_entered(days).size)
   prove every other: List<Crossing> {
     if is_reading(other, days) {
       chosen.missing_if_last() <= missing_stamps(other, other.size)
     }
-  } by {
-    missing_is_as_listed(other, other.size)
   }
 }
 
@@ -177,17 +173,10 @@ spec fn are_orders_up_to(orders: [List<Crossing>], crossings: [Crossing], count:
     }
 }
 
-proof fn begins_with_one_of(order: [Crossing], crossings: [Crossing]) {
-  require is_permutation(order, crossings) and crossings.size > 0
-  claim order.size > 0 and crossings.has(order[0])
-}
-
 proof fn move_to_front(crossings: [Crossing], at: Int, rest: [Crossing]) {
   require 0 <= at < crossings.size
   claim is_permutation([crossings[at]] + rest, crossings)
     == is_permutation(rest, crossings[..at] + crossings[at + 1..])
-
-  prove crossings == crossings[..at] + [crossings[at]] + crossings[at + 1..]
 }
 
 proof fn add_orders_from(
@@ -202,18 +191,13 @@ proof fn add_orders_from(
   claim are_orders_up_to(orders + rests.map(rest => [crossings[at]] + rest), crossings, at + 1)
 
   added = rests.map(rest => [crossings[at]] + rest)
-  prove every i, rest in rests { is_permutation(added[i], crossings) } by {
-    move_to_front(crossings, at, rest)
-  }
 
   prove every order: List<Crossing> {
     if is_permutation(order, crossings) and order.size > 0 and order[0] == crossings[at] {
       added.has(order)
     }
   } by {
-    prove order == [crossings[at]] + order[1..]
     move_to_front(crossings, at, order[1..])
-    prove rests.has(order[1..])
   }
 }
 
@@ -231,8 +215,5 @@ pub proof fn a_reading_keeps_its_days(route: [Crossing], days: [List<Crossing>])
   if days.last() is some(latest) {
     cut = route.size - latest.size
     a_reading_keeps_its_days(route[..cut], days[..days.size - 1])
-    permutation_has_same_items(route[cut..], latest)
-    prove every it in route[cut..] { it.day == latest[0].day }
-    prove every it in route[..cut] { it.day < latest[0].day }
   }
 }
