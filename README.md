@@ -34,11 +34,12 @@ silent, the page does this:
 
 - Any part of a day is a day present, so the day that you cross counts for both countries. A day
   absent is a whole day away.
-- A rolling period ends on the day that's counted. Months and years go by the calendar.
+- A rolling period ends on the day that's counted. Months and years go by the calendar, as an age
+  does: a year from 10 March ends on 9 March, and one from 29 February ends on 28 February.
 - A missing exit may be on any day from the entry to the next crossing, and likewise a missing
   entry. Your latest entry lacks an exit until you say that you're still there.
-- A stay that has neither stamp can't be known. Days between an exit and the next entry are in no
-  country.
+- A stay or an absence that has neither stamp can't be known. Days between an exit and the next
+  entry are in no country.
 - One day's crossings are read in the order that leaves the fewest stamps missing. In a tie, or if
   there are more than six, they're read as you entered them. A second record of a crossing is
   ignored, unless you also crossed back that day.
@@ -46,6 +47,9 @@ silent, the page does this:
   longer one takes it back to nothing.
 - After today, you're in the country that's chosen under Between trips, apart from your trips. The
   page looks five years ahead. A trip's days before today don't count.
+- Looking back, it searches the last year, and from each Count from and from 31 days before your
+  first stamp. If that stamp is an exit, a limit on your days there in each calendar year is
+  searched from the end of the year before, unless it has a Count from.
 - A trip exceeds a limit on a day that's over, if that's one of its own counted days or it has
   raised that day's count. So it answers for a later trip that it pushes over. It only fits if it
   does at the highest count.
@@ -57,46 +61,111 @@ silent, the page does this:
 - The earliest start is the first on which the trip fits every limit and overlaps no other trip.
   It's only shown once you have a limit.
 
+## Open questions
+
+- **Should a day whose order is in doubt widen the counts?** The page picks one order, by the rule
+  above. If you really took another, the truth can be outside its range. With an entry on 1 January,
+  an entry and an exit on 1 February, and an exit on 1 March, it sees two stays with every stamp,
+  though you may have made three and lost two stamps.
+- **Should a trip that's under way answer for days before today?** They add nothing to a count until
+  you enter its crossings. But if one of them is counted and over, the trip is said to exceed the
+  limit on that day, since that's the safer answer.
+
 ## What's proved
 
-The rules are in site/src/rules. These hold for every input, whenever the call returns:
+The rules are in site/src/rules. These hold for every input, whenever the call returns, and take
+Stet's own calendar as right.
 
-- Given the crossings in order, the stays cover exactly the days that the stamps make certain, and
-  those that they make possible (stays.stet).
-- Given the day that its window starts on, a limit's count is the number of that window's days that
-  you were present, or absent. Each is counted once, however stays and trips overlap (meter.stet).
-- Wherever the missing stamps of those stays turn out to be, the days present or absent are between
-  the lowest and the highest count (bounds.stet).
-- The days of unbroken residence follow the rule above, at both bounds (residence.stet).
-- The first day that's found over a limit is over, and no earlier day that was searched is. The
-  same goes for the first day that a trip exceeds one (standing.stet, fitting.stet).
+**Reading the stamps**
+
+- A crossing is ignored just when the rule above calls it a repeat. No stamp is lost or made up
+  (repeats.stet, route.stet).
+- The crossings are put in date order, and no other order of a day's six or fewer leaves fewer
+  stamps missing. If the whole record does as well as you entered it, that order is kept
+  (route.stet).
+- The stays cover exactly the days that those stamps make certain, and those that they make
+  possible. Each entry without an exit, and each exit without an entry, is marked as such, and no
+  other stay is in doubt (stays.stet).
+
+**Counting**
+
+- A window starts where the rule says, for days, months, years, leap days, calendar years and Count
+  from (limits.stet).
+- A limit's count is the number of its window's days that you were present, or absent. Each is
+  counted once, however stays and trips overlap (meter.stet).
+- The days of unbroken residence follow the rule above, at both bounds. It's long enough on the last
+  day of a whole period from its start, and whatever your true residence, your own day is within
+  those that are given (residence.stet).
+- Today is the clock's day, or your latest stamp's if that's later. The calendar holds every stamp
+  and Count from, the end of every trip, the last year and the next five (dossier.stet).
+- Every day of that calendar is searched. The first that may be over a limit, the first that
+  certainly is, and the peak so far are exact (standing.stet). A limit's line about the past is
+  green just when no day was found, and red just when one is certain (limit_words.stet).
+
+**The truth is in the range**
+
+- Take any real journey, and lose any of its stamps. The true days present, days absent and unbroken
+  residence are between the lowest and the highest, on past and future days, even if the Between
+  trips country isn't sure (lost_stamps.stet, bounds.stet). The days may be entered in any order,
+  and with repeats that the rule ignores. The proof stops at these, where the rule can be wrong:
+  - A stay or an absence has lost both of its stamps.
+  - A day's crossings weren't entered in the order that they happened, or another order leaves
+    fewer stamps missing.
+  - A crossing was entered twice on a day that you also crossed back, so it counts twice.
+- If no stamp is lost, even the order of a day's six or fewer crossings doesn't matter: none is
+  taken for a repeat, and you're placed in just the countries that you were in (any_order.stet).
+
+**Trips**
+
 - Two trips that haven't ended overlap just when they'd need you in two places: they share a night,
   or one falls on a day that the other takes up entirely (plan.stet).
-- Given your other trips, the earliest start fits the limits and overlaps none of them. No earlier
-  start that was searched does both, and none is given only if none of them does. A trip that fits
-  leaves the highest count within each limit, or no higher than it was without the trip
-  (fitting.stet, fitting_proofs.stet).
-- Given your other trips, a verdict has a line in green just when the trip overlaps none of them,
-  you have limits, and none was found to be exceeded (verdict.stet).
+- Given your limits and other trips, a verdict has a line in green just when you have limits, and
+  the trip exceeds none on any day of the calendar and overlaps no trip. It objects to every limit
+  that the trip may exceed and no other, soonest first, with the first day of each (verdict.stet).
+- Given the same, the earliest start is the first from today that fits and overlaps nothing, with
+  the whole trip inside the five years. None is given only if there's none (verdict.stet,
+  fitting.stet).
+- A trip that fits leaves the highest count within each limit, or no higher than it was without the
+  trip (fitting_proofs.stet).
 - Moving a trip keeps its length, and a plan never changes the past (plan.stet).
-- No change to a record adds a limit, apart from entering one or opening a backup (dossier.stet).
+
+**The record, and what's drawn from it**
+
+- No change to a record adds a limit, apart from entering that one or opening a backup. A limit only
+  goes when a change has its id, or opens a backup (dossier.stet).
+- The runs of days for the Between trips bars are just those that the plan may have you in that
+  country (plan.stet). No step of a curve is below a count that it stands for (strip/curve.stet).
 
 ## What's only tested
 
-- Putting the crossings in order, and spotting repeats. Generated journeys are shuffled, or lose a
-  stamp, and are compared with the truth.
-- Which day a window starts on, the day that residence is long enough, and which days are searched.
-- Which other trips a trip is checked against, and the words and order of its warnings. Generated
-  trips are put on the page, and what it says is compared with the rule.
-- That the true unbroken residence is between its two bounds, which only has examples.
-- All that the page says and draws, dragging, the forms, undo, saving in two tabs, the files, and
-  keeping the example's limits out of your record.
+No claim covers a view, so this includes all that the page passes to the rules above, and all that
+it makes of their answers.
 
-Pinching and the wheel are only tested as arithmetic, and printing isn't tested.
+- Which stamps, limits, trips and days each rule is given. Generated records are put on the page,
+  and its counts, remarks, verdict and earliest start are compared with a day-by-day model. Those
+  records have every stamp, and windows of days. The other kinds have examples.
+- The words of every line, and the order of the warnings about overlaps.
+- That a tie on one day keeps your order when another day is reordered.
+- How far the calendar goes back before your first stamp. No day before it is searched, so in a stay
+  with no known start, a peak or an excess can miss a leap day or a longer month.
+- Where things are drawn: the bars, curves, windows, marks and lines are read back as days and
+  counts.
+- The tables, dragging, pinching, the forms, undo, saving in two tabs, the files, what a printout
+  shows, and keeping the example's limits out of your record.
+
+Zooming with Ctrl and the wheel is only tested as arithmetic. The colors of countries, and how a
+printout breaks into pages, aren't tested.
+
+## What's checked as it runs
+
+It isn't proved that no call panics. Where the prover can't show it, the page checks that a day is
+on the calendar, that a trip's dates are in order and within 1900 to 2199, and that no sum
+overflows. A check that fails blanks that part of the page, or ends that event, and gives no count.
+A backup is checked as it's opened.
 
 ## Stet's parts
 
-It uses the starter's look, data_table, gestures, undo, uploads, icons, and the dialog, toasts, tabs,
-menus, tooltips, shortcuts and combobox widgets. It leaves extra/zoomable, which enlarges a whole
-picture both ways, since the strip stretches only time and redraws its axis. It leaves extra/panes,
-since each label has to stay in one row with its track.
+It uses the starter's look, data_table, gestures, undo, uploads, icons, and the dialog, toasts,
+tabs, menus, tooltips, shortcuts and combobox widgets. It leaves extra/zoomable, which enlarges a
+whole picture both ways, since the strip stretches only time and redraws its axis. It leaves
+extra/panes, since each label has to stay in one row with its track.
