@@ -112,8 +112,9 @@ Stet's own calendar as right.
   - A day's crossings weren't entered in the order that they happened, or another order leaves
     fewer stamps missing.
   - A crossing was entered twice on a day that you also crossed back, so it counts twice.
-- If no stamp is lost, even the order of a day's six or fewer crossings doesn't matter: none is
+- If no stamp is missing, even the order of a day's six or fewer crossings doesn't matter: none is
   taken for a repeat, and you're placed in just the countries that you were in (any_order.stet).
+  That takes your latest entry to have its exit, or you to have said that you're still there.
 
 **Trips**
 
