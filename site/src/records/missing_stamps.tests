@@ -45,3 +45,13 @@ test "each kind of missing stamp says when it could be from" {
   expect tab.is_visible(role(:img, "Italy, left 10 Jan 2027 with no entry: 1–41 days"))
   expect tab.is_visible(role(:img, "France, entered 20 Feb 2027 with no exit: 1–10 days"))
 }
+
+test "a return on the same day isn't taken for a repeat when the way out has no stamp" {
+  (there, back) = each((">IT", ">CH"), ("CH>IT", ">CH"), ("CH>IT", "IT>"))
+  tab = open_with(
+    ["2026-12-01 >CH", "2027-01-01 {there}", "2027-01-01 {back}", "2027-01-01 {there}"],
+    [on_italy(:present(:calendar_year), 40)],
+  )
+  expect tab.texts(css(".reading strong")) == ["1–60"]
+  expect tab.is_visible("It may have been exceeded on 10 Feb 2027, as a stamp is missing.")
+}
