@@ -17,7 +17,19 @@ pub fn counted_by_day(crossings: [Crossing]) -> List<List<Crossing>> {
     any counted in result { counted.any(it => crossing.repeats(it)) }
   }
 
+  claim every counted in result {
+    has_same_nights(counted, crossings.filter(it => it.day == counted[0].day))
+  }
+
   by_day(crossings).map(same_day => without_repeats(same_day))
+}
+
+// Whether she still wakes in the country that the day's first record leaves, and sleeps in the one
+// that its last enters. The counts of the days before and after rest on those two.
+pub spec fn has_same_nights(counted: [Crossing], same_day: [Crossing]) -> Bool {
+  (woke, slept) = (same_day.first()?.left, same_day.last()?.entered)
+  (woke is none or counted.first()?.left == woke)
+    and (slept is none or counted.last()?.entered == slept)
 }
 
 // Whether each list has crossings of one day, which is later than that of the list before it.
@@ -64,6 +76,7 @@ fn without_repeats(same_day: [Crossing]) -> List<Crossing> {
   claim result == not_ignored(same_day)
   claim every it in result { same_day.has(it) }
   claim every crossing in same_day { result.any(it => crossing.repeats(it)) }
+  claim has_same_nights(result, same_day)
 
   var kept = List<Crossing>()
   for at, crossing in same_day {

@@ -105,6 +105,51 @@ test "whichever stamp is lost, the true days are between the fewest and the most
   }
 }
 
+// Crossing n has stamps 2n and 2n + 1, which are its exit and its entry.
+fn passport_of(journey: [Crossing], is_lost: fn(Int) -> Bool) -> List<Crossing> {
+  journey
+    .map(it => Crossing {
+      ..it,
+      left: if is_lost(2 * it.id) { none } else { it.left },
+      entered: if is_lost(2 * it.id + 1) { none } else { it.entered },
+    })
+    .filter(it => it.left != it.entered)
+}
+
+fn has_the_truth(passport: [Crossing], journey: [Crossing]) -> Bool {
+  found = stays.along(in_order(passport), 9)
+  for country in ["AR", "IT", "CH"] {
+    for day in 0..=9 {
+      was_there =
+        journey.any(it => it.entered == country and it.day <= day <= journey[it.id + 1].day)
+      is_sure = found.any(it => it.country == country and it.sure.has(day))
+      is_possible = found.any(it => it.country == country and it.possible.has(day))
+      if (is_sure and not was_there) or (was_there and not is_possible) { return false }
+    }
+  }
+
+  true
+}
+
+test "any journey with a busy day is in range if it loses one stamp, every exit or every entry" {
+  places: List<Country?> = [none, "AR", "IT", "CH"]
+  var journey = List<Crossing>(), place = 0, turns = each(0..243)
+  for id, day in [1, 3, 3, 3, 5] {
+    next = (place + 1 + turns % 3) % 4
+    journey.push(Crossing { id, day, left: places[place], entered: places[next] })
+    (place, turns) = (next, turns / 3)
+  }
+
+  journey.push(Crossing { id: 5, day: 7, left: places[place] })
+  for lost in 0..12 {
+    expect has_the_truth(passport_of(journey, it => it == lost), journey)
+  }
+
+  for kind in 0..2 {
+    expect has_the_truth(passport_of(journey, it => it % 2 == kind), journey)
+  }
+}
+
 test "of two day trips, the one that she's still back from is read as the later" {
   var day = stamps([
     "2024-01-01 >IT", "2024-02-01 IT>FR", "2024-02-01 FR>IT", "2024-02-01 IT>CH",
