@@ -41,8 +41,10 @@ silent, the page does this:
 - A stay or an absence that has neither stamp can't be known. Days between an exit and the next
   entry are in no country.
 - One day's crossings are read in the order that leaves the fewest stamps missing. In a tie, or if
-  there are more than six, they're read as you entered them. A second record of a crossing is
-  ignored, unless you also crossed back that day.
+  there are more than six, they're read as you entered them.
+- A second record of a crossing is ignored, unless that day's stamps show that you crossed back. It's
+  also believed if it's the day's first record and you'd otherwise wake in another country, or its
+  last and you'd otherwise sleep in another.
 - Residence begins on a day that you're there, and includes the absences that your limit allows. A
   longer one takes it back to nothing.
 - After today, you're in the country that's chosen under Between trips, apart from your trips. The

@@ -4,7 +4,7 @@ import ./countries { Country }
 import ./crossings { Crossing, is_in_date_order }
 import ./days { Day }
 import ./lost_stamps { is_whole, was_in }
-import ./repeats { are_days_in_order, is_ignored }
+import ./repeats { are_days_in_order, is_second_record }
 import ./route { as_entered, is_best_reading, is_reading }
 import ./stays { lacks_entry, lacks_exit, missing_stamps }
 
@@ -46,7 +46,7 @@ pub proof fn a_whole_journey_has_no_repeats(
   require every it in same_day { journey.has(it) }
   require every it in journey { same_day.has(it) == (it.day == same_day[at].day) }
   require every place, it in same_day { place == at or it.id != same_day[at].id }
-  claim not is_ignored(same_day, at)
+  claim not is_second_record(same_day, at)
 }
 
 proof fn readings_have_the_same_crossings(

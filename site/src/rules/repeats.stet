@@ -53,9 +53,34 @@ pub fn by_day(crossings: [Crossing]) -> List<List<Crossing>> {
   crossings.group_by(it => it.day).values().sorted_by(same_day => same_day[0].day)
 }
 
+// The way back may have lost a stamp, so that a real crossing looks like a second record. One is
+// believed if the day would begin or end in another country without it.
+pub spec fn not_ignored(same_day: [Crossing]) -> [Crossing] {
+  kept = first_records(same_day)
+  first = same_day.first() else return []
+  last = same_day[same_day.size - 1]
+  (if first.left is none or first.left == kept.first()?.left { [] } else { [first] })
+    + kept
+    + (if last.entered is none or last.entered == kept.last()?.entered { [] } else { [last] })
+}
+
+fn without_repeats(same_day: [Crossing]) -> List<Crossing> {
+  claim result == not_ignored(same_day)
+  claim every it in result { same_day.has(it) }
+  claim every crossing in same_day { result.any(it => crossing.repeats(it)) }
+  claim has_same_nights(result, same_day)
+
+  first = same_day.first() else return []
+  last = same_day[same_day.size - 1]
+  var kept = without_second_records(same_day)
+  if first.left is not none and first.left != kept.first()?.left { kept.insert(0, first) }
+  if last.entered is not none and last.entered != kept.last()?.entered { kept.push(last) }
+  kept
+}
+
 // Two records of one crossing, as from a stamp and a boarding pass, count as one. The fuller one is
 // kept, or else the first. But if she crossed back that day, she may really have crossed twice.
-pub spec fn is_ignored(same_day: [Crossing], at: Int) -> Bool {
+pub spec fn is_second_record(same_day: [Crossing], at: Int) -> Bool {
   require 0 <= at < same_day.size
 
   this = same_day[at]
@@ -68,20 +93,19 @@ pub spec fn is_ignored(same_day: [Crossing], at: Int) -> Bool {
   has_better_record and not (left_again and came_back)
 }
 
-pub spec fn not_ignored(same_day: [Crossing]) -> [Crossing] {
-  range_list(0, same_day.size).filter(at => not is_ignored(same_day, at)).map(at => same_day[at])
+pub spec fn first_records(same_day: [Crossing]) -> [Crossing] {
+  range_list(0, same_day.size).filter(at => not is_second_record(same_day, at)).map(at => same_day[at])
 }
 
-fn without_repeats(same_day: [Crossing]) -> List<Crossing> {
-  claim result == not_ignored(same_day)
+fn without_second_records(same_day: [Crossing]) -> List<Crossing> {
+  claim result == first_records(same_day)
   claim every it in result { same_day.has(it) }
   claim every crossing in same_day { result.any(it => crossing.repeats(it)) }
-  claim has_same_nights(result, same_day)
 
   var kept = List<Crossing>()
   for at, crossing in same_day {
     invariant kept
-      == range_list(0, at).filter(i => not is_ignored(same_day, i)).map(i => same_day[i])
+      == range_list(0, at).filter(i => not is_second_record(same_day, i)).map(i => same_day[i])
 
     is_repeat = same_day[..at].any(other => crossing.repeats(other))
       or same_day[at + 1..].any(other => crossing.repeats(other) and not other.repeats(crossing))
@@ -99,18 +123,18 @@ fn without_repeats(same_day: [Crossing]) -> List<Crossing> {
 proof fn some_record_is_kept(same_day: [Crossing], at: Int) {
   require 0 <= at < same_day.size
   decreases (Int(same_day[at].left is none) + Int(same_day[at].entered is none), at)
-  claim not_ignored(same_day).any(it => same_day[at].repeats(it))
+  claim first_records(same_day).any(it => same_day[at].repeats(it))
 
-  if is_ignored(same_day, at) {
+  if is_second_record(same_day, at) {
     prove every place, other in same_day {
       if same_day[at].repeats(other) and (place < at or not other.repeats(same_day[at])) {
-        not_ignored(same_day).any(it => other.repeats(it))
+        first_records(same_day).any(it => other.repeats(it))
       }
     } by {
       some_record_is_kept(same_day, place)
     }
   } else {
-    prove not_ignored(same_day).has(same_day[at])
+    prove first_records(same_day).has(same_day[at])
   }
 }
 

@@ -33,6 +33,12 @@ test "a crossing that's recorded twice counts once" {
   expect order_of(["2024-01-01 >IT", "2024-01-01 AR>IT", "2024-01-09 IT>"]) == [1, 2]
 }
 
+test "a day's stamps that are all entered again count once" {
+  (first, second) = each(("AR>", ">IT"), ("AR>BR", "BR>IT"))
+  lines = [first, second, first, second].map(it => "2024-01-01 {it}")
+  expect order_of(lines.map(line => line[..])) == [0, 1]
+}
+
 test "a border that's really crossed twice in a day isn't taken for a repeat" {
   lines = [
     "2024-01-01 >IT", "2024-02-01 IT>CH", "2024-02-01 IT>CH", "2024-02-01 CH>IT", "2024-03-01 CH>",
