@@ -1,5 +1,5 @@
 import test_tabs { css, role }
-import ../pages { open_with }
+import ../pages { fill_crossing, open_with }
 import ../rules/helpers { on_italy }
 
 with test_tabs
@@ -54,4 +54,13 @@ test "a return on the same day isn't taken for a repeat when the way out has no 
   )
   expect tab.texts(css(".reading strong")) == ["1–60"]
   expect tab.is_visible("It may have been exceeded on 10 Feb 2027, as a stamp is missing.")
+}
+
+test "she's still there after a fuller record of that entry is added" {
+  tab = open_with(["2026-12-01 >AR", "2027-01-01 >IT"], [on_italy(:present(:calendar_year), 90)])
+  tab.click("I’m still there")
+  tab.click("Add a crossing")
+  fill_crossing(tab, "2027-01-01", "Argentina", "Italy")
+  tab.click("Save")
+  expect tab.texts(css(".reading strong")) == ["60"] and tab.count(css(".gap")) == 0
 }
