@@ -1,4 +1,5 @@
 // Sorts crossings into days, and leaves out any that's only a second record of another.
+import ./countries { Country }
 import ./crossings { Crossing }
 
 // The crossings that count, for each day that has any. A day's are in the order they were entered.
@@ -21,6 +22,10 @@ pub fn counted_by_day(crossings: [Crossing]) -> List<List<Crossing>> {
     has_same_nights(counted, crossings.filter(it => it.day == counted[0].day))
   }
 
+  claim every counted in result {
+    has_same_answers(counted, crossings.filter(it => it.day == counted[0].day))
+  }
+
   by_day(crossings).map(same_day => without_repeats(same_day))
 }
 
@@ -30,6 +35,14 @@ pub spec fn has_same_nights(counted: [Crossing], same_day: [Crossing]) -> Bool {
   (woke, slept) = (same_day.first()?.left, same_day.last()?.entered)
   (woke is none or counted.first()?.left == woke)
     and (slept is none or counted.last()?.entered == slept)
+}
+
+// Whether she's said to be still in just the countries that she said she was.
+pub spec fn has_same_answers(counted: [Crossing], same_day: [Crossing]) -> Bool {
+  every country: Country {
+    counted.any(it => it.is_still_there and it.entered == country)
+      == same_day.any(it => it.is_still_there and it.entered == country)
+  }
 }
 
 // Whether each list has crossings of one day, which is later than that of the list before it.
@@ -69,6 +82,7 @@ fn without_repeats(same_day: [Crossing]) -> List<Crossing> {
   claim every it in result { same_day.has(it) }
   claim every crossing in same_day { result.any(it => crossing.repeats(it)) }
   claim has_same_nights(result, same_day)
+  claim has_same_answers(result, same_day)
 
   first = same_day.first() else return []
   last = same_day[same_day.size - 1]
@@ -94,7 +108,9 @@ pub spec fn is_second_record(same_day: [Crossing], at: Int) -> Bool {
 }
 
 pub spec fn first_records(same_day: [Crossing]) -> [Crossing] {
-  range_list(0, same_day.size).filter(at => not is_second_record(same_day, at)).map(at => same_day[at])
+  range_list(0, same_day.size)
+    .filter(at => not is_second_record(same_day, at))
+    .map(at => same_day[at])
 }
 
 fn without_second_records(same_day: [Crossing]) -> List<Crossing> {
