@@ -37,7 +37,7 @@ silent, the page does this:
 - A rolling period ends on the day that's counted. Months and years go by the calendar, as an age
   does: a year from 10 March ends on 9 March, and one from 29 February ends on 28 February.
 - A missing exit may be on any day from the entry to the next crossing, and likewise a missing
-  entry. Your latest entry lacks an exit until you say that you're still there.
+  entry. Your latest entry lacks an exit until you say that you're still there, on any record of it.
 - A stay or an absence that has neither stamp can't be known. Days between an exit and the next
   entry are in no country.
 - One day's crossings are read in the order that leaves the fewest stamps missing. In a tie, or if

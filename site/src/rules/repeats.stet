@@ -6,12 +6,12 @@ import ./crossings { Crossing }
 pub fn counted_by_day(crossings: [Crossing]) -> List<List<Crossing>> {
   claim are_days_in_order(result)
   claim every counted in result {
-    counted == not_ignored(crossings.filter(it => it.day == counted[0].day))
+    counted == as_counted(crossings.filter(it => it.day == counted[0].day))
   }
 
   // No stamp is made up, and none is lost.
   claim every counted in result {
-    every it in counted { crossings.has(it) }
+    every it in counted { crossings.any(crossing => crossing.is_same_record(it)) }
   }
 
   claim every crossing in crossings {
@@ -77,9 +77,16 @@ pub spec fn not_ignored(same_day: [Crossing]) -> [Crossing] {
     + (if last.entered is none or last.entered == kept.last()?.entered { [] } else { [last] })
 }
 
+pub spec fn as_counted(same_day: [Crossing]) -> [Crossing] {
+  kept = not_ignored(same_day)
+  kept.map(it => it.with_answer(any other in same_day {
+    other.answers_for(it) and not kept.has(other)
+  }))
+}
+
 fn without_repeats(same_day: [Crossing]) -> List<Crossing> {
-  claim result == not_ignored(same_day)
-  claim every it in result { same_day.has(it) }
+  claim result == as_counted(same_day)
+  claim every it in result { same_day.any(crossing => crossing.is_same_record(it)) }
   claim every crossing in same_day { result.any(it => crossing.repeats(it)) }
   claim has_same_nights(result, same_day)
   claim has_same_answers(result, same_day)
@@ -89,7 +96,18 @@ fn without_repeats(same_day: [Crossing]) -> List<Crossing> {
   var kept = without_second_records(same_day)
   if first.left is not none and first.left != kept.first()?.left { kept.insert(0, first) }
   if last.entered is not none and last.entered != kept.last()?.entered { kept.push(last) }
-  kept
+  with_answers(kept, same_day)
+}
+
+// "I haven't left since" may be on a record that's ignored.
+fn with_answers(kept: [Crossing], same_day: [Crossing]) -> List<Crossing> {
+  proved require kept.all(it => same_day.has(it))
+  proved require same_day.all(crossing => kept.any(it => crossing.repeats(it)))
+  claim has_same_answers(result, same_day)
+
+  kept.map(
+    it => it.with_answer(same_day.any(other => other.answers_for(it) and not kept.has(other)))
+  )
 }
 
 // Two records of one crossing, as from a stamp and a boarding pass, count as one. The fuller one is

@@ -41,7 +41,7 @@ pub fn in_order(crossings: [Crossing]) -> List<Crossing> {
 
   // The dates never run backward, no stamp is made up, and none is lost.
   claim is_in_date_order(result)
-  claim every it in result { crossings.has(it) }
+  claim every it in result { crossings.any(crossing => crossing.is_same_record(it)) }
   claim every crossing in crossings { result.any(it => crossing.repeats(it)) }
 
   days = counted_by_day(crossings)
