@@ -64,3 +64,16 @@ test "she's still there after a fuller record of that entry is added" {
   tab.click("Save")
   expect tab.texts(css(".reading strong")) == ["60"] and tab.count(css(".gap")) == 0
 }
+
+test "an exit that's added to a stay ends that one, and not the next to begin that day" {
+  tab = open_with(
+    ["2027-01-01 >IT", "2027-02-01 >CH", "2027-02-01 >IT", "2027-02-28 >AR"],
+    [on_italy(:present(:calendar_year), 40)],
+  )
+  tab.click(css(".gap:last-child button"))
+  tab.type(css("#crossing-date"), "2027-02-01")
+  tab.click("Save")
+  expect tab.texts(css(".reading strong")) == ["32–59"]
+  tab.reload()
+  expect tab.is_visible(role(:img, "Italy, 1 Jan 2027 – 1 Feb 2027: 32 days"))
+}
