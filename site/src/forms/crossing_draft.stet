@@ -3,6 +3,7 @@ import ../rules/countries
 import ../rules/crossings { Crossing }
 import ../rules/days { Day }
 import ../rules/dossier { unsaved }
+import ../rules/stays { Stay }
 import ./entries { Mistake }
 
 // A crossing as it stands in its form.
@@ -14,6 +15,7 @@ pub data CrossingDraft {
   note: Text = "",
   is_still_there: Bool = false,
   date_hint: Text = "",
+  lacking: Stay? = none,  // The stay whose missing stamp this is.
 }
 
 pub fn CrossingDraft.of(crossing: Crossing) -> CrossingDraft {

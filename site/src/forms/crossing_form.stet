@@ -23,7 +23,13 @@ pub view CrossingForm(initial: CrossingDraft) {
       return false
     }
 
-    session.apply(:put_crossing(crossing))
+    session.apply(
+      if @draft.lacking is some(stay) {
+        :add_stamp(crossing, stay)
+      } else {
+        :put_crossing(crossing)
+      }
+    )
     viewport.bring_into_view(Span { first: crossing.day, last: crossing.day })
     @last_saved = crossing.day
     true

@@ -52,7 +52,7 @@ fn when_missing(stay: Stay) -> Text {
 }
 
 fn add_stamp(stay: Stay) {
-  var draft = CrossingDraft { date_hint: when_missing(stay) }
+  var draft = CrossingDraft { date_hint: when_missing(stay), lacking: stay }
   if stay.evidence is :no_entry {
     draft.entered = countries.name(stay.country)
   } else {

@@ -5,6 +5,7 @@ import ./crossings { Crossing }
 import ./days { Day, Span }
 import ./limits { Limit }
 import ./plan { Trip }
+import ./stays { Stay }
 
 // How far the page looks ahead, which is five years.
 const days_ahead = 1827
@@ -24,6 +25,7 @@ pub Dossier is Json
 
 pub type Change =
   | put_crossing(Crossing)
+  | add_stamp(found: Crossing, lacking: Stay)
   | put_limit(Limit)
   | put_trip(Trip)
   | remove(id: Int)
@@ -57,6 +59,10 @@ pub fn Dossier.apply(edit self, change: Change) {
     :put_crossing(crossing) => {
       id = @id_for(crossing.id)
       put(edit @crossings, Crossing { ..crossing, id }, it => it.id == id)
+    }
+    :add_stamp(found, _) => {
+      id = @id_for(unsaved)
+      @crossings.push(Crossing { ..found, id })
     }
     :put_limit(limit) => {
       id = @id_for(limit.id)

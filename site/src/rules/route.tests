@@ -1,4 +1,5 @@
 import random
+import ./dossier { Dossier, unsaved }
 import ./helpers { stamps }
 import ./repeats { by_day }
 import ./stays
@@ -184,10 +185,7 @@ type Hop = (Place, Place, Bool)
 type Hops = List<Hop> where it.size <= 3
 type BusyDays = List<Hops> where it.size <= 4
 
-// The proof only speaks of the whole record as entered, and this is the same rule for each day.
-test "a day only departs from the order of entry if that leaves fewer stamps missing" (
-  busy: BusyDays,
-) {
+fn record_of(busy: BusyDays) -> List<Crossing> {
   places: List<Country?> = [none, "IT", "CH"]
   var entered = List<Crossing>()
   for day, hops in busy {
@@ -203,10 +201,43 @@ test "a day only departs from the order of entry if that leaves fewer stamps mis
     }
   }
 
-  found = in_order(entered)
+  entered
+}
+
+// The proof only speaks of the whole record as entered, and this is the same rule for each day.
+test "a day only departs from the order of entry if that leaves fewer stamps missing" (
+  busy: BusyDays,
+) {
+  found = in_order(record_of(busy))
   for day in 0..busy.size {
     put_back = found.sorted_by(it => (it.day, if it.day == day { it.id } else { 0 }))
     expect put_back == found or listed_as_missing(put_back) > listed_as_missing(found)
+  }
+}
+
+test "a stamp that's added to a stay completes it, on any day that it could be from" (
+  busy: BusyDays,
+) {
+  crossings = record_of(busy)
+  for stay in stays.along(in_order(crossings), 5).filter(it => it.lacks_stamp()) {
+    for day in max(stay.possible.first, -1)..=stay.possible.last {
+      var stamp = Crossing { id: unsaved, day }
+      if stay.evidence is :no_entry {
+        stamp.entered = stay.country
+      } else {
+        stamp.left = stay.country
+      }
+
+      var record = Dossier { crossings, last_id: crossings.size }
+      record.apply(:add_stamp(stamp, stay))
+
+      expect stays.along(in_order(record.crossings), 5).any(
+        it => it.country == stay.country
+          and it.evidence is :both_stamps
+          and it.sure.first == min(day, stay.sure.first)
+          and it.sure.last == max(day, stay.sure.last)
+      )
+    }
   }
 }
 
