@@ -41,7 +41,8 @@ silent, the page does this:
 - A stay or an absence that has neither stamp can't be known. Days between an exit and the next
   entry are in no country.
 - One day's crossings are read in the order that leaves the fewest stamps missing. In a tie, or if
-  there are more than six, they're read as you entered them.
+  there are more than six, they're read as you entered them. A stamp from **Add the exit** or **Add
+  the entry** counts as entered next to its stay's other stamp.
 - A second record of a crossing is ignored, unless that day's stamps show that you crossed back. It's
   also believed if it's the day's first record and you'd otherwise wake in another country, or its
   last and you'd otherwise sleep in another.

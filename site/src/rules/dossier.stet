@@ -5,6 +5,7 @@ import ./crossings { Crossing }
 import ./days { Day, Span }
 import ./limits { Limit }
 import ./plan { Trip }
+import ./route
 import ./stays { Stay }
 
 // How far the page looks ahead, which is five years.
@@ -60,9 +61,9 @@ pub fn Dossier.apply(edit self, change: Change) {
       id = @id_for(crossing.id)
       put(edit @crossings, Crossing { ..crossing, id }, it => it.id == id)
     }
-    :add_stamp(found, _) => {
+    :add_stamp(found, lacking) => {
       id = @id_for(unsaved)
-      @crossings.push(Crossing { ..found, id })
+      @crossings = route.with_stamp(@crossings, Crossing { ..found, id }, lacking)
     }
     :put_limit(limit) => {
       id = @id_for(limit.id)

@@ -4,7 +4,7 @@
 import ./countries { Country }
 import ./crossings { Crossing, is_in_date_order }
 import ./repeats { are_days_in_order, counted_by_day }
-import ./stays { missing_stamps }
+import ./stays { Stay, missing_stamps }
 
 part route_proofs
 
@@ -48,6 +48,32 @@ pub fn in_order(crossings: [Crossing]) -> List<Crossing> {
   route = best_route(days)
   proof a_reading_keeps_its_days(route, days)
   route
+}
+
+// Adds the stamp that a stay lacks. Entered last, it could be read as another stay's, so it goes
+// next to this one's other stamp, with the rest of its day in the order that she was shown.
+pub fn with_stamp(crossings: [Crossing], found: Crossing, lacking: Stay) -> List<Crossing> {
+  claim is_permutation(result, crossings + [found])
+
+  is_entry = lacking.evidence is :no_entry
+  country = if is_entry { found.entered } else { found.left }
+  if country != lacking.country or not lacking.possible.has(found.day) {
+    return crossings + [found]
+  }
+
+  // Another tab may have deleted the other stamp.
+  route = in_order(crossings)
+  other_stamp = route.find_where(it => it.id == lacking.crossing_id) else return crossings + [found]
+  (crossings + [found]).sorted_by(crossing => {
+    if crossing.day != found.day { return (-1, 0) }
+    if crossing.id == found.id { return (other_stamp + Int(not is_entry), -1) }
+    if route.find_where(it => it.id == crossing.id) is some(at) { return (at, 0) }
+    (
+      route.find_where(it => crossing.repeats(it))
+        else panic("it's a repeat, since no stamp is lost"),
+      1,
+    )
+  })
 }
 
 // One way to read a day's crossings, after the reading of the day before whose index is `follows`.

@@ -215,30 +215,44 @@ test "a day only departs from the order of entry if that leaves fewer stamps mis
   }
 }
 
+// The route, once the stamp that a stay lacks has been found on this day.
+fn after_finding(crossings: [Crossing], stay: Stay, day: Int) -> List<Crossing> {
+  var stamp = Crossing { id: unsaved, day }
+  if stay.evidence is :no_entry { stamp.entered = stay.country } else { stamp.left = stay.country }
+  var record = Dossier { crossings, last_id: crossings.size }
+  record.apply(:add_stamp(stamp, stay))
+  in_order(record.crossings)
+}
+
 test "a stamp that's added to a stay completes it, on any day that it could be from" (
   busy: BusyDays,
 ) {
   crossings = record_of(busy)
-  for stay in stays.along(in_order(crossings), 5).filter(it => it.lacks_stamp()) {
+  before = in_order(crossings)
+  ignored = crossings.map(it => it.id).filter(id => not before.any(it => it.id == id))
+  for stay in stays.along(before, 5).filter(it => it.lacks_stamp()) {
     for day in max(stay.possible.first, -1)..=stay.possible.last {
-      var stamp = Crossing { id: unsaved, day }
-      if stay.evidence is :no_entry {
-        stamp.entered = stay.country
-      } else {
-        stamp.left = stay.country
-      }
-
-      var record = Dossier { crossings, last_id: crossings.size }
-      record.apply(:add_stamp(stamp, stay))
-
-      expect stays.along(in_order(record.crossings), 5).any(
+      after = after_finding(crossings, stay, day)
+      is_completed = stays.along(after, 5).any(
         it => it.country == stay.country
           and it.evidence is :both_stamps
           and it.sure.first == min(day, stay.sure.first)
           and it.sure.last == max(day, stay.sure.last)
       )
+
+      // The next test has the exception.
+      expect is_completed or after.any(it => ignored.has(it.id))
     }
   }
+}
+
+test "an added stamp that makes a second record count may be paired with that one" {
+  crossings = stamps([
+    "1970-01-01 IT>", "1970-01-01 CH>IT", "1970-01-01 CH>IT", "1970-01-02 CH>", "1970-01-02 IT>",
+  ])
+  stay = stays.along(in_order(crossings), 5).first_where(it => it.crossing_id == 3)
+    else panic("that exit has no entry")
+  expect after_finding(crossings, stay, 0).map(it => it.id) == [1, 0, 6, 2, 4, 3]
 }
 
 fn listed_as_missing(route: [Crossing]) -> Int {
