@@ -1,6 +1,6 @@
 // What the page tests share. In every one of them, today is 1 March 2027.
 import json
-import test_tabs { BrowserTab, open_blank_tab }
+import test_tabs { BrowserTab, css, open_blank_tab }
 import ./rules/crossings { Crossing }
 import ./rules/dossier { Dossier, unsaved }
 import ./rules/helpers { stamps }
@@ -33,4 +33,9 @@ pub fn fill_crossing(tab: BrowserTab, date: Str, left: Str, entered: Str) {
   tab.type("Left", left)
   tab.type("Entered", entered)
   tab.type("Date", date)
+}
+
+pub fn open_file(tab: BrowserTab, text: Str) {
+  tab.add_file("backup.json", "application/json", text.bytes)
+  tab.type(css("input[type=file]"), "backup.json")
 }

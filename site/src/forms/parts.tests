@@ -1,5 +1,11 @@
+import json
 import test_tabs { BrowserTab, css, open_tab }
-import ../pages { fill_crossing, open_with }
+import ../pages { fill_crossing, open_file, open_with }
+import ../records/exports
+import ../rules/crossings { Crossing }
+import ../rules/dossier { Change, Dossier }
+import ../rules/helpers { on, on_italy }
+import ../rules/plan { Trip }
 
 with test_tabs
 
@@ -21,4 +27,26 @@ test "deleting a crossing that another tab has undone leaves that tab's new trip
   plan_trip(first)
   second.click("Delete")
   expect first.texts(css(".trip-dates")) == ["10 Mar 2027 – 19 Mar 2027 · 10 days"]
+}
+
+test "no open form harms a backup that another tab opens, whatever has its id there" {
+  form = each("the crossing of 5 Jan 2027", "Days in Italy", "the trip to Italy")
+  (button, turn) = (each("Save", "Delete"), each(0..3))
+  first = open_with(["2027-01-05 IT>"], [on_italy(:present(:calendar_year), 90)])
+  plan_trip(first)
+  second = open_tab("/")
+  second.click("Edit {form}")
+
+  changes: List<Change> = [
+    :put_crossing(Crossing { id: unsaved, day: on("2026-06-01"), entered: "AR" }),
+    :put_limit(on_italy(:present(:calendar_year), 30)),
+    :put_trip(Trip { id: unsaved, country: "UY", first: on("2027-06-01"), last: on("2027-06-09") }),
+  ]
+  var backup = Dossier {}
+  for at in 0..3 { backup.apply(changes[(at + turn) % 3]) }
+  open_file(first, exports.write_backup(backup))
+  first.click("Replace")
+
+  second.click(button)
+  expect first.stored(:unsent, "dossier") == json.encode(backup)
 }

@@ -1,5 +1,5 @@
 import test_tabs { BrowserTab, css, open_tab }
-import ../pages { open_with }
+import ../pages { open_file, open_with }
 import ../rules/helpers { on, on_italy }
 import ../rules/plan { Trip }
 
@@ -9,11 +9,6 @@ fn exported(tab: BrowserTab, item: Str) -> Text {
   tab.click("Export")
   tab.click(item)
   (tab.downloads().last() else panic("nothing was downloaded")).text()
-}
-
-fn open_file(tab: BrowserTab, text: Str) {
-  tab.add_file("backup.json", "application/json", text.bytes)
-  tab.type(css("input[type=file]"), "backup.json")
 }
 
 test "a backup carries the record to another browser" {
