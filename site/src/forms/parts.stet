@@ -18,9 +18,14 @@ pub view FormDialog(
   children: view(),
   more_buttons: view(),
 ) {
+  // Another tab may change or delete what's being edited, and even give its id to something else.
+  var opened_on = session.current.only(id)
+
+  live is_stale = session.current.only(id) != @opened_on
   live title = if id == unsaved { "New {noun}" } else { "Edit {noun}" }
 
   fn delete() {
+    if @is_stale { return }
     session.apply(:remove(id))
     toasts.show("The {noun} was deleted. Undo brings it back.")
     editor.close()
@@ -28,13 +33,19 @@ pub view FormDialog(
 
   // A stray click outside this kind of dialog doesn't throw away what's been typed.
   <dialog.AlertDialog class="editor" aria-label={@title} on.close={editor.close()}>
-    <form on.submit={on.save()}>
+    <form on.submit={if not @is_stale { on.save() }}>
       <h2>{@title}</h2>
       if session.is_example {
         <p class="tone-doubt">"This is the example, so nothing here is kept."</p>
       }
       children()
-      if not advice.is_empty() { <p class="alert danger" role="alert">{advice}</p> }
+      if @is_stale {
+        <p class="alert danger" role="alert">
+          "Another tab has changed or removed this {noun}, so this form can’t be used. Cancel to see your record as it is now."
+        </p>
+      } else if not advice.is_empty() {
+        <p class="alert danger" role="alert">{advice}</p>
+      }
       <footer>
         if id != unsaved {
           <button type="button" class="ghost delete" on.click={delete()}>"Delete"</button>

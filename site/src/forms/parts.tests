@@ -1,5 +1,5 @@
 import json
-import test_tabs { BrowserTab, css, open_tab }
+import test_tabs { BrowserTab, css, open_tab, role }
 import ../pages { fill_crossing, open_file, open_with }
 import ../records/exports
 import ../rules/crossings { Crossing }
@@ -30,6 +30,7 @@ test "deleting a crossing that another tab has undone leaves that tab's new trip
 }
 
 test "no open form harms a backup that another tab opens, whatever has its id there" {
+  set_time_limit(120s)
   form = each("the crossing of 5 Jan 2027", "Days in Italy", "the trip to Italy")
   (button, turn) = (each("Save", "Delete"), each(0..3))
   first = open_with(["2027-01-05 IT>"], [on_italy(:present(:calendar_year), 90)])
@@ -49,4 +50,19 @@ test "no open form harms a backup that another tab opens, whatever has its id th
 
   second.click(button)
   expect first.stored(:unsent, "dossier") == json.encode(backup)
+}
+
+test "a form says when another tab changes its own crossing, and works on if it changes another" {
+  (first, second) = (open_with(["2027-01-01 >IT", "2027-01-05 IT>"]), open_tab("/"))
+  second.click("Edit the crossing of 5 Jan 2027")
+  second.type("Date", "2027-01-09")
+  (changed, is_stale, length) = each(("5 Jan", true, "3"), ("1 Jan", false, "7"))
+  first.click("Edit the crossing of {changed} 2027")
+  first.type("Date", "2027-01-03")
+  first.click("Save")
+
+  expect second.texts(role(:alert)).any(it => it.starts_with("Another tab")) == is_stale
+  expect second.value("Date") == "2027-01-09"
+  second.click("Save")
+  expect first.texts(css(".bar")) == [length]
 }

@@ -93,6 +93,15 @@ fn put<T>(edit items: List<T>, take item: T, is_replaced: fn(T) -> Bool) {
   if items.find_where(is_replaced) is some(at) { items[at] = item } else { items.push(item) }
 }
 
+// Just the crossing, limit or trip that has this id.
+pub fn Dossier.only(self, id: Int) -> Dossier {
+  Dossier {
+    crossings: @crossings.filter(it => it.id == id),
+    limits: @limits.filter(it => it.id == id),
+    trips: @trips.filter(it => it.id == id),
+  }
+}
+
 pub fn Dossier.is_empty(self) -> Bool {
   @crossings.is_empty() and @limits.is_empty() and @trips.is_empty()
 }
