@@ -86,3 +86,11 @@ test "a country is completed on leaving its field, if only one matches" {
   fill_crossing(tab, "2024-01-01", "argen", "united")
   expect tab.value("Left") == "Argentina" and tab.value("Entered") == "united"
 }
+
+test "UK isn't saved as Ukraine" {
+  tab = open_with([])
+  tab.click("Add a crossing")
+  fill_crossing(tab, "2024-01-01", "", "UK")
+  tab.click("Save")
+  expect tab.texts(css(".stay-lane .country")) == ["United Kingdom"]
+}
