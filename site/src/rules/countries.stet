@@ -46,3 +46,16 @@ pub fn named(typed: Str) -> Country? {
 expect name("AR") == "Argentina" and flag("IT") == "🇮🇹"
 expect search("ital") == ["IT"] and search("us")[0] == "US" and search("oman") == ["OM", "RO"]
 expect named(" turkiye ") == "TR" and named("Ital") is none
+
+// The forms take the first match when she presses Enter, and the only one when she leaves the
+// field.
+test "no way of naming a country puts another first" {
+  everyday: List<(Text, Text)> = [
+    ("UK", "GB"), ("Britain", "GB"), ("England", "GB"), ("USA", "US"), ("America", "US"),
+    ("UAE", "AE"), ("Holland", "NL"), ("Turkey", "TR"), ("Macedonia", "MK"), ("Brasil", "BR"),
+    ("Italia", "IT"),
+  ]
+  for (typed, meant) in everyday + all().map(it => (it, it)) + all().map(it => (name(it), it)) {
+    expect (search(typed).first() else meant) == meant
+  }
+}
