@@ -8,6 +8,13 @@ const listing: [u8] = embed "countries.txt"
 // Each line of the listing has a code, a space and a name, in the order of the names.
 const names = Map.of(listing.utf8_lossy().lines(), line => (Text(line[..2]), Text(line[3..])))
 
+// These everyday names are part of another country's, as UK is of Ukraine.
+table nicknamed(folded: Str) -> Country? {
+  "uk"      => "GB"
+  "america" => "US"
+  else      => none
+}
+
 pub fn all() -> List<Country> { names.keys() }
 
 pub fn is_known(country: Str) -> Bool { names.has(country) }
@@ -27,6 +34,7 @@ pub fn flag(country: Str) -> Text {
 // whose name begins with it.
 pub fn search(typed: Str) -> List<Country> {
   wanted = text_search.fold(typed.trim())
+  if nicknamed(wanted) is some(country) { return [country] }
   names.keys()
     .filter(code => code.lower_ascii() == wanted or text_search.contains(name(code), wanted))
     .sorted_by(
