@@ -359,3 +359,13 @@ test "a trip that's under way is checked from today, and its earlier days once t
   tab.click("Save")
   expect said(tab) == [unstamped, "It would exceed “Days in Italy” on 25 Feb 2027."]
 }
+
+test "a trip that has ended has no mark for a day over" {
+  tab = open_with(
+    ["2027-01-01 >IT", "2027-02-20 IT>BR"],
+    [on_italy(:present(:calendar_year), 40)],
+    [trip_to("BR", "2027-02-20", "2027-02-25")],
+  )
+  expect said(tab) == ["Its days before today don’t count until you enter its crossings."]
+  expect tab.count(css(".first-excess")) == 0
+}
