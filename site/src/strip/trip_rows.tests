@@ -369,3 +369,13 @@ test "a trip that has ended has no mark for a day over" {
   expect said(tab) == ["Its days before today don’t count until you enter its crossings."]
   expect tab.count(css(".first-excess")) == 0
 }
+
+test "wherever a trip lies, it has a mark just when a line names a limit" {
+  (last, most) = (on("2027-03-01") + each(-1, 0, 1, 5), each(10, 365))
+  tab = open_with(
+    ["2027-01-01 >IT"],
+    [on_italy(:present(:calendar_year), most)],
+    [Trip { id: 0, country: "IT", first: last - 3, last }],
+  )
+  expect tab.count(css(".first-excess")) == said(tab).count(it => it.contains("“Days in Italy”"))
+}
