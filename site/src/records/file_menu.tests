@@ -58,6 +58,9 @@ test "a file that isn't a sound backup changes nothing" {
       // The next crossing would be given this id, and so take its place.
       backup.replace(`"id":2`, `"id":3`),
       backup.replace(`"id":2`, `"id":2,"entered":"IT"`),
+      // The next id would overflow, or be the one that means unsaved.
+      backup.replace(`"last_id":2`, "\"last_id\":{Int.max_value()}"),
+      `{"days_here_and_away":{"last_id":-1}}`,
     ),
   )
   expect tab.is_visible("That isn’t a backup from this page, or it’s damaged.")
