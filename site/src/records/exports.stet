@@ -28,6 +28,7 @@ fn is_sound(it: Dossier) -> Bool {
     + it.trips.map(item => item.id)
   Set.of(ids).size == ids.size
     and ids.all(id => unsaved < id <= it.last_id)
+    and Size.of(it.last_id) is not none  // There's room for more ids after it.
     and is_known_or_blank(it.base)
     and it.crossings.all(
       item => is_known_or_blank(item.left)
