@@ -12,7 +12,8 @@ pub view NoCrossings() {
     <div>
       <h2>"Open your passport at any page"</h2>
       <p class="muted">
-        "Enter the stamps in whatever order you find them. Entries and exits are paired for you."
+        "Enter the dates in whatever order you find them, and one day’s stamps in the order that they "
+        "happened. Entries and exits are paired for you."
       </p>
     </div>
     <button on.click={editor.open(:crossing(CrossingDraft {}))}>"Add your first crossing"</button>
