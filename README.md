@@ -44,9 +44,9 @@ silent, the page does this:
 - One day's crossings are read in the order that leaves the fewest stamps missing. In a tie, or if
   there are more than six, they're read as you entered them. A stamp from **Add the exit** or **Add
   the entry** counts as entered next to its stay's other stamp.
-- A second record of a crossing is ignored, unless that day's stamps show that you crossed back. It's
-  also believed if it's the day's first record and you'd otherwise wake in another country, or its
-  last and you'd otherwise sleep in another.
+- A second record of a crossing is ignored, unless that day's stamps show that you crossed back. It
+  also counts if the day wouldn't otherwise begin in the country that its first record leaves, or
+  end in the one that its last enters.
 - Residence begins on a day that you're there, and includes the absences that your limit allows. A
   longer one takes it back to nothing.
 - After today, you're in the country that's chosen under Between trips, apart from your trips. The
@@ -68,12 +68,26 @@ silent, the page does this:
 ## Open questions
 
 - **Should a day whose order is in doubt widen the counts?** The page picks one order, by the rule
-  above. If you really took another, the truth can be outside its range. With an entry on 1 January,
-  an entry and an exit on 1 February, and an exit on 1 March, it sees two stays with every stamp,
-  though you may have made three and lost two stamps.
+  above, and doesn't say so. If you really took another, the truth can be outside its range, and a
+  limit can be green when you're over. It could count every order that the stamps allow, which would
+  put a range on more counts, or let you set a day's order and keep to it.
+  - You entered Switzerland and then Italy on 1 January, with no exits, and Argentina on 1 March.
+    That's 1–60 days in Italy, but exactly 1 if you type Italy's stamp first.
+  - With an entry on 1 January, an entry and an exit on 1 February, and an exit on 1 March, it sees
+    two stays with every stamp, though you may have made three and lost two stamps.
+- **Should it ask whether a second record is a repeat?** It guesses, by the rule above. If you enter
+  the way out of a day trip twice, and have no later stamp, it leaves you abroad with a missing exit.
 - **Should a trip that's under way answer for days before today?** They add nothing to a count until
-  you enter its crossings. But if one of them is counted and over, the trip is said to exceed the
-  limit on that day, since that's the safer answer.
+  you enter its crossings, so a trip of 60 days with 20 left is said to fit a limit of 40, under a
+  line that says they don't count. It could count them as possible. But if one of them is counted and
+  over, the trip is said to exceed the limit on that day, even if it's the trip that took you out of
+  that country.
+- **Can residence be broken before it begins?** If Count from is long before you came, the limit
+  says in red that it was first broken then, and doesn't date a later break. It could wait for your
+  first day there.
+- **Should a stay with no known start be searched further back?** After a first exit in June 2022, a
+  limit of 365 days in any one year is never exceeded, though you may have been there for all 366 of
+  2020. Finding that would add about four empty years to the strip.
 
 ## What's proved
 
@@ -83,7 +97,10 @@ Stet's own calendar as right.
 **Reading the stamps**
 
 - A crossing is ignored just when the rule above calls it a repeat. No stamp is lost or made up
-  (repeats.stet, route.stet).
+  (repeats.stet, route.stet). Ignoring one keeps the exit that a day begins with and the entry that
+  it ends with, as you entered them, and where you said that you still are (repeats.stet).
+- Adding a stay's missing stamp loses and changes no other crossing (route.stet). That it completes
+  that stay is only tested.
 - The crossings are put in date order, and no other order of a day's six or fewer leaves fewer
   stamps missing. If the whole record does as well as you entered it, that order is kept
   (route.stet).
@@ -112,10 +129,11 @@ Stet's own calendar as right.
   residence are between the lowest and the highest, on past and future days, even if the Between
   trips country isn't sure (lost_stamps.stet, bounds.stet). The days may be entered in any order,
   and with repeats that the rule ignores. The proof stops at these, where the rule can be wrong:
-  - A stay or an absence has lost both of its stamps.
+  - A stay or an absence has lost both of its stamps. A real stamp that's ignored as a repeat counts
+    as lost.
   - A day's crossings weren't entered in the order that they happened, or another order leaves
     fewer stamps missing.
-  - A crossing was entered twice on a day that you also crossed back, so it counts twice.
+  - A crossing was entered twice, and the rule above counts it twice.
 - If no stamp is missing, even the order of a day's six or fewer crossings doesn't matter: none is
   taken for a repeat, and you're placed in just the countries that you were in (any_order.stet).
   That takes your latest entry to have its exit, or you to have said that you're still there.
@@ -151,6 +169,8 @@ it makes of their answers.
   records have every stamp, and windows of days. The other kinds have examples.
 - The words of every line, and the order of the warnings about overlaps.
 - That a tie on one day keeps your order when another day is reordered.
+- That a stamp that you add to a stay completes it. It may not if it shows that you crossed back, so
+  that a second record comes to count.
 - How far the calendar goes back before your first stamp. No day before it is searched, so in a stay
   with no known start, a peak or an excess can miss a leap day or a longer month.
 - Where things are drawn: the bars, curves, windows, marks and lines are read back as days and
