@@ -56,6 +56,10 @@ pub fn Dossier.apply(edit self, change: Change) {
     }
   }
 
+  claim if change is :add_stamp(_, _) {
+    every crossing in old @crossings { @crossings.has(crossing) }
+  }
+
   match change {
     :put_crossing(crossing) => {
       id = @id_for(crossing.id)
