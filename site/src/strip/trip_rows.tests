@@ -379,3 +379,47 @@ test "wherever a trip lies, it has a mark just when a line names a limit" {
   )
   expect tab.count(css(".first-excess")) == said(tab).count(it => it.contains("“Days in Italy”"))
 }
+
+const under_way = trip_to("IT", "2027-01-20", "2027-03-20")
+
+fn italy_at(most: Int) -> Limit {
+  Limit { ..on_italy(:present(rolling(180, :days)), most), name: "Italy" }
+}
+
+test "a trip under way that her crossings don't show is never said to fit" {
+  (most, limit_lines) = each((40, 0), (10, 1))
+  tab = open_with(["2025-01-01 >AR"], [italy_at(most)], [under_way])
+  tab.click("I’m still there")
+  expect tab.texts(css(".reading strong")) == ["1"]
+  lines: List<Text> = [
+    "Your crossings don’t have you in Italy on 20 Jan 2027. Enter them, or change its dates.",
+    "It would exceed “Italy” on 11 Mar 2027.",
+  ]
+  expect said(tab) == lines[..1 + limit_lines]
+  expect tab.texts(css(".verdict .tone-doubt")) == lines[..1]
+}
+
+test "a trip under way that her crossings show, or allow, is judged like any other" {
+  (most, is_still_there, count, line) = each(
+    (60, true, "41", it_fits),
+    (50, true, "41", "It would exceed “Italy” on 11 Mar 2027."),
+    (60, false, "2–41", it_fits),
+  )
+  tab = open_with(["2025-01-01 >AR", "2027-01-20 AR>IT"], [italy_at(most)], [under_way])
+  if is_still_there { tab.click("I’m still there") }
+  tab.type("Between trips", "Argentina")
+  expect tab.texts(css(".reading strong")) == [count] and said(tab) == [line]
+}
+
+test "the first day that her crossings lack is named before any overlap, and with no limits" {
+  tab = open_with(
+    ["2027-01-20 >IT", "2027-02-10 IT>FR", "2027-02-12 FR>IT"],
+    [],
+    [trip_to("BR", "2027-03-10", "2027-03-30"), under_way],
+  )
+  expect said(tab) == [
+    "Your crossings don’t have you in Italy on 11 Feb 2027. Enter them, or change its dates.",
+    "It overlaps your trip to Brazil, 10 Mar 2027 – 30 Mar 2027.",
+    "There’s no limit to check it against yet.",
+  ]
+}
