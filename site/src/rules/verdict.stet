@@ -2,6 +2,7 @@
 import ./countries
 import ./days { Span }
 import ./fitting { first_excess, fits, is_first_excess }
+import ./itinerary { Itinerary }
 import ./limit_words { Remark }
 import ./limits { Limit }
 import ./meter { Meter }
@@ -21,6 +22,13 @@ pub fn of(meters: [Meter], trip: Trip, others: [Trip], today: Int) -> Verdict {
   claim result.remarks.any(it => it.tone is :fine)
     == (not meters.is_empty() and fits(meters, trip) and trip.is_clear_of(others, today))
 
+  // A trip is never said to fit while one of its days is left out of the counts.
+  claim if result.remarks.any(it => it.tone is :fine) {
+    every meter in meters {
+      if meter.itinerary.plan.today == today { is_counted_in_full(trip, meter.itinerary) }
+    }
+  }
+
   // Otherwise there's a line for each trip in the way, and one for each limit or for having none.
   claim result.remarks.size == max(
     others.count(it => trip.overlaps(it, today)) + result.objections.size + Int(meters.is_empty()),
@@ -29,6 +37,12 @@ pub fn of(meters: [Meter], trip: Trip, others: [Trip], today: Int) -> Verdict {
 
   found = objections(meters, trip)
   Verdict { objections: found, remarks: remarks(trip, others, today, found, not meters.is_empty()) }
+}
+
+// Whether the highest counts have her in the trip's country on every one of its days.
+pub spec fn is_counted_in_full(trip: Trip, without: Itinerary) -> Bool {
+  planned = without.with_trip(trip)
+  every day in trip.first..=trip.last { planned.is_in([trip.country], day, :highest) }
 }
 
 // Whether this names the meter's limit, the first day that the trip may exceed it, and the first
