@@ -50,7 +50,11 @@ silent, the page does this:
 - Residence begins on a day that you're there, and includes the absences that your limit allows. A
   longer one takes it back to nothing.
 - After today, you're in the country that's chosen under Between trips, apart from your trips. The
-  page looks five years ahead. A trip's days before today don't count.
+  page looks five years ahead. A trip's days before today add nothing to a count, and a trip that
+  has ended only says that.
+- A trip under way is never said to fit if it has a day before today on which your crossings can't
+  have you in its country. Its first line names the first such day. A day that a missing stamp makes
+  possible is enough.
 - Looking back, it searches the last year, and from each Count from and from 31 days before your
   first stamp. If that stamp is an exit, a limit on your days there in each calendar year is
   searched from the end of the year before, unless it has a Count from.

@@ -2,47 +2,60 @@
 import ./countries
 import ./days { Span }
 import ./fitting { first_excess, fits, is_first_excess }
-import ./itinerary { Itinerary }
+import ./itinerary { Itinerary, is_recorded_in, recorded_days }
 import ./limit_words { Remark }
 import ./limits { Limit }
 import ./meter { Meter }
 import ./plan { Trip }
 import ./standing { Excess }
+import ./stays { Stay }
 import ./words
 
 pub data Objection { limit: Limit, excess: Excess }
 
 pub data Verdict { objections: List<Objection>, remarks: List<Remark> }
 
-// `others` are in the order that she entered them.
-pub fn of(meters: [Meter], trip: Trip, others: [Trip], today: Int) -> Verdict {
+// `others` are in the order that she entered them, and `recorded` is what her crossings show.
+pub fn of(meters: [Meter], trip: Trip, others: [Trip], recorded: [Stay], today: Int) -> Verdict {
+  spec has_ended = trip.last < today
+  spec is_stamped = is_first_unstamped(none, trip, recorded, today)
   claim are_objections(result.objections, meters, trip)
 
   // Only "This trip fits your limits" has the tone that's fine.
   claim result.remarks.any(it => it.tone is :fine)
-    == (not meters.is_empty() and fits(meters, trip) and trip.is_clear_of(others, today))
+    == (not meters.is_empty()
+      and not has_ended
+      and is_stamped
+      and fits(meters, trip)
+      and trip.is_clear_of(others, today))
 
   // A trip is never said to fit while one of its days is left out of the counts.
-  claim if result.remarks.any(it => it.tone is :fine) {
-    every meter in meters {
-      if meter.itinerary.plan.today == today { is_counted_in_full(trip, meter.itinerary) }
-    }
-  }
+  claim if result.remarks.any(it => it.tone is :fine) { is_counted_in_full(trip, recorded, today) }
 
-  // Otherwise there's a line for each trip in the way, and one for each limit or for having none.
-  claim result.remarks.size == max(
-    others.count(it => trip.overlaps(it, today)) + result.objections.size + Int(meters.is_empty()),
-    1,
-  )
+  // Otherwise there's a line if it lacks crossings, one for each trip in the way, and one for each
+  // limit or for having none. A trip that has ended only says so.
+  spec warnings = Int(not is_stamped)
+    + others.count(it => trip.overlaps(it, today))
+    + result.objections.size
+    + Int(meters.is_empty())
+  claim result.remarks.size == if has_ended { 1 } else { max(warnings, 1) }
+  claim if has_ended or not is_stamped { result.remarks[0].tone is :doubt }
 
   found = objections(meters, trip)
-  Verdict { objections: found, remarks: remarks(trip, others, today, found, not meters.is_empty()) }
+  Verdict {
+    objections: found,
+    remarks: remarks(trip, others, recorded, today, found, not meters.is_empty()),
+  }
 }
 
-// Whether the highest counts have her in the trip's country on every one of its days.
-pub spec fn is_counted_in_full(trip: Trip, without: Itinerary) -> Bool {
-  planned = without.with_trip(trip)
-  every day in trip.first..=trip.last { planned.is_in([trip.country], day, :highest) }
+// Whether the highest counts have her in the trip's country on every one of its days, whatever else
+// she plans.
+pub spec fn is_counted_in_full(trip: Trip, recorded: [Stay], today: Int) -> Bool {
+  every planned: Itinerary {
+    if planned.stays == recorded and planned.plan.today == today and planned.plan.trips.has(trip) {
+      every day in trip.first..=trip.last { planned.is_in([trip.country], day, :highest) }
+    }
+  }
 }
 
 // Whether this names the meter's limit, the first day that the trip may exceed it, and the first
@@ -113,19 +126,64 @@ pub spec fn can_start(meters: [Meter], trip: Trip, others: [Trip], today: Int, d
   fits(meters, trip.starting(day)) and trip.starting(day).is_clear_of(others, today)
 }
 
-// The trips that it overlaps come first.
+// Whether `found` is the trip's first day before today on which her crossings can't have her in its
+// country, or none if it has no such day.
+pub spec fn is_first_unstamped(found: Int?, trip: Trip, recorded: [Stay], today: Int) -> Bool {
+  is_unstamped = found is not some(day)
+    or (trip.span().has(day)
+      and day < today
+      and not is_recorded_in(recorded, [trip.country], day, :highest))
+  is_unstamped and every day in trip.first..=trip.last {
+    if day < today and not is_recorded_in(recorded, [trip.country], day, :highest) {
+      found is some(first) and first <= day
+    }
+  }
+}
+
+fn first_unstamped(trip: Trip, recorded: [Stay], today: Int) -> Int? {
+  claim is_first_unstamped(result, trip, recorded, today)
+
+  past = Span { first: trip.first, last: min(trip.last, today - 1) }
+  stamped = recorded_days(recorded, [trip.country], past, :highest)
+  for day in past.first..=past.last {
+    if stamped.count(day, day) == 0 { return day }
+  }
+
+  none
+}
+
+// The crossings that it lacks come first, and then the trips that it overlaps.
 fn remarks(
   trip: Trip,
   others: [Trip],
+  recorded: [Stay],
   today: Int,
   found: [Objection],
   has_limits: Bool,
 ) -> List<Remark> {
   claim result.any(it => it.tone is :fine)
-    == (has_limits and found.is_empty() and trip.is_clear_of(others, today))
+    == (has_limits
+      and trip.last >= today
+      and is_first_unstamped(none, trip, recorded, today)
+      and found.is_empty()
+      and trip.is_clear_of(others, today))
+
+  if trip.last < today {
+    return [
+      Remark {
+        tone: :doubt,
+        text: "Its days before today don’t count until you enter its crossings.",
+      },
+    ]
+  }
 
   overlapped = others.filter(other => trip.overlaps(other, today)).sorted_by(other => other.first)
-  warnings = overlapped.map(overlap_warning)
+  var warnings = List<Remark>()
+  if first_unstamped(trip, recorded, today) is some(day) {
+    warnings.push(unstamped_warning(trip, day))
+  }
+
+  warnings += overlapped.map(overlap_warning)
   if not has_limits {
     return warnings + [Remark { tone: :doubt, text: "There’s no limit to check it against yet." }]
   }
@@ -135,6 +193,14 @@ fn remarks(
   }
 
   warnings + found.map(limit_warning)
+}
+
+fn unstamped_warning(trip: Trip, day: Int) -> Remark {
+  place = "{countries.name(trip.country)} on {words.date(day)}"
+  Remark {
+    tone: :doubt,
+    text: "Your crossings don’t have you in {place}. Enter them, or change its dates.",
+  }
 }
 
 fn overlap_warning(other: Trip) -> Remark {

@@ -40,7 +40,7 @@ view TripRow(trip: Trip, is_selected: Bool) {
   live id = trip.id
   live others = if is_selected { dragging.trips.filter(it => it.id != @id) } else { [] }
   live meters = if is_selected { figures.meters_with(@others) } else { [] }
-  live found = verdict.of(@meters, trip, @others, session.today)
+  live found = verdict.of(@meters, trip, @others, figures.journey.stays, session.today)
 
   <div class="lane trip-lane ink-{figures.ink(trip.country)}" class.selected={is_selected}>
     <div class="lane-label">
@@ -124,19 +124,7 @@ view Verdict(trip: Trip, others: [Trip], meters: [Meter], remarks: [Remark]) {
   live undated = trip.starting(days.earliest)
   live earliest = verdict.earliest_start(meters, @undated, others, dragging.future)
 
-  if trip.first < session.today {
-    <RemarkLine
-      remark={Remark {
-        tone: :doubt,
-        text: "Its days before today don’t count until you enter its crossings.",
-      }}
-    />
-  }
-  if trip.last >= session.today {
-    for at, remark in remarks key at {
-      <RemarkLine remark={remark}/>
-    }
-  }
+  for at, remark in remarks key at { <RemarkLine remark={remark}/> }
   if not meters.is_empty() {
     <p class="earliest">
       if @earliest is some(day) {

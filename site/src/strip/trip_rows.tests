@@ -310,7 +310,7 @@ test "however trips lie, each is warned of just those in its way, and offered th
     warnings = in_the_way(trip.first, trip.last, others, today)
       .map(it => "It overlaps your trip to {destinations[it.id - 10].1}, {words.dates(it.span())}.")
     expect said(tab).filter(it => it.starts_with("It overlaps")) == warnings
-    expect said(tab).has(it_fits) == (has_limit and trip.last >= today and warnings.is_empty())
+    expect said(tab).has(it_fits) == (has_limit and trip.first >= today and warnings.is_empty())
 
     var free = today
     while not in_the_way(free, free + crowd[at].1, others, today).is_empty() { free += 1 }
@@ -346,7 +346,8 @@ test "with Shift, an arrow key moves a trip or its end by a week" {
 }
 
 test "a trip that's under way is checked from today, and its earlier days once they're stamped" {
-  unstamped = "Its days before today don’t count until you enter its crossings."
+  unstamped =
+    "Your crossings don’t have you in Italy on 20 Feb 2027. Enter them, or change its dates."
   tab = open_with(
     [],
     [on_italy(:present(:calendar_year), 5)],
@@ -357,7 +358,7 @@ test "a trip that's under way is checked from today, and its earlier days once t
   fill_crossing(tab, "2027-02-20", "", "Italy")
   tab.click("I haven’t left since")
   tab.click("Save")
-  expect said(tab) == [unstamped, "It would exceed “Days in Italy” on 25 Feb 2027."]
+  expect said(tab) == ["It would exceed “Days in Italy” on 25 Feb 2027."]
 }
 
 test "a trip that has ended has no mark for a day over" {
