@@ -424,3 +424,14 @@ test "the first day that her crossings lack is named before any overlap, and wit
     "There’s no limit to check it against yet.",
   ]
 }
+
+test "the trip that took her out of Italy isn't blamed for her days there" {
+  tab = open_with(
+    ["2026-10-01 AR>IT", "2027-02-01 IT>AR"],
+    [italy_at(90)],
+    [trip_to("AR", "2027-02-01", "2027-03-20")],
+  )
+  tab.click("I’m still there")
+  expect said(tab) == [it_fits] and tab.count(css(".first-excess")) == 0
+  expect tab.texts(css(".remarks .remark"))[0] == "It was first exceeded on 30 Dec 2026."
+}
