@@ -48,6 +48,9 @@ pub spec fn is_first_excess(found: Int?, meter: Meter, trip: Trip, bound: Bound)
 pub fn first_excess(meter: Meter, trip: Trip, bound: Bound) -> Int? {
   claim is_first_excess(result, meter, trip, bound)
 
+  // A trip is never blamed for a day before today, or for anything once it has ended.
+  claim if result is some(day) { min(day, trip.last) >= meter.itinerary.plan.today }
+
   trial = Trial(meter, trip)
   for day in max(trip.first, meter.calendar.first)..=meter.calendar.last {
     if trial.exceeds_on(meter, day, bound) { return day }

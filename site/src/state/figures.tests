@@ -62,7 +62,7 @@ fn Cap.first_over(self, life: Life, first: Int, last: Int) -> Int? {
 
 fn Cap.first_exceeded_by(self, trip: Visit, without: Life) -> Int? {
   life = without.with_trip(trip)
-  from_to(trip.first, horizon).first_where(day => {
+  from_to(max(trip.first, 0), horizon).first_where(day => {
     has_share =
       (day <= trip.last and @counts(life, day)) or @count(life, day) > @count(without, day)
     @count(life, day) > @most and has_share
@@ -92,6 +92,32 @@ fn Cap.as_limit(self, name: Text) -> Limit {
   Limit { id: 0, name, area: ["IT"], rule, most: @most, since: today + @since }
 }
 
+fn verdict_on(trip: Visit, without: Life, named: [(Text, Cap)]) -> List<Text> {
+  if trip.last < 0 {
+    return ["Its days before today don’t count until you enter its crossings."]
+  }
+
+  var warnings = List<(Int, Text)>()
+  there = without.stays.filter(it => it.is_italy == trip.is_italy)
+  unstamped =
+    from_to(trip.first, -1).first_where(day => not there.any(it => it.first <= day <= it.last))
+  if unstamped is some(day) {
+    place = "{if trip.is_italy { "Italy" } else { "Argentina" }} on {date(day)}"
+    warnings.push(
+      (day, "Your crossings don’t have you in {place}. Enter them, or change its dates.")
+    )
+  }
+
+  for (name, cap) in named {
+    day = cap.first_exceeded_by(trip, without) else continue
+    verb = if cap.kind is :residence { "break" } else { "exceed" }
+    warnings.push((day, "It would {verb} “{name}” on {date(day)}."))
+  }
+
+  if warnings.is_empty() { return ["This trip fits your limits."] }
+  warnings.sorted_by(it => it.0).map(it => it.1)
+}
+
 fn from_to(first: Int, last: Int) -> List<Int> {
   List.filled_by(max(last + 1 - first, 0), i => first + i)
 }
@@ -105,6 +131,7 @@ type Legs = List<Leg> where 1 <= it.size <= 3
 test "the page's counts, standings and verdict are those of a day-by-day model" (
   past: Legs,
   planned: (Leg, Leg),
+  days_gone: Short,
   caps: (Cap, Cap),
   lives_in_italy: Bool,
   chosen_day: Near,
@@ -121,8 +148,9 @@ test "the page's counts, standings and verdict are those of a day-by-day model" 
     reached = stay.first
   }
 
-  // The trip that's checked is the newer, and here it's the sooner too.
-  trip = Visit { is_italy: planned.0.0, first: planned.0.1, last: planned.0.1 + planned.0.2 }
+  // The trip that's checked is the newer, and here it's the sooner too. It may have begun or ended.
+  begins = planned.0.1 - days_gone
+  trip = Visit { is_italy: planned.0.0, first: begins, last: begins + planned.0.2 }
   start = trip.last + planned.1.1
   other = Visit { is_italy: planned.1.0, first: start, last: start + planned.1.2 }
   without = Life { stays, trips: [other], lives_in_italy }
@@ -148,15 +176,7 @@ test "the page's counts, standings and verdict are those of a day-by-day model" 
 
   expect tab.texts(css(".remarks .remark")) == caps.0.remarks(life) + caps.1.remarks(life)
 
-  var warnings = List<(Int, Text)>()
-  for (name, cap) in named {
-    day = cap.first_exceeded_by(trip, without) else continue
-    verb = if cap.kind is :residence { "break" } else { "exceed" }
-    warnings.push((day, "It would {verb} “{name}” on {date(day)}."))
-  }
-
-  if warnings.is_empty() { warnings.push((0, "This trip fits your limits.")) }
-  expect tab.texts(css(".verdict .remark")) == warnings.sorted_by(it => it.0).map(it => it.1)
+  expect tab.texts(css(".verdict .remark")) == verdict_on(trip, without, named)
 
   earliest = from_to(0, 40).first_where(first => {
     moved = Visit { ..trip, first, last: first + trip.last - trip.first }
