@@ -59,8 +59,8 @@ silent, the page does this:
   first stamp. If that stamp is an exit, a limit on your days there in each calendar year is
   searched from the end of the year before, unless it has a Count from.
 - A trip exceeds a limit on a day that's over, if that's one of its own counted days or it has
-  raised that day's count. So it answers for a later trip that it pushes over. It only fits if it
-  does at the highest count.
+  raised that day's count. So it answers for a later trip that it pushes over. It only answers for
+  today and later days, and only fits if it does at the highest count.
 - Two trips overlap when each begins before the other's last day, whatever their countries. So one
   may begin on the day that another ends. A trip that ended before today overlaps nothing.
 - A trip that overlaps another is never said to fit, though you can still save it there. It has a

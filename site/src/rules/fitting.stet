@@ -10,7 +10,8 @@ part fitting_proofs
 
 // A trip exceeds a limit on a day when the count is over and the trip has a share in that: the day
 // is one of its own and counts, or it has raised that day's count. So it answers for a later trip
-// that it pushes over, but not for an excess that it has nothing to do with.
+// that it pushes over, but not for an excess that it has nothing to do with, or for a day
+// before today.
 pub spec fn exceeds(meter: Meter, trip: Trip, day: Int, bound: Bound) -> Bool {
   require meter.calendar.first <= day <= meter.calendar.last
 
@@ -20,7 +21,7 @@ pub spec fn exceeds(meter: Meter, trip: Trip, day: Int, bound: Bound) -> Bool {
     limit.exact_count(planned, day, side) > limit.exact_count(without, day, side)
   }
 
-  day >= trip.first
+  day >= max(trip.first, without.plan.today)
     and limit.exact_count(planned, day, bound) > limit.most
     and (is_own_day or is_raised)
 }
@@ -52,7 +53,8 @@ pub fn first_excess(meter: Meter, trip: Trip, bound: Bound) -> Int? {
   claim if result is some(day) { min(day, trip.last) >= meter.itinerary.plan.today }
 
   trial = Trial(meter, trip)
-  for day in max(trip.first, meter.calendar.first)..=meter.calendar.last {
+  first = max(trip.first, meter.itinerary.plan.today)
+  for day in max(first, meter.calendar.first)..=meter.calendar.last {
     if trial.exceeds_on(meter, day, bound) { return day }
   }
 
@@ -115,9 +117,12 @@ fn Trial.new(meter: Meter, trip: Trip) -> Trial {
 }
 
 fn Trial.exceeds_on(self, meter: Meter, day: Int, bound: Bound) -> Bool {
-  proved require @is_for(meter) and meter.calendar.has(day) and day >= @trip.first
+  proved require @is_for(meter) and meter.calendar.has(day)
+  proved require day >= max(@trip.first, meter.itinerary.plan.today)
   claim result == exceeds(meter, @trip, day, bound)
+  claim if result { @trip.last >= meter.itinerary.plan.today }
 
+  proof an_ended_trip_changes_no_count(meter, @trip, @planned, day)
   if @count(meter, day, bound) <= meter.limit.most { return false }
   (day <= @trip.last and @count_own(meter, day, day, bound) == 1)
     or @count(meter, day, :lowest) > meter.count(day, :lowest)

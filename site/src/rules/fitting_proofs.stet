@@ -8,7 +8,7 @@ pub proof fn a_trip_that_fits_does_no_harm(meter: Meter, trip: Trip, planned: It
   claim meter.limit.exact_count(planned, day, :highest)
     <= max(meter.limit.most, meter.limit.exact_count(meter.itinerary, day, :highest))
 
-  if day < trip.first {
+  if day < max(trip.first, meter.itinerary.plan.today) {
     other_days_are_unchanged(meter, trip, planned, meter.limit.window_start(day), day, :highest)
   }
 }
@@ -20,6 +20,21 @@ spec fn adds_trip(planned: Itinerary, without: Itinerary, trip: Trip) -> Bool {
     and planned.plan.trips == without.plan.trips + [trip]
 }
 
+proof fn an_ended_trip_changes_no_count(meter: Meter, trip: Trip, planned: Itinerary, day: Int) {
+  require adds_trip(planned, meter.itinerary, trip)
+  require meter.calendar.first <= day <= meter.calendar.last
+  claim every bound: Bound {
+    trip.last >= meter.itinerary.plan.today
+      or meter.limit.exact_count(planned, day, bound)
+        == meter.limit.exact_count(meter.itinerary, day, bound)
+  }
+
+  if trip.last < meter.itinerary.plan.today {
+    other_days_are_unchanged(meter, trip, planned, meter.limit.window_start(day), day, :lowest)
+    other_days_are_unchanged(meter, trip, planned, meter.limit.window_start(day), day, :highest)
+  }
+}
+
 proof fn other_days_are_unchanged(
   meter: Meter,
   trip: Trip,
@@ -29,7 +44,7 @@ proof fn other_days_are_unchanged(
   bound: Bound,
 ) {
   require adds_trip(planned, meter.itinerary, trip)
-  require last < first or last < trip.first or trip.last < first
+  require min(last, trip.last) < max(max(first, trip.first), meter.itinerary.plan.today)
   decreases max(last + 1 - first, 0)
   claim meter.limit.count_between(planned, first, last, bound)
     == meter.limit.count_between(meter.itinerary, first, last, bound)

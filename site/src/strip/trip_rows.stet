@@ -57,7 +57,7 @@ view TripRow(trip: Trip, is_selected: Bool) {
     </div>
     <Track>
       <TripBar trip={trip}/>
-      if trip.last >= session.today and @found.objections.first() is some(first) {
+      if @found.objections.first() is some(first) {
         <div
           class="first-excess"
           style.left="{viewport.shown.middle(first.excess.possible)}%"

@@ -345,7 +345,7 @@ test "with Shift, an arrow key moves a trip or its end by a week" {
   expect dates(tab) == "8 Apr 2027 – 10 May 2027 · 33 days"
 }
 
-test "a trip that's under way is checked from today, and its earlier days once they're stamped" {
+test "a trip that's under way is checked from today, and its earlier days count once stamped" {
   unstamped =
     "Your crossings don’t have you in Italy on 20 Feb 2027. Enter them, or change its dates."
   tab = open_with(
@@ -358,7 +358,8 @@ test "a trip that's under way is checked from today, and its earlier days once t
   fill_crossing(tab, "2027-02-20", "", "Italy")
   tab.click("I haven’t left since")
   tab.click("Save")
-  expect said(tab) == ["It would exceed “Days in Italy” on 25 Feb 2027."]
+  expect said(tab) == ["It would exceed “Days in Italy” on 1 Mar 2027."]
+  expect tab.is_visible("It was first exceeded on 25 Feb 2027.")
 }
 
 test "a trip that has ended has no mark for a day over" {
