@@ -1,6 +1,8 @@
 import test_tabs { BrowserTab, css, role }
 import ../pages { open_with }
 import ../rules/helpers { on, on_italy, rolling }
+import ../rules/limits { Length }
+import ../rules/plan { Trip }
 
 with test_tabs
 
@@ -85,4 +87,58 @@ test "a margin and a remark are green, amber or red by what they say" {
   )
   expect tab.texts(css(".margin.tone-{tone}")) == [margin]
   expect tab.count(css(".remarks .remark:first-child.tone-{tone}")) == 1
+}
+
+const two_years = on_italy(:residence(Length { amount: 2, unit: :years }), 90, since: "2024-06-01")
+
+// She hasn't left since her latest entry.
+fn applicant(lines: [Str], trips: [Trip] = []) -> BrowserTab {
+  tab = open_with(lines, [Limit { ..two_years, name: "Residence" }], trips)
+  tab.click("I’m still there")
+  tab
+}
+
+fn reading(tab: BrowserTab) -> List<Text> { tab.texts(css(".reading strong, .remarks .remark")) }
+
+test "residence isn't broken before she came, and a later break is dated" {
+  arrival = ["2024-01-01 >AR", "2025-01-10 AR>IT"]
+  expect reading(applicant(arrival)) == ["781", "Never broken so far."]
+  expect reading(applicant(arrival + ["2025-06-01 IT>AR", "2025-10-01 AR>IT"]))
+    == ["517", "It was first broken on 31 Aug 2025."]
+}
+
+test "only a day there on or after Count from begins residence, and one in doubt may have" {
+  (stamp, count, line) = each(
+    ("2024-06-01 IT>AR", "781", "It was first broken on 31 Aug 2024."),
+    ("2024-05-31 IT>AR", "781", "Never broken so far."),
+    (
+      "2024-12-01 >AR",
+      "781–1,004",
+      "It may have been broken on 31 Aug 2024, as a stamp is missing.",
+    ),
+  )
+  expect reading(applicant(["2024-01-01 >IT", stamp, "2025-01-10 AR>IT"])) == [count, line]
+}
+
+test "no trip breaks a residence that hasn't begun, and nor does the trip that begins it" {
+  (country, size) = each(("BR", 2), ("IT", 3))
+  trip = Trip { id: 0, country, first: on("2027-04-01"), last: on("2027-04-10") }
+  tab = applicant(["2024-01-01 >AR"], [trip])
+  lines: List<Text> = ["0", "Never broken so far.", "Your plans would break it on 10 Jul 2027."]
+  expect reading(tab) == lines[..size]
+  expect tab.texts(css(".verdict .remark")) == ["This trip fits your limits."]
+  expect tab.texts(css(".earliest strong")) == ["1 Mar 2027"]
+}
+
+test "a long trip only breaks residence if her plans have her there before it" {
+  // From tomorrow she's in Italy between trips, so she's there on the morning of 2 March.
+  (first, line) = each(
+    ("2027-03-01", "This trip fits your limits."),
+    ("2027-03-02", "It would break “Residence” on 1 Jun 2027."),
+  )
+  trip = Trip { id: 0, country: "BR", first: on(first), last: on("2027-09-01") }
+  tab = applicant(["2024-01-01 >AR"], [trip])
+  tab.type("Between trips", "Italy")
+  expect tab.texts(css(".verdict .remark")) == [line]
+  expect tab.texts(css(".earliest strong")) == ["1 Mar 2027"]
 }
