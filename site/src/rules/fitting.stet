@@ -52,6 +52,11 @@ pub fn first_excess(meter: Meter, trip: Trip, bound: Bound) -> Int? {
   // A trip is never blamed for a day before today, or for anything once it has ended.
   claim if result is some(day) { min(day, trip.last) >= meter.itinerary.plan.today }
 
+  // Nor does it break a residence that hasn't begun.
+  claim if result is some(day) {
+    meter.limit.begins_before(meter.itinerary.with_trip(trip), day, bound)
+  }
+
   trial = Trial(meter, trip)
   first = max(trip.first, meter.itinerary.plan.today)
   for day in max(first, meter.calendar.first)..=meter.calendar.last {

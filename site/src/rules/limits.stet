@@ -137,3 +137,10 @@ pub spec fn Limit.count_between(
 pub spec fn Limit.exact_count(self, itinerary: Itinerary, day: Int, bound: Bound) -> Int {
   @count_between(itinerary, @window_start(day), day, bound)
 }
+
+// Whether the limit has begun before `day`. Residence takes a day there, on or after Count from. With
+// `:lowest` it certainly has, and with `:highest` it may have.
+pub spec fn Limit.begins_before(self, itinerary: Itinerary, day: Int, bound: Bound) -> Bool {
+  @rule is not :residence(_)
+    or any earlier in (@since else days.earliest)..day { itinerary.is_in(@area, earlier, bound) }
+}

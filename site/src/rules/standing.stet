@@ -42,6 +42,14 @@ pub fn of(meter: Meter) -> Standing {
   claim is_peak(result.peak.lowest, meter, meter.calendar.first, now, :lowest)
   claim is_peak(result.peak.highest, meter, meter.calendar.first, now, :highest)
 
+  // Residence is never said to be broken before it began.
+  claim every found in [result.past, result.future] {
+    if found is some(it) {
+      meter.limit.begins_before(meter.itinerary, it.possible, :highest)
+        and (it.certain is not some(day) or meter.limit.begins_before(meter.itinerary, day, :lowest))
+    }
+  }
+
   // "Never exceeded" is never said beside a peak that's over the limit.
   claim (result.past is none) == (result.peak.highest <= meter.limit.most)
 

@@ -56,8 +56,14 @@ fn Cap.unbroken(self, life: Life, last: Int) -> Int {
   began.map(day => last + 1 - day) else 0
 }
 
+// An absence only breaks residence if she was there before it, on or after Count from.
+fn Cap.is_over(self, life: Life, day: Int) -> Bool {
+  @count(life, day) > @most
+    and (@kind is not :residence or from_to(@since, day).any(it => life.is_in_italy(it)))
+}
+
 fn Cap.first_over(self, life: Life, first: Int, last: Int) -> Int? {
-  from_to(first, last).first_where(day => @count(life, day) > @most)
+  from_to(first, last).first_where(day => @is_over(life, day))
 }
 
 fn Cap.first_exceeded_by(self, trip: Visit, without: Life) -> Int? {
@@ -65,7 +71,7 @@ fn Cap.first_exceeded_by(self, trip: Visit, without: Life) -> Int? {
   from_to(max(trip.first, 0), horizon).first_where(day => {
     has_share =
       (day <= trip.last and @counts(life, day)) or @count(life, day) > @count(without, day)
-    @count(life, day) > @most and has_share
+    @is_over(life, day) and has_share
   })
 }
 
