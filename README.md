@@ -49,6 +49,9 @@ silent, the page does this:
   end in the one that its last enters.
 - Residence begins on a day that you're there, and includes the absences that your limit allows. A
   longer one takes it back to nothing.
+- An absence only breaks residence if your stamps or plans have you there before it, on or after
+  Count from. The break is certain if you were certainly there and certainly away, and possible if
+  you may have been each. A trip that begins your residence isn't blamed for the absence after it.
 - After today, you're in the country that's chosen under Between trips, apart from your trips. The
   page looks five years ahead. A trip's days before today add nothing to a count, and a trip that
   has ended only says that.

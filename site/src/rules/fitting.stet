@@ -1,6 +1,7 @@
 // Tries a trip against the limits. Every meter here measures the itinerary without that trip.
 import ./days { Span }
 import ./itinerary { Itinerary }
+import ./limits { every_day_or_fewer }
 import ./meter { Meter, counted_days, holds_counted_days }
 import ./plan { Trip }
 import ./stays { Bound }
@@ -22,7 +23,7 @@ pub spec fn exceeds(meter: Meter, trip: Trip, day: Int, bound: Bound) -> Bool {
   }
 
   day >= max(trip.first, without.plan.today)
-    and limit.exact_count(planned, day, bound) > limit.most
+    and limit.is_over(planned, day, bound)
     and (is_own_day or is_raised)
 }
 
@@ -128,28 +129,42 @@ fn Trial.exceeds_on(self, meter: Meter, day: Int, bound: Bound) -> Bool {
   claim if result { @trip.last >= meter.itinerary.plan.today }
 
   proof an_ended_trip_changes_no_count(meter, @trip, @planned, day)
-  if @count(meter, day, bound) <= meter.limit.most { return false }
+  window = meter.window(day)
+  if @count(meter, window, bound) <= meter.limit.most { return false }
+  if not @begins_before(meter, window, bound) { return false }
   (day <= @trip.last and @count_own(meter, day, day, bound) == 1)
-    or @count(meter, day, :lowest) > meter.count(day, :lowest)
-    or @count(meter, day, :highest) > meter.count(day, :highest)
+    or @count(meter, window, :lowest) > meter.count(day, :lowest)
+    or @count(meter, window, :highest) > meter.count(day, :highest)
 }
 
-fn Trial.count(self, meter: Meter, day: Int, bound: Bound) -> Int {
-  proved require @is_for(meter) and meter.calendar.has(day) and day >= @trip.first
-  claim result == meter.limit.exact_count(@planned, day, bound)
+// The trip itself may begin her residence, or put off the day that she comes.
+fn Trial.begins_before(self, meter: Meter, window: Span, bound: Bound) -> Bool {
+  proved require @is_for(meter) and meter.reach.first <= window.first <= meter.reach.last
+  claim result == meter.limit.begins_before(@planned, window.first, bound)
 
-  window = meter.window(day)
-  own = window.overlap(@trip.span())
+  if meter.limit.rule is not :residence(_) { return true }
+  before = meter.limit.days_before(window)
+  proof every_day_or_fewer(meter.limit, @planned, before.first, before.last, bound.opposite())
+  @count(meter, before, bound.opposite()) < before.size()
+}
+
+fn Trial.count(self, meter: Meter, span: Span, bound: Bound) -> Int {
+  proved require @is_for(meter)
+    and meter.reach.first <= span.first
+    and span.last <= meter.reach.last
+  claim result == meter.limit.count_between(@planned, span.first, span.last, bound)
+
+  own = span.overlap(@trip.span())
   if own.last < own.first {
-    proof other_days_are_unchanged(meter, @trip, @planned, window.first, day, bound)
-    return meter.count(day, bound)
+    proof other_days_are_unchanged(meter, @trip, @planned, span.first, span.last, bound)
+    return meter.count_between(span.first, span.last, bound)
   }
 
-  proof other_days_are_unchanged(meter, @trip, @planned, window.first, own.first - 1, bound)
-  proof other_days_are_unchanged(meter, @trip, @planned, own.last + 1, day, bound)
-  meter.count_between(window.first, own.first - 1, bound)
+  proof other_days_are_unchanged(meter, @trip, @planned, span.first, own.first - 1, bound)
+  proof other_days_are_unchanged(meter, @trip, @planned, own.last + 1, span.last, bound)
+  meter.count_between(span.first, own.first - 1, bound)
     + @count_own(meter, own.first, own.last, bound)
-    + meter.count_between(own.last + 1, day, bound)
+    + meter.count_between(own.last + 1, span.last, bound)
 }
 
 fn Trial.count_own(self, meter: Meter, first: Int, last: Int, bound: Bound) -> Int {

@@ -1,12 +1,14 @@
 part of fitting
 
 // What would hurt her is to take a trip that was said to fit, and so end up over a limit. On any
-// day that she may be over with such a trip, she'd be at least as far over without it.
+// day that she may be over with such a trip, the count would be at least as high without it.
 pub proof fn a_trip_that_fits_does_no_harm(meter: Meter, trip: Trip, planned: Itinerary, day: Int) {
   require fits([meter], trip) and planned == meter.itinerary.with_trip(trip)
   require meter.calendar.first <= day <= meter.calendar.last
-  claim meter.limit.exact_count(planned, day, :highest)
-    <= max(meter.limit.most, meter.limit.exact_count(meter.itinerary, day, :highest))
+  claim if meter.limit.is_over(planned, day, :highest) {
+    meter.limit.exact_count(planned, day, :highest)
+      <= meter.limit.exact_count(meter.itinerary, day, :highest)
+  }
 
   if day < max(trip.first, meter.itinerary.plan.today) {
     other_days_are_unchanged(meter, trip, planned, meter.limit.window_start(day), day, :highest)

@@ -1,7 +1,7 @@
 // The limits that the user enters, and what their counts mean. The page has none of its own.
 import time
 import ./countries { Country }
-import ./days { Day }
+import ./days { Day, Span }
 import ./itinerary { Itinerary }
 import ./stays { Bound }
 import ./tally { days_where }
@@ -138,9 +138,38 @@ pub spec fn Limit.exact_count(self, itinerary: Itinerary, day: Int, bound: Bound
   @count_between(itinerary, @window_start(day), day, bound)
 }
 
-// Whether the limit has begun before `day`. Residence takes a day there, on or after Count from. With
-// `:lowest` it certainly has, and with `:highest` it may have.
+pub proof fn every_day_or_fewer(
+  limit: Limit,
+  itinerary: Itinerary,
+  first: Int,
+  last: Int,
+  bound: Bound,
+) {
+  decreases max(last + 1 - first, 0)
+
+  spec count = limit.count_between(itinerary, first, last, bound)
+  claim count <= max(last + 1 - first, 0)
+  claim (count >= last + 1 - first)
+    == every day in first..=last { limit.counts(itinerary, day, bound) }
+
+  if first <= last { every_day_or_fewer(limit, itinerary, first, last - 1, bound) }
+}
+
+// The days from Count from that come before a window.
+pub fn Limit.days_before(self, window: Span) -> Span {
+  Span { first: @since else days.earliest, last: window.first - 1 }
+}
+
+// Whether the limit has begun before `day`. Residence takes a day there, on or after Count from.
+// With `:lowest` it certainly has, and with `:highest` it may have.
 pub spec fn Limit.begins_before(self, itinerary: Itinerary, day: Int, bound: Bound) -> Bool {
   @rule is not :residence(_)
     or any earlier in (@since else days.earliest)..day { itinerary.is_in(@area, earlier, bound) }
+}
+
+// Whether the limit is exceeded, or residence is broken, on `day`. An absence only breaks residence
+// if she was there before it.
+pub spec fn Limit.is_over(self, itinerary: Itinerary, day: Int, bound: Bound) -> Bool {
+  @exact_count(itinerary, day, bound) > @most
+    and @begins_before(itinerary, @window_start(day), bound)
 }

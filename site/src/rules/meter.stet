@@ -1,7 +1,7 @@
 // A limit's running count, for every day of the calendar that the page shows.
 import ./days { Span }
 import ./itinerary { Itinerary, recorded_days }
-import ./limits { Limit }
+import ./limits { Limit, every_day_or_fewer }
 import ./stays { Bound }
 import ./tally { Tally }
 
@@ -16,12 +16,13 @@ pub type Meter {
   pub readonly limit: Limit,
   pub readonly itinerary: Itinerary,
   pub readonly calendar: Span,
-  pub readonly reach: Span,  // The calendar, and the days before it that its windows take in.
+  pub readonly reach: Span,  // The calendar, and the days before it that bear on the limit.
   window_starts: List<Int>,
   lowest: Tally,
   highest: Tally,
 }
   claim @reach.first <= @calendar.first and @reach.last == @calendar.last
+  claim @limit.rule is not :residence(_) or @reach.first <= (@limit.since else days.earliest)
   claim @window_starts.size == @calendar.size()
   claim every i, start in @window_starts {
     start == @limit.window_start(@calendar.first + i) and start >= @reach.first
@@ -33,10 +34,12 @@ pub fn Meter.new(limit: Limit, itinerary: Itinerary, calendar: Span) -> Meter {
   claim result.limit == limit and result.itinerary == itinerary and result.calendar == calendar
 
   window_starts = List.filled_by(calendar.size(), i => limit.window_start(calendar.first + i))
-  reach = Span {
+  var reach = Span {
     first: min(window_starts.min() else calendar.first, calendar.first),
     last: calendar.last,
   }
+
+  if limit.rule is :residence(_) { reach.first = min(reach.first, limit.since else days.earliest) }
 
   Meter {
     limit,
@@ -116,6 +119,13 @@ pub fn Meter.range(self, day: Int) -> Range {
 
 pub fn Meter.is_over(self, day: Int, bound: Bound) -> Bool {
   require @calendar.has(day)
+  claim result == @limit.is_over(@itinerary, day, bound)
 
-  @count(day, bound) > @limit.most
+  if @count(day, bound) <= @limit.most { return false }
+  if @limit.rule is not :residence(_) { return true }
+
+  // She has been there, unless she was away on every day before this absence.
+  before = @limit.days_before(@window(day))
+  proof every_day_or_fewer(@limit, @itinerary, before.first, before.last, bound.opposite())
+  @count_between(before.first, before.last, bound.opposite()) < before.size()
 }

@@ -2,7 +2,7 @@
 // limit allows, and falls to nothing when one of them lasts too long.
 import ./days { Day }
 import ./itinerary { Itinerary }
-import ./limits { Length, Limit }
+import ./limits { Length, Limit, every_day_or_fewer }
 import ./meter { Meter, Range }
 import ./stays { Bound }
 
@@ -34,23 +34,6 @@ pub proof fn too_long_means_in_a_row(limit: Limit, itinerary: Itinerary, day: Da
     }
 
   every_day_or_fewer(limit, itinerary, limit.window_start(day), day, bound)
-}
-
-proof fn every_day_or_fewer(
-  limit: Limit,
-  itinerary: Itinerary,
-  first: Int,
-  last: Int,
-  bound: Bound,
-) {
-  decreases max(last + 1 - first, 0)
-
-  spec count = limit.count_between(itinerary, first, last, bound)
-  claim count <= max(last + 1 - first, 0)
-  claim (count >= last + 1 - first)
-    == every day in first..=last { limit.counts(itinerary, day, bound) }
-
-  if first <= last { every_day_or_fewer(limit, itinerary, first, last - 1, bound) }
 }
 
 // The days of unbroken residence, for each day of the meter's calendar.
@@ -87,7 +70,8 @@ fn runs(meter: Meter, bound: Bound) -> List<Int> {
       == unbroken_days(meter.limit, meter.itinerary, first, meter.calendar.first + i - 1, bound)
 
     day = meter.calendar.first + i
-    holds = not meter.is_counted(day, absence) or (run != 0 and not meter.is_over(day, absence))
+    is_away_too_long = meter.count(day, absence) > meter.limit.most
+    holds = not meter.is_counted(day, absence) or (run != 0 and not is_away_too_long)
     run = if day >= first and holds { run + 1 } else { 0 }
     found.push(run)
   }

@@ -12,9 +12,9 @@ pub data Standing { past: Excess?, future: Excess?, peak: Range }
 pub spec fn is_first_over(found: Int?, meter: Meter, first: Int, last: Int, bound: Bound) -> Bool {
   (limit, itinerary) = (meter.limit, meter.itinerary)
   is_over = found is not some(day)
-    or (first <= day <= last and limit.exact_count(itinerary, day, bound) > limit.most)
+    or (first <= day <= last and limit.is_over(itinerary, day, bound))
   is_over and every day in first..=last {
-    if limit.exact_count(itinerary, day, bound) > limit.most { found is some(it) and it <= day }
+    if limit.is_over(itinerary, day, bound) { found is some(it) and it <= day }
   }
 }
 
@@ -51,7 +51,9 @@ pub fn of(meter: Meter) -> Standing {
   }
 
   // "Never exceeded" is never said beside a peak that's over the limit.
-  claim (result.past is none) == (result.peak.highest <= meter.limit.most)
+  claim if meter.limit.rule is not :residence(_) {
+    (result.past is none) == (result.peak.highest <= meter.limit.most)
+  }
 
   today = meter.itinerary.plan.today
   past = Span { ..meter.calendar, last: today }
