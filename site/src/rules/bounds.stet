@@ -46,6 +46,7 @@ pub spec fn brackets(known: Itinerary, truth: Itinerary, area: [Country]) -> Boo
 }
 
 // Whether a limit's true count on a day, and her true residence since `since`, are in their ranges.
+// A real excess or break is always found possible, and only a real one is found certain.
 pub spec fn is_within_bounds(
   limit: Limit,
   known: Itinerary,
@@ -60,6 +61,8 @@ pub spec fn is_within_bounds(
     and count <= limit.exact_count(known, day, :highest)
     and unbroken_days(limit, known, since, day, :lowest) <= run
     and run <= unbroken_days(limit, known, since, day, :highest)
+    and (not limit.is_over(truth, day, bound) or limit.is_over(known, day, :highest))
+    and (not limit.is_over(known, day, :lowest) or limit.is_over(truth, day, bound))
 }
 
 pub proof fn counts_are_within_bounds(

@@ -55,3 +55,22 @@ test "a limit is read back as she entered it" {
   expect sentence(on_italy(:residence(Length { amount: 2, unit: :years }), 90))
     == "2 years in Italy with at most 90 days away in a row"
 }
+
+fn said_of_residence(lines: [Str], since: Str?) -> Text {
+  meter = measured(on_italy(:residence(none), 5, since: since), lines)
+  remarks(meter.limit, standing.of(meter))[0].text
+}
+
+test "a certain absence is only a possible break until she has certainly been there" {
+  unsure = ["2024-01-01 >IT", "2024-02-01 >AR"]
+  expect said_of_residence(unsure, "2024-01-10")
+    == "It may have been broken on 16 Jan 2024, as a stamp is missing."
+  expect said_of_residence(unsure + ["2024-06-01 AR>IT", "2024-06-10 IT>"], "2024-01-10")
+    == "It was first broken between 16 Jan 2024 and 16 Jun 2024."
+}
+
+test "residence from a backup that has no Count from begins on her first day there" {
+  expect said_of_residence(["2024-01-01 >AR"], none) == "Never broken so far."
+  expect said_of_residence(["2024-01-01 >IT", "2024-01-10 IT>"], none)
+    == "It was first broken on 16 Jan 2024."
+}

@@ -39,7 +39,9 @@ pub fn Meter.new(limit: Limit, itinerary: Itinerary, calendar: Span) -> Meter {
     last: calendar.last,
   }
 
-  if limit.rule is :residence(_) { reach.first = min(reach.first, limit.since else days.earliest) }
+  if limit.rule is :residence(_) {
+    reach.first = min(reach.first, limit.since else days.earliest)
+  }
 
   Meter {
     limit,

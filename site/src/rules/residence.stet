@@ -36,6 +36,40 @@ pub proof fn too_long_means_in_a_row(limit: Limit, itinerary: Itinerary, day: Da
   every_day_or_fewer(limit, itinerary, limit.window_start(day), day, bound)
 }
 
+// No break is missed: her unbroken days only fall to nothing in an absence that's too long and that
+// follows a day there. If no stamp is missing, that's just what `Limit.is_over` reports.
+pub proof fn every_fall_is_a_break(limit: Limit, itinerary: Itinerary, day: Day, bound: Bound) {
+  spec since = limit.since else days.earliest
+
+  require limit.rule is :residence(_)
+  require unbroken_days(limit, itinerary, since, day - 1, bound) != 0
+  require unbroken_days(limit, itinerary, since, day, bound) == 0
+
+  claim limit.exact_count(itinerary, day, bound.opposite()) > limit.most
+  claim limit.begins_before(itinerary, limit.window_start(day), bound)
+
+  too_long_means_in_a_row(limit, itinerary, day, bound.opposite())
+  residence_takes_a_day_there(limit, itinerary, since, day - 1, bound)
+}
+
+proof fn residence_takes_a_day_there(
+  limit: Limit,
+  itinerary: Itinerary,
+  first: Int,
+  day: Int,
+  bound: Bound,
+) {
+  require limit.rule is :residence(_) and Int.min_value() <= first and day <= Int.max_value()
+  decreases max(day + 1 - first, 0)
+  claim unbroken_days(limit, itinerary, first, day, bound) >= 0
+  claim unbroken_days(limit, itinerary, first, day, bound) == 0
+    or any earlier in first..=day { itinerary.is_in(limit.area, earlier, bound) }
+
+  if first <= day {
+    residence_takes_a_day_there(limit, itinerary, first, day - 1, bound)
+  }
+}
+
 // The days of unbroken residence, for each day of the meter's calendar.
 pub fn ranges(meter: Meter) -> List<Range> {
   spec first = meter.calendar.first

@@ -11,8 +11,8 @@ pub data Standing { past: Excess?, future: Excess?, peak: Range }
 // Whether `found` is the first of these days that's over the limit, or none if no such day is.
 pub spec fn is_first_over(found: Int?, meter: Meter, first: Int, last: Int, bound: Bound) -> Bool {
   (limit, itinerary) = (meter.limit, meter.itinerary)
-  is_over = found is not some(day)
-    or (first <= day <= last and limit.is_over(itinerary, day, bound))
+  is_over =
+    found is not some(day) or (first <= day <= last and limit.is_over(itinerary, day, bound))
   is_over and every day in first..=last {
     if limit.is_over(itinerary, day, bound) { found is some(it) and it <= day }
   }
@@ -46,7 +46,8 @@ pub fn of(meter: Meter) -> Standing {
   claim every found in [result.past, result.future] {
     if found is some(it) {
       meter.limit.begins_before(meter.itinerary, it.possible, :highest)
-        and (it.certain is not some(day) or meter.limit.begins_before(meter.itinerary, day, :lowest))
+        and (it.certain is not some(day)
+          or meter.limit.begins_before(meter.itinerary, day, :lowest))
     }
   }
 
