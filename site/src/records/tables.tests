@@ -1,5 +1,7 @@
-import test_tabs { css }
+import test_tabs { BrowserTab, css }
 import ../pages { open_with }
+import ../rules/days
+import ../rules/helpers { on }
 
 with test_tabs
 
@@ -36,4 +38,43 @@ test "a year is listed from its first day, even if she's only possibly there in 
   tab.click("Days by year")
   expect tab.texts(css("tbody td")).chunks(3).map(row => row.join(" "))
     == ["2027 Argentina 0–10", "2027 France 3", "2026 Italy 1–60", "2026 Argentina 1–12"]
+}
+
+// One every 30 days from 1 January 2020, from Argentina to Italy and back in turn.
+fn open_eighty() -> BrowserTab {
+  lines = List.filled_by(80, at => {
+    "{days.to_date(on("2020-01-01") + 30 * at)} {if at % 2 == 0 { "AR>IT" } else { "IT>AR" }}"
+  })
+
+  tab = open_with(lines.map(line => line[..]))
+  tab.click("I’m still there")
+  tab
+}
+
+// The rows that are under a title on paper, each with this many cells.
+fn printed(tab: BrowserTab, title: Str, width: Int) -> List<Text> {
+  tab.set_printing(true)
+  (titles, texts) = (tab.texts(css("h2")), tab.texts(css("h2, tbody td")))
+  tab.set_printing(false)
+  start = texts.find(title) else panic("the printout lacks a title")
+  under = texts[start + 1..]
+  end = under.find_where(it => titles.has(it)) else under.size
+  under[..end].chunks(width).map(row => row.join("|"))
+}
+
+test "the printout has all 80 crossings and every year, and leaves the screen as it was" {
+  tab = open_eighty()
+  if each(true, false) { tab.click("Next page") } else { tab.type("Search", "2024") }
+  screen = tab.screen()
+
+  crossings = printed(tab, "Crossings", 4)
+  expect crossings.size == 80 and crossings[0] == "28 Jun 2026|Italy|Argentina|"
+  expect crossings[79] == "1 Jan 2020|Argentina|Italy|no entry"
+  expect printed(tab, "Days by year", 3) == [
+    "2027|Argentina|60", "2026|Argentina|278", "2026|Italy|93", "2025|Italy|190",
+    "2025|Argentina|188", "2024|Italy|192", "2024|Argentina|186", "2023|Italy|191",
+    "2023|Argentina|186", "2022|Italy|191", "2022|Argentina|186", "2021|Italy|191",
+    "2021|Argentina|186", "2020|Italy|192", "2020|Argentina|187",
+  ]
+  expect tab.screen() == screen
 }
