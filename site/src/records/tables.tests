@@ -1,4 +1,4 @@
-import test_tabs { BrowserTab, css }
+import test_tabs { BrowserTab, css, role }
 import ../pages { open_with }
 import ../rules/days
 import ../rules/helpers { on }
@@ -77,4 +77,44 @@ test "the printout has all 80 crossings and every year, and leaves the screen as
     "2021|Argentina|186", "2020|Italy|192", "2020|Argentina|187",
   ]
   expect tab.screen() == screen
+}
+
+type Screen = first_page | sorted | no_match | no_column | one_country | phone | open_form
+
+fn set_up(tab: BrowserTab, screen: Screen) {
+  match screen {
+    :first_page => {}
+    :sorted => tab.click("Entered")
+    :no_match => tab.type("Search", "Peru")
+    :no_column => {
+      tab.click("Columns")
+      tab.click(role(:checkbox, "Left"))
+    }
+    :one_country => {
+      tab.click("Days by year")
+      tab.click("Filter by Country")
+      tab.click(role(:checkbox, "Italy"))
+    }
+    :phone => tab.resize(360, 740)
+    :open_form => tab.click("Add a crossing")
+  }
+}
+
+// With a short stay in each year, both tables have more rows than the screen's longest page.
+test "whatever the screen shows, the printout has every row of both tables" {
+  set_time_limit(120s)
+  var lines = List<Text>(), crossings = List<Text>(), years = List<Text>()
+  for year in reverse 1910..2027 {
+    (code, name) = if year % 2 == 0 { ("IT", "Italy") } else { ("AR", "Argentina") }
+    lines += ["{year}-05-01 >{code}", "{year}-05-02 {code}>"]
+    crossings += ["2 May {year}|{name}||", "1 May {year}||{name}|"]
+    years.push("{year}|{name}|2")
+  }
+
+  tab = open_with(lines.map(line => line[..]))
+  set_up(tab, Screen.all[each(0..Screen.all.size)])
+  before = tab.screen()
+  expect printed(tab, "Crossings", 4) == crossings
+  expect printed(tab, "Days by year", 3) == years
+  expect tab.screen() == before
 }
