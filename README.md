@@ -24,8 +24,9 @@ The page opens on a made-up example, which is never saved. **Go to my own record
    Argentina until 15 April, Uruguay from 15 to 17 April, and Argentina again from 17 April.
 
 Drag the strip to pan, and pinch or Ctrl-scroll to zoom. Ctrl+Z undoes a change. **Export** gives a
-backup, a spreadsheet of stays or a printout. If another tab changes what you're editing, the form
-says so, and neither saves nor deletes.
+backup, a spreadsheet of stays or a printout. A printout has every row of Crossings and of Days by
+year, whatever the screen shows. If another tab changes what you're editing, the form says so, and
+neither saves nor deletes.
 
 ## The rules that it keeps
 

@@ -18,13 +18,21 @@
   .aside { flex-basis: 100%; text-align: start }
 }
 
+@media screen {
+  .panel.printed { display: none }
+}
+
 @media print {
   html:root { --paper: white; --sheet: white }
   main.page { display: block; padding: 0 }
-  .toolbar, .tools, .edit, .trip::before, .page button:not(.plain, th *, [role="tab"]) { display: none }
+  .toolbar, .tools, .edit, .trip::before, .panel.tables, .page button:not(.plain, th *) { display: none }
   .strip { --label-width: 17rem; margin-top: 1rem }
   .axis { position: static }
   .below { display: block }
   .panel { display: block; margin-top: 1rem }
+  .printed h2 { break-after: avoid }
+  .printed td:first-child { white-space: nowrap }
+  /* The look would print an open form in place of the record. */
+  .page dialog { display: none }
   .gap, .guide { margin-top: 1rem; break-inside: avoid }
 }

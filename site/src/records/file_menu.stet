@@ -6,6 +6,7 @@ import widgets/menus
 import widgets/toasts
 import ../rules/days
 import ../state/figures
+import ../state/printing
 import ../state/session
 import ./exports
 
@@ -26,7 +27,7 @@ pub view FileMenu() {
     <menus.MenuItem on.click={download(exports.stays_as_csv(figures.journey.stays), "csv")}>
       "Download the stays as CSV"
     </menus.MenuItem>
-    <menus.MenuItem on.click={Window.print()}>"Print"</menus.MenuItem>
+    <menus.MenuItem on.click={printing.print()}>"Print"</menus.MenuItem>
   </menus.Menu>
 }
 

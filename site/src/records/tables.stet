@@ -1,4 +1,5 @@
-import extra/data_table
+import fields { Fields }
+import extra/data_table { Query }
 import widgets/tabs
 import ../forms/crossing_draft { CrossingDraft }
 import ../forms/editor
@@ -6,6 +7,7 @@ import ../forms/parts { EditButton }
 import ../rules/days { Span }
 import ../rules/words
 import ../state/figures
+import ../state/printing
 import ../state/session
 import ./rows
 
@@ -36,19 +38,57 @@ pub view Tables() {
   </section>
 }
 
-view CrossingTable() {
+// Paper has tables of its own, which nothing on the screen can page, search or filter. They're only
+// drawn for a printout, since a long record would slow the page.
+pub view PrintedTables() {
+  if printing.is_printing {
+    <section class="panel printed">
+      <h2>{Listing.crossings.title}</h2>
+      <CrossingTable is_printed={true}/>
+    </section>
+    <section class="panel printed">
+      <h2>{Listing.years.title}</h2>
+      <YearTable is_printed={true}/>
+    </section>
+  }
+}
+
+fn on_one_page(row_count: Int) -> Query { Query { page_size: max(row_count, 1) } }
+
+view Rows<T: Fields + Owned + Copy>(
+  table: data_table.table<T>,
+  label: Str,
+  is_printed: Bool,
+  cell: view(T, Text),
+) {
+  empty = "No crossings yet."
+
+  if is_printed {
+    <data_table.Table table={table} label={label} empty={empty} cell={cell} cards={false}/>
+  } else {
+    <data_table.DataTable table={table} label={label} empty={empty} cell={cell}/>
+  }
+}
+
+view CrossingTable(is_printed: Bool = false) {
   live columns = [
     data_table.column("date", "Date"),
     data_table.column("left", "Left"),
     data_table.column("entered", "Entered"),
     data_table.column("note", "Note", cell_class: "wrap", also_shows: ["warning"]),
     data_table.actions_column("Edit"),
-  ]
+  ].filter(column => not (is_printed and column.is_actions))
   live listed =
     rows.of_crossings(session.current.crossings, figures.crossings, figures.journey.stays)
-  live table = data_table.table(@listed, row => "{row.id}", @columns, default_sort: "-date")
+  live table = data_table.table(
+    @listed,
+    row => "{row.id}",
+    @columns,
+    if is_printed { on_one_page(@listed.size) } else { none },
+    default_sort: "-date",
+  )
 
-  <data_table.DataTable table={@table} label="All crossings" empty="No crossings yet.">
+  <Rows table={@table} label="All crossings" is_printed={is_printed}>
     view cell(row, field) {
       date = words.date(row.date.day_number())
       match field {
@@ -61,7 +101,7 @@ view CrossingTable() {
         else => "{@table.cell_text(row, field)}"
       }
     }
-  </data_table.DataTable>
+  </Rows>
 }
 
 fn edit_crossing(id: Int) {
@@ -69,7 +109,7 @@ fn edit_crossing(id: Int) {
   editor.open(:crossing(CrossingDraft.of(crossing)))
 }
 
-view YearTable() {
+view YearTable(is_printed: Bool = false) {
   live columns = [
     data_table.column("year", "Year"),
     data_table.column("country", "Country", filter: true),
@@ -85,15 +125,16 @@ view YearTable() {
     @listed,
     row => "{row.year} {row.country}",
     @columns,
+    if is_printed { on_one_page(@listed.size) } else { none },
     default_sort: "-year,-highest",
   )
 
-  <data_table.DataTable table={@table} label="Days in each country" empty="No crossings yet.">
+  <Rows table={@table} label="Days in each country" is_printed={is_printed}>
     view cell(row, field) {
       match field {
         "highest" => "{words.number_range(row.lowest, row.highest)}"
         else => "{@table.cell_text(row, field)}"
       }
     }
-  </data_table.DataTable>
+  </Rows>
 }

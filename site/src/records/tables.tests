@@ -55,6 +55,7 @@ fn open_eighty() -> BrowserTab {
 fn printed(tab: BrowserTab, title: Str, width: Int) -> List<Text> {
   tab.set_printing(true)
   (titles, texts) = (tab.texts(css("h2")), tab.texts(css("h2, tbody td")))
+  expect not tab.is_visible(css("dialog"))  // It would cover every sheet.
   tab.set_printing(false)
   start = texts.find(title) else panic("the printout lacks a title")
   under = texts[start + 1..]
@@ -77,6 +78,14 @@ test "the printout has all 80 crossings and every year, and leaves the screen as
     "2021|Argentina|186", "2020|Italy|192", "2020|Argentina|187",
   ]
   expect tab.screen() == screen
+}
+
+test "Print draws the tables before it asks the browser, and they never show on the screen" {
+  tab = open_with(["2027-01-01 >IT", "2027-01-10 IT>"])
+  screen = tab.texts(css("h2, td"))
+  tab.click("Export")
+  tab.click("Print")
+  expect tab.count(css(".printed tbody tr")) == 3 and tab.texts(css("h2, td")) == screen
 }
 
 type Screen = first_page | sorted | no_match | no_column | one_country | phone | open_form
