@@ -39,3 +39,9 @@ pub fn open_file(tab: BrowserTab, text: Str) {
   tab.add_file("backup.json", "application/json", text.bytes)
   tab.type(css("input[type=file]"), "backup.json")
 }
+
+pub fn exported(tab: BrowserTab, item: Str) -> Text {
+  tab.click("Export")
+  tab.click(item)
+  (tab.downloads().last() else panic("nothing was downloaded")).text()
+}

@@ -1,5 +1,7 @@
 import test_tabs { css, open_tab, role }
-import ../pages { fill_crossing, open_with }
+import ../pages { exported, fill_crossing, open_with }
+import ../records/exports
+import ../rules/helpers { on }
 
 with test_tabs
 
@@ -93,4 +95,20 @@ test "UK isn't saved as Ukraine" {
   fill_crossing(tab, "2024-01-01", "", "UK")
   tab.click("Save")
   expect tab.texts(css(".stay-lane .country")) == ["United Kingdom"]
+}
+
+test "a crossing that there's no room for isn't called saved, but stays on the page" {
+  is_full = each(true, false)
+  tab = open_with(["2027-01-01 >IT"])
+  tab.set_storage_full(is_full)
+  tab.click("Add a crossing")
+  fill_crossing(tab, "2027-02-01", "Italy", "Argentina")
+  tab.click("Save and add another")
+  expect tab.texts(role(:alert)).any(it => it.contains("saved")) == is_full
+  expect tab.is_visible("Saved the crossing of 1 Feb 2027.") == not is_full
+
+  tab.click("Cancel")
+  expect tab.texts(css("tbody td"))[..3] == ["1 Feb 2027", "Italy", "Argentina"]
+  backup = exports.read_backup(exported(tab, "Download a backup")) else panic("it's unreadable")
+  expect backup.crossings.map(it => it.day) == [on("2027-01-01"), on("2027-02-01")]
 }

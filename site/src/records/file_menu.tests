@@ -1,15 +1,9 @@
-import test_tabs { BrowserTab, css, open_tab }
-import ../pages { open_file, open_with }
+import test_tabs { css, open_tab }
+import ../pages { exported, open_file, open_with }
 import ../rules/helpers { on, on_italy }
 import ../rules/plan { Trip }
 
 with test_tabs
-
-fn exported(tab: BrowserTab, item: Str) -> Text {
-  tab.click("Export")
-  tab.click(item)
-  (tab.downloads().last() else panic("nothing was downloaded")).text()
-}
 
 test "a backup carries the record to another browser" {
   tab = open_with(["2027-01-01 >IT", "2027-01-10 IT>"], [on_italy(:present(:calendar_year), 90)])
