@@ -1,6 +1,9 @@
-import test_tabs { css, open_tab, role }
+import json
+import test_tabs { BrowserTab, css, open_tab, role }
 import ../pages { exported, fill_crossing, open_with }
 import ../records/exports
+import ../rules/days { Day }
+import ../rules/dossier { Dossier }
 import ../rules/helpers { on }
 
 with test_tabs
@@ -111,4 +114,29 @@ test "a crossing that there's no room for isn't called saved, but stays on the p
   expect tab.texts(css("tbody td"))[..3] == ["1 Feb 2027", "Italy", "Argentina"]
   backup = exports.read_backup(exported(tab, "Download a backup")) else panic("it's unreadable")
   expect backup.crossings.map(it => it.day) == [on("2027-01-01"), on("2027-02-01")]
+}
+
+fn stored_days(tab: BrowserTab) -> List<Day> {
+  text = tab.stored(:unsent, "dossier") else return []
+  json.decode<Dossier>(text).crossings.map(it => it.day)
+}
+
+test "however the storage fills and empties, a crossing is called saved just when it's stored" {
+  is_example = each(false, true)
+  tab = open_tab("/")
+  if not is_example { tab.click("Go to my own record") }
+  tab.click("Add a crossing")
+  for day in 1..=3 {
+    tab.set_storage_full(each(false, true))
+    fill_crossing(tab, "2027-02-0{day}", "Italy", "Argentina")
+    tab.click("Save and add another")
+
+    is_stored = stored_days(tab).has(on("2027-02-0{day}"))
+    expect tab.texts(css("dialog p")).filter(it => it.contains("Saved"))
+      == if is_stored { ["Saved the crossing of {day} Feb 2027."] } else { [] }
+
+    // Those that there was no room for are still on the page, and go in with the next.
+    expect tab.count("Edit the crossing of 1 Feb 2027") == 1
+    expect not is_stored or stored_days(tab).size == day
+  }
 }
