@@ -26,7 +26,8 @@ The page opens on a made-up example, which is never saved. **Go to my own record
 Drag the strip to pan, and pinch or Ctrl-scroll to zoom. Ctrl+Z undoes a change. **Export** gives a
 backup, a spreadsheet of stays or a printout. A printout has every row of Crossings and of Days by
 year, whatever the screen shows. If another tab changes what you're editing, the form says so, and
-neither saves nor deletes.
+neither saves nor deletes. If the browser has no room for a change, an alert says so and nothing is
+called saved. The change stays on the open page, and goes in a backup.
 
 ## The rules that it keeps
 

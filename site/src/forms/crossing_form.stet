@@ -10,7 +10,7 @@ import ./parts { CountryField, FormDialog }
 pub view CrossingForm(initial: CrossingDraft) {
   var draft = initial
   var advice = ""
-  var last_saved: Int? = none
+  var receipt: Text? = none
 
   live is_latest = @draft.date is some(date)
     and session.current.crossings.all(
@@ -31,7 +31,7 @@ pub view CrossingForm(initial: CrossingDraft) {
       }
     )
     viewport.bring_into_view(Span { first: crossing.day, last: crossing.day })
-    @last_saved = crossing.day
+    @receipt = receipt_for(words.date(crossing.day))
     true
   }
 
@@ -76,8 +76,12 @@ pub view CrossingForm(initial: CrossingDraft) {
     <label>
       "Note" <input placeholder="Passport page, flight, reason…" value={edit @draft.note}/>
     </label>
-    if @last_saved is some(day) {
-      <p class="tone-fine" role="status">"Saved the crossing of {words.date(day)}."</p>
-    }
+    if @receipt is some(text) { <p class="tone-fine" role="status">{text}</p> }
   </FormDialog>
+}
+
+// If the browser couldn't store it, the storage's own alert says so.
+fn receipt_for(date: Str) -> Text? {
+  if session.is_example { return "Added the crossing of {date} to the example." }
+  if session.has_failed_to_save { none } else { "Saved the crossing of {date}." }
 }

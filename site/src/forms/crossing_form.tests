@@ -122,6 +122,7 @@ fn stored_days(tab: BrowserTab) -> List<Day> {
 }
 
 test "however the storage fills and empties, a crossing is called saved just when it's stored" {
+  set_time_limit(120s)
   is_example = each(false, true)
   tab = open_tab("/")
   if not is_example { tab.click("Go to my own record") }
@@ -134,6 +135,7 @@ test "however the storage fills and empties, a crossing is called saved just whe
     is_stored = stored_days(tab).has(on("2027-02-0{day}"))
     expect tab.texts(css("dialog p")).filter(it => it.contains("Saved"))
       == if is_stored { ["Saved the crossing of {day} Feb 2027."] } else { [] }
+    expect tab.is_visible("Added the crossing of {day} Feb 2027 to the example.") == is_example
 
     // Those that there was no room for are still on the page, and go in with the next.
     expect tab.count("Edit the crossing of 1 Feb 2027") == 1

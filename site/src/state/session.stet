@@ -16,6 +16,7 @@ live saved = storage.slot("dossier", Dossier {}, area: :unsent, on.outside_chang
 
 pub live is_example = @wants_example else (@saved.found is none)
 pub live is_unreadable = @saved.is_unreadable
+pub live has_failed_to_save = @saved.has_failed
 pub live current: Dossier = if @is_example { @sample } else { @saved.value }
 pub live has_own_entries = not @saved.value.is_empty()
 pub live today = @current.today(@clock_day)
