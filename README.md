@@ -74,29 +74,24 @@ silent, the page does this:
 - The earliest start is the first on which the trip fits every limit and overlaps no other trip.
   It's only shown once you have a limit.
 
-## Open questions
+## Known limits
 
-- **Should a day whose order is in doubt widen the counts?** The page picks one order, by the rule
-  above, and doesn't say so. If you really took another, the truth can be outside its range, and a
-  limit can be green when you're over. It could count every order that the stamps allow, which would
-  put a range on more counts, or let you set a day's order and keep to it.
+- **A day whose order is in doubt is read as you entered it, and doesn't widen the counts.** If you
+  really took another order, the truth can be outside the range, and a limit can be green when
+  you're over.
   - You entered Switzerland and then Italy on 1 January, with no exits, and Argentina on 1 March.
     That's 1–60 days in Italy, but exactly 1 if you type Italy's stamp first.
   - With an entry on 1 January, an entry and an exit on 1 February, and an exit on 1 March, it sees
     two stays with every stamp, though you may have made three and lost two stamps.
-- **Should it ask whether a second record is a repeat?** It guesses, by the rule above. If you enter
-  the way out of a day trip twice, and have no later stamp, it leaves you abroad with a missing exit.
-- **Should a trip that's under way answer for days before today?** They add nothing to a count until
-  you enter its crossings, so a trip of 60 days with 20 left is said to fit a limit of 40, under a
-  line that says they don't count. It could count them as possible. But if one of them is counted and
-  over, the trip is said to exceed the limit on that day, even if it's the trip that took you out of
-  that country.
-- **Can residence be broken before it begins?** If Count from is long before you came, the limit
-  says in red that it was first broken then, and doesn't date a later break. It could wait for your
-  first day there.
-- **Should a stay with no known start be searched further back?** After a first exit in June 2022, a
+- **The page doesn't ask whether a second record is a repeat.** It goes by the rule above. If you
+  enter the way out of a day trip twice, and have no later stamp, it leaves you abroad with a missing
+  exit.
+- **A stay with no known start isn't searched further back.** After a first exit in June 2022, a
   limit of 365 days in any one year is never exceeded, though you may have been there for all 366 of
-  2020. Finding that would add about four empty years to the strip.
+  2020.
+- **A lost entry can put residence in doubt.** Each day before that stay's exit may have been a day
+  there or a day away. So if they're the first since Count from, and there are enough of them, it
+  says that residence may have been broken, until you add the entry.
 
 ## What's proved
 

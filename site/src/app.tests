@@ -1,5 +1,6 @@
 import test_tabs { css, open_blank_tab, open_tab, role, wait }
 import ./pages { open_with }
+import ./rules/helpers { on_italy }
 
 with test_tabs
 
@@ -102,6 +103,16 @@ test "a saved record that can't be read is reported" {
   tab.store(:unsent, "dossier", "[broken")
   tab.reload()
   expect tab.has_text(role(:alert), "can’t be read")
+}
+
+test "a day whose order is in doubt is read as she entered it, and the guide says so" {
+  (first, second, days) = each(("CH", "IT", "1–60"), ("IT", "CH", "1"))
+  tab = open_with(
+    ["2027-01-01 >{first}", "2027-01-01 >{second}", "2027-03-01 >AR"],
+    [on_italy(:present(:calendar_year), 90)],
+  )
+  expect tab.texts(css(".reading strong")) == [days]
+  expect tab.has_text(css(".guide"), "is read as you entered it, and doesn’t widen the counts.")
 }
 
 test "no run of clicks and typing breaks the page" {

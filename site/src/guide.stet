@@ -45,6 +45,10 @@ pub view Guide() {
         <strong>"A missing stamp gives a range. "</strong>
         "It could be from any day up to the crossing next to it, so you see the lowest and highest counts."
       </li>
+      <li>
+        <strong>"A day whose order is in doubt "</strong>
+        "is read as you entered it, and doesn’t widen the counts. So enter one day’s crossings in the order that they happened."
+      </li>
       <li class="key-window">
         <strong>"The shaded window slides "</strong>
         "with the pointer. Click to pin a day."
