@@ -126,13 +126,18 @@ Stet's own calendar as right.
 - Every day of that calendar is searched. The first that may be over a limit, the first that
   certainly is, and the peak so far are exact (standing.stet). A limit's line about the past is
   green just when no day was found, and red just when one is certain (limit_words.stet).
+- Residence is never said to be broken, by a limit's lines or by a trip, before a day that you may
+  have been there on or after Count from, or certainly broken before one that you certainly were
+  (standing.stet, fitting.stet). Your unbroken days only fall to nothing in an absence that's too
+  long and follows such a day (residence.stet).
 
 **The truth is in the range**
 
 - Take any real journey, and lose any of its stamps. The true days present, days absent and unbroken
   residence are between the lowest and the highest, on past and future days, even if the Between
-  trips country isn't sure (lost_stamps.stet, bounds.stet). The days may be entered in any order,
-  and with repeats that the rule ignores. The proof stops at these, where the rule can be wrong:
+  trips country isn't sure. A real excess or break is always found possible, and only a real one is
+  found certain (lost_stamps.stet, bounds.stet). The days may be entered in any order, and with
+  repeats that the rule ignores. The proof stops at these, where the rule can be wrong:
   - A stay or an absence has lost both of its stamps. A real stamp that's ignored as a repeat counts
     as lost.
   - A day's crossings weren't entered in the order that they happened, or another order leaves
@@ -146,14 +151,18 @@ Stet's own calendar as right.
 
 - Two trips that haven't ended overlap just when they'd need you in two places: they share a night,
   or one falls on a day that the other takes up entirely (plan.stet).
-- Given your limits and other trips, a verdict has a line in green just when you have limits, and
-  the trip exceeds none on any day of the calendar and overlaps no trip. It objects to every limit
-  that the trip may exceed and no other, soonest first, with the first day of each (verdict.stet).
+- Given your limits, stays and other trips, a verdict has a line in green just when you have limits,
+  and the trip hasn't ended, has no day before today that your crossings can't have you there,
+  exceeds no limit on any day of the calendar and overlaps no trip. It objects to every limit that
+  the trip may exceed and no other, soonest first, with the first day of each (verdict.stet).
+- A trip that's said to fit has you in its country on every one of its days, at the highest count.
+  One under way that doesn't has an amber line first (verdict.stet). No trip is blamed for a day
+  before today, and one that has ended is blamed for nothing (fitting.stet).
 - Given the same, the earliest start is the first from today that fits and overlaps nothing, with
   the whole trip inside the five years. None is given only if there's none (verdict.stet,
   fitting.stet).
 - A trip that fits leaves the highest count within each limit, or no higher than it was without the
-  trip (fitting_proofs.stet).
+  trip. Days away before residence begins don't come into that (fitting_proofs.stet).
 - Moving a trip keeps its length, and a plan never changes the past (plan.stet).
 
 **The record, and what's drawn from it**
@@ -171,7 +180,7 @@ it makes of their answers.
 - Which stamps, limits, trips and days each rule is given. Generated records are put on the page,
   and its counts, remarks, verdict and earliest start are compared with a day-by-day model. Those
   records have every stamp, and windows of days. The other kinds have examples.
-- The words of every line, and the order of the warnings about overlaps.
+- The words and dates of every line, and the order of the warnings about overlaps.
 - That a tie on one day keeps your order when another day is reordered.
 - That a stamp that you add to a stay completes it. It may not if it shows that you crossed back, so
   that a second record comes to count.
@@ -179,8 +188,8 @@ it makes of their answers.
   with no known start, a peak or an excess can miss a leap day or a longer month.
 - Where things are drawn: the bars, curves, windows, marks and lines are read back as days and
   counts.
-- The tables, dragging, pinching, the forms, undo, saving in two tabs, the files, what a printout
-  shows, and keeping the example's limits out of your record.
+- The tables, dragging, pinching, the forms, undo, saving in two tabs or with the storage full, the
+  files, what a printout shows, and keeping the example's limits out of your record.
 
 Zooming with Ctrl and the wheel is only tested as arithmetic. The colors of countries, and how a
 printout breaks into pages, aren't tested.
