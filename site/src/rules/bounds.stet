@@ -29,6 +29,7 @@ pub proof fn truth_is_within_bounds(
   claim limit.exact_count(known, day, :lowest) <= limit.exact_count(truth, day, bound)
   claim limit.exact_count(truth, day, bound) <= limit.exact_count(known, day, :highest)
 
+  // Each day that she surely was there is a real one, and each real one is a possible one.
   prove brackets(known, truth, limit.area)
 
   // What's true of each day is true of a window's count.

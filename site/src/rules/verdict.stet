@@ -96,7 +96,6 @@ fn objections(meters: [Meter], trip: Trip) -> List<Objection> {
     possible = first_excess(meter, trip, :highest) else continue
     excess = Excess { possible, certain: first_excess(meter, trip, :lowest) }
     objection = Objection { limit: meter.limit, excess }
-    prove objection.is_from(meter, trip)
     found.push(objection)
   }
 
