@@ -131,10 +131,10 @@ fn Trial.exceeds_on(self, meter: Meter, day: Int, bound: Bound) -> Bool {
   proof an_ended_trip_changes_no_count(meter, @trip, @planned, day)
   window = meter.window(day)
   if @count(meter, window, bound) <= meter.limit.most { return false }
-  if not @begins_before(meter, window, bound) { return false }
-  (day <= @trip.last and @count_own(meter, day, day, bound) == 1)
+  has_share = (day <= @trip.last and @count_own(meter, day, day, bound) == 1)
     or @count(meter, window, :lowest) > meter.count(day, :lowest)
     or @count(meter, window, :highest) > meter.count(day, :highest)
+  has_share and @begins_before(meter, window, bound)
 }
 
 // The trip itself may begin her residence, or put off the day that she comes.
