@@ -80,6 +80,7 @@ test "the printout has all 80 crossings and every year, and leaves the screen as
   expect tab.screen() == screen
 }
 
+// The browser's print dialog stays open here, so the tables are still there to be counted.
 test "Print draws the tables before it asks the browser, and they never show on the screen" {
   tab = open_with(["2027-01-01 >IT", "2027-01-10 IT>"])
   screen = tab.texts(css("h2, td"))
