@@ -16,18 +16,20 @@ The page opens on a made-up example, which is never saved. **Go to my own record
 
 1. **Add a crossing** for each stamp, or pair of stamps. Dates can come in any order. An entry with
    no exit, or an exit with no entry, is hatched on the strip and listed under Missing stamps.
-2. **Add a limit,** for one country or several. It can be over a rolling period, each calendar year
+2. **Add a document,** such as a hotel bill, to narrow a stay that lacks a stamp. Where nobody
+   stamped you between two countries, say under Missing stamps that you went straight.
+3. **Add a limit,** for one country or several. It can be over a rolling period, each calendar year
    or in total. Move the pointer along the strip to slide its window, and click to pin a day.
-3. **Plan a trip,** and drag it or either of its ends. The page shows the first day that it would
+4. **Plan a trip,** and drag it or either of its ends. The page shows the first day that it would
    exceed each limit, any trips that it overlaps, and the earliest start that fits. The arrow keys
    move it too, and Escape gives up a drag. To plan a side trip, split the longer trip around it:
    Argentina until 15 April, Uruguay from 15 to 17 April, and Argentina again from 17 April.
 
 Drag the strip to pan, and pinch or Ctrl-scroll to zoom. Ctrl+Z undoes a change. **Export** gives a
-backup, a spreadsheet of stays or a printout. A printout has every row of Crossings and of Days by
-year, whatever the screen shows. If another tab changes what you're editing, the form says so, and
-neither saves nor deletes. If the browser has no room for a change, an alert says so and nothing is
-called saved. The change stays on the open page, and goes in a backup.
+backup, a spreadsheet of stays or a printout. A printout has every row of Crossings, Days by year and
+Documents, whatever the screen shows. If another tab changes what you're editing, the form says so,
+and neither saves nor deletes. If the browser has no room for a change, an alert says so and nothing
+is called saved. The change stays on the open page, and goes in a backup.
 
 ## The rules that it keeps
 
@@ -62,7 +64,10 @@ silent, the page does this:
   possible is enough.
 - Looking back, it searches the last year, and from each Count from and from 31 days before your
   first stamp. If that stamp is an exit, a limit on your days there in each calendar year is
-  searched from the end of the year before, unless it has a Count from.
+  searched from the end of the year before, unless it has a Count from. A document that counts and
+  is older than that exit takes its place in both, and Days by year begins with its year.
+- The trip form takes a first day before today only if it's unchanged, or if the trip is under way
+  and you move it later.
 - A trip exceeds a limit on a day that's over, if that's one of its own counted days or it has
   raised that day's count. So it answers for a later trip that it pushes over. It only answers for
   today and later days, and only fits if it does at the highest count.
@@ -73,6 +78,37 @@ silent, the page does this:
   These come before the lines about limits, and show even when there are no limits.
 - The earliest start is the first on which the trip fits every limit and overlaps no other trip.
   It's only shown once you have a limit.
+
+### Documents, and going straight
+
+A *pair* is a stay with no exit, and a stay with no entry that ends at the next crossing.
+
+- A document says that you were in a country on each of its days, which can't be after today. Saying
+  what it is is optional.
+- Each of those days belongs to the stay in that country that your stamps alone allow on it. If they
+  allow several, that day tells nothing.
+- A stay with no exit is then certain from its entry through that day, and one with no entry from
+  that day through its exit. That takes you not to have left in between.
+- In a pair, the first stay can't end after the second's first certain day, and the second can't
+  begin before the first's last certain day.
+- A document is set aside whole if your stamps can't have you there on one of its days. Of the rest,
+  two are both set aside if one has you in a pair's first stay later than the other has you in its
+  second. One that's set aside changes no count, and is listed with its warning under Missing
+  stamps. Its mark is amber, on a lane of its own if you have no stay in that country.
+- A document is no stamp. Its stay still lacks one, and it has no say in the order of your crossings
+  or in where you are after today.
+- If you went straight from a pair's first stay to its second, every day from the one stamp through
+  the other is certain for a limit that has both countries. Nothing else changes.
+- That answer only counts while those two crossings make a pair with those countries, and it counts
+  again if they come to. It outlasts a corrected date, or a fuller record of either crossing. It
+  goes if you delete the record that it was given for.
+
+These must always hold:
+
+- Documents and answers only narrow the range that the stamps alone give a count, and the order that
+  you enter them in doesn't matter.
+- If they're true, the true count stays within the range wherever it does without them.
+- With neither, every count is what the stamps alone give.
 
 ## Known limits
 
