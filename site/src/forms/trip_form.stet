@@ -29,7 +29,8 @@ pub view TripForm(initial: Trip?) {
       fail Mistake { advice: "The last day can’t be before the first." }
     }
 
-    if first < session.today and initial?.first != first {
+    is_put_off = initial is some(trip) and trip.first < first and trip.span().has(session.today)
+    if first < session.today and initial?.first != first and not is_put_off {
       fail Mistake { advice: "A trip starts today or later. Enter past travel as crossings." }
     }
 

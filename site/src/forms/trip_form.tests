@@ -1,5 +1,6 @@
 import test_tabs { css, role }
 import ../pages { open_with }
+import ../rules/helpers { on }
 
 with test_tabs
 
@@ -21,4 +22,25 @@ test "a trip has to lie between today and five years on" {
   tab.type("Last day", "2032-03-01")
   tab.click("Save")
   expect tab.texts(css(".trip-dates")) == ["1 Mar 2027 – 1 Mar 2032 · 1,828 days"]
+}
+
+test "a trip under way can begin on a later day that has passed, but not on an earlier one" {
+  (last, first, shown) = each(
+    ("2027-03-10", "2027-02-25", "25 Feb 2027 – 10 Mar 2027 · 14 days"),
+    ("2027-03-01", "2027-02-21", "21 Feb 2027 – 1 Mar 2027 · 9 days"),
+    ("2027-03-10", "2027-02-20", "20 Feb 2027 – 10 Mar 2027 · 19 days"),
+    ("2027-03-10", "2027-02-19", ""),
+    // This one has ended.
+    ("2027-02-28", "2027-02-25", ""),
+  )
+  tab = open_with([], [], [Trip { id: 0, country: "IT", first: on("2027-02-20"), last: on(last) }])
+  tab.click("Edit the trip to Italy")
+  tab.type("First day", first)
+  tab.click("Save")
+  if shown.is_empty() {
+    expect tab.texts(role(:alert))
+      == ["A trip starts today or later. Enter past travel as crossings."]
+  } else {
+    expect tab.texts(css(".trip-dates")) == [shown] and tab.count(css("dialog form")) == 0
+  }
 }
