@@ -24,8 +24,12 @@ pub fn number_range(lowest: Int, highest: Int) -> Text {
   }
 }
 
+pub fn day_noun(lowest: Int, highest: Int) -> Text {
+  if lowest == 1 and highest == 1 { "day" } else { "days" }
+}
+
 pub fn day_range(lowest: Int, highest: Int) -> Text {
-  if lowest == 1 and highest == 1 { "1 day" } else { "{number_range(lowest, highest)} days" }
+  "{number_range(lowest, highest)} {day_noun(lowest, highest)}"
 }
 
 pub fn day_count(count: Int) -> Text { day_range(count, count) }

@@ -52,7 +52,9 @@ view ResidenceRow(meter: Meter) {
   live began = viewport.day + 1 - @run.highest
   live steps = run_steps(@runs, meter.calendar, viewport.shown.span())
 
-  <Label limit={meter.limit} count={@run}><span>"days unbroken"</span></Label>
+  <Label limit={meter.limit} count={@run}>
+    <span>"{words.day_noun(@run.lowest, @run.highest)} unbroken"</span>
+  </Label>
   <Track>
     <Block class="window" span={Span { first: @began, last: viewport.day }}/>
     <Chart

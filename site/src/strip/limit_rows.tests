@@ -142,3 +142,15 @@ test "a long trip only breaks residence if her plans have her there before it" {
   expect tab.texts(css(".verdict .remark")) == [line]
   expect tab.texts(css(".earliest strong")) == ["1 Mar 2027"]
 }
+
+test "one day of residence is a day, and any other count is days" {
+  tab = open_with(["2027-02-20 >IT"], [on_italy(:residence(none), 0, since: "2027-02-01")])
+  for (date, count, unit) in [
+    ("2027-02-19", "0", "days unbroken"),
+    ("2027-02-20", "1", "day unbroken"),
+    ("2027-02-21", "0–2", "days unbroken"),
+  ] {
+    tab.type("Counts on", date)
+    expect tab.texts(css(".reading > *")) == [count, unit]
+  }
+}
