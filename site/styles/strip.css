@@ -20,8 +20,15 @@
 .axis { position: sticky; top: 0; z-index: 3; background: var(--sheet); border-bottom: 1px solid var(--rule) }
 .axis .track { height: 2.8rem; outline-offset: -2px }
 .day-field { display: flex; align-items: center; gap: 0.5rem; white-space: nowrap }
-.tick { position: absolute; bottom: 0.15rem; padding-left: 0.3rem; font-size: 0.75rem; color: var(--muted-foreground); white-space: nowrap }
+.tick { --last-room: calc(100% - 4ch - 0.5rem); position: absolute; left: var(--at); bottom: 0.15rem; padding-left: 0.3rem; font-size: 0.75rem; color: var(--muted-foreground); white-space: nowrap }
 .tick.major { color: var(--foreground); font-weight: 600 }
+.tick.last-year { left: min(var(--at), var(--last-room)) }
+/* A label that doesn't fit wraps to a second line, which is out of sight. */
+.tick.gives-way { display: flex; flex-wrap: wrap; max-width: calc(var(--last-room) - var(--at)); height: 1lh; overflow: clip }
+.tick.gives-way::before { content: ""; width: 0.1px; height: 100% }
+/* No line for today, or for the chosen day, runs through the labels. */
+.axis .cursor { bottom: 1.35rem }
+.axis .future { border: 0 }
 
 .bar { inset-block: 0.3rem; min-width: 2px; display: grid; place-items: center; container-type: inline-size; border-radius: 3px; background: var(--ink); color: var(--sheet); font-size: 0.7rem; font-weight: 600; line-height: 1 }
 .doubtful { background: repeating-linear-gradient(135deg, color-mix(in srgb, var(--ink) 40%, transparent) 0 2px, transparent 2px 5px); outline: 1px dashed var(--ink); outline-offset: -1px; color: var(--foreground) }

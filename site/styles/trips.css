@@ -13,7 +13,7 @@
 
 .trip { inset-block: 0.15rem; min-width: 0.6rem; border-radius: 4px; background: var(--ink); box-shadow: 0 1px 3px #0005; cursor: grab; touch-action: none }
 .trip:active { cursor: grabbing }
-.trip::before { content: "drag" / ""; position: absolute; right: calc(100% + 0.9rem); top: 50%; translate: 0 -50%; color: var(--muted-foreground); font-size: 0.75rem; white-space: nowrap; pointer-events: none }
+.trip::before { content: "drag" / ""; position: absolute; right: calc(100% + 0.75rem); top: 50%; translate: 0 -50%; z-index: 1; padding-inline: 0.15rem; border-radius: 3px; background: var(--sheet); color: var(--muted-foreground); font-size: 0.75rem; white-space: nowrap; pointer-events: none }
 
 /* The grips are outside the bar, so that even a short trip can be held by its middle. */
 .grip { position: absolute; inset-block: 0; width: 0.75rem; background: linear-gradient(var(--ink) 0 0) center / 3px 60% no-repeat; cursor: ew-resize }

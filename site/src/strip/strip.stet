@@ -72,15 +72,7 @@ view Axis() {
       aria-valuetext={words.date(viewport.day)}
       on.keydown={press_key(event)}
     >
-      for tick in viewport.ticks {
-        <span
-          class="tick"
-          class.major={tick.is_major}
-          style.left="{viewport.shown.percent(tick.day)}%"
-        >
-          {tick.label}
-        </span>
-      }
+      <TickLabels/>
       <span
         class="cursor-date"
         style.left="clamp(3rem, {viewport.shown.middle(viewport.day)}%, 100% - 3rem)"
@@ -89,6 +81,24 @@ view Axis() {
       </span>
     </Track>
   </div>
+}
+
+// The last year's label moves in from the edge to be read whole, and any that's in its way gives
+// way.
+view TickLabels() {
+  live last_year = viewport.ticks.last_where(it => days.to_date(it.day).day_of_year() == 1)?.day
+
+  for tick in viewport.ticks {
+    <span
+      class="tick"
+      class.major={tick.is_major}
+      class.last-year={@last_year == tick.day}
+      class.gives-way={@last_year is some(day) and tick.day < day}
+      style.--at="{viewport.shown.percent(tick.day)}%"
+    >
+      {tick.label}
+    </span>
+  }
 }
 
 // A date that's half typed, such as one in the year 0002, stays in the field and moves nothing.

@@ -1,5 +1,5 @@
 // Reads the drawings back from the screen, as the days that they cover.
-import test_tabs { BrowserTab, css, open_blank_tab }
+import test_tabs { BrowserTab, css, open_blank_tab, open_tab }
 import ../pages { open_with }
 import ../rules/helpers { on, on_italy, rolling }
 import ../rules/limits { Length }
@@ -108,6 +108,16 @@ test "the axis, the days to come and the chosen day are where their dates are" {
   tab.type("Counts on", "2026-11-17")
   expect centered_on(tab, ".stay-lane .cursor") == ["2026-11-17"]
   expect centered_on(tab, ".cursor-date") == ["2026-11-17"]
+}
+
+test "the last year's label is whole, and neither today's line nor another label crosses it" {
+  tab = open_tab("/")
+  tab.resize(each(1280, 800, 390, 320), 800)
+  (axis, line) = (tab.bounding_box(css(".axis .track")), tab.bounding_box(css(".axis .cursor")))
+  labels = tab.bounding_boxes(css(".tick"))
+  last = labels[labels.size - 1]
+  expect tab.texts(css(".tick")).last() == "2028" and last.x + last.width <= axis.x + axis.width
+  expect labels.count(it => it.overlaps(last)) == 1 and not labels.any(it => it.overlaps(line))
 }
 
 // The count at a height of the chart, whose top stands for `top`.
