@@ -1,6 +1,7 @@
 import time
 import ./crossings { Crossing }
 import ./days { Day, Span }
+import ./documents { Document }
 import ./itinerary { Itinerary }
 import ./limits { Length, Limit, Period, Rule, Unit }
 import ./meter { Meter }
@@ -22,6 +23,10 @@ pub fn stamps(lines: [Str]) -> List<Crossing> {
 
 fn code(text: Str) -> Text? {
   if text.is_empty() { none } else { text }
+}
+
+pub fn document(country: Str, first: Str, last: Str? = none) -> Document {
+  Document { id: 0, country, first: on(first), last: on(last else first) }
 }
 
 pub fn rolling(amount: Int, unit: Unit) -> Period { :rolling(Length { amount, unit }) }

@@ -36,6 +36,14 @@ pub fn Stay.has_no_known_start(self) -> Bool {
   @evidence is :no_entry and @possible.first == days.earliest
 }
 
+// Whether the stay at `at` has no exit, and the next has no entry and ends at the next crossing.
+pub fn is_pair(stamped: [Stay], at: Int) -> Bool {
+  0 <= at < stamped.size - 1
+    and stamped[at].evidence is :no_exit
+    and stamped[at + 1].evidence is :no_entry
+    and stamped[at].possible == stamped[at + 1].possible
+}
+
 // Whether the crossing at `at` puts her in a country on a day. For the lowest count, that takes a
 // stamp on the day or at both ends of the stay. For the highest, one end is enough, and the stay
 // may run to the crossing next to it.

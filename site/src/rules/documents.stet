@@ -1,0 +1,98 @@
+// A bill or a receipt says where she was, and so narrows a stay that lacks a stamp. Here `stamped`
+// is always the stays as her stamps alone have them.
+import ./countries { Country }
+import ./days { Day, Span }
+import ./stays { Stay, is_pair }
+
+// It says that she was in this country on each of these days.
+pub data Document { key id: Int, country: Country, first: Day, last: Day, what: Text = "" }
+  where first <= last
+
+pub fn Document.span(self) -> Span { Span { first: @first, last: @last } }
+
+// Whether the document has her in the stay at `at` on a day. That takes it to be the only stay in
+// that country that the stamps allow on the day.
+pub spec fn Document.shows(self, stamped: [Stay], at: Int, day: Int) -> Bool {
+  0 <= at < stamped.size and @first <= day <= @last and every place, stay in stamped {
+    (stay.country == @country and stay.possible.has(day)) == (place == at)
+  }
+}
+
+// The days from the first that it has her in a stay to the last, which is empty if there are none.
+fn Document.days_shown(self, stamped: [Stay], at: Int) -> Span {
+  require 0 <= at < stamped.size
+  claim every day in @first..=@last { not @shows(stamped, at, day) or result.has(day) }
+  claim result.last < result.first
+    or (@shows(stamped, at, result.first) and @shows(stamped, at, result.last))
+
+  if stamped[at].country != @country { return Span { first: 0, last: -1 } }
+  var shown = stamped[at].possible.overlap(@span())
+  while shown.first <= shown.last and is_shared(stamped, at, shown.first) { shown.first += 1 }
+  while shown.first < shown.last and is_shared(stamped, at, shown.last) { shown.last -= 1 }
+  shown
+}
+
+// Whether the stamps allow another stay in the same country on this day.
+fn is_shared(stamped: [Stay], at: Int, day: Int) -> Bool {
+  for place, stay in stamped {
+    if stay.possible.has(day) and place != at and stay.country == stamped[at].country {
+      return true
+    }
+  }
+
+  false
+}
+
+// Whether `sure` runs from the first day that a stamp or a document has her in a stay to the last.
+pub spec fn are_certain_days(sure: Span, stamped: [Stay], at: Int, documents: [Document]) -> Bool {
+  require 0 <= at < stamped.size
+
+  was = stamped[at].sure
+  sure.first <= was.first
+    and was.last <= sure.last
+    and (sure.first == was.first or documents.any(it => it.shows(stamped, at, sure.first)))
+    and (sure.last == was.last or documents.any(it => it.shows(stamped, at, sure.last)))
+    and every it in documents {
+      every day in it.first..=it.last { not it.shows(stamped, at, day) or sure.has(day) }
+    }
+}
+
+fn certain_days(stamped: [Stay], at: Int, documents: [Document]) -> Span {
+  require 0 <= at < stamped.size
+  claim are_certain_days(result, stamped, at, documents)
+
+  var sure = stamped[at].sure
+  if sure == stamped[at].possible { return sure }
+  for document in documents {
+    shown = document.days_shown(stamped, at)
+    if shown.first <= shown.last {
+      sure = Span { first: min(sure.first, shown.first), last: max(sure.last, shown.last) }
+    }
+  }
+
+  sure
+}
+
+// Whether these are the same stays, with the days that the documents make certain. In a pair, each
+// stops at the other's nearest certain day.
+pub spec fn are_narrowed(found: [Stay], stamped: [Stay], documents: [Document]) -> Bool {
+  found.size == stamped.size and every at, stay in found {
+    was = stamped[at]
+    first = if is_pair(stamped, at - 1) { found[at - 1].sure.last } else { was.possible.first }
+    last = if is_pair(stamped, at) { found[at + 1].sure.first } else { was.possible.last }
+    stay == Stay { ..was, sure: stay.sure, possible: Span { first, last } }
+      and are_certain_days(stay.sure, stamped, at, documents)
+  }
+}
+
+fn narrowed(stamped: [Stay], documents: [Document]) -> List<Stay> {
+  claim are_narrowed(result, stamped, documents)
+
+  certain = List.filled_by(stamped.size, at => certain_days(stamped, at, documents))
+  List.filled_by(stamped.size, at => {
+    stay = stamped[at]
+    first = if is_pair(stamped, at - 1) { certain[at - 1].last } else { stay.possible.first }
+    last = if is_pair(stamped, at) { certain[at + 1].first } else { stay.possible.last }
+    Stay { ..stay, sure: certain[at], possible: Span { first, last } }
+  })
+}
