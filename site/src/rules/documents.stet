@@ -2,6 +2,7 @@
 // is always the stays as her stamps alone have them.
 import ./countries { Country }
 import ./days { Day, Span }
+import ./itinerary { first_elsewhere, is_first_elsewhere }
 import ./stays { Stay, is_pair }
 
 // It says that she was in this country on each of these days.
@@ -9,6 +10,97 @@ pub data Document { key id: Int, country: Country, first: Day, last: Day, what: 
   where first <= last
 
 pub fn Document.span(self) -> Span { Span { first: @first, last: @last } }
+
+// Why a document is set aside. The day is its first on which her stamps can't have her there.
+pub type Warning = not_there(day: Int) | clash
+
+pub data SetAside { document: Document, warning: Warning }
+
+// What comes of her documents: the narrowed stays, and which of them had a say in those.
+pub data Findings { stays: List<Stay>, counted: List<Document>, set_aside: List<SetAside> }
+
+pub fn weigh(stamped: [Stay], documents: [Document]) -> Findings {
+  claim if stays.are_as_stamped(stamped) { result.are_from(stamped, documents) }
+
+  var set_aside = List<SetAside>(), allowed = List<Document>(), counted = List<Document>()
+  for document in documents {
+    match first_elsewhere(stamped, document.country, document.span()) {
+      some(day) => set_aside.push(SetAside { document, warning: :not_there(day) })
+      none => allowed.push(document)
+    }
+  }
+
+  // If they were all believed, two that clash would each push the other out of its stay.
+  believed = narrowed(stamped, allowed)
+  for document in allowed {
+    if document.is_pushed_out(stamped, believed) {
+      set_aside.push(SetAside { document, warning: :clash })
+    } else {
+      counted.push(document)
+    }
+  }
+
+  Findings { stays: narrowed(stamped, counted), counted, set_aside }
+}
+
+// Whether each document is counted or set aside as the rules say, and only those that are counted
+// narrow the stays.
+pub spec fn Findings.are_from(self, stamped: [Stay], documents: [Document]) -> Bool {
+  are_narrowed(@stays, stamped, @counted)
+    and @counted.size + @set_aside.size == documents.size
+    and (every it in @counted { documents.has(it) and it.counts(stamped, documents) })
+    and (every it in @set_aside { documents.has(it.document) and it.is_due(stamped, documents) })
+    and every it in documents {
+      @counted.has(it) or @set_aside.any(other => other.document == it)
+    }
+}
+
+pub spec fn Document.counts(self, stamped: [Stay], documents: [Document]) -> Bool {
+  @is_allowed(stamped) and not @clashes(stamped, documents)
+}
+
+pub spec fn SetAside.is_due(self, stamped: [Stay], documents: [Document]) -> Bool {
+  match @warning {
+    :not_there(day) => is_first_elsewhere(day, stamped, @document.country, @document.span())
+    :clash => @document.is_allowed(stamped) and @document.clashes(stamped, documents)
+  }
+}
+
+// Whether her stamps can have her there on every one of its days.
+pub spec fn Document.is_allowed(self, stamped: [Stay]) -> Bool {
+  is_first_elsewhere(none, stamped, @country, @span())
+}
+
+pub spec fn Document.clashes(self, stamped: [Stay], documents: [Document]) -> Bool {
+  any other in documents {
+    other.is_allowed(stamped) and (@outlasts(other, stamped) or other.outlasts(self, stamped))
+  }
+}
+
+// Whether this has her in a pair's first stay later than `other` has her in its second.
+pub spec fn Document.outlasts(self, other: Document, stamped: [Stay]) -> Bool {
+  any at in 0..stamped.size {
+    is_pair(stamped, at) and any day in @first..=@last {
+      @shows(stamped, at, day)
+        and any earlier in other.first..day { other.shows(stamped, at + 1, earlier) }
+    }
+  }
+}
+
+fn Document.is_pushed_out(self, stamped: [Stay], believed: [Stay]) -> Bool {
+  require believed.size == stamped.size
+  claim result == any at, stay in believed {
+    any day in @first..=@last { @shows(stamped, at, day) and not stay.possible.has(day) }
+  }
+
+  for at, stay in believed {
+    shown = @days_shown(stamped, at)
+    if shown.first > shown.last { continue }
+    if not stay.possible.has(shown.first) or not stay.possible.has(shown.last) { return true }
+  }
+
+  false
+}
 
 // Whether the document has her in the stay at `at` on a day. That takes it to be the only stay in
 // that country that the stamps allow on the day.

@@ -35,3 +35,41 @@ test "a day that two stays allow tells nothing, and the document's other days st
   expect lengths(narrowed(left_twice, [document("IT", "2024-12-11", "2024-12-15")]))
     == ["IT 11-11", "IT 10-11"]
 }
+
+fn warnings(found: Findings) -> List<(Text, Warning)> {
+  found.set_aside.map(it => (it.document.country, it.warning))
+}
+
+test "a document with one day that her stamps rule out is set aside whole, and clashes with none" {
+  found = weigh(pair, [document("ES", "2024-01-20"), document("IT", "2024-01-05", "2024-02-05")])
+  expect warnings(found) == [("IT", :not_there(on("2024-02-01")))]
+  expect lengths(found.stays) == ["ES 20-31", "IT 1-12"]
+}
+
+test "two documents clash if they're a day out of order, and not on the same day" {
+  receipt = document("IT", "2024-01-20")
+  expect lengths(weigh(pair, [document("ES", "2024-01-20"), receipt]).stays)
+    == ["ES 20-20", "IT 12-12"]
+  found = weigh(pair, [document("ES", "2024-01-05", "2024-01-21"), receipt])
+  expect warnings(found) == [("ES", :clash), ("IT", :clash)] and found.stays == pair
+}
+
+test "every document that clashes is set aside, even if the other is set aside for a third" {
+  (early, late) = (document("ES", "2024-01-03"), document("IT", "2024-01-29"))
+  found = weigh(pair, [
+    document("ES", "2024-01-20"), document("IT", "2024-01-10"), document("ES", "2024-01-15"),
+    document("IT", "2024-01-18"), early, late,
+  ])
+  expect found.counted == [early, late] and lengths(found.stays) == ["ES 3-29", "IT 3-29"]
+}
+
+test "a day that tells nothing is no clash" {
+  twice = stays_of(["2024-01-01 >IT", "2024-01-31 AR>IT"])
+  found = weigh(twice, [document("IT", "2024-01-31"), document("AR", "2024-01-10")])
+  expect found.set_aside.is_empty()
+}
+
+test "a document for a day after today, as from a backup, is set aside" {
+  found = weigh(stays_of(["2024-12-01 >IT"]), [document("IT", "2024-12-30", "2025-01-02")])
+  expect warnings(found) == [("IT", :not_there(on("2025-01-01")))]
+}

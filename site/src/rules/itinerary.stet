@@ -71,6 +71,26 @@ pub fn recorded_days(recorded: [Stay], area: [Country], within: Span, bound: Bou
   )
 }
 
+// Whether `found` is the first of these days on which the stays can't have her in a country, or
+// none if they can on all of them.
+pub spec fn is_first_elsewhere(found: Int?, recorded: [Stay], country: Country, span: Span) -> Bool {
+  (found is not some(day) or (span.has(day) and not is_recorded_in(recorded, [country], day, :highest)))
+    and every day in span.first..=span.last {
+      is_recorded_in(recorded, [country], day, :highest) or (found is some(first) and first <= day)
+    }
+}
+
+pub fn first_elsewhere(recorded: [Stay], country: Country, span: Span) -> Int? {
+  claim is_first_elsewhere(result, recorded, country, span)
+
+  possible = recorded_days(recorded, [country], span, :highest)
+  for day in span.first..=span.last {
+    if possible.count(day, day) == 0 { return day }
+  }
+
+  none
+}
+
 pub fn Itinerary.with_trip(self, trip: Trip) -> Itinerary {
   Itinerary { ..self, plan: Plan { ..@plan, trips: @plan.trips + [trip] } }
 }

@@ -1,6 +1,6 @@
 // Pairs each entry with its exit, and works out what's known of a stay that lacks one of the two.
 import ./countries { Country }
-import ./crossings { Crossing }
+import ./crossings { Crossing, is_in_date_order }
 import ./days { Day, Span }
 
 // The two ends of a count that a missing stamp has left open.
@@ -34,6 +34,19 @@ pub fn Stay.lacks_stamp(self) -> Bool { @evidence is :no_entry | :no_exit | :no_
 // This is so when the very first stamp is an exit.
 pub fn Stay.has_no_known_start(self) -> Bool {
   @evidence is :no_entry and @possible.first == days.earliest
+}
+
+// Whether a stay that lacks a stamp is only certain on the day of its other one, and any other stay
+// is certain throughout.
+pub spec fn are_as_stamped(stamped: [Stay]) -> Bool {
+  every stay in stamped {
+    Span { first, last } = stay.possible
+    first <= last and stay.sure == match stay.evidence {
+      :no_entry => Span { first: last, last }
+      :no_exit | :no_exit_yet => Span { first, last: first }
+      :both_stamps | :still_there => stay.possible
+    }
+  }
 }
 
 // Whether the stay at `at` has no exit, and the next has no entry and ends at the next crossing.
@@ -143,6 +156,7 @@ pub fn along(route: [Crossing], today: Day) -> List<Stay> {
 
   // No count is in doubt unless a stamp is shown to be missing.
   claim every stay in result { stay.lacks_stamp() or stay.sure == stay.possible }
+  claim if is_in_date_order(route) and route.all(it => it.day <= today) { are_as_stamped(result) }
 
   var found = List<Stay>()
   for at in 0..route.size {

@@ -2,7 +2,7 @@
 import ./countries
 import ./days { Span }
 import ./fitting { first_excess, fits, is_first_excess }
-import ./itinerary { Itinerary, is_recorded_in, recorded_days }
+import ./itinerary { Itinerary, first_elsewhere, is_recorded_in }
 import ./limit_words { Remark }
 import ./limits { Limit }
 import ./meter { Meter }
@@ -143,12 +143,7 @@ fn first_unstamped(trip: Trip, recorded: [Stay], today: Int) -> Int? {
   claim is_first_unstamped(result, trip, recorded, today)
 
   past = Span { first: trip.first, last: min(trip.last, today - 1) }
-  stamped = recorded_days(recorded, [trip.country], past, :highest)
-  for day in past.first..=past.last {
-    if stamped.count(day, day) == 0 { return day }
-  }
-
-  none
+  first_elsewhere(recorded, trip.country, past)
 }
 
 // The crossings that it lacks come first, and then the trips that it overlaps.
