@@ -2,8 +2,9 @@
 import json
 import test_tabs { BrowserTab, css, open_blank_tab }
 import ./rules/crossings { Crossing }
+import ./rules/documents { Document }
 import ./rules/dossier { Dossier, unsaved }
-import ./rules/helpers { stamps }
+import ./rules/helpers { document, on_italy, rolling, stamps }
 import ./rules/limits { Limit }
 import ./rules/plan { Trip }
 
@@ -13,12 +14,14 @@ pub fn open_with(
   entered_limits: [Limit] = [],
   trips: [Trip] = [],
   device: BrowserTab? = none,
+  papers: [Document] = [],
 ) -> BrowserTab {
   var own = Dossier {}
   for crossing in stamps(lines) {
     own.apply(:put_crossing(Crossing { ..crossing, id: unsaved }))
   }
 
+  for paper in papers { own.apply(:put_document(paper)) }
   for limit in entered_limits { own.apply(:put_limit(limit)) }
   for trip in trips { own.apply(:put_trip(trip)) }
 
@@ -28,6 +31,25 @@ pub fn open_with(
   tab.reload()
   tab
 }
+
+pub const italy = Limit { ..on_italy(:present(rolling(180, :days)), 90), name: "Italy" }
+pub const europe = Limit { ..italy, name: "Europe", area: ["ES", "IT"] }
+pub const bill = Document { ..document("ES", "2026-11-01", "2026-11-20"), what: "Hotel bill" }
+pub const receipt = Document { ..document("IT", "2026-11-25"), what: "Receipt" }
+
+// She flew into Madrid and home from Rome, and nobody stamped her in between.
+pub fn open_madrid_to_rome(
+  papers: [Document] = [],
+  entered_limits: [Limit] = [italy, europe],
+  trips: [Trip] = [],
+) -> BrowserTab {
+  lines = ["2026-01-01 >AR", "2026-11-01 AR>ES", "2027-02-10 IT>AR"]
+  tab = open_with(lines, entered_limits, trips, papers: papers)
+  tab.click("I’m still there")
+  tab
+}
+
+pub fn readings(tab: BrowserTab) -> List<Text> { tab.texts(css(".reading strong")) }
 
 pub fn fill_crossing(tab: BrowserTab, date: Str, left: Str, entered: Str) {
   tab.type("Left", left)

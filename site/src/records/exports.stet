@@ -24,6 +24,7 @@ pub fn read_backup(text: Str) -> Dossier? {
 // A file may have been edited by hand.
 fn is_sound(it: Dossier) -> Bool {
   ids = it.crossings.map(item => item.id)
+    + it.documents.map(item => item.id)
     + it.limits.map(item => item.id)
     + it.trips.map(item => item.id)
   Set.of(ids).size == ids.size
@@ -35,6 +36,7 @@ fn is_sound(it: Dossier) -> Bool {
         and is_known_or_blank(item.entered)
         and item.left != item.entered
     )
+    and it.documents.all(item => countries.is_known(item.country))
     and it.limits.all(limit => limit.area.all(country => countries.is_known(country)))
     and it.trips.all(
       trip => countries.is_known(trip.country) and trip.span().size() <= Unit.days.in_a_century

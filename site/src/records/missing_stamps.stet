@@ -13,13 +13,16 @@ pub view MissingStamps() {
     if figures.doubtful.is_empty() {
       <p class="muted">"None. Every count is a single, exact number."</p>
     }
-    for stay in figures.doubtful.reversed() key (stay.crossing_id, stay.evidence) {
-      <Gap stay={stay}/>
+    for at, stay in reverse figures.journey.stays
+        if stay.lacks_stamp()
+        key (stay.crossing_id, stay.evidence) {
+      <Gap stay={stay} stamped={figures.by_stamps.stays[at]}/>
     }
   </section>
 }
 
-view Gap(stay: Stay) {
+// `stamped` is the same stay, before any document narrowed it.
+view Gap(stay: Stay, stamped: Stay) {
   live name = countries.name(stay.country)
   live lacking = if stay.evidence is :no_entry { "entry" } else { "exit" }
 
@@ -28,14 +31,14 @@ view Gap(stay: Stay) {
     <div>
       <h3>
         if stay.evidence is :no_entry { "Left" } else { "Entered" }
-        " {@name} on {words.date(stay.sure.first)}"
+        " {@name} on {words.date(stay.stamp_day())}"
       </h3>
       <p class="muted">
         "There’s no {@lacking}. {when_missing(stay)} The stay counts as "
         <strong>{words.stay_length(stay)}</strong>"."
       </p>
       <div class="row">
-        <button class="small" on.click={add_stamp(stay)}>"Add the {@lacking}"</button>
+        <button class="small" on.click={add_stamp(stay, stamped)}>"Add the {@lacking}"</button>
         if stay.evidence is :no_exit_yet {
           <button class="small" on.click={confirm_still_there(stay)}>"I’m still there"</button>
         }
@@ -45,14 +48,24 @@ view Gap(stay: Stay) {
 }
 
 fn when_missing(stay: Stay) -> Text {
-  (first, last) = (words.date(stay.possible.first), words.date(stay.possible.last))
-  if stay.has_no_known_start() { return "It came before your first stamp, of {last}." }
+  (first, last) = if stay.evidence is :no_entry {
+    (words.date(stay.possible.first), words.date(stay.sure.first))
+  } else {
+    (words.date(stay.sure.last), words.date(stay.possible.last))
+  }
+
+  if stay.has_no_known_start() {
+    if stay.sure.size() > 1 { return "It was on or before {last}." }
+    return "It came before your first stamp, of {last}."
+  }
+
   when = if first == last { "on {first}" } else { "between {first} and {last}" }
   if stay.evidence is :no_exit_yet { "If you left, it was {when}." } else { "It was {when}." }
 }
 
-fn add_stamp(stay: Stay) {
-  var draft = CrossingDraft { date_hint: when_missing(stay), lacking: stay }
+// A stamp that a document contradicts still completes its stay.
+fn add_stamp(stay: Stay, stamped: Stay) {
+  var draft = CrossingDraft { date_hint: when_missing(stay), lacking: stamped }
   if stay.evidence is :no_entry {
     draft.entered = countries.name(stay.country)
   } else {

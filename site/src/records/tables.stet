@@ -116,7 +116,7 @@ view YearTable(is_printed: Bool = false) {
     data_table.column("highest", "Days there"),
   ]
   live record = Span {
-    first: figures.crossings.first()?.day else session.today,
+    first: session.current.first_day(figures.findings.counted) else session.today,
     last: session.today,
   }
 

@@ -3,6 +3,7 @@ import json { Json }
 import ./countries { Country }
 import ./crossings { Crossing }
 import ./days { Day, Span }
+import ./documents { Document }
 import ./limits { Limit }
 import ./plan { Trip }
 import ./route
@@ -11,11 +12,12 @@ import ./stays { Stay }
 // How far the page looks ahead, which is five years.
 const days_ahead = 1827
 
-// The id of a crossing, a limit or a trip that hasn't been saved yet.
+// The id of a crossing, a document, a limit or a trip that hasn't been saved yet.
 pub const unsaved = 0
 
 pub data Dossier {
   crossings: List<Crossing> = [],
+  documents: List<Document> = [],
   limits: List<Limit> = [],
   trips: List<Trip> = [],
   base: Country? = none,
@@ -27,6 +29,7 @@ pub Dossier is Json
 pub type Change =
   | put_crossing(Crossing)
   | add_stamp(found: Crossing, lacking: Stay)
+  | put_document(Document)
   | put_limit(Limit)
   | put_trip(Trip)
   | remove(id: Int)
@@ -69,6 +72,10 @@ pub fn Dossier.apply(edit self, change: Change) {
       id = @id_for(unsaved)
       @crossings = route.with_stamp(@crossings, Crossing { ..found, id }, lacking)
     }
+    :put_document(document) => {
+      id = @id_for(document.id)
+      put(edit @documents, Document { ..document, id }, it => it.id == id)
+    }
     :put_limit(limit) => {
       id = @id_for(limit.id)
       put(edit @limits, Limit { ..limit, id }, it => it.id == id)
@@ -79,6 +86,7 @@ pub fn Dossier.apply(edit self, change: Change) {
     }
     :remove(id) => {
       @crossings.retain(it => it.id != id)
+      @documents.retain(it => it.id != id)
       @limits.retain(it => it.id != id)
       @trips.retain(it => it.id != id)
     }
@@ -97,17 +105,18 @@ fn put<T>(edit items: List<T>, take item: T, is_replaced: fn(T) -> Bool) {
   if items.find_where(is_replaced) is some(at) { items[at] = item } else { items.push(item) }
 }
 
-// Just the crossing, limit or trip that has this id.
+// Just the crossing, document, limit or trip that has this id.
 pub fn Dossier.only(self, id: Int) -> Dossier {
   Dossier {
     crossings: @crossings.filter(it => it.id == id),
+    documents: @documents.filter(it => it.id == id),
     limits: @limits.filter(it => it.id == id),
     trips: @trips.filter(it => it.id == id),
   }
 }
 
 pub fn Dossier.is_empty(self) -> Bool {
-  @crossings.is_empty() and @limits.is_empty() and @trips.is_empty()
+  @crossings.is_empty() and @documents.is_empty() and @limits.is_empty() and @trips.is_empty()
 }
 
 // After a flight to the west, the latest stamp can be a day ahead of the device's clock.
@@ -127,30 +136,41 @@ pub fn future(today: Day) -> Span {
   Span { first: today, last: min(today + days_ahead, days.latest) }
 }
 
-// The days that the page counts and can show.
-pub fn Dossier.calendar(self, today: Day) -> Span {
+// The day of her first stamp, or of a document that counts, if that's earlier.
+pub fn Dossier.first_day(self, counted: [Document]) -> Day? {
+  (@crossings.map(it => it.day) + counted.map(it => it.first)).min()
+}
+
+// The days that the page counts and can show. `counted` has the documents that aren't set aside.
+pub fn Dossier.calendar(self, today: Day, counted: [Document]) -> Span {
   claim result.has(today - 365) and result.has(today + 5 * 365 + 2)
   claim future(today).last <= result.last
   claim every crossing in @crossings { result.first < crossing.day }
+  claim every document in counted { result.first < document.first }
   claim every limit in @limits { result.first <= (limit.since else today) }
   claim every trip in @trips { trip.last <= result.last }
 
   var calendar = Span { first: today - 365, last: today + days_ahead }
-  for crossing in @crossings { calendar.first = min(calendar.first, crossing.day - 31) }
+  if @first_day(counted) is some(day) { calendar.first = min(calendar.first, day - 31) }
   for limit in @limits {
     calendar.first = min(calendar.first, limit.since else continue)
   }
 
-  if @year_before_first_exit() is some(year) { calendar.first = min(calendar.first, year.last) }
+  if @year_before_first_exit(counted) is some(year) {
+    calendar.first = min(calendar.first, year.last)
+  }
+
   for trip in @trips { calendar.last = max(calendar.last, trip.last) }
   calendar
 }
 
 // If her first stamp is an exit, she may have been there for all of the year before. A limit that
-// starts again each year only shows that on the year's last day.
-fn Dossier.year_before_first_exit(self) -> Span? {
-  first_day = try @crossings.map(it => it.day).min()
-  left = @crossings.filter(it => it.day == first_day).filter_map(it => it.left)
+// starts again each year only shows that on the year's last day. An earlier document can only be
+// from the stay that the exit ends, so then it's the year before that.
+fn Dossier.year_before_first_exit(self, counted: [Document]) -> Span? {
+  first_stamp = try @crossings.map(it => it.day).min()
+  first_day = try @first_day(counted)
+  left = @crossings.filter(it => it.day == first_stamp).filter_map(it => it.left)
   is_counted = @limits.any(
     limit => limit.rule is :present(:calendar_year)
       and limit.since is none

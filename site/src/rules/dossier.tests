@@ -1,4 +1,4 @@
-import ./helpers { on, on_italy, stamps }
+import ./helpers { document, on, on_italy, stamps }
 
 test "an edit keeps its place, and an id is never used twice" {
   var dossier = Dossier {}
@@ -22,8 +22,8 @@ test "a dossier reads back as it was saved" (dossier: Dossier) {
   expect json.decode<Dossier>(json.encode(dossier)) == dossier
 }
 
-fn calendar_of(lines: [Str], limit: Limit) -> Span {
-  Dossier { crossings: stamps(lines), limits: [limit] }.calendar(on("2027-03-01"))
+fn calendar_of(lines: [Str], limit: Limit, counted: [Document] = []) -> Span {
+  Dossier { crossings: stamps(lines), limits: [limit] }.calendar(on("2027-03-01"), counted)
 }
 
 test "the calendar goes back to the year before only if a first exit may have filled it" {
@@ -32,4 +32,12 @@ test "the calendar goes back to the year before only if a first exit may have fi
   expect calendar_of(["2020-03-01 AR>IT", "2020-04-01 IT>"], yearly).first == on("2020-01-30")
   expect calendar_of(["2020-03-01 IT>AR"], Limit { ..yearly, since: on("2020-02-01") }).first
     == on("2020-01-30")
+}
+
+test "a document takes the calendar as far back as an exit on its first day would" {
+  limit = on_italy(each(:present(:calendar_year), :absent(:calendar_year)), 182)
+  expect calendar_of(["2020-03-01 IT>AR"], limit, [document("IT", "2018-05-01", "2019-02-01")])
+    == calendar_of(["2018-05-01 IT>AR"], limit)
+  expect calendar_of(["2020-03-01 IT>AR"], limit, [document("AR", "2021-05-01")])
+    == calendar_of(["2020-03-01 IT>AR"], limit)
 }

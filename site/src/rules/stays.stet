@@ -31,6 +31,11 @@ pub fn Stay.span(self, bound: Bound) -> Span {
 
 pub fn Stay.lacks_stamp(self) -> Bool { @evidence is :no_entry | :no_exit | :no_exit_yet }
 
+// The day of the one stamp that it has, if it lacks the other.
+pub fn Stay.stamp_day(self) -> Int {
+  if @evidence is :no_entry { @sure.last } else { @sure.first }
+}
+
 // This is so when the very first stamp is an exit.
 pub fn Stay.has_no_known_start(self) -> Bool {
   @evidence is :no_entry and @possible.first == days.earliest

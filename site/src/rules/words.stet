@@ -36,7 +36,7 @@ pub fn day_count(count: Int) -> Text { day_range(count, count) }
 
 pub fn stay_length(stay: Stay) -> Text {
   if stay.has_no_known_start() {
-    "1 day or more"
+    "{day_count(stay.sure.size())} or more"
   } else {
     day_range(stay.sure.size(), stay.possible.size())
   }

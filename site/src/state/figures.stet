@@ -1,7 +1,8 @@
 // Everything that's worked out from the dossier, and that more than one view shows.
+import ../rules/documents
 import ../rules/itinerary { Itinerary }
 import ../rules/meter { Meter }
-import ../rules/plan { Trip }
+import ../rules/plan { Plan, Trip }
 import ../rules/route { in_order }
 import ./dragging
 import ./session
@@ -9,17 +10,23 @@ import ./session
 const ink_count = 8
 
 pub live crossings = in_order(session.current.crossings)
-pub live calendar = session.current.calendar(session.today)
-pub live journey = Itinerary(@crossings, session.today, session.current.base, dragging.trips)
+pub live by_stamps = Itinerary(@crossings, session.today, session.current.base, [])
+pub live findings = documents.weigh(@by_stamps.stays, session.current.documents)
+pub live calendar = session.current.calendar(session.today, @findings.counted)
+pub live journey = journey_with(dragging.trips)
 pub live meters = session.current.limits.map(limit => Meter(limit, @journey, @calendar))
 pub live doubtful = @journey.stays.filter(it => it.lacks_stamp())
 
 // The countries that she has been to, in the order of her first visits.
 pub live visited = Set.of(@journey.stays.map(it => it.country)).keys()
 
+fn journey_with(trips: [Trip]) -> Itinerary {
+  Itinerary { stays: @findings.stays, plan: Plan { ..@by_stamps.plan, trips } }
+}
+
 // The meters as they'd be if these were her only trips.
 pub fn meters_with(trips: [Trip]) -> List<Meter> {
-  planned = Itinerary(@crossings, session.today, session.current.base, trips)
+  planned = journey_with(trips)
   session.current.limits.map(limit => Meter(limit, planned, @calendar))
 }
 

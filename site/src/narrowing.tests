@@ -1,0 +1,102 @@
+// What documents do to the figures, all over the page.
+import test_tabs { BrowserTab, css, role }
+import ./pages { bill, exported, italy, open_madrid_to_rome, open_with, readings, receipt }
+import ./rules/helpers { document, on, on_italy }
+import ./rules/limits { Length }
+import ./rules/plan { Trip }
+
+with test_tabs
+
+fn years(tab: BrowserTab) -> List<Text> {
+  tab.click("Days by year")
+  tab.texts(css("tbody td")).chunks(3).map(row => row.join(" "))
+}
+
+test "a bill narrows both stays of a pair" {
+  expect readings(open_madrid_to_rome()) == ["1–102", "2–102"]
+  expect readings(open_madrid_to_rome([bill])) == ["1–83", "21–102"]
+}
+
+test "a bill and a receipt narrow the limits, the stays, the years and the spreadsheet" {
+  longer = document("IT", "2026-11-25", "2026-12-05")
+  tab = open_madrid_to_rome(each([bill, receipt], [receipt, bill], [bill, receipt, longer]))
+  expect readings(tab) == ["78–83", "98–102"]
+  expect tab.is_visible("It was first exceeded between 30 Jan 2027 and 3 Feb 2027.")
+  expect tab.texts(css(".gap h3")) == ["Left Italy on 10 Feb 2027", "Entered Spain on 1 Nov 2026"]
+  expect tab.texts(css(".gap p")) == [
+    "There’s no entry. It was between 20 Nov 2026 and 25 Nov 2026. The stay counts as 78–83 days.",
+    "There’s no exit. It was between 20 Nov 2026 and 25 Nov 2026. The stay counts as 20–25 days.",
+  ]
+  expect years(tab).filter(it => it.contains("Italy")) == ["2027 Italy 41", "2026 Italy 37–42"]
+  expect exported(tab, "Download the stays as CSV").lines()[2..4]
+    == ["Spain,2026-11-01,,20,25,No exit stamp", "Italy,,2027-02-10,78,83,No entry stamp"]
+}
+
+test "a trip is judged by the narrowed days" {
+  (papers, last, line, earliest) = each(
+    (0, "2027-04-07", "It may exceed “Italy” on 1 Apr 2027, as a stamp is missing.", "12 May 2027"),
+    (2, "2027-04-07", "This trip fits your limits.", "1 Mar 2027"),
+    (2, "2027-04-10", "It may exceed “Italy” on 8 Apr 2027, as a stamp is missing.", "12 May 2027"),
+  )
+  trip = Trip { id: 0, country: "IT", first: on("2027-04-01"), last: on(last) }
+  tab = open_madrid_to_rome([bill, receipt][..papers], [italy], [trip])
+  expect tab.texts(css(".verdict .remark")) == [line]
+  expect tab.texts(css(".earliest strong")) == [earliest]
+}
+
+test "a document for a day that two stays allow changes nothing, and has no warning" {
+  (date, count, length) = each(("2026-12-01", "92–152", "1–62"), ("2026-10-15", "106–152", "1–48"))
+  lines = ["2026-01-01 >AR", "2026-10-01 AR>IT", "2026-12-01 AR>IT"]
+  tab = open_with(lines, [italy], papers: [document("IT", date)])
+  tab.click("I’m still there")
+  expect readings(tab) == [count] and tab.count(css("#missing .remark")) == 0
+  expect tab.is_visible(role(:img, "Argentina, left 1 Dec 2026 with no entry: {length} days"))
+}
+
+test "a document can show that residence wasn't broken" {
+  (papers, count, line) = each(
+    (0, "807–1,125", "It may have been broken on 2 May 2024, as a stamp is missing."),
+    (1, "1,121–1,125", "Never broken so far."),
+  )
+  tab = open_with(
+    ["2023-01-01 >AR", "2024-02-01 AR>ES", "2024-12-15 IT>AR", "2025-01-20 AR>IT"],
+    [on_italy(:residence(Length { amount: 2, unit: :years }), 90, since: "2024-02-01")],
+    papers: [document("IT", "2024-02-05")][..papers],
+  )
+  tab.click("I’m still there")
+  expect readings(tab) == [count] and tab.texts(css(".remarks .remark")) == [line]
+}
+
+test "a document from before her first stamp takes the record back, unless it's set aside" {
+  papers = [document("AR", "2023-03-01"), document("FR", "2019-03-01")]
+  tab = open_with(["2025-01-10 AR>IT"], papers: papers)
+  tab.click("I’m still there")
+  expect tab.is_visible(
+    "There’s no entry. It was on or before 1 Mar 2023. The stay counts as 682 days or more."
+  )
+  expect tab.attribute("Counts on", "min") == "2023-01-29"
+  expect years(tab).filter(it => it.contains("Argentina"))
+    == ["2025 Argentina 10", "2024 Argentina 366", "2023 Argentina 306–365"]
+}
+
+test "an excess that only an old document shows is found" {
+  tab = open_with(["2026-01-10 IT>"], [italy], papers: [document("IT", "2020-01-01")])
+  expect tab.is_visible("It was first exceeded between 1 Dec 2019 and 31 Mar 2020.")
+}
+
+test "a document for today doesn't say that she's still there" {
+  tab = open_with(["2027-02-20 >IT"], [italy], papers: [document("IT", "2027-03-01")])
+  expect tab.texts(css(".gap p"))
+    == ["There’s no exit. If you left, it was on 1 Mar 2027. The stay counts as 10 days."]
+  tab.type("Counts on", "2027-03-05")
+  expect readings(tab) == ["10–14"]
+}
+
+test "a stamp that's added to a stay completes it, even on a day that a document ruled out" {
+  lines = ["2027-01-01 >IT", "2027-02-01 CH>IT", "2027-02-28 >AR"]
+  tab = open_with(lines, papers: [document("CH", "2027-01-10")])
+  tab.click(css(".gap:last-child button", text: "Add the exit"))
+  tab.type(css("#crossing-date"), "2027-02-01")
+  tab.click("Save")
+  expect tab.is_visible(role(:img, "Italy, 1 Jan 2027 – 1 Feb 2027: 32 days"))
+}
