@@ -1,5 +1,5 @@
 import test_tabs { css, open_tab }
-import ../pages { exported, open_file, open_with }
+import ../pages { bill, exported, open_file, open_madrid_to_rome, open_with, readings }
 import ../rules/helpers { on, on_italy }
 import ../rules/plan { Trip }
 
@@ -59,6 +59,32 @@ test "a file that isn't a sound backup changes nothing" {
   )
   expect tab.is_visible("That isn’t a backup from this page, or it’s damaged.")
   expect tab.texts(css(".bar")) == ["10"]
+}
+
+test "a backup with a document that isn't sound changes nothing" {
+  tab = open_madrid_to_rome([bill])
+  (sound, damaged) = each(
+    (`"country":"ES"`, `"country":"??"`),
+    (`"id":4`, `"id":1`),
+    (`"id":4`, `"id":7`),
+    (`"last":20777`, `"last":20000`),
+  )
+  open_file(tab, exported(tab, "Download a backup").replace(sound, damaged))
+  expect tab.is_visible("That isn’t a backup from this page, or it’s damaged.")
+}
+
+test "a record and a backup from before there were documents still open" {
+  older = `{"crossings":[{"id":1,"day":20819,"entered":"IT","note":"","is_still_there":true}],`
+    + `"limits":[],"trips":[],"last_id":1}`
+  tab = open_tab("/")
+  if each(true, false) {
+    tab.store(:unsent, "dossier", older)
+    tab.reload()
+  } else {
+    open_file(tab, "\{\"days_here_and_away\":{older}}")
+  }
+
+  expect tab.texts(css(".bar")) == ["60"]
 }
 
 test "the spreadsheet leaves a missing stamp's date blank" {

@@ -4,6 +4,7 @@ import time
 import ../rules/countries { Country }
 import ../rules/crossings { Crossing }
 import ../rules/days { Span }
+import ../rules/documents { Document, SetAside }
 import ../rules/itinerary { is_recorded_in, recorded_days }
 import ../rules/stays { Bound, Stay }
 import ../rules/tally { days_where }
@@ -44,6 +45,30 @@ fn what_is_missing(id: Int, doubtful: [Stay]) -> Text {
     .filter(stay => stay.crossing_id == id)
     .map(stay => if stay.evidence is :no_entry { "no entry" } else { "no exit" })
     .join(", ")
+}
+
+pub data DocumentRow {
+  id: Int,
+  first: time.Date,
+  last: time.Date,
+  country: Text,
+  what: Text,
+  warning: Text,
+}
+
+pub DocumentRow is Fields
+
+// Of two that begin on one day, the one that she entered later comes first.
+pub fn of_documents(entered: [Document], set_aside: [SetAside]) -> List<DocumentRow> {
+  uncounted = Set.of(set_aside.map(it => it.document.id))
+  entered.reversed().map(document => DocumentRow {
+    id: document.id,
+    first: days.to_date(document.first),
+    last: days.to_date(document.last),
+    country: countries.name(document.country),
+    what: document.what,
+    warning: if uncounted.has(document.id) { "set aside" } else { "" },
+  })
 }
 
 pub data YearRow { year: Text, country: Text, lowest: Int, highest: Int }

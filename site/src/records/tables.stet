@@ -14,6 +14,7 @@ import ./rows
 table Listing | title: Str {
   crossings   | "Crossings"
   years       | "Days by year"
+  documents   | "Documents"
 }
 
 pub view Tables() {
@@ -33,6 +34,7 @@ pub view Tables() {
       match @listing {
         :crossings => <CrossingTable/>
         :years => <YearTable/>
+        :documents => <DocumentTable/>
       }
     </tabs.Panel>
   </section>
@@ -50,6 +52,12 @@ pub view PrintedTables() {
       <h2>{Listing.years.title}</h2>
       <YearTable is_printed={true}/>
     </section>
+    if not session.current.documents.is_empty() {
+      <section class="panel printed">
+        <h2>{Listing.documents.title}</h2>
+        <DocumentTable is_printed={true}/>
+      </section>
+    }
   }
 }
 
@@ -60,9 +68,8 @@ view Rows<T: Fields + Owned + Copy>(
   label: Str,
   is_printed: Bool,
   cell: view(T, Text),
+  empty: Str = "No crossings yet.",
 ) {
-  empty = "No crossings yet."
-
   if is_printed {
     <data_table.Table table={table} label={label} empty={empty} cell={cell} cards={false}/>
   } else {
@@ -137,4 +144,46 @@ view YearTable(is_printed: Bool = false) {
       }
     }
   </Rows>
+}
+
+view DocumentTable(is_printed: Bool = false) {
+  live columns = [
+    data_table.column("first", "First day"),
+    data_table.column("last", "Last day"),
+    data_table.column("country", "Country"),
+    data_table.column("what", "What it is", cell_class: "wrap", also_shows: ["warning"]),
+    data_table.actions_column("Edit"),
+  ].filter(column => not (is_printed and column.is_actions))
+  live listed = rows.of_documents(session.current.documents, figures.findings.set_aside)
+  live table = data_table.table(
+    @listed,
+    row => "{row.id}",
+    @columns,
+    if is_printed { on_one_page(@listed.size) } else { none },
+    default_sort: "-first",
+  )
+
+  <Rows table={@table} label="All documents" is_printed={is_printed} empty="No documents yet.">
+    view cell(row, field) {
+      span = Span { first: row.first.day_number(), last: row.last.day_number() }
+      match field {
+        "first" => "{words.date(span.first)}"
+        "last" => "{words.date(span.last)}"
+        "what" => {
+          if not row.warning.is_empty() { <span class="badge warning">{row.warning}</span> " " }
+          {row.what}
+        }
+        "actions" => <EditButton
+          what="the document for {row.country}, {words.dates(span)}"
+          on.click={edit_document(row.id)}
+        />
+        else => "{@table.cell_text(row, field)}"
+      }
+    }
+  </Rows>
+}
+
+fn edit_document(id: Int) {
+  document = session.current.documents.first_where(it => it.id == id) else return
+  editor.open(:document(document))
 }

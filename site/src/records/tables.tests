@@ -1,7 +1,7 @@
 import test_tabs { BrowserTab, css, role }
-import ../pages { open_with }
+import ../pages { open_madrid_to_rome, open_with }
 import ../rules/days
-import ../rules/helpers { on }
+import ../rules/helpers { document, on }
 
 with test_tabs
 
@@ -127,4 +127,26 @@ test "whatever the screen shows, the printout has every row of both tables" {
   expect printed(tab, "Crossings", 4) == crossings
   expect printed(tab, "Days by year", 3) == years
   expect tab.screen() == before
+}
+
+test "the printout has every document, whatever the screen shows" {
+  set_time_limit(120s)
+  last_year = List.filled_by(120, at => document("AR", "{days.to_date(on("2026-01-01") + at)}"))
+  latest = [
+    document("ES", "2026-11-20"), document("IT", "2026-11-20"), document("FR", "2026-12-03"),
+  ]
+  tab = open_madrid_to_rome(last_year + latest, [])
+  if each(true, false) {
+    tab.click("Documents")
+    tab.type("Search", "Spain")
+    expect tab.count(css("tbody tr")) == 1
+  }
+
+  listed = printed(tab, "Documents", 4)
+  expect listed.size == 123 and listed[122] == "1 Jan 2026|1 Jan 2026|Argentina|"
+  expect listed[..3] == [
+    "3 Dec 2026|3 Dec 2026|France|set aside",
+    "20 Nov 2026|20 Nov 2026|Italy|",
+    "20 Nov 2026|20 Nov 2026|Spain|",
+  ]
 }

@@ -33,6 +33,9 @@ view Toolbar() {
     >
       <Icon name={icons.stamp}/>"Add a crossing"
     </button>
+    <button on.click={editor.open(:document(none))}>
+      <Icon name={icons.receipt_text}/>"Add a document"
+    </button>
     <button on.click={editor.open(:limit(LimitDraft {}))}>
       <Icon name={icons.ruler}/>"Add a limit"
     </button>
