@@ -1,8 +1,11 @@
-// What documents do to the figures, all over the page.
-import test_tabs { BrowserTab, css, role }
-import ./pages { bill, exported, italy, open_madrid_to_rome, open_with, readings, receipt }
+// What documents, and going straight, do to the figures, all over the page.
+import test_tabs { BrowserTab, css, open_tab, role }
+import ./pages {
+  bill, europe, exported, fill_crossing, italy, open_file, open_madrid_to_rome, open_with, readings,
+  receipt,
+}
 import ./rules/helpers { document, on, on_italy }
-import ./rules/limits { Length }
+import ./rules/limits { Length, Limit }
 import ./rules/plan { Trip }
 
 with test_tabs
@@ -42,6 +45,33 @@ test "a trip is judged by the narrowed days" {
   tab = open_madrid_to_rome([bill, receipt][..papers], [italy], [trip])
   expect tab.texts(css(".verdict .remark")) == [line]
   expect tab.texts(css(".earliest strong")) == [earliest]
+}
+
+test "documents that are set aside are listed with their warnings, and change no count" {
+  papers = [
+    bill,
+    receipt,
+    document("ES", "2026-12-20"),
+    document("FR", "2026-12-03"),
+    document("IT", "2027-02-05", "2027-02-12"),
+  ]
+  tab = open_madrid_to_rome(if each(true, false) { papers } else { papers.reversed() })
+  expect tab.texts(css("#missing .set-aside h3, #missing .tone-doubt")) == [
+    "Document for Italy, 5 Feb 2027 – 12 Feb 2027",
+    "Your crossings don’t have you in Italy on 11 Feb 2027.",
+    "Document for Spain, 20 Dec 2026",
+    "It clashes with another document.",
+    "Document for France, 3 Dec 2026",
+    "Your crossings don’t have you in France on 3 Dec 2026.",
+    "Document for Italy, 25 Nov 2026: Receipt",
+    "It clashes with another document.",
+  ]
+  expect readings(tab) == ["1–83", "21–102"]
+
+  tab.click(css(".set-aside:nth-of-type(2) button"))
+  expect tab.value("First day") == "2026-12-20" and tab.value("Last day") == ""
+  tab.click("Delete")
+  expect readings(tab) == ["78–83", "98–102"] and tab.count(css("#missing .set-aside")) == 2
 }
 
 test "a document for a day that two stays allow changes nothing, and has no warning" {
@@ -99,4 +129,98 @@ test "a stamp that's added to a stay completes it, even on a day that a document
   tab.type(css("#crossing-date"), "2027-02-01")
   tab.click("Save")
   expect tab.is_visible(role(:img, "Italy, 1 Jan 2027 – 1 Feb 2027: 32 days"))
+}
+
+const went_straight = "You went straight from Spain to Italy."
+
+fn add_crossing(tab: BrowserTab, date: Str, left: Str, entered: Str) {
+  tab.click("Add a crossing")
+  fill_crossing(tab, date, left, entered)
+  tab.click("Save")
+}
+
+test "going straight settles a limit that has both countries, and nothing else" {
+  (papers, in_italy) = each((0, "1–102"), (2, "78–83"))
+  tab = open_madrid_to_rome([bill, receipt][..papers])
+  before = (years(tab), exported(tab, "Download the stays as CSV"), tab.texts(css(".gap .muted")))
+  expect tab.texts(css(".gap button"))
+    == ["Add the entry", "Add the exit", "I went straight to Italy"]
+
+  tab.click("I went straight to Italy")
+  expect readings(tab) == [in_italy, "102"]
+  expect tab.is_visible("It was first exceeded on 30 Jan 2027.")
+  expect tab.texts(css(".gap p:not(.muted)")) == [went_straight, went_straight]
+  expect before
+    == (years(tab), exported(tab, "Download the stays as CSV"), tab.texts(css(".gap .muted")))
+}
+
+test "going straight counts for days absent and for residence too" {
+  since = on("2026-11-01")
+  away = Limit { ..europe, rule: :absent(:in_total), since }
+  tab = open_madrid_to_rome([], [away, Limit { ..europe, rule: :residence(none), since }])
+  expect readings(tab) == ["19–119", "20–121"]
+  tab.click("I went straight to Italy")
+  expect readings(tab) == ["19", "121"]
+}
+
+test "the answer can be taken back from either stay, or undone" {
+  tab = open_madrid_to_rome()
+  tab.click("I went straight to Italy")
+  expect tab.is_focused(css(".gap:last-child button", text: "Take it back"))
+  tab.click(
+    each(
+      css(".gap:first-of-type button", text: "Take it back"),
+      css(".gap:last-child button", text: "Take it back"),
+      "Undo",
+    )
+  )
+  expect readings(tab) == ["1–102", "2–102"] and not tab.is_visible(went_straight)
+  expect tab.is_visible("I went straight to Italy")
+}
+
+test "the answer outlasts a reload and a backup" {
+  tab = open_madrid_to_rome()
+  tab.click("I went straight to Italy")
+  tab.reload()
+  phone = open_tab("/", browser: "phone")
+  open_file(phone, exported(tab, "Download a backup"))
+  expect readings(tab) == ["1–102", "102"] and readings(phone) == ["1–102", "102"]
+}
+
+test "the answer only counts while its two crossings make a pair" {
+  tab = open_madrid_to_rome([], [europe])
+  tab.click("I went straight to Italy")
+  add_crossing(tab, "2026-12-01", "", "France")
+  expect readings(tab) == ["2–102"] and not tab.is_visible(went_straight)
+  tab.click("Edit the crossing of 1 Dec 2026")
+  tab.click("Delete")
+  expect readings(tab) == ["102"]
+
+  // This makes a pair of the same countries, but from another crossing.
+  add_crossing(tab, "2026-12-01", "", "Spain")
+  expect readings(tab) == ["3–102"] and tab.is_visible("I went straight to Italy")
+}
+
+test "the answer outlasts a corrected date, but not a corrected country" {
+  tab = open_madrid_to_rome([], [Limit { ..europe, area: ["ES", "FR", "IT"] }])
+  tab.click("I went straight to Italy")
+  (crossing, field, typed, count) = each(
+    ("1 Nov 2026", "Date", "2026-11-03", "100"),
+    ("1 Nov 2026", "Entered", "France", "2–102"),
+    ("10 Feb 2027", "Left", "France", "2–102"),
+  )
+  tab.click("Edit the crossing of {crossing}")
+  tab.type(role(:field, field), typed)
+  tab.click("Save")
+  expect readings(tab) == [count]
+}
+
+test "the answer outlasts fuller records of its crossings, and can still be taken back" {
+  tab = open_with(["2026-11-01 >ES", "2027-02-10 IT>"], [europe])
+  tab.click("I went straight to Italy")
+  add_crossing(tab, "2026-11-01", "Argentina", "Spain")
+  add_crossing(tab, "2027-02-10", "Italy", "Argentina")
+  expect readings(tab) == ["102"]
+  tab.click(css(".gap:nth-of-type(2) button", text: "Take it back"))
+  expect readings(tab) == ["2–102"]
 }

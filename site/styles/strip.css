@@ -33,6 +33,9 @@
 .bar { inset-block: 0.3rem; min-width: 2px; display: grid; place-items: center; container-type: inline-size; border-radius: 3px; background: var(--ink); color: var(--sheet); font-size: 0.7rem; font-weight: 600; line-height: 1 }
 .doubtful { background: repeating-linear-gradient(135deg, color-mix(in srgb, var(--ink) 40%, transparent) 0 2px, transparent 2px 5px); outline: 1px dashed var(--ink); outline-offset: -1px; color: var(--foreground) }
 .lone-stamp { inset-block: 0.1rem; min-width: 3px; border-radius: 2px; background: var(--doubt); pointer-events: none }
+.certain { inset-block: 0.3rem; border-radius: 3px; background: color-mix(in srgb, var(--ink) 70%, var(--sheet)) }
+.document { top: auto; height: 0.5rem; min-width: 0.5rem; border: 1px solid var(--sheet); border-radius: 0.25rem; background: var(--foreground) }
+.document.set-aside { background: var(--doubt) }
 
 .invitation { display: flex; flex-wrap: wrap; align-items: center; gap: 1rem 1.5rem; padding: 2rem clamp(1rem, 4vw, 3rem); border-top: 1px solid var(--rule) }
 .axis + .invitation { border-top: 0 }

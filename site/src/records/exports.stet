@@ -37,6 +37,11 @@ fn is_sound(it: Dossier) -> Bool {
         and item.left != item.entered
     )
     and it.documents.all(item => countries.is_known(item.country))
+    and it.answers.all(
+      item => max(item.entry_id, item.exit_id) <= it.last_id  // Or it would answer for a later one.
+        and countries.is_known(item.from)
+        and countries.is_known(item.to)
+    )
     and it.limits.all(limit => limit.area.all(country => countries.is_known(country)))
     and it.trips.all(
       trip => countries.is_known(trip.country) and trip.span().size() <= Unit.days.in_a_century

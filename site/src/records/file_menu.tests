@@ -61,13 +61,16 @@ test "a file that isn't a sound backup changes nothing" {
   expect tab.texts(css(".bar")) == ["10"]
 }
 
-test "a backup with a document that isn't sound changes nothing" {
+test "a backup with a document or an answer that isn't sound changes nothing" {
   tab = open_madrid_to_rome([bill])
+  tab.click("I went straight to Italy")
   (sound, damaged) = each(
     (`"country":"ES"`, `"country":"??"`),
     (`"id":4`, `"id":1`),
     (`"id":4`, `"id":7`),
     (`"last":20777`, `"last":20000`),
+    (`"exit_id":3`, `"exit_id":7`),
+    (`"to":"IT"`, `"to":"??"`),
   )
   open_file(tab, exported(tab, "Download a backup").replace(sound, damaged))
   expect tab.is_visible("That isn’t a backup from this page, or it’s damaged.")

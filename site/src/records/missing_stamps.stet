@@ -2,27 +2,58 @@ import ../forms/crossing_draft { CrossingDraft }
 import ../forms/editor
 import ../rules/countries
 import ../rules/crossings { Crossing }
+import ../rules/documents { SetAside }
+import ../rules/going_straight { Answer, answer_for }
+import ../rules/limit_words { Remark }
 import ../rules/stays { Stay }
 import ../rules/words
 import ../state/figures
 import ../state/session
+import ../strip/limit_rows { RemarkLine }
 
 pub view MissingStamps() {
+  live set_aside =
+    figures.findings.set_aside.sorted_by(it => (-it.document.first, it.document.country))
+
   <section id="missing" class="panel" tabindex="-1">
     <h2>"Missing stamps"</h2>
     if figures.doubtful.is_empty() {
       <p class="muted">"None. Every count is a single, exact number."</p>
     }
+    for it in @set_aside key it.document.id { <SetAsideDocument it={it}/> }
     for at, stay in reverse figures.journey.stays
         if stay.lacks_stamp()
         key (stay.crossing_id, stay.evidence) {
-      <Gap stay={stay} stamped={figures.by_stamps.stays[at]}/>
+      stamped = figures.by_stamps.stays
+      <Gap
+        stay={stay}
+        stamped={stamped[at]}
+        pair={answer_for(stamped, at) else answer_for(stamped, at - 1)}
+      />
     }
   </section>
 }
 
-// `stamped` is the same stay, before any document narrowed it.
-view Gap(stay: Stay, stamped: Stay) {
+view SetAsideDocument(it: SetAside) {
+  <div class="gap set-aside">
+    <div class="blank-stamp" aria-hidden="true"><b>{it.document.country}</b> "aside"</div>
+    <div>
+      <h3>{words.document_summary(it.document)}</h3>
+      <RemarkLine remark={Remark { tone: :doubt, text: words.document_warning(it) }}/>
+      <p class="muted">"It’s set aside, and changes no count."</p>
+      <div class="row">
+        <button class="small" on.click={editor.open(:document(it.document))}>
+          "Edit the document"
+        </button>
+      </div>
+    </div>
+  </div>
+}
+
+// `stamped` is the same stay, before any document narrowed it. If it's in a pair, `pair` is the
+// answer that she can give.
+view Gap(stay: Stay, stamped: Stay, pair: Answer?) {
+  live is_straight = stay.straight_with is not none
   live name = countries.name(stay.country)
   live lacking = if stay.evidence is :no_entry { "entry" } else { "exit" }
 
@@ -37,10 +68,29 @@ view Gap(stay: Stay, stamped: Stay) {
         "There’s no {@lacking}. {when_missing(stay)} The stay counts as "
         <strong>{words.stay_length(stay)}</strong>"."
       </p>
+      if @is_straight and pair is some(answer) {
+        <p>
+          "You went straight from {countries.name(answer.from)} to {countries.name(answer.to)}."
+        </p>
+      }
       <div class="row">
         <button class="small" on.click={add_stamp(stay, stamped)}>"Add the {@lacking}"</button>
         if stay.evidence is :no_exit_yet {
           <button class="small" on.click={confirm_still_there(stay)}>"I’m still there"</button>
+        }
+        if pair is some(answer) and (@is_straight or stay.evidence is :no_exit) {
+          <button
+            class="small"
+            on.click={session.apply(
+              if @is_straight { :take_back(answer) } else { :put_answer(answer) }
+            )}
+          >
+            if @is_straight {
+              "Take it back"
+            } else {
+              "I went straight to {countries.name(answer.to)}"
+            }
+          </button>
         }
       </div>
     </div>

@@ -4,6 +4,7 @@ import ./countries { Country }
 import ./crossings { Crossing }
 import ./days { Day, Span }
 import ./documents { Document }
+import ./going_straight { Answer }
 import ./limits { Limit }
 import ./plan { Trip }
 import ./route
@@ -18,6 +19,7 @@ pub const unsaved = 0
 pub data Dossier {
   crossings: List<Crossing> = [],
   documents: List<Document> = [],
+  answers: List<Answer> = [],
   limits: List<Limit> = [],
   trips: List<Trip> = [],
   base: Country? = none,
@@ -30,6 +32,8 @@ pub type Change =
   | put_crossing(Crossing)
   | add_stamp(found: Crossing, lacking: Stay)
   | put_document(Document)
+  | put_answer(Answer)
+  | take_back(Answer)
   | put_limit(Limit)
   | put_trip(Trip)
   | remove(id: Int)
@@ -76,6 +80,11 @@ pub fn Dossier.apply(edit self, change: Change) {
       id = @id_for(document.id)
       put(edit @documents, Document { ..document, id }, it => it.id == id)
     }
+    :put_answer(answer) => put(edit @answers, answer, it => it == answer)
+    :take_back(answer) => {
+      counted = route.in_order(@crossings)
+      @answers.retain(it => it.as_counted(@crossings, counted) != answer)
+    }
     :put_limit(limit) => {
       id = @id_for(limit.id)
       put(edit @limits, Limit { ..limit, id }, it => it.id == id)
@@ -87,6 +96,7 @@ pub fn Dossier.apply(edit self, change: Change) {
     :remove(id) => {
       @crossings.retain(it => it.id != id)
       @documents.retain(it => it.id != id)
+      @answers.retain(it => it.entry_id != id and it.exit_id != id)
       @limits.retain(it => it.id != id)
       @trips.retain(it => it.id != id)
     }

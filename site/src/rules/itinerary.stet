@@ -55,26 +55,33 @@ pub spec fn Itinerary.is_in(self, area: [Country], day: Int, bound: Bound) -> Bo
 
 pub spec fn is_recorded_in(recorded: [Stay], area: [Country], day: Int, bound: Bound) -> Bool {
   any stay in recorded {
-    area.has(stay.country) and stay.span(bound).first <= day <= stay.span(bound).last
+    area.has(stay.country)
+      and stay.span_in(area, bound).first <= day <= stay.span_in(area, bound).last
   }
 }
 
-// The days that the stamps alone put her in any of these countries.
+// The days that the stays put her in any of these countries, without her plans.
 pub fn recorded_days(recorded: [Stay], area: [Country], within: Span, bound: Bound) -> Tally {
   claim every day: Int {
     result.has(day) == (within.has(day) and is_recorded_in(recorded, area, day, bound))
   }
 
   Tally.covering(
-    recorded.filter(stay => area.has(stay.country)).map(stay => stay.span(bound)),
+    recorded.filter(stay => area.has(stay.country)).map(stay => stay.span_in(area, bound)),
     within,
   )
 }
 
 // Whether `found` is the first of these days on which the stays can't have her in a country, or
 // none if they can on all of them.
-pub spec fn is_first_elsewhere(found: Int?, recorded: [Stay], country: Country, span: Span) -> Bool {
-  (found is not some(day) or (span.has(day) and not is_recorded_in(recorded, [country], day, :highest)))
+pub spec fn is_first_elsewhere(
+  found: Int?,
+  recorded: [Stay],
+  country: Country,
+  span: Span,
+) -> Bool {
+  (found is not some(day)
+      or (span.has(day) and not is_recorded_in(recorded, [country], day, :highest)))
     and every day in span.first..=span.last {
       is_recorded_in(recorded, [country], day, :highest) or (found is some(first) and first <= day)
     }

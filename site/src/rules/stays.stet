@@ -23,10 +23,18 @@ pub data Stay {
   sure: Span,      // The days that she was certainly there.
   possible: Span,  // Those, and every day that the other stamps leave room for.
   crossing_id: Int,
+  // The country of its pair's other stay, if she went straight from the one to the other.
+  straight_with: Country? = none,
 }
 
 pub fn Stay.span(self, bound: Bound) -> Span {
   if bound is :lowest { @sure } else { @possible }
+}
+
+// The days that it has her in an area that has its country. If she went straight to or from another
+// of the area's countries, she was in the one or the other on every day that's possible.
+pub fn Stay.span_in(self, area: [Country], bound: Bound) -> Span {
+  if @straight_with is some(other) and area.has(other) { @possible } else { @span(bound) }
 }
 
 pub fn Stay.lacks_stamp(self) -> Bool { @evidence is :no_entry | :no_exit | :no_exit_yet }
@@ -46,11 +54,13 @@ pub fn Stay.has_no_known_start(self) -> Bool {
 pub spec fn are_as_stamped(stamped: [Stay]) -> Bool {
   every stay in stamped {
     Span { first, last } = stay.possible
-    first <= last and stay.sure == match stay.evidence {
-      :no_entry => Span { first: last, last }
-      :no_exit | :no_exit_yet => Span { first, last: first }
-      :both_stamps | :still_there => stay.possible
-    }
+    first <= last
+      and stay.straight_with is none
+      and stay.sure == match stay.evidence {
+        :no_entry => Span { first: last, last }
+        :no_exit | :no_exit_yet => Span { first, last: first }
+        :both_stamps | :still_there => stay.possible
+      }
   }
 }
 
@@ -101,7 +111,7 @@ pub spec fn places_her(
 pub spec fn match_stamps(stays: [Stay], route: [Crossing], count: Int, today: Int) -> Bool {
   require count <= route.size
 
-  every country: Country {
+  stays.all(it => it.straight_with is none) and every country: Country {
     every day: Int {
       every bound: Bound {
         (any stay in stays { stay.country == country and stay.span(bound).has(day) })

@@ -190,10 +190,9 @@ fn remarks(
 }
 
 fn unstamped_warning(trip: Trip, day: Int) -> Remark {
-  place = "{countries.name(trip.country)} on {words.date(day)}"
   Remark {
     tone: :doubt,
-    text: "Your crossings don’t have you in {place}. Enter them, or change its dates.",
+    text: "{words.not_there(trip.country, day)} Enter them, or change its dates.",
   }
 }
 

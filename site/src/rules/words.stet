@@ -1,6 +1,7 @@
 // How days and counts are written. A date names its month, since 3/4 is read two ways.
 import ./countries
 import ./days { Span }
+import ./documents { Document, SetAside }
 import ./stays { Stay }
 
 pub const month_names: List<Text> = [
@@ -51,6 +52,22 @@ pub fn stay_summary(stay: Stay) -> Text {
   }
 
   "{countries.name(stay.country)}, {when}: {stay_length(stay)}"
+}
+
+pub fn not_there(country: Str, day: Int) -> Text {
+  "Your crossings don’t have you in {countries.name(country)} on {date(day)}."
+}
+
+pub fn document_summary(document: Document) -> Text {
+  what = if document.what.is_blank() { "" } else { ": {document.what}" }
+  "Document for {countries.name(document.country)}, {dates(document.span())}{what}"
+}
+
+pub fn document_warning(it: SetAside) -> Text {
+  match it.warning {
+    :not_there(day) => not_there(it.document.country, day)
+    :clash => "It clashes with another document."
+  }
 }
 
 expect date(0) == "1 Jan 1970" and day_count(1) == "1 day" and day_range(1, 1200) == "1–1,200 days"

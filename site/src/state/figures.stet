@@ -1,5 +1,6 @@
 // Everything that's worked out from the dossier, and that more than one view shows.
 import ../rules/documents
+import ../rules/going_straight
 import ../rules/itinerary { Itinerary }
 import ../rules/meter { Meter }
 import ../rules/plan { Plan, Trip }
@@ -12,6 +13,11 @@ const ink_count = 8
 pub live crossings = in_order(session.current.crossings)
 pub live by_stamps = Itinerary(@crossings, session.today, session.current.base, [])
 pub live findings = documents.weigh(@by_stamps.stays, session.current.documents)
+
+live answers =
+  session.current.answers.map(it => it.as_counted(session.current.crossings, @crossings))
+
+live narrowed = going_straight.joined(@findings.stays, @by_stamps.stays, @answers)
 pub live calendar = session.current.calendar(session.today, @findings.counted)
 pub live journey = journey_with(dragging.trips)
 pub live meters = session.current.limits.map(limit => Meter(limit, @journey, @calendar))
@@ -21,7 +27,7 @@ pub live doubtful = @journey.stays.filter(it => it.lacks_stamp())
 pub live visited = Set.of(@journey.stays.map(it => it.country)).keys()
 
 fn journey_with(trips: [Trip]) -> Itinerary {
-  Itinerary { stays: @findings.stays, plan: Plan { ..@by_stamps.plan, trips } }
+  Itinerary { stays: @narrowed, plan: Plan { ..@by_stamps.plan, trips } }
 }
 
 // The meters as they'd be if these were her only trips.

@@ -1,16 +1,29 @@
 import ../rules/countries
+import ../rules/days { Span }
+import ../rules/documents { Document }
 import ../rules/stays { Stay }
 import ../rules/words
 import ../state/figures
 import ./track { Block, Track }
 
 pub view StayRows() {
-  for country in figures.visited {
+  // A document that's set aside may be for a country that she has no stay in.
+  live lanes = Set.of(
+    figures.visited + figures.findings.set_aside.map(it => it.document.country).sorted()
+  ).keys()
+
+  for country in @lanes {
     <div class="lane stay-lane ink-{figures.ink(country)}">
       <div class="lane-label"><CountryName country={country}/></div>
       <Track>
         for at, stay in figures.journey.stays if stay.country == country key at {
           <StayBar stay={stay}/>
+        }
+        for document in figures.findings.counted if document.country == country {
+          <DocumentMark document={document}/>
+        }
+        for it in figures.findings.set_aside if it.document.country == country key it.document.id {
+          <DocumentMark document={it.document} warning={words.document_warning(it)}/>
         }
       </Track>
     </div>
@@ -20,6 +33,7 @@ pub view StayRows() {
 view StayBar(stay: Stay) {
   live summary = words.stay_summary(stay)
 
+  if stay.lacks_stamp() and stay.sure.size() > 1 { <Block class="certain" span={stay.sure}/> }
   <Block
     class="bar"
     class.doubtful={stay.lacks_stamp()}
@@ -32,7 +46,22 @@ view StayBar(stay: Stay) {
       if stay.lacks_stamp() { "?" } else { "{stay.sure.size()}" }
     </span>
   </Block>
-  if stay.lacks_stamp() { <Block class="lone-stamp" span={stay.sure}/> }
+  if stay.lacks_stamp() {
+    <Block class="lone-stamp" span={Span { first: stay.stamp_day(), last: stay.stamp_day() }}/>
+  }
+}
+
+view DocumentMark(document: Document, warning: Text? = none) {
+  live summary = words.document_summary(document) + (warning.map(it => ". {it}") else "")
+
+  <Block
+    class="document"
+    class.set-aside={warning is not none}
+    span={document.span()}
+    role="img"
+    aria-label={@summary}
+    data-tip={@summary}
+  />
 }
 
 pub view CountryName(country: Str) {

@@ -18,7 +18,8 @@ pub view Strip() {
   <section class="strip" aria-label="Timeline">
     <Toolbar/>
     <Axis/>
-    if session.current.crossings.is_empty() { <NoCrossings/> } else { <StayRows/> }
+    if session.current.crossings.is_empty() { <NoCrossings/> }
+    <StayRows/>
     if not session.current.is_empty() { <BaseRow/> }
     <TripRows/>
     if session.current.limits.is_empty() { <NoLimits/> } else { <LimitRows/> }

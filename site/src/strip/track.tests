@@ -1,7 +1,7 @@
 // Reads the drawings back from the screen, as the days that they cover.
-import test_tabs { BrowserTab, css, open_blank_tab, open_tab }
-import ../pages { open_with }
-import ../rules/helpers { on, on_italy, rolling }
+import test_tabs { BrowserTab, css, open_blank_tab, open_tab, role }
+import ../pages { bill, open_with }
+import ../rules/helpers { document, on, on_italy, rolling }
 import ../rules/limits { Length }
 import ../rules/plan { Trip }
 
@@ -53,6 +53,23 @@ test "each stay covers its days, and one that lacks a stamp is hatched with its 
   expect covered(tab, ".ink-1 .bar.doubtful") == ["2027-01-05 2027-03-01"]
   expect begun(tab, ".lone-stamp") == ["2026-06-01", "2026-09-10", "2027-01-05"]
   expect covered(tab, ".lone-stamp").all(it => it[11..18] == it[..7])
+}
+
+test "documents are marked on their lanes, and a narrowed stay shows its certain days" {
+  papers = [
+    bill,
+    document("IT", "2026-12-01", "2026-12-15"),
+    document("FR", "2026-06-01", "2026-06-30"),
+  ]
+  tab = open_with(["2026-05-01 >AR", "2026-11-01 AR>ES", "2027-02-10 IT>"], papers: papers)
+  expect tab.texts(css(".stay-lane .country")) == ["Argentina", "Spain", "Italy", "France"]
+  expect covered(tab, ".ink-1 .document:not(.set-aside)") == ["2026-11-01 2026-11-20"]
+  expect covered(tab, ".ink-2 .document:not(.set-aside)") == ["2026-12-01 2026-12-15"]
+  expect covered(tab, ".ink-3 .document.set-aside") == ["2026-06-01 2026-06-30"]
+  expect covered(tab, ".bar.doubtful") == ["2026-11-01 2026-12-01", "2026-11-20 2027-02-10"]
+  expect covered(tab, ".certain") == ["2026-11-01 2026-11-20", "2026-12-01 2027-02-10"]
+  expect begun(tab, ".lone-stamp") == ["2026-11-01", "2027-02-10"]
+  expect tab.is_visible(role(:img, "Document for Spain, 1 Nov 2026 – 20 Nov 2026: Hotel bill"))
 }
 
 test "she's at her base from tomorrow, apart from the days that trips take up" {
