@@ -115,6 +115,12 @@ test "a day whose order is in doubt is read as she entered it, and the guide say
   expect tab.has_text(css(".guide"), "is read as you entered it, and doesn’t widen the counts.")
 }
 
+test "the guide explains documents and going straight, and what it takes for granted" {
+  tab = open_tab("/")
+  expect tab.has_text(css(".guide"), "takes you not to have left between a stamp and a document")
+  expect tab.has_text(css(".guide"), "is then certain for a limit that has both countries.")
+}
+
 test "no run of clicks and typing breaks the page" {
   set_time_limit(120s)
   open_tab("/").run_random_steps(120)

@@ -45,6 +45,15 @@ pub view Guide() {
         <strong>"A missing stamp gives a range. "</strong>
         "It could be from any day up to the crossing next to it, so you see the lowest and highest counts."
       </li>
+      <li class="key-document">
+        <strong>"A document narrows the range. "</strong>
+        "The page takes you not to have left between a stamp and a document, so the days from the one to the other are certain. "
+        "A day that two stays in its country allow tells nothing. A document that doesn’t fit your stamps, or clashes with another, is set aside."
+      </li>
+      <li>
+        <strong>"If you went straight "</strong>
+        "from a stay with no exit to one with no entry, say so under Missing stamps. Every day from the one stamp through the other is then certain for a limit that has both countries."
+      </li>
       <li>
         <strong>"A day whose order is in doubt "</strong>
         "is read as you entered it, and doesn’t widen the counts. So enter one day’s crossings in the order that they happened."

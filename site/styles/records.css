@@ -16,6 +16,7 @@
 .guide li::before { content: ""; position: absolute; left: 0; top: 0.2rem; width: 1.7rem; height: 1rem; border-radius: 3px; background: var(--key); print-color-adjust: exact }
 .key-sure { --key: var(--fine) }
 .key-doubtful { --key: repeating-linear-gradient(135deg, #d99a1c 0 2px, #e9a82540 2px 5px) }
+.key-document { --key: linear-gradient(var(--foreground) 0 0) center / 100% 0.4rem no-repeat }
 .key-window { --key: color-mix(in srgb, var(--primary-text) 18%, transparent) }
 .key-over { --key: var(--over) }
 
