@@ -12,7 +12,7 @@ import ./rules/words
 with test_tabs
 
 // The model's days run from 0, which is before any stamp, to today.
-const today = 16
+const today = 24
 const day_zero = on("2027-03-01") - today
 
 table Place | code: Str {
@@ -114,16 +114,17 @@ fn reading(area: [Place], counted: [Paper], visits: [Visit], straight: [(Visit, 
 }
 
 type Few = Int where 0 <= it <= 3
-type Start = Int where 0 <= it <= 16
+type Pick = Int where 0 <= it <= 59
 
 // Each is the days since the one before, the country that's left and the one that's entered.
-type Steps = List<(Few, Place?, Place?)> where 2 <= it.size <= 4
+type Steps = List<(Few, Place?, Place?)> where it.size <= 2
 
-// Each is a country, a first day and the days after it.
-type Papers = List<(Place, Start, Few)> where it.size <= 6
+// Each picks a stay and one of its days, and may run on past the end of that stay.
+type Papers = List<(Pick, Pick, Few)> where 3 <= it.size <= 8
 
 test "the page's ranges and warnings are those of a day-by-day model" (
-  steps: Steps,
+  before: Steps,
+  after: Steps,
   drawn: Papers,
   went_straight: Bool,
 ) {
@@ -131,13 +132,20 @@ test "the page's ranges and warnings are those of a day-by-day model" (
 
   // A day has one crossing at most, so that their order isn't in doubt.
   var stamps = List<Stamp>()
-  for (gap, left, entered) in steps {
+  pair: List<(Few, Place?, Place?)> = [(0, :argentina, :spain), (3, :italy, :argentina)]
+  for (gap, left, entered) in before + pair + after {
     if left != entered {
       stamps.push(Stamp { day: (stamps.last()?.day else 0) + 1 + gap, left, entered })
     }
   }
 
-  papers = drawn.map(((place, first, more)) => Paper { place, days: from_to(first, first + more) })
+  visits = visits_of(stamps)
+  papers = drawn.map(((which, when, more)) => {
+    visit = visits[which % visits.size]
+    first = visit.allowed[when % visit.allowed.size]
+    Paper { place: visit.place, days: from_to(first, first + more) }
+  })
+
   areas: List<List<Place>> = [[:italy], [:spain, :italy], [:spain, :argentina]]
   lines = stamps.map(
     it => "{days.to_date(day_zero + it.day)} {it.left?.code else ""}>{it.entered?.code else ""}"
@@ -152,21 +160,20 @@ test "the page's ranges and warnings are those of a day-by-day model" (
       most: 90,
       since: day_zero,
     }),
-    papers: drawn.map(((place, first, more)) => Document {
+    papers: papers.map(it => Document {
       id: 0,
-      country: place.code,
-      first: day_zero + first,
-      last: day_zero + first + more,
+      country: it.place.code,
+      first: day_zero + it.days[0],
+      last: day_zero + it.days[it.days.size - 1],
     }),
   )
 
   // She only answers for her first pair, which is the last on the page.
-  visits = visits_of(stamps)
   pairs = pairs_of(visits)
   offers = tab.texts(css(".gap button")).filter(it => it.starts_with("I went"))
   expect offers
     == pairs.reversed().map(((_, to)) => "I went straight to {countries.name(to.place.code)}")
-  straight = pairs[..min(pairs.size, Int(went_straight))]
+  straight = pairs[..Int(went_straight)]
   for (first, _) in straight {
     earlier =
       visits.count(it => it.at <= first.at and it != first and not (it.has_entry and it.has_exit))
