@@ -3,15 +3,17 @@ import ../forms/editor
 import ../rules/countries
 import ../rules/crossings { Crossing }
 import ../rules/documents { SetAside }
-import ../rules/going_straight { Answer, answer_for }
+import ../rules/going_straight { Answer }
 import ../rules/limit_words { Remark }
 import ../rules/stays { Stay }
 import ../rules/words
 import ../state/figures
 import ../state/session
 import ../strip/limit_rows { RemarkLine }
+import ./rows
 
 pub view MissingStamps() {
+  live gaps = rows.of_gaps(figures.journey.stays, figures.by_stamps.stays)
   live set_aside =
     figures.findings.set_aside.sorted_by(it => (-it.document.first, it.document.country))
 
@@ -21,15 +23,8 @@ pub view MissingStamps() {
       <p class="muted">"None. Every count is a single, exact number."</p>
     }
     for it in @set_aside key it.document.id { <SetAsideDocument it={it}/> }
-    for at, stay in reverse figures.journey.stays
-        if stay.lacks_stamp()
-        key (stay.crossing_id, stay.evidence) {
-      stamped = figures.by_stamps.stays
-      <Gap
-        stay={stay}
-        stamped={stamped[at]}
-        pair={answer_for(stamped, at) else answer_for(stamped, at - 1)}
-      />
+    for gap in @gaps key (gap.stay.crossing_id, gap.stay.evidence) {
+      <Gap stay={gap.stay} stamped={gap.stamped} pair={gap.pair}/>
     }
   </section>
 }
@@ -50,8 +45,6 @@ view SetAsideDocument(it: SetAside) {
   </div>
 }
 
-// `stamped` is the same stay, before any document narrowed it. If it's in a pair, `pair` is the
-// answer that she can give.
 view Gap(stay: Stay, stamped: Stay, pair: Answer?) {
   live is_straight = stay.straight_with is not none
   live name = countries.name(stay.country)

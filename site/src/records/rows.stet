@@ -1,10 +1,11 @@
-// What the tables under the strip list.
+// What the tables under the strip list, and Missing stamps.
 import fields { Fields }
 import time
 import ../rules/countries { Country }
 import ../rules/crossings { Crossing }
 import ../rules/days { Span }
 import ../rules/documents { Document, SetAside }
+import ../rules/going_straight { Answer, answer_for }
 import ../rules/itinerary { is_recorded_in, recorded_days }
 import ../rules/stays { Bound, Stay }
 import ../rules/tally { days_where }
@@ -45,6 +46,22 @@ fn what_is_missing(id: Int, doubtful: [Stay]) -> Text {
     .filter(stay => stay.crossing_id == id)
     .map(stay => if stay.evidence is :no_entry { "no entry" } else { "no exit" })
     .join(", ")
+}
+
+// `stamped` is the same stay, before any document narrowed it. If it's in a pair, `pair` is the
+// answer that she can give.
+pub data GapRow { stay: Stay, stamped: Stay, pair: Answer? }
+
+// The stays that lack a stamp, with the latest first.
+pub fn of_gaps(found: [Stay], stamped: [Stay]) -> List<GapRow> {
+  var gaps = List<GapRow>()
+  for at, stay in reverse found {
+    if not stay.lacks_stamp() { continue }
+    pair = answer_for(stamped, at) else answer_for(stamped, at - 1)
+    gaps.push(GapRow { stay, stamped: stamped[at], pair })
+  }
+
+  gaps
 }
 
 pub data DocumentRow {

@@ -10,13 +10,15 @@ import ./session
 
 const ink_count = 8
 
-pub live crossings = in_order(session.current.crossings)
+// These have names of their own, so that a change to a trip doesn't weigh the documents again.
+live entered = session.current.crossings
+live papers = session.current.documents
+live answered = session.current.answers
+
+pub live crossings = in_order(@entered)
 pub live by_stamps = Itinerary(@crossings, session.today, session.current.base, [])
-pub live findings = documents.weigh(@by_stamps.stays, session.current.documents)
-
-live answers =
-  session.current.answers.map(it => it.as_counted(session.current.crossings, @crossings))
-
+pub live findings = documents.weigh(@by_stamps.stays, @papers)
+live answers = @answered.map(it => it.as_counted(@entered, @crossings))
 live narrowed = going_straight.joined(@findings.stays, @by_stamps.stays, @answers)
 pub live calendar = session.current.calendar(session.today, @findings.counted)
 pub live journey = journey_with(dragging.trips)
