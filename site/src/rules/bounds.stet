@@ -8,12 +8,18 @@ import ./stays { Bound, Stay }
 import ./tally { days_where }
 
 // `found` is what the stays would be if the missing stamps turned up, on any days that they could.
+// If she's said to have gone straight to or from a country, she was there for the rest of a stay's
+// possible days.
 pub spec fn fills_in(found: [Stay], recorded: [Stay]) -> Bool {
   found.size == recorded.size and every i, stay in recorded {
     found[i].country == stay.country
       and found[i].sure == found[i].possible
       and stay.possible.first <= found[i].sure.first <= stay.sure.first
       and stay.sure.last <= found[i].sure.last <= stay.possible.last
+      and (stay.straight_with is not some(other)
+        or every day in stay.possible.first..=stay.possible.last {
+          found[i].sure.has(day) or any it in found { it.country == other and it.sure.has(day) }
+        })
   }
 }
 
@@ -30,10 +36,15 @@ pub proof fn truth_is_within_bounds(
   claim limit.exact_count(truth, day, bound) <= limit.exact_count(known, day, :highest)
 
   // Each day that she surely was there is a real one, and each real one is a possible one.
-  prove brackets(known, truth, limit.area)
+  filling_in_keeps_to_the_brackets(known, truth, limit.area)
 
   // What's true of each day is true of a window's count.
   window_is_within_bounds(limit, known, truth, limit.window_start(day), day, bound)
+}
+
+pub proof fn filling_in_keeps_to_the_brackets(known: Itinerary, truth: Itinerary, area: [Country]) {
+  require fills_in(truth.stays, known.stays) and truth.plan == known.plan
+  claim brackets(known, truth, area)
 }
 
 // Whether she's really there on each day that she surely is, and only on days that she may be.

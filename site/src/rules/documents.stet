@@ -3,7 +3,7 @@
 import ./countries { Country }
 import ./days { Day, Span }
 import ./itinerary { first_elsewhere, is_first_elsewhere }
-import ./stays { Stay, is_pair }
+import ./stays { Stay, are_as_stamped, is_pair }
 
 // It says that she was in this country on each of these days.
 pub data Document { key id: Int, country: Country, first: Day, last: Day, what: Text = "" }
@@ -20,10 +20,18 @@ pub data SetAside { document: Document, warning: Warning }
 pub data Findings { stays: List<Stay>, counted: List<Document>, set_aside: List<SetAside> }
 
 pub fn weigh(stamped: [Stay], documents: [Document]) -> Findings {
-  claim if stays.are_as_stamped(stamped) { result.are_from(stamped, documents) }
+  claim if are_as_stamped(stamped) { result.are_from(stamped, documents) }
 
   var set_aside = List<SetAside>(), allowed = List<Document>(), counted = List<Document>()
-  for document in documents {
+  for at, document in documents {
+    invariant allowed.size + set_aside.size == at
+    invariant every it in allowed { documents.has(it) and it.is_allowed(stamped) }
+    invariant every it in set_aside { documents.has(it.document) and it.is_due(stamped, documents) }
+    invariant every it in documents[..at] {
+      allowed.has(it)
+        or (not it.is_allowed(stamped) and set_aside.any(other => other.document == it))
+    }
+
     match first_elsewhere(stamped, document.country, document.span()) {
       some(day) => set_aside.push(SetAside { document, warning: :not_there(day) })
       none => allowed.push(document)
@@ -32,7 +40,18 @@ pub fn weigh(stamped: [Stay], documents: [Document]) -> Findings {
 
   // If they were all believed, two that clash would each push the other out of its stay.
   believed = narrowed(stamped, allowed)
-  for document in allowed {
+  for at, document in allowed {
+    invariant counted.size + set_aside.size + allowed.size - at == documents.size
+    invariant if are_as_stamped(stamped) {
+      (every it in counted { documents.has(it) and it.counts(stamped, documents) })
+        and every it in set_aside { documents.has(it.document) and it.is_due(stamped, documents) }
+    }
+
+    invariant every it in documents {
+      allowed[at..].has(it) or counted.has(it) or set_aside.any(other => other.document == it)
+    }
+
+    proof only_a_clash_pushes_out(document, stamped, believed, allowed, documents)
     if document.is_pushed_out(stamped, believed) {
       set_aside.push(SetAside { document, warning: :clash })
     } else {
@@ -72,6 +91,8 @@ pub spec fn Document.is_allowed(self, stamped: [Stay]) -> Bool {
 }
 
 pub spec fn Document.clashes(self, stamped: [Stay], documents: [Document]) -> Bool {
+  opaque
+
   any other in documents {
     other.is_allowed(stamped) and (@outlasts(other, stamped) or other.outlasts(self, stamped))
   }
@@ -87,11 +108,32 @@ pub spec fn Document.outlasts(self, other: Document, stamped: [Stay]) -> Bool {
   }
 }
 
-fn Document.is_pushed_out(self, stamped: [Stay], believed: [Stay]) -> Bool {
-  require believed.size == stamped.size
-  claim result == any at, stay in believed {
+spec fn Document.has_day_outside(self, stamped: [Stay], believed: [Stay]) -> Bool {
+  opaque
+
+  any at, stay in believed {
     any day in @first..=@last { @shows(stamped, at, day) and not stay.possible.has(day) }
   }
+}
+
+proof fn only_a_clash_pushes_out(
+  document: Document,
+  stamped: [Stay],
+  believed: [Stay],
+  allowed: [Document],
+  documents: [Document],
+) {
+  require are_narrowed(believed, stamped, allowed)
+  require every it in allowed { documents.has(it) and it.is_allowed(stamped) }
+  require every it in documents { allowed.has(it) or not it.is_allowed(stamped) }
+  claim if are_as_stamped(stamped) {
+    document.has_day_outside(stamped, believed) == document.clashes(stamped, documents)
+  }
+}
+
+fn Document.is_pushed_out(self, stamped: [Stay], believed: [Stay]) -> Bool {
+  require believed.size == stamped.size
+  claim result == @has_day_outside(stamped, believed)
 
   for at, stay in believed {
     shown = @days_shown(stamped, at)

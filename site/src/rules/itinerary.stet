@@ -1,6 +1,6 @@
 // Where she is on each day: the stamps say so up to today, and the plan says so from then on.
 import ./countries { Country }
-import ./crossings { Crossing }
+import ./crossings { Crossing, is_in_date_order }
 import ./days { Day, Span }
 import ./plan { Base, Plan, Trip }
 import ./stays { Bound, Stay }
@@ -28,6 +28,9 @@ pub spec fn Itinerary.is_from(
 pub fn Itinerary.new(route: [Crossing], today: Day, base: Country?, trips: [Trip]) -> Itinerary {
   claim result.is_from(route, today, base, trips)
   claim stays.expose_missing_stamps(result.stays, route, route.size)
+  claim if is_in_date_order(route) and route.all(it => it.day <= today) {
+    stays.are_as_stamped(result.stays)
+  }
 
   Itinerary {
     stays: stays.along(route, today),
