@@ -42,7 +42,7 @@ pub proof fn truth_is_within_bounds(
   window_is_within_bounds(limit, known, truth, limit.window_start(day), day, bound)
 }
 
-pub proof fn filling_in_keeps_to_the_brackets(known: Itinerary, truth: Itinerary, area: [Country]) {
+proof fn filling_in_keeps_to_the_brackets(known: Itinerary, truth: Itinerary, area: [Country]) {
   require fills_in(truth.stays, known.stays) and truth.plan == known.plan
   claim brackets(known, truth, area)
 }

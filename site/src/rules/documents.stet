@@ -24,8 +24,6 @@ pub fn weigh(stamped: [Stay], documents: [Document]) -> Findings {
 
   var set_aside = List<SetAside>(), allowed = List<Document>(), counted = List<Document>()
   for at, document in documents {
-    invariant allowed.size + set_aside.size == at
-    invariant every it in allowed { documents.has(it) and it.is_allowed(stamped) }
     invariant every it in set_aside { documents.has(it.document) and it.is_due(stamped, documents) }
     invariant every it in documents[..at] {
       allowed.has(it)
@@ -42,6 +40,8 @@ pub fn weigh(stamped: [Stay], documents: [Document]) -> Findings {
   believed = narrowed(stamped, allowed)
   for at, document in allowed {
     invariant counted.size + set_aside.size + allowed.size - at == documents.size
+
+    // Each one so far has been counted, or set aside, for the right reason.
     invariant if are_as_stamped(stamped) {
       (every it in counted { documents.has(it) and it.counts(stamped, documents) })
         and every it in set_aside { documents.has(it.document) and it.is_due(stamped, documents) }

@@ -1,8 +1,6 @@
 // The proofs that documents and answers only narrow a range, whatever their order, and that true
 // ones keep the truth within it. Nothing here is run.
-import ./bounds {
-  counts_are_within_bounds, filling_in_keeps_to_the_brackets, fills_in, is_within_bounds,
-}
+import ./bounds { counts_are_within_bounds, fills_in, is_within_bounds }
 import ./countries { Country }
 import ./days { Day, Span }
 import ./documents { Document, Findings }
@@ -74,7 +72,6 @@ pub proof fn their_order_does_not_matter(one: Narrowing, other: Narrowing) {
   the_same_ones_count(one, other)
   the_same_ones_count(other, one)
   prove every at, stay in one.findings.stays { stay.sure == other.findings.stays[at].sure }
-  prove one.findings.stays == other.findings.stays
 }
 
 proof fn the_same_ones_count(one: Narrowing, other: Narrowing) {
@@ -135,7 +132,6 @@ pub proof fn the_truth_stays_within_bounds(
   claim is_within_bounds(limit, known, truth, since, day, bound)
 
   the_real_stays_still_fit(it, truth.stays)
-  filling_in_keeps_to_the_brackets(known, truth, limit.area)
   counts_are_within_bounds(limit, known, truth, since, day, bound)
 }
 
@@ -163,11 +159,7 @@ pub proof fn no_true_document_is_set_aside(it: Narrowing, real: [Stay]) {
   require it.is_by_the_rules() and it.is_true_of(real)
   claim it.findings.set_aside.is_empty()
 
-  a_day_shown_is_real(it, real)
   prove every document in it.documents { document.is_allowed(it.stamped) }
-  prove every document in it.documents { not document.clashes(it.stamped, it.documents) }
-  prove every other in it.findings.set_aside { not other.is_due(it.stamped, it.documents) }
-  prove it.findings.set_aside.first() is none
 }
 
 // Documents and answers can be true: here she went from Spain to Italy on day 5, with a bill for
