@@ -26,10 +26,10 @@ The page opens on a made-up example, which is never saved. **Go to my own record
    Argentina until 15 April, Uruguay from 15 to 17 April, and Argentina again from 17 April.
 
 Drag the strip to pan, and pinch or Ctrl-scroll to zoom. Ctrl+Z undoes a change. **Export** gives a
-backup, a spreadsheet of stays or a printout. A printout has every row of Crossings, Days by year and
-Documents, whatever the screen shows. If another tab changes what you're editing, the form says so,
-and neither saves nor deletes. If the browser has no room for a change, an alert says so and nothing
-is called saved. The change stays on the open page, and goes in a backup.
+backup, a spreadsheet of stays or a printout. A printout has every row of Crossings, Days by year
+and Documents, whatever the screen shows. If another tab changes what you're editing, the form says
+so, and neither saves nor deletes. If the browser has no room for a change, an alert says so and
+nothing is called saved. The change stays on the open page, and goes in a backup.
 
 ## The rules that it keeps
 
@@ -120,14 +120,19 @@ These must always hold:
   - With an entry on 1 January, an entry and an exit on 1 February, and an exit on 1 March, it sees
     two stays with every stamp, though you may have made three and lost two stamps.
 - **The page doesn't ask whether a second record is a repeat.** It goes by the rule above. If you
-  enter the way out of a day trip twice, and have no later stamp, it leaves you abroad with a missing
-  exit.
+  enter the way out of a day trip twice, and have no later stamp, it leaves you abroad with a
+  missing exit.
 - **A stay with no known start isn't searched further back.** After a first exit in June 2022, a
   limit of 365 days in any one year is never exceeded, though you may have been there for all 366 of
   2020.
 - **A lost entry can put residence in doubt.** Each day before that stay's exit may have been a day
   there or a day away. So if they're the first since Count from, and there are enough of them, it
   says that residence may have been broken, until you add the entry.
+- **A document can't show that you left and came back.** If both of those stamps are missing, and
+  it's from after you came back, the days away are counted as certain days there.
+- **A document from before your first stamp has more days searched.** So it can bring a higher peak
+  or an earlier excess to light. It also lengthens a residence that has no Count from, which only a
+  backup that was edited by hand can have.
 
 ## What's proved
 
@@ -158,7 +163,8 @@ Stet's own calendar as right.
   day of a whole period from its start, and whatever your true residence, your own day is within
   those that are given (residence.stet).
 - Today is the clock's day, or your latest stamp's if that's later. The calendar holds every stamp
-  and Count from, the end of every trip, the last year and the next five (dossier.stet).
+  and Count from, the first day of every document that counts, the end of every trip, the last year
+  and the next five (dossier.stet).
 - Every day of that calendar is searched. The first that may be over a limit, the first that
   certainly is, and the peak so far are exact (standing.stet). A limit's line about the past is
   green just when no day was found, and red just when one is certain (limit_words.stet).
@@ -182,6 +188,21 @@ Stet's own calendar as right.
 - If no stamp is missing, even the order of a day's six or fewer crossings doesn't matter: none is
   taken for a repeat, and you're placed in just the countries that you were in (any_order.stet).
   That takes your latest entry to have its exit, or you to have said that you're still there.
+
+**Documents, and going straight**
+
+- Given the stays that your stamps make, each document counts or is set aside just as the rules
+  above say, with the right warning and day. Those that count narrow the stays just as those rules
+  say, and the others have no say (documents.stet).
+- Going straight makes every day from the one stamp through the other certain for a limit that has
+  both countries. A limit that has both countries of no answer is unchanged (narrowing.stet).
+- True or not, documents and answers leave each day's range of days present, days absent and
+  unbroken residence within the one that the stamps alone give. With neither, the stays are
+  unchanged. Their order changes no stay and no warning (narrowing.stet).
+- Give each missing stamp any real day that the others allow, with a pair's first stay ending no
+  later than its second begins. If the documents and answers are true of those stays, none is set
+  aside, and the true counts are within the narrowed ranges (narrowing.stet). That leaves out a stay
+  or an absence that has lost both of its stamps.
 
 **Trips**
 
@@ -213,29 +234,33 @@ Stet's own calendar as right.
 No claim covers a view, so this includes all that the page passes to the rules above, and all that
 it makes of their answers.
 
-- Which stamps, limits, trips and days each rule is given. Generated records are put on the page,
-  and its counts, remarks, verdict and earliest start are compared with a day-by-day model. Those
-  records have every stamp, and windows of days. The other kinds have examples.
+- Which stamps, documents, limits, trips and days each rule is given. Generated records are put on
+  the page, and its counts, remarks, verdict and earliest start are compared with a day-by-day
+  model. Those records have every stamp, and windows of days. Others lack stamps and have documents
+  and answers, and their totals of days present and their warnings are compared with a second model.
+  The other kinds have examples.
+- That the stays which are taken for a pair are those of two crossings in a row, and which pair an
+  answer is about once its crossings have been corrected, repeated or deleted.
 - The words and dates of every line, and the order of the warnings about overlaps.
 - That a tie on one day keeps your order when another day is reordered.
 - That a stamp that you add to a stay completes it. It may not if it shows that you crossed back, so
   that a second record comes to count.
-- How far the calendar goes back before your first stamp. No day before it is searched, so in a stay
-  with no known start, a peak or an excess can miss a leap day or a longer month.
+- How far the calendar goes back before your first stamp or document. No day before it is searched,
+  so in a stay with no known start, a peak or an excess can miss a leap day or a longer month.
 - Where things are drawn: the bars, curves, windows, marks and lines are read back as days and
   counts.
 - The tables, dragging, pinching, the forms, undo, saving in two tabs or with the storage full, the
   files, what a printout shows, and keeping the example's limits out of your record.
 
-Zooming with Ctrl and the wheel is only tested as arithmetic. The colors of countries, and how a
-printout breaks into pages, aren't tested.
+Zooming with Ctrl and the wheel is only tested as arithmetic. The colors of countries, that "drag"
+is drawn over today's line, and how a printout breaks into pages, aren't tested.
 
 ## What's checked as it runs
 
 It isn't proved that no call panics. Where the prover can't show it, the page checks that a day is
-on the calendar, that a trip's dates are in order and within 1900 to 2199, and that no sum
-overflows. A check that fails blanks that part of the page, or ends that event, and gives no count.
-A backup is checked as it's opened.
+on the calendar, that a trip's or a document's dates are in order and within 1900 to 2199, and that
+no sum overflows. A check that fails blanks that part of the page, or ends that event, and gives no
+count. A backup is checked as it's opened.
 
 ## Stet's parts
 
