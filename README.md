@@ -195,7 +195,7 @@ Stet's own calendar as right.
   above say, with the right warning and day. Those that count narrow the stays just as those rules
   say, and the others have no say (documents.stet).
 - Going straight makes every day from the one stamp through the other certain for a limit that has
-  both countries. A limit that has both countries of no answer is unchanged (narrowing.stet).
+  both countries. It changes nothing for a limit that lacks either of them (narrowing.stet).
 - True or not, documents and answers leave each day's range of days present, days absent and
   unbroken residence within the one that the stamps alone give. With neither, the stays are
   unchanged. Their order changes no stay and no warning (narrowing.stet).
