@@ -110,6 +110,30 @@ These must always hold:
 - If they're true, the true count stays within the range wherever it does without them.
 - With neither, every count is what the stamps alone give.
 
+### Absences
+
+- An absence is the time between two stays in the chosen country, or after the last one. Its days
+  are the whole days away, through today if you haven't come back. The time before your first stay
+  isn't one, and trips have no say.
+- Where a stamp is missing, Left or Came back says so, and gives the days that it may have been on.
+  Documents narrow those. Days away is then a range, and so are the line's three figures, as in
+  "2–3 absences, 72–106 days away in all. The longest was 64 days."
+- An absence is listed if it may have a whole day away. The lowest number of absences leaves out
+  those that may have none.
+- Until you say that you're still there, your latest entry may have been followed by an absence. So
+  that's listed too, from 0 days, and Left says "if you left".
+- Away from offers the countries in the order of your first stays. Until you choose, it's on your
+  first limit's first country if you've stayed there, and otherwise on that of your latest stay. It
+  goes back to that while the chosen country has no stay. A choice lasts until you reload, or go
+  between the example and your own record.
+- The line sums up the rows of all the table's pages. The table has no search, which would leave the
+  line summing up rows that aren't there.
+
+These must always hold:
+
+- The line agrees with the rows, on the screen and on paper.
+- Choosing a country changes no count, and nothing in your record.
+
 ## Known limits
 
 - **A day whose order is in doubt is read as you entered it, and doesn't widen the counts.** If you
@@ -129,7 +153,8 @@ These must always hold:
   there or a day away. So if they're the first since Count from, and there are enough of them, it
   says that residence may have been broken, until you add the entry.
 - **A document can't show that you left and came back.** If both of those stamps are missing, and
-  it's from after you came back, the days away are counted as certain days there.
+  it's from after you came back, the days away are counted as certain days there, and Absences
+  doesn't list them.
 - **A document from before your first stamp has more days searched.** So it can bring a higher peak
   or an earlier excess to light. It also lengthens a residence that has no Count from, which only a
   backup that was edited by hand can have.
