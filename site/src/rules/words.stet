@@ -1,4 +1,5 @@
 // How days and counts are written. A date names its month, since 3/4 is read two ways.
+import ./absences { Absence }
 import ./countries
 import ./days { Span }
 import ./documents { Document, SetAside }
@@ -68,6 +69,17 @@ pub fn document_warning(it: SetAside) -> Text {
     :not_there(day) => not_there(it.document.country, day)
     :clash => "It clashes with another document."
   }
+}
+
+// The line that sums up a country's absences.
+pub fn absences_summary(listed: [Absence], country: Str) -> Text {
+  if listed.is_empty() { return "No absences from {countries.name(country)}." }
+  (lowest, highest) = (absences.sum_up(listed, :lowest), absences.sum_up(listed, :highest))
+  noun = if lowest.count == 1 and highest.count == 1 { "absence" } else { "absences" }
+  count = number_range(lowest.count, highest.count)
+  total = day_range(lowest.total, highest.total)
+  longest = day_range(lowest.longest, highest.longest)
+  "{count} {noun}, {total} away in all. The longest was {longest}."
 }
 
 expect date(0) == "1 Jan 1970" and day_count(1) == "1 day" and day_range(1, 1200) == "1–1,200 days"

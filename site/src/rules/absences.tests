@@ -1,0 +1,69 @@
+import ./documents { Document }
+import ./helpers { document, on, on_italy, stamps }
+import ./stays
+import ./words
+
+const last_day = on("2024-12-31")
+
+fn stays_of(lines: [Str], papers: [Document] = []) -> List<Stay> {
+  documents.weigh(stays.along(stamps(lines), last_day), papers).stays
+}
+
+// Each absence from Italy, and then the line that sums them up.
+fn listing(lines: [Str], papers: [Document] = []) -> List<Text> {
+  listed = from_country(stays_of(lines, papers), "IT", last_day)
+  rows = listed.map(it => {
+    back = it.came_back().map(span => words.dates(span)) else "-"
+    length = words.number_range(it.days_away(:lowest), it.days_away(:highest))
+    "{words.dates(it.left())}|{back}|{length}"
+  })
+
+  rows + [words.absences_summary(listed, "IT")]
+}
+
+test "only whole days away count, from her first stay there through today" {
+  lines = [
+    "2023-01-01 >AR", "2024-01-01 AR>IT", "2024-05-01 IT>FR", "2024-05-02 FR>IT",
+    "2024-06-01 IT>AR", "2024-06-10 AR>IT", "2024-12-28 IT>",
+  ]
+  expect listing(lines) == [
+    "1 Jun 2024|10 Jun 2024|8",
+    "28 Dec 2024|-|3",
+    "2 absences, 11 days away in all. The longest was 8 days.",
+  ]
+  expect listing(["2024-01-01 >IT", "2024-12-31 IT>"]) == ["No absences from Italy."]
+  expect listing(["2024-01-01 >AR"]) == ["No absences from Italy."]
+}
+
+test "a missing exit or entry gives a range, which a document narrows" {
+  lines = ["2024-01-01 >IT", "2024-01-11 >FR", "2024-01-21 FR>", "2024-12-31 IT>"]
+  expect listing(lines) == [
+    "1 Jan 2024 – 11 Jan 2024|21 Jan 2024 – 31 Dec 2024|9–364",
+    "1 absence, 9–364 days away in all. The longest was 9–364 days.",
+  ]
+  expect listing(lines, [document("IT", "2024-01-05"), document("IT", "2024-02-01")])[0]
+    == "5 Jan 2024 – 11 Jan 2024|21 Jan 2024 – 1 Feb 2024|9–26"
+}
+
+test "one that may have no whole day is listed, and only adds to the highest count" {
+  expect listing(["2024-01-01 IT>", "2024-01-11 >IT", "2024-12-01 >IT", "2024-12-31 IT>"]) == [
+    "1 Jan 2024|11 Jan 2024|9",
+    "11 Jan 2024 – 1 Dec 2024|1 Dec 2024|0–324",
+    "1–2 absences, 9–333 days away in all. The longest was 9–324 days.",
+  ]
+  expect listing(["2024-12-30 >IT"]) == [
+    "30 Dec 2024 – 31 Dec 2024|-|0–1",
+    "0–1 absences, 0–1 days away in all. The longest was 0–1 days.",
+  ]
+}
+
+test "it shows her choice, or her first limit's first country, or her latest stay's" {
+  found = stays_of(["2024-01-01 AR>IT", "2024-02-01 IT>FR", "2024-03-01 FR>"])
+  italy = on_italy(:present(:calendar_year), 90)
+  europe = Limit { ..italy, area: ["ES", "IT"] }
+  expect country_to_show("AR", [italy], found) == "AR"
+  expect country_to_show(each(none, some("ES")), [italy, europe], found) == "IT"
+  expect country_to_show(none, [europe, italy], found) == "FR"
+  expect country_to_show(none, [], found) == "FR"
+  expect country_to_show("IT", [italy], []) is none
+}
