@@ -16,6 +16,8 @@
   .earliest { flex: 1 1 100%; justify-content: space-between }
   .editor .segmented button { min-width: 0; height: auto; padding-inline: 0.25rem; white-space: normal }
   .aside { flex-basis: 100%; text-align: start }
+  .tables [role=tablist] { justify-content: space-between; max-width: 24rem; gap: 0.25rem }
+  .tables [role=tab] { font-size: 0.8rem }
 }
 
 @media screen {

@@ -3,6 +3,10 @@
 
 .panel { display: grid; grid-template-columns: minmax(0, 1fr); gap: 0.75rem; padding: 1rem; background: var(--sheet); border: 1px solid var(--rule); border-radius: 0.75rem }
 
+.absences { display: grid; grid-template-columns: minmax(0, 1fr); gap: 0.75rem }
+.away-from { display: flex; align-items: center; gap: 0.75rem; white-space: nowrap }
+.away-from select { width: auto; min-width: 0 }
+
 .gap { display: grid; grid-template-columns: auto minmax(0, 1fr); align-items: start; gap: 1rem }
 .gap h3 { font-size: 0.9rem; overflow-wrap: anywhere }
 .gap strong { white-space: nowrap }

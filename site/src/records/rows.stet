@@ -1,6 +1,7 @@
 // What the tables under the strip list, and Missing stamps.
 import fields { Fields }
 import time
+import ../rules/absences { Absence }
 import ../rules/countries { Country }
 import ../rules/crossings { Crossing }
 import ../rules/days { Span }
@@ -113,4 +114,19 @@ fn days_in(found: [Stay], country: Country, span: Span, bound: Bound) -> Int {
     == days_where(span.first, span.last, day => is_recorded_in(found, [country], day, bound))
 
   recorded_days(found, [country], span, bound).count(span.first, span.last)
+}
+
+// The table sorts by the first three fields, and draws the absence.
+pub data AbsenceRow { left: time.Date, came_back: time.Date, highest: Int, absence: Absence }
+
+pub AbsenceRow is Fields
+
+// "Not yet" sorts after every day that she came back on.
+pub fn of_absences(listed: [Absence]) -> List<AbsenceRow> {
+  listed.map(absence => AbsenceRow {
+    left: days.to_date(absence.left().first),
+    came_back: days.to_date(absence.span(:highest).last + 1),
+    highest: absence.days_away(:highest),
+    absence,
+  })
 }

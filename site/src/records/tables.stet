@@ -4,6 +4,8 @@ import widgets/tabs
 import ../forms/crossing_draft { CrossingDraft }
 import ../forms/editor
 import ../forms/parts { EditButton }
+import ../rules/absences { Absence }
+import ../rules/countries { Country }
 import ../rules/days { Span }
 import ../rules/words
 import ../state/figures
@@ -15,10 +17,14 @@ table Listing | title: Str {
   crossings   | "Crossings"
   years       | "Days by year"
   documents   | "Documents"
+  absences    | "Absences"
 }
 
 pub view Tables() {
   var listing = Listing.crossings
+  var chosen: Country? = none
+
+  live away_from = absences.country_to_show(@chosen, session.current.limits, figures.findings.stays)
 
   <section class="panel tables" aria-label="Records">
     <tabs.Tabs
@@ -35,6 +41,14 @@ pub view Tables() {
         :crossings => <CrossingTable/>
         :years => <YearTable/>
         :documents => <DocumentTable/>
+        :absences => if @away_from is some(country) {
+          <div class="absences">
+            <AwayFrom country={country} on.choose={@chosen = value}/>
+            <AbsenceTable key={country} country={country}/>
+          </div>
+        } else {
+          <p class="empty">"No crossings yet."</p>
+        }
       }
     </tabs.Panel>
   </section>
@@ -186,4 +200,51 @@ view DocumentTable(is_printed: Bool = false) {
 fn edit_document(id: Int) {
   document = session.current.documents.first_where(it => it.id == id) else return
   editor.open(:document(document))
+}
+
+view AwayFrom(country: Country, on.choose: Country) {
+  <label class="away-from">
+    "Away from"
+    <select value={country} on.change={on.choose(value)}>
+      for visited in figures.visited {
+        <option value={visited}>{countries.name(visited)}</option>
+      }
+    </select>
+  </label>
+}
+
+// It has no search, since the line would then sum up rows that aren't there.
+view AbsenceTable(country: Country) {
+  live columns = [
+    data_table.column("left", "Left", cell_class: "wrap"),
+    data_table.column("came_back", "Came back", cell_class: "wrap"),
+    data_table.column("highest", "Days away"),
+  ]
+  live found = absences.from_country(figures.findings.stays, country, session.today)
+  live listed = rows.of_absences(@found)
+  live table = data_table.table(@listed, row => "{row.left}", @columns, default_sort: "-left")
+
+  <p class="summed-up">{words.absences_summary(@found, country)}</p>
+  if not @found.is_empty() {
+    <data_table.Table table={@table} label="Absences from {countries.name(country)}">
+      view cell(row, field) { <AbsenceCell absence={row.absence} field={field}/> }
+    </data_table.Table>
+    <data_table.Footer table={@table}/>
+  }
+}
+
+view AbsenceCell(absence: Absence, field: Str) {
+  match field {
+    "left" => {
+      evidence = absence.before.evidence
+      if evidence is :no_exit | :no_exit_yet { <span class="badge warning">"no exit"</span> " " }
+      "{words.dates(absence.left())}"
+      if evidence is :no_exit_yet { ", if you left" }
+    }
+    "came_back" => {
+      if absence.after?.evidence == :no_entry { <span class="badge warning">"no entry"</span> " " }
+      if absence.came_back() is some(span) { "{words.dates(span)}" } else { "Not yet" }
+    }
+    else => "{words.number_range(absence.days_away(:lowest), absence.days_away(:highest))}"
+  }
 }
