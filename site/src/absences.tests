@@ -1,10 +1,11 @@
-// The Absences table, as the page shows it.
+// The Absences table, on the screen and on paper.
 import test_tabs { BrowserTab, css, open_tab, wait }
 import ./pages { bill, europe, italy, open_madrid_to_rome, open_with, readings, receipt }
 import ./rules/days
 import ./rules/helpers { document, on }
 import ./rules/limits { Limit }
 import ./rules/plan { Trip }
+import ./rules/words
 
 with test_tabs
 
@@ -204,4 +205,54 @@ test "all four tabs and the absences fit a phone" {
   tab.click("Absences")
   expect not tab.overflows_horizontally(css("html"))
   expect not tab.overflows_horizontally(css("[role=tablist]"))
+}
+
+// The title of the printout's last table, and then the line and the rows of its absences.
+fn on_paper(tab: BrowserTab) -> List<Text> {
+  tab.set_printing(true)
+  title = tab.texts(css(".printed h2")).last() else panic("no table was printed")
+  line = tab.texts(css(".summed-up"))
+  cells = tab.texts(css(".printed:has(.summed-up) tbody td"))
+  tab.set_printing(false)
+  [title] + line + cells.chunks(3).map(row => row.join("|"))
+}
+
+test "the printout's tables end with the chosen country's absences, whichever table is open" {
+  tab = open_absences(two_years)
+  tab.type("Away from", "Argentina")
+  tab.click("Crossings")
+  expect on_paper(tab) == ["Absences from Argentina"] + from_argentina
+  tab.reload()
+  expect on_paper(tab) == ["Absences from Italy"] + from_italy
+}
+
+test "the printout has absences after documents, and marks a missing stamp" {
+  expect on_paper(open_madrid_to_rome([bill, receipt], [europe])) == [
+    "Absences from Spain",
+    "1 absence, 96–101 days away in all. The longest was 96–101 days.",
+    "no exit 20 Nov 2026 – 25 Nov 2026|Not yet|96–101",
+  ]
+}
+
+test "the printout says that there are no absences, unless there are no crossings" {
+  expect on_paper(open_absences(["2026-01-01 >IT"]))
+    == ["Absences from Italy", "No absences from Italy."]
+  expect on_paper(open_with([], [italy])) == ["Days by year"]
+}
+
+test "the printout has every absence, latest first, whatever the screen shows" {
+  set_time_limit(120s)
+  tab = open_120_absences()
+  tab.click("Left")
+  tab.click("Next page")
+  tab.resize(360, 740)
+  screen = tab.screen()
+  rows = List.filled_by(120, at => {
+    left = on("2020-01-11") + 20 * at
+    "{words.date(left)}|{words.date(left + 10)}|9"
+  })
+
+  line = "120 absences, 1,080 days away in all. The longest was 9 days."
+  expect on_paper(tab) == ["Absences from Italy", line] + rows.reversed()
+  expect tab.screen() == screen
 }

@@ -6,7 +6,7 @@ import ./forms/editor { OpenForm }
 import ./guide { Guide }
 import ./masthead { Masthead }
 import ./records/missing_stamps { MissingStamps }
-import ./records/tables { PrintedTables, Tables }
+import ./records/tables { Tables }
 import ./state/dragging
 import ./state/session
 import ./strip/strip { Strip }
@@ -35,7 +35,6 @@ view Page() {
     <div class="below">
       <MissingStamps/>
       <Tables key={session.is_example}/>
-      <PrintedTables/>
       <Guide/>
     </div>
     <OpenForm/>

@@ -32,7 +32,7 @@
   .axis { position: static }
   .below { display: block }
   .panel { display: block; margin-top: 1rem }
-  .printed h2 { break-after: avoid }
+  .printed h2, .printed .summed-up { break-after: avoid }
   .printed td:first-child { white-space: nowrap }
   /* The look would print an open form in place of the record. */
   .page dialog { display: none }

@@ -52,11 +52,12 @@ pub view Tables() {
       }
     </tabs.Panel>
   </section>
+  <PrintedTables away_from={@away_from}/>
 }
 
 // Paper has tables of its own, which nothing on the screen can page, search or filter. They're only
 // drawn for a printout, since a long record would slow the page.
-pub view PrintedTables() {
+view PrintedTables(away_from: Country?) {
   if printing.is_printing {
     <section class="panel printed">
       <h2>{Listing.crossings.title}</h2>
@@ -70,6 +71,12 @@ pub view PrintedTables() {
       <section class="panel printed">
         <h2>{Listing.documents.title}</h2>
         <DocumentTable is_printed={true}/>
+      </section>
+    }
+    if away_from is some(country) {
+      <section class="panel printed">
+        <h2>"Absences from {countries.name(country)}"</h2>
+        <AbsenceTable country={country} is_printed={true}/>
       </section>
     }
   }
@@ -214,7 +221,7 @@ view AwayFrom(country: Country, on.choose: Country) {
 }
 
 // It has no search, since the line would then sum up rows that aren't there.
-view AbsenceTable(country: Country) {
+view AbsenceTable(country: Country, is_printed: Bool = false) {
   live columns = [
     data_table.column("left", "Left", cell_class: "wrap"),
     data_table.column("came_back", "Came back", cell_class: "wrap"),
@@ -222,14 +229,20 @@ view AbsenceTable(country: Country) {
   ]
   live found = absences.from_country(figures.findings.stays, country, session.today)
   live listed = rows.of_absences(@found)
-  live table = data_table.table(@listed, row => "{row.left}", @columns, default_sort: "-left")
+  live table = data_table.table(
+    @listed,
+    row => "{row.left}",
+    @columns,
+    if is_printed { on_one_page(@listed.size) } else { none },
+    default_sort: "-left",
+  )
 
   <p class="summed-up">{words.absences_summary(@found, country)}</p>
   if not @found.is_empty() {
-    <data_table.Table table={@table} label="Absences from {countries.name(country)}">
+    <data_table.Table table={@table} label="All absences" cards={not is_printed}>
       view cell(row, field) { <AbsenceCell absence={row.absence} field={field}/> }
     </data_table.Table>
-    <data_table.Footer table={@table}/>
+    if not is_printed { <data_table.Footer table={@table}/> }
   }
 }
 

@@ -86,7 +86,7 @@ test "Print draws the tables before it asks the browser, and they never show on 
   screen = tab.texts(css("h2, td"))
   tab.click("Export")
   tab.click("Print")
-  expect tab.count(css(".printed tbody tr")) == 3 and tab.texts(css("h2, td")) == screen
+  expect tab.count(css(".printed tbody tr")) == 4 and tab.texts(css("h2, td")) == screen
 }
 
 type Screen = first_page | sorted | no_match | no_column | one_country | phone | open_form
