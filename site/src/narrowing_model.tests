@@ -113,6 +113,31 @@ fn reading(area: [Place], counted: [Paper], visits: [Visit], straight: [(Visit, 
   words.number_range(Set.of(certain).size, Set.of(possible).size)
 }
 
+// The fewest and most days of each run that she may have been away for, with the latest first.
+fn absences_from(place: Place, counted: [Paper], visits: [Visit]) -> List<(Int, Int)> {
+  there = visits.filter(it => it.place == place)
+  certain = there.flat_map(it => it.certain(counted, visits))
+  possible = there.flat_map(it => it.possible(counted, visits))
+  var runs = List<List<Int>>()
+  for day in 0..=today {
+    if certain.has(day) or not certain.any(it => it < day) { continue }
+    if certain.has(day - 1) { runs.insert(0, []) }
+    runs[0].push(day)
+  }
+
+  runs.map(run => (run.count(day => not possible.has(day)), run.size))
+}
+
+// The numbers that the line above them has: how many, their days in all, and the longest.
+fn summed_up(lengths: [(Int, Int)]) -> List<Text> {
+  (fewest, most) = (lengths.map(it => it.0), lengths.map(it => it.1))
+  [
+    words.number_range(fewest.count(it => it > 0), most.size),
+    words.number_range(fewest.sum(), most.sum()),
+    words.number_range(fewest.max() else return [], most.max() else return []),
+  ]
+}
+
 type Few = Int where 0 <= it <= 3
 type Pick = Int where 0 <= it <= 59
 
@@ -122,7 +147,7 @@ type Steps = List<(Few, Place?, Place?)> where it.size <= 2
 // Each picks a stay and one of its days, and may run on past the end of that stay.
 type Papers = List<(Pick, Pick, Few)> where 3 <= it.size <= 8
 
-test "the page's ranges and warnings are those of a day-by-day model" (
+test "the page's ranges, warnings and absences are those of a day-by-day model" (
   before: Steps,
   after: Steps,
   drawn: Papers,
@@ -184,4 +209,18 @@ test "the page's ranges and warnings are those of a day-by-day model" (
   expect readings(tab) == areas.map(area => reading(area, counted, visits, straight))
   expect tab.texts(css("#missing .remark")).sorted()
     == papers.filter_map(it => it.warning(papers, visits)).sorted()
+
+  tab.click("Absences")
+  for place in Place.all {
+    tab.type("Away from", countries.name(place.code))
+    lengths = absences_from(place, counted, visits)
+    expect tab.texts(css("tbody td:last-child"))
+      == lengths.map(((fewest, most)) => words.number_range(fewest, most))
+    expect tab.texts(css(".summed-up"))[0]
+        .split(' ')
+        .list()
+        .filter(word => word[0].is_digit())
+        .map(word => Text(word))
+      == summed_up(lengths)
+  }
 }
