@@ -29,7 +29,7 @@ pub fn Itinerary.new(route: [Crossing], today: Day, base: Country?, trips: [Trip
   claim result.is_from(route, today, base, trips)
   claim stays.expose_missing_stamps(result.stays, route, route.size)
   claim if is_in_date_order(route) and route.all(it => it.day <= today) {
-    stays.are_as_stamped(result.stays)
+    stays.are_as_stamped(result.stays) and stays.follow_each_other(result.stays, today)
   }
 
   Itinerary {

@@ -7,7 +7,7 @@ import ./documents { Document, Findings }
 import ./going_straight { Answer, are_joined, is_answered }
 import ./itinerary { Itinerary, is_recorded_in }
 import ./limits { Limit }
-import ./stays { Bound, Stay, are_as_stamped, is_pair }
+import ./stays { Bound, Stay, are_as_stamped, follow_each_other, is_pair }
 
 // What goes into `weigh` and `joined`, and what comes out. `stays` is what every figure is from.
 pub spec data Narrowing {
@@ -54,6 +54,14 @@ proof fn each_stay_narrows(it: Narrowing) {
       and was.possible.first <= stay.possible.first <= stay.sure.first <= was.sure.first
       and was.sure.last <= stay.sure.last <= stay.possible.last <= was.possible.last
   }
+}
+
+// So what's proved of absences holds with documents too.
+pub proof fn stays_still_follow_each_other(it: Narrowing, today: Day) {
+  require it.is_by_the_rules() and follow_each_other(it.stamped, today)
+  claim follow_each_other(it.findings.stays, today)
+
+  each_stay_narrows(it)
 }
 
 pub proof fn with_neither_nothing_changes(it: Narrowing) {

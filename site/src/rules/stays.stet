@@ -64,6 +64,18 @@ pub spec fn are_as_stamped(stamped: [Stay]) -> Bool {
   }
 }
 
+// Whether each stay is over by today, and by the day that the next in its country may begin.
+pub spec fn follow_each_other(found: [Stay], today: Int) -> Bool {
+  every at, stay in found {
+    days.earliest <= stay.possible.first <= stay.sure.first
+      and stay.sure.first <= stay.sure.last <= stay.possible.last <= today
+      and every earlier in 0..at {
+        found[earlier].country != stay.country
+          or found[earlier].possible.last <= stay.possible.first
+      }
+  }
+}
+
 // Whether the stay at `at` has no exit, and the next has no entry and ends at the next crossing.
 pub fn is_pair(stamped: [Stay], at: Int) -> Bool {
   0 <= at < stamped.size - 1
@@ -172,12 +184,28 @@ pub fn along(route: [Crossing], today: Day) -> List<Stay> {
   // No count is in doubt unless a stamp is shown to be missing.
   claim every stay in result { stay.lacks_stamp() or stay.sure == stay.possible }
   claim if is_in_date_order(route) and route.all(it => it.day <= today) { are_as_stamped(result) }
+  claim if is_in_date_order(route) and route.all(it => it.day <= today) {
+    follow_each_other(result, today)
+  }
 
   var found = List<Stay>()
   for at in 0..route.size {
     // The stays so far cover just what the crossings so far account for.
     invariant match_stamps(found, route, at, today)
     invariant expose_missing_stamps(found, route, at)
+
+    // Only the stay that the last crossing began can run past it.
+    invariant if is_in_date_order(route) and route.all(it => it.day <= today) {
+      follow_each_other(found, today) and every stay in found {
+        at > 0
+          and stay.possible.last
+            <= if stay.country == route[at - 1].entered {
+              route.get(at)?.day else today
+            } else {
+              route[at - 1].day
+            }
+      }
+    }
 
     if unentered_stay(route, at) is some(stay) { found.push(stay) }
     if entered_stay(route, at, today) is some(stay) { found.push(stay) }
