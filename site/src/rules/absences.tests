@@ -1,3 +1,4 @@
+import ./crossings { Crossing }
 import ./documents { Document }
 import ./helpers { document, on, on_italy, stamps }
 import ./stays
@@ -66,4 +67,63 @@ test "it shows her choice, or her first limit's first country, or her latest sta
   expect country_to_show(none, [europe, italy], found) == "FR"
   expect country_to_show(none, [], found) == "FR"
   expect country_to_show("IT", [italy], []) is none
+}
+
+// Every set of days that she could have been in Italy for, with each missing stamp on any day.
+fn ways_to_fill_in(found: [Stay]) -> List<List<Int>> {
+  var ways: List<List<Int>> = [[]]
+  for stay in found.filter(it => it.country == "IT") {
+    var choices = List<List<Int>>()
+    for first in max(stay.possible.first, last_day - 20)..=stay.sure.first {
+      for last in stay.sure.last..=stay.possible.last {
+        choices.push(List.filled_by(last + 1 - first, at => first + at))
+      }
+    }
+
+    ways = ways.flat_map(way => choices.map(choice => way + choice))
+  }
+
+  ways
+}
+
+fn count_by_hand(there: [Int]) -> List<Int> {
+  var runs = List<Int>()
+  for day in (there.min() else last_day)..last_day {
+    if there.has(day + 1) { continue }
+    if there.has(day) { runs.push(0) }
+    runs[runs.size - 1] += 1
+  }
+
+  [runs.size, runs.sum(), runs.max() else 0]
+}
+
+type Gap = Int where 0 <= it <= 3
+type Side = italy | france | unstamped
+type Steps = List<(Gap, Side, Side)> where it.size <= 5
+
+table code_of(side: Side) -> Country? {
+  :italy     => "IT"
+  :france    => "FR"
+  :unstamped => none
+}
+
+test "the line's ranges are the lowest and highest that any real dates could give" (
+  steps: Steps,
+  is_still_there: Bool,
+) {
+  var route = List<Crossing>(), day = last_day - 15
+  for id, (gap, left, entered) in steps {
+    day += gap
+    if left == entered { continue }
+    route.push(Crossing { id, day, left: code_of(left), entered: code_of(entered), is_still_there })
+  }
+
+  found = stays.along(route, last_day)
+  truths = ways_to_fill_in(found).map(way => count_by_hand(way))
+  listed = from_country(found, "IT", last_day)
+  (lowest, highest) = (sum_up(listed, :lowest), sum_up(listed, :highest))
+  expect [lowest.count, lowest.total, lowest.longest]
+    == List.filled_by(3, at => truths.map(it => it[at]).min() else -1)
+  expect [highest.count, highest.total, highest.longest]
+    == List.filled_by(3, at => truths.map(it => it[at]).max() else -1)
 }
