@@ -151,6 +151,7 @@ fn best_readings(same_day: [Crossing], day_before: [Reading]) -> List<Reading> {
   orders = orders_of(same_day)
   for at, crossings in orders {
     for follows, before in day_before {
+      // Each reading that's kept is a real one, and every order so far is matched by one of them.
       invariant every it in best { is_next(it, same_day, day_before) }
       invariant every order in orders[..at] { day_before.all(it => is_matched(best, it, order)) }
       invariant day_before[..follows].all(it => is_matched(best, it, crossings))

@@ -85,6 +85,7 @@ fn objections(meters: [Meter], trip: Trip) -> List<Objection> {
 
   var found = List<Objection>()
   for at, meter in meters {
+    // Each objection is from a limit so far, and each of those that the trip may exceed has one.
     invariant every it in found {
       any done in meters[..at] { it.is_from(done, trip) }
     }
