@@ -24,12 +24,14 @@ The page opens on a made-up example, which is never saved. **Go to my own record
    exceed each limit, any trips that it overlaps, and the earliest start that fits. The arrow keys
    move it too, and Escape gives up a drag. To plan a side trip, split the longer trip around it:
    Argentina until 15 April, Uruguay from 15 to 17 April, and Argentina again from 17 April.
+5. **Absences,** the fourth table, lists each time away from a country, with its dates and length.
 
 Drag the strip to pan, and pinch or Ctrl-scroll to zoom. Ctrl+Z undoes a change. **Export** gives a
-backup, a spreadsheet of stays or a printout. A printout has every row of Crossings, Days by year
-and Documents, whatever the screen shows. If another tab changes what you're editing, the form says
-so, and neither saves nor deletes. If the browser has no room for a change, an alert says so and
-nothing is called saved. The change stays on the open page, and goes in a backup.
+backup, a spreadsheet of stays or a printout. A printout has every row of Crossings, Days by year,
+Documents and the chosen country's Absences, whatever the screen shows. If another tab changes what
+you're editing, the form says so, and neither saves nor deletes. If the browser has no room for a
+change, an alert says so and nothing is called saved. The change stays on the open page, and goes in
+a backup.
 
 ## The rules that it keeps
 
@@ -229,6 +231,20 @@ Stet's own calendar as right.
   aside, and the true counts are within the narrowed ranges (narrowing.stet). That leaves out a stay
   or an absence that has lost both of its stamps.
 
+**Absences**
+
+- Given your stays, the absences from a country have every whole day that you were away, from your
+  first stay there through today, and no other. That holds for the days that you certainly were and
+  for those that you may have been. No day is in two of them, no absence is split in two, and each
+  may have a whole day (absences.stet). That takes the stays to follow each other, as those from
+  your stamps do, with documents or without (stays.stet, narrowing.stet).
+- Days away is the number of whole days between Left and Came back, or through today. Its range is
+  from their nearest dates to their furthest (absences.stet).
+- The line's three figures are the count, the sum and the longest of the absences that it's given,
+  at both ends of their ranges (absences.stet). That it's given the table's rows is only tested.
+- The table is on a country that you've stayed in, if there is one (absences.stet). Which one is
+  only tested.
+
 **Trips**
 
 - Two trips that haven't ended overlap just when they'd need you in two places: they share a night,
@@ -262,8 +278,11 @@ it makes of their answers.
 - Which stamps, documents, limits, trips and days each rule is given. Generated records are put on
   the page, and its counts, remarks, verdict and earliest start are compared with a day-by-day
   model. Those records have every stamp, and windows of days. Others lack stamps and have documents
-  and answers, and their totals of days present and their warnings are compared with a second model.
-  The other kinds have examples.
+  and answers, and their totals of days present, their warnings and their absences are compared with
+  a second model. The other kinds have examples.
+- That the ranges in the line about absences are the lowest and highest that real dates could give.
+  Small generated records have their missing stamps filled in, in every way.
+- That choosing a country for Absences changes no count and nothing in your record.
 - That the stays which are taken for a pair are those of two crossings in a row, and which pair an
   answer is about once its crossings have been corrected, repeated or deleted.
 - The words and dates of every line, and the order of the warnings about overlaps.
@@ -292,4 +311,5 @@ count. A backup is checked as it's opened.
 It uses the starter's look, data_table, gestures, undo, uploads, icons, and the dialog, toasts,
 tabs, menus, tooltips, shortcuts and combobox widgets. It leaves extra/zoomable, which enlarges a
 whole picture both ways, since the strip stretches only time and redraws its axis. It leaves
-extra/panes, since each label has to stay in one row with its track.
+extra/panes, since each label has to stay in one row with its track. Absences leaves data_table's
+toolbar, since its line has to agree with the rows and columns that show.
