@@ -164,7 +164,17 @@ These must always hold:
 ## What's proved
 
 The rules are in site/src/rules. These hold for every input, whenever the call returns, and take
-Stet's own calendar as right.
+Stet's own calendar as right. That the page gives each rule the right stamps, limits and trips, and
+shows its answer, is only tested.
+
+Every count, absence and verdict rests on your stays as the page reads them from your stamps. That
+reading can be wrong in three ways, and then nothing below promises that a figure is the true one:
+
+- A stay or an absence has lost both of its stamps. A real stamp that's ignored as a repeat counts
+  as lost.
+- A day's crossings are read in an order that they didn't happen in. Entering the true order isn't
+  always enough, since the page takes another if that leaves fewer stamps missing.
+- A crossing was entered twice, and the rule above counts it twice.
 
 **Reading the stamps**
 
@@ -186,12 +196,12 @@ Stet's own calendar as right.
   from (limits.stet).
 - A limit's count is the number of its window's days that you were present, or absent. Each is
   counted once, however stays and trips overlap (meter.stet).
-- The days of unbroken residence follow the rule above, at both bounds. It's long enough on the last
-  day of a whole period from its start, and whatever your true residence, your own day is within
-  those that are given (residence.stet).
-- Today is the clock's day, or your latest stamp's if that's later. The calendar holds every stamp
-  and Count from, the first day of every document that counts, the end of every trip, the last year
-  and the next five (dossier.stet).
+- The days of unbroken residence follow the rule above, at both ends of their range. It reaches the
+  length that you need on the last day of a whole period from its start. If that start is in doubt,
+  your true day is within the dates that are given (residence.stet).
+- Today is the clock's day, or your latest stamp's if that's later. The page's calendar goes back at
+  least a year, and to every stamp, Count from and document that counts. It goes on for five years,
+  and to the end of every trip (dossier.stet).
 - Every day of that calendar is searched. The first that may be over a limit, the first that
   certainly is, and the peak so far are exact (standing.stet). A limit's line about the past is
   green just when no day was found, and red just when one is certain (limit_words.stet).
@@ -202,16 +212,13 @@ Stet's own calendar as right.
 
 **The truth is in the range**
 
-- Take any real journey, and lose any of its stamps. The true days present, days absent and unbroken
-  residence are between the lowest and the highest, on past and future days, even if the Between
-  trips country isn't sure. A real excess or break is always found possible, and only a real one is
-  found certain (lost_stamps.stet, bounds.stet). The days may be entered in any order, and with
-  repeats that the rule ignores. The proof stops at these, where the rule can be wrong:
-  - A stay or an absence has lost both of its stamps. A real stamp that's ignored as a repeat counts
-    as lost.
-  - A day's crossings weren't entered in the order that they happened, or another order leaves
-    fewer stamps missing.
-  - A crossing was entered twice, and the rule above counts it twice.
+- Take any real journey, and lose any of its stamps. Apart from the three cases above, the true days
+  present, days absent and unbroken residence are between the lowest and the highest, on past and
+  future days (lost_stamps.stet, bounds.stet). That takes each day's crossings to be entered in the
+  order that they happened. The days may come in any order, and the Between trips country needn't
+  be sure.
+- In the same way, a real excess or break on a day of the calendar is found possible, and only a
+  real one is found certain. One from before the calendar isn't found.
 - If no stamp is missing, even the order of a day's six or fewer crossings doesn't matter: none is
   taken for a repeat, and you're placed in just the countries that you were in (any_order.stet).
   That takes your latest entry to have its exit, or you to have said that you're still there.
@@ -226,22 +233,20 @@ Stet's own calendar as right.
 - True or not, documents and answers leave each day's range of days present, days absent and
   unbroken residence within the one that the stamps alone give. With neither, the stays are
   unchanged. Their order changes no stay and no warning (narrowing.stet).
-- Give each missing stamp any real day that the others allow, with a pair's first stay ending no
-  later than its second begins. If the documents and answers are true of those stays, none is set
-  aside, and the true counts are within the narrowed ranges (narrowing.stet). That leaves out a stay
-  or an absence that has lost both of its stamps.
+- Apart from the three cases above, if all your documents and answers are true, no document is set
+  aside, and the true counts are within the narrowed ranges (narrowing.stet).
 
 **Absences**
 
-- Given your stays, the absences from a country have every whole day that you were away, from your
-  first stay there through today, and no other. That holds for the days that you certainly were and
-  for those that you may have been. No day is in two of them, no absence is split in two, and each
-  may have a whole day (absences.stet). That takes the stays to follow each other, as those from
-  your stamps do, with documents or without (stays.stet, narrowing.stet).
+- The absences from a country have every whole day that your stays have you away, from your first
+  stay there through today, and no other. That holds for the certain days and for the possible ones,
+  with documents or without (absences.stet, stays.stet, narrowing.stet).
+- No day is in two absences, none is split in two, and each may have a whole day (absences.stet).
 - Days away is the number of whole days between Left and Came back, or through today. Its range is
-  from their nearest dates to their furthest (absences.stet).
-- The line's three figures are the count, the sum and the longest of the absences that it's given,
-  at both ends of their ranges (absences.stet). That it's given the table's rows is only tested.
+  from their nearest dates to their furthest (absences.stet). That those are the dates on your
+  stamps is only tested.
+- The count, the sum and the longest of a list of absences are right, at both ends of their ranges
+  (absences.stet). That the line shows those, for the table's rows, is only tested.
 - The table is on a country that you've stayed in, if there is one (absences.stet). Which one is
   only tested.
 
@@ -249,24 +254,28 @@ Stet's own calendar as right.
 
 - Two trips that haven't ended overlap just when they'd need you in two places: they share a night,
   or one falls on a day that the other takes up entirely (plan.stet).
-- Given your limits, stays and other trips, a verdict has a line in green just when you have limits,
-  and the trip hasn't ended, has no day before today that your crossings can't have you there,
-  exceeds no limit on any day of the calendar and overlaps no trip. It objects to every limit that
-  the trip may exceed and no other, soonest first, with the first day of each (verdict.stet).
-- A trip that's said to fit has you in its country on every one of its days, at the highest count.
-  One under way that doesn't has an amber line first (verdict.stet). No trip is blamed for a day
-  before today, and one that has ended is blamed for nothing (fitting.stet).
-- Given the same, the earliest start is the first from today that fits and overlaps nothing, with
-  the whole trip inside the five years. None is given only if there's none (verdict.stet,
-  fitting.stet).
+- A trip gets a line in green just when all of these hold (verdict.stet):
+  - You have a limit, and the trip exceeds none on any day of the calendar.
+  - It hasn't ended, and overlaps no other trip.
+  - Your crossings can have you in its country on each of its days before today. If they can't, its
+    first line is amber.
+- Every limit that a trip may exceed is found, and no other, soonest first and with the first day of
+  each (verdict.stet). That its lines name those is only tested.
+- At the highest count, a trip that's said to fit has you in its country on every one of its days
+  (verdict.stet). No trip is blamed for a day before today, and one that has ended is blamed for
+  nothing (fitting.stet).
+- The earliest start is the first from today that fits and overlaps nothing, with the whole trip
+  inside the five years. None is given only if there's none (verdict.stet, fitting.stet).
 - A trip that fits leaves the highest count within each limit, or no higher than it was without the
   trip. Days away before residence begins don't come into that (fitting_proofs.stet).
 - Moving a trip keeps its length, and a plan never changes the past (plan.stet).
 
 **The record, and what's drawn from it**
 
-- No change to a record adds a limit, apart from entering that one or opening a backup. A limit only
-  goes when a change has its id, or opens a backup (dossier.stet).
+- Saving or deleting an entry adds no limit but the one that you enter, and loses none but the one
+  that you edit or delete (dossier.stet). That takes no two entries to share an id, which is only
+  tested. So are Undo, Redo and opening a backup, which replace the whole record, and that saving or
+  deleting keeps your other crossings, documents and trips.
 - The runs of days for the Between trips bars are just those that the plan may have you in that
   country (plan.stet). No step of a curve is below a count that it stands for (strip/curve.stet).
 
