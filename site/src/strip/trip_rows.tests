@@ -436,3 +436,49 @@ test "the trip that took her out of Italy isn't blamed for her days there" {
   expect said(tab) == [it_fits] and tab.count(css(".first-excess")) == 0
   expect tab.texts(css(".remarks .remark"))[0] == "It was first exceeded on 30 Dec 2026."
 }
+
+const away = Limit {
+  ..on_italy(:absent(rolling(365, :days)), 90, since: "2024-01-01"),
+  name: "Away",
+}
+
+const spain = trip_to("ES", "2027-04-01", "2027-05-15")
+
+// She entered Italy on 1 January 2024, and has chosen it under Between trips.
+fn settled(limit: Limit, trips: [Trip], later: [Str] = []) -> BrowserTab {
+  first: List<Str> = ["2024-01-01 >IT"]
+  tab = open_with(first + later, [limit], trips)
+  tab.click("I’m still there")
+  tab.type("Between trips", "Italy")
+  tab
+}
+
+fn left_out(place: Str, date: Str) -> Text {
+  "Your crossings don’t have you in {place} on {date}. Enter them, or change or delete that trip."
+}
+
+test "no trip fits, or is offered a start, until an ended one has its crossings or is deleted" {
+  trips = [trip_to("AR", "2026-10-01", "2026-12-20"), spain]
+  tab = settled(away, trips)
+  expect said(tab) == [left_out("Argentina", "1 Oct 2026")]
+  expect tab.texts(css(".verdict .tone-doubt")) == said(tab)
+  expect tab.count(css(".earliest")) == 0 and tab.texts(css(".reading strong")) == ["0"]
+
+  tab.click("Edit the trip to Argentina")
+  tab.click("Delete")
+  expect said(tab) == [it_fits] and offered(tab) == "1 Mar 2027"
+
+  stamped = settled(away, trips, ["2026-10-01 IT>AR", "2026-12-20 AR>IT"])
+  expect said(stamped) == ["It would exceed “Away” on 13 Apr 2027."]
+  expect offered(stamped) == "20 Sep 2027"
+}
+
+test "nor until a trip that's under way has them" {
+  tab = settled(away, [trip_to("AR", "2027-02-20", "2027-03-10"), spain])
+  expect said(tab) == [left_out("Argentina", "20 Feb 2027")] and tab.count(css(".earliest")) == 0
+  tab.click("Add a crossing")
+  fill_crossing(tab, "2027-02-20", "Italy", "Argentina")
+  tab.click("I haven’t left since")
+  tab.click("Save")
+  expect said(tab) == [it_fits] and offered(tab) == "10 Mar 2027"
+}
