@@ -29,8 +29,11 @@ pub fn of(meters: [Meter], trip: Trip, others: [Trip], recorded: [Stay], today: 
       and fits(meters, trip)
       and trip.is_clear_of(others, today))
 
-  // A trip is never said to fit while one of its days is left out of the counts.
+  // A trip is never said to fit while a day of any of her trips is left out of the counts.
   claim if result.remarks.any(it => it.tone is :fine) { is_counted_in_full(trip, recorded, today) }
+  claim if result.remarks.any(it => it.tone is :fine) {
+    every other in others { is_counted_in_full(other, recorded, today) }
+  }
 
   // Otherwise there's a line if it lacks crossings, one for each trip in the way, and one for each
   // limit or for having none. A trip that has ended only says so.
@@ -114,6 +117,13 @@ pub fn earliest_start(meters: [Meter], trip: Trip, others: [Trip], future: Span)
 
   claim every day in future.first..=future.last - nights {
     if can_start(meters, trip, others, future.first, day) { result is some(first) and first <= day }
+  }
+
+  // No start is offered while a day of another trip is left out of the counts.
+  claim every meter in meters {
+    result is none or every other in others {
+      is_counted_in_full(other, meter.itinerary.stays, future.first)
+    }
   }
 
   fitting.earliest_start(meters, trip, others, future.first, Span {
