@@ -60,10 +60,14 @@ silent, the page does this:
   you may have been each. A trip that begins your residence isn't blamed for the absence after it.
 - After today, you're in the country that's chosen under Between trips, apart from your trips. The
   page looks five years ahead. A trip's days before today add nothing to a count, and a trip that
-  has ended only says that.
+  has ended only says that. It can still be offered a start, which moves it to the days to come.
 - A trip under way is never said to fit if it has a day before today on which your crossings can't
   have you in its country. Its first line names the first such day. A day that a missing stamp makes
   possible is enough.
+- No trip is said to fit, or offered a start, while another has such a day, whether that one has
+  ended or is under way. Each of those gives it an amber line that names the first such day. These
+  go by the trips' first days, after its own line about crossings and before overlaps. A trip that
+  has ended gets none.
 - Looking back, it searches the last year, and from each Count from and from 31 days before your
   first stamp. If that stamp is an exit, a limit on your days there in each calendar year is
   searched from the end of the year before, unless it has a Count from. A document that counts and
@@ -257,15 +261,17 @@ reading can be wrong in three ways, and then nothing below promises that a figur
 - A trip gets a line in green just when all of these hold (verdict.stet):
   - You have a limit, and the trip exceeds none on any day of the calendar.
   - It hasn't ended, and overlaps no other trip.
-  - Your crossings can have you in its country on each of its days before today. If they can't, its
-    first line is amber.
+  - On each day before today of every trip of yours, your crossings can have you in that trip's
+    country. If they can't, its first line is amber.
 - Every limit that a trip may exceed is found, and no other, soonest first and with the first day of
   each (verdict.stet). That its lines name those is only tested.
-- At the highest count, a trip that's said to fit has you in its country on every one of its days
-  (verdict.stet). No trip is blamed for a day before today, and one that has ended is blamed for
-  nothing (fitting.stet).
+- When a trip is said to fit, the highest count has you in each trip's country on every one of that
+  trip's days. When it's offered a start, that holds for all your other trips (verdict.stet).
+- No trip is blamed for a day before today, and one that has ended is blamed for nothing
+  (fitting.stet).
 - The earliest start is the first from today that fits and overlaps nothing, with the whole trip
-  inside the five years. None is given only if there's none (verdict.stet, fitting.stet).
+  inside the five years. None is given only if there's none, if you have no limit, or if your
+  crossings lack a past day of another trip (verdict.stet, fitting.stet).
 - A trip that fits leaves the highest count within each limit, or no higher than it was without the
   trip. Days away before residence begins don't come into that (fitting_proofs.stet).
 - Moving a trip keeps its length, and a plan never changes the past (plan.stet).
@@ -294,7 +300,7 @@ it makes of their answers.
 - That choosing a country for Absences changes no count and nothing in your record.
 - That the stays which are taken for a pair are those of two crossings in a row, and which pair an
   answer is about once its crossings have been corrected, repeated or deleted.
-- The words and dates of every line, and the order of the warnings about overlaps.
+- The words and dates of every line, and the order of the warnings about other trips.
 - That a tie on one day keeps your order when another day is reordered.
 - That a stamp that you add to a stay completes it. It may not if it shows that you crossed back, so
   that a second record comes to count.

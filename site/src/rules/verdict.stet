@@ -26,6 +26,7 @@ pub fn of(meters: [Meter], trip: Trip, others: [Trip], recorded: [Stay], today: 
     == (not meters.is_empty()
       and not has_ended
       and is_stamped
+      and are_stamped(others, recorded, today)
       and fits(meters, trip)
       and trip.is_clear_of(others, today))
 
@@ -35,14 +36,17 @@ pub fn of(meters: [Meter], trip: Trip, others: [Trip], recorded: [Stay], today: 
     every other in others { is_counted_in_full(other, recorded, today) }
   }
 
-  // Otherwise there's a line if it lacks crossings, one for each trip in the way, and one for each
-  // limit or for having none. A trip that has ended only says so.
+  // Otherwise there's a line for each trip that lacks crossings, one for each trip in the way, and
+  // one for each limit or for having none. A trip that has ended only says so.
   spec warnings = Int(not is_stamped)
+    + others.count(it => not is_first_unstamped(none, it, recorded, today))
     + others.count(it => trip.overlaps(it, today))
     + result.objections.size
     + Int(meters.is_empty())
   claim result.remarks.size == if has_ended { 1 } else { max(warnings, 1) }
-  claim if has_ended or not is_stamped { result.remarks[0].tone is :doubt }
+  claim if has_ended or not is_stamped or not are_stamped(others, recorded, today) {
+    result.remarks[0].tone is :doubt
+  }
 
   found = objections(meters, trip)
   Verdict {
@@ -106,30 +110,44 @@ fn objections(meters: [Meter], trip: Trip) -> List<Objection> {
   found.sorted_by(it => it.excess.possible)
 }
 
+// A start is withheld if there's no limit to try it against, or if the counts can't be relied on.
+pub type Offer = withheld | none_fits | start(day: Int)
+
 // The earliest start that fits, with the whole trip inside `future`, which begins today.
-pub fn earliest_start(meters: [Meter], trip: Trip, others: [Trip], future: Span) -> Int? {
+pub fn earliest_start(
+  meters: [Meter],
+  trip: Trip,
+  others: [Trip],
+  recorded: [Stay],
+  future: Span,
+) -> Offer {
   spec nights = trip.last - trip.first
-  claim if result is some(day) {
+  claim (result is :withheld)
+    == (meters.is_empty() or not are_stamped(others, recorded, future.first))
+  claim if result is :start(day) {
     future.has(day)
       and future.has(day + nights)
       and can_start(meters, trip, others, future.first, day)
   }
 
   claim every day in future.first..=future.last - nights {
-    if can_start(meters, trip, others, future.first, day) { result is some(first) and first <= day }
-  }
-
-  // No start is offered while a day of another trip is left out of the counts.
-  claim every meter in meters {
-    result is none or every other in others {
-      is_counted_in_full(other, meter.itinerary.stays, future.first)
+    if result is not :withheld and can_start(meters, trip, others, future.first, day) {
+      result is :start(first) and first <= day
     }
   }
 
-  fitting.earliest_start(meters, trip, others, future.first, Span {
-    ..future,
-    last: future.last - (trip.last - trip.first),
-  })
+  // No start is offered while a day of another trip is left out of the counts.
+  claim if result is :start(_) {
+    every other in others { is_counted_in_full(other, recorded, future.first) }
+  }
+
+  today = future.first
+  if meters.is_empty() or others.any(it => first_unstamped(it, recorded, today) is not none) {
+    return :withheld
+  }
+
+  starts = Span { ..future, last: future.last - (trip.last - trip.first) }
+  :start(fitting.earliest_start(meters, trip, others, today, starts) else return :none_fits)
 }
 
 pub spec fn can_start(meters: [Meter], trip: Trip, others: [Trip], today: Int, day: Int) -> Bool {
@@ -150,6 +168,10 @@ pub spec fn is_first_unstamped(found: Int?, trip: Trip, recorded: [Stay], today:
   }
 }
 
+pub spec fn are_stamped(trips: [Trip], recorded: [Stay], today: Int) -> Bool {
+  every trip in trips { is_first_unstamped(none, trip, recorded, today) }
+}
+
 fn first_unstamped(trip: Trip, recorded: [Stay], today: Int) -> Int? {
   claim is_first_unstamped(result, trip, recorded, today)
 
@@ -157,7 +179,7 @@ fn first_unstamped(trip: Trip, recorded: [Stay], today: Int) -> Int? {
   first_elsewhere(recorded, trip.country, past)
 }
 
-// The crossings that it lacks come first, and then the trips that it overlaps.
+// The crossings that it lacks come first, then those that other trips lack, and then the trips that it overlaps.
 fn remarks(
   trip: Trip,
   others: [Trip],
@@ -170,6 +192,7 @@ fn remarks(
     == (has_limits
       and trip.last >= today
       and is_first_unstamped(none, trip, recorded, today)
+      and are_stamped(others, recorded, today)
       and found.is_empty()
       and trip.is_clear_of(others, today))
 
@@ -185,9 +208,10 @@ fn remarks(
   overlapped = others.filter(other => trip.overlaps(other, today)).sorted_by(other => other.first)
   var warnings = List<Remark>()
   if first_unstamped(trip, recorded, today) is some(day) {
-    warnings.push(unstamped_warning(trip, day))
+    warnings.push(unstamped_warning(trip, day, "change its dates"))
   }
 
+  warnings += left_out_warnings(others, recorded, today)
   warnings += overlapped.map(overlap_warning)
   if not has_limits {
     return warnings + [Remark { tone: :doubt, text: "There’s no limit to check it against yet." }]
@@ -200,11 +224,22 @@ fn remarks(
   warnings + found.map(limit_warning)
 }
 
-fn unstamped_warning(trip: Trip, day: Int) -> Remark {
-  Remark {
-    tone: :doubt,
-    text: "{words.not_there(trip.country, day)} Enter them, or change its dates.",
+fn left_out_warnings(others: [Trip], recorded: [Stay], today: Int) -> List<Remark> {
+  claim result.size == others.count(it => not is_first_unstamped(none, it, recorded, today))
+  claim result.all(it => it.tone is :doubt)
+
+  var lacking = List<(Trip, Int)>()
+  for other in others {
+    lacking.push((other, first_unstamped(other, recorded, today) else continue))
   }
+
+  lacking
+    .sorted_by(((other, _)) => other.first)
+    .map(((other, day)) => unstamped_warning(other, day, "change or delete that trip"))
+}
+
+fn unstamped_warning(trip: Trip, day: Int, remedy: Str) -> Remark {
+  Remark { tone: :doubt, text: "{words.not_there(trip.country, day)} Enter them, or {remedy}." }
 }
 
 fn overlap_warning(other: Trip) -> Remark {

@@ -19,7 +19,7 @@ pub live crossings = in_order(@entered)
 pub live by_stamps = Itinerary(@crossings, session.today, session.current.base, [])
 pub live findings = documents.weigh(@by_stamps.stays, @papers)
 live answers = @answered.map(it => it.as_counted(@entered, @crossings))
-live narrowed = going_straight.joined(@findings.stays, @by_stamps.stays, @answers)
+pub live narrowed = going_straight.joined(@findings.stays, @by_stamps.stays, @answers)
 pub live calendar = session.current.calendar(session.today, @findings.counted)
 pub live journey = journey_with(dragging.trips)
 pub live meters = session.current.limits.map(limit => Meter(limit, @journey, @calendar))

@@ -25,6 +25,10 @@ fn Visit.country(self) -> Text {
   if @is_italy { "IT" } else { "AR" }
 }
 
+fn Visit.place(self) -> Text {
+  if @is_italy { "Italy" } else { "Argentina" }
+}
+
 fn Life.is_in_italy(self, day: Int) -> Bool {
   visits = if day < 0 { @stays } else { @stays + @trips }
   is_home_for_a_night =
@@ -34,6 +38,12 @@ fn Life.is_in_italy(self, day: Int) -> Bool {
 }
 
 fn Life.with_trip(self, trip: Visit) -> Life { Life { ..self, trips: @trips + [trip] } }
+
+fn Life.first_unstamped(self, trip: Visit) -> Int? {
+  there = @stays.filter(it => it.is_italy == trip.is_italy)
+  from_to(trip.first, min(trip.last, -1))
+    .first_where(day => not there.any(it => it.first <= day <= it.last))
+}
 
 fn Cap.window(self) -> Int {
   @most + 1 + if @kind is :residence { 0 } else { @extra_days }
@@ -103,25 +113,24 @@ fn verdict_on(trip: Visit, without: Life, named: [(Text, Cap)]) -> List<Text> {
     return ["Its days before today don’t count until you enter its crossings."]
   }
 
-  var warnings = List<(Int, Text)>()
-  there = without.stays.filter(it => it.is_italy == trip.is_italy)
-  unstamped =
-    from_to(trip.first, -1).first_where(day => not there.any(it => it.first <= day <= it.last))
-  if unstamped is some(day) {
-    place = "{if trip.is_italy { "Italy" } else { "Argentina" }} on {date(day)}"
-    warnings.push(
-      (day, "Your crossings don’t have you in {place}. Enter them, or change its dates.")
+  var lacking = List<Text>()
+  for at, it in [trip, without.trips[0]] {
+    day = without.first_unstamped(it) else continue
+    remedy = if at == 0 { "change its dates" } else { "change or delete that trip" }
+    lacking.push(
+      "Your crossings don’t have you in {it.place()} on {date(day)}. Enter them, or {remedy}."
     )
   }
 
+  var warnings = List<(Int, Text)>()
   for (name, cap) in named {
     day = cap.first_exceeded_by(trip, without) else continue
     verb = if cap.kind is :residence { "break" } else { "exceed" }
     warnings.push((day, "It would {verb} “{name}” on {date(day)}."))
   }
 
-  if warnings.is_empty() { return ["This trip fits your limits."] }
-  warnings.sorted_by(it => it.0).map(it => it.1)
+  if lacking.is_empty() and warnings.is_empty() { return ["This trip fits your limits."] }
+  lacking + warnings.sorted_by(it => it.0).map(it => it.1)
 }
 
 fn from_to(first: Int, last: Int) -> List<Int> {
@@ -138,6 +147,7 @@ test "the page's counts, standings and verdict are those of a day-by-day model" 
   past: Legs,
   planned: (Leg, Leg),
   days_gone: Short,
+  is_other_sooner: Bool,
   caps: (Cap, Cap),
   lives_in_italy: Bool,
   chosen_day: Near,
@@ -154,11 +164,12 @@ test "the page's counts, standings and verdict are those of a day-by-day model" 
     reached = stay.first
   }
 
-  // The trip that's checked is the newer, and here it's the sooner too. It may have begun or ended.
+  // The trip that's checked is the newer. Either may be the sooner, and may have begun or ended.
   begins = planned.0.1 - days_gone
-  trip = Visit { is_italy: planned.0.0, first: begins, last: begins + planned.0.2 }
-  start = trip.last + planned.1.1
-  other = Visit { is_italy: planned.1.0, first: start, last: start + planned.1.2 }
+  sooner = Visit { is_italy: planned.0.0, first: begins, last: begins + planned.0.2 }
+  start = sooner.last + planned.1.1
+  later = Visit { is_italy: planned.1.0, first: start, last: start + planned.1.2 }
+  (trip, other) = if is_other_sooner { (later, sooner) } else { (sooner, later) }
   without = Life { stays, trips: [other], lives_in_italy }
   life = without.with_trip(trip)
   named: List<(Text, Cap)> = [("One", caps.0), ("Two", caps.1)]
@@ -186,7 +197,8 @@ test "the page's counts, standings and verdict are those of a day-by-day model" 
 
   earliest = from_to(0, 40).first_where(first => {
     moved = Visit { ..trip, first, last: first + trip.last - trip.first }
-    (moved.last <= other.first or other.last <= moved.first)
+    without.first_unstamped(other) is none
+      and (moved.last <= other.first or other.last <= moved.first)
       and named.all(((_, cap)) => cap.first_exceeded_by(moved, without) is none)
   })
 

@@ -122,12 +122,13 @@ fn put(trip: Trip) {
 view Verdict(trip: Trip, others: [Trip], meters: [Meter], remarks: [Remark]) {
   // The search depends only on where the trip goes and how long it is, so moving it costs nothing.
   live undated = trip.starting(days.earliest)
-  live earliest = verdict.earliest_start(meters, @undated, others, dragging.future)
+  live earliest =
+    verdict.earliest_start(meters, @undated, others, figures.narrowed, dragging.future)
 
   for at, remark in remarks key at { <RemarkLine remark={remark}/> }
-  if not meters.is_empty() {
+  if @earliest is not :withheld {
     <p class="earliest">
-      if @earliest is some(day) {
+      if @earliest is :start(day) {
         <span>"Earliest start that fits: " <strong>{words.date(day)}</strong></span>
         <button class="small" disabled={day == trip.first} on.click={put(trip.starting(day))}>
           "Move it there"

@@ -1,5 +1,5 @@
 import test_tabs { BrowserTab, css, open_blank_tab, open_tab, role }
-import ../pages { fill_crossing, open_with }
+import ../pages { fill_crossing, open_madrid_to_rome, open_with, receipt }
 import ../rules/helpers { on, on_italy, rolling }
 import ../rules/limits { Limit }
 
@@ -295,6 +295,7 @@ fn in_the_way(first: Int, last: Int, others: [Trip], today: Int) -> List<Trip> {
 test "however trips lie, each is warned of just those in its way, and offered the first free day" (
   crowd: Crowd,
   has_limit: Bool,
+  has_stamps: Bool,
 ) {
   set_time_limit(120s)
   today = on("2027-03-01")
@@ -303,25 +304,36 @@ test "however trips lie, each is warned of just those in its way, and offered th
     Trip { id: 10 + at, country: destinations[at].0, first, last: first + crowd[at].1 }
   })
 
-  tab = open_with([], if has_limit { [generous] } else { [] }, trips)
+  // With these stamps she may have been in Uruguay or Argentina on any of those days, but not in
+  // Brazil.
+  lines: List<Str> = if has_stamps { ["2027-02-20 >UY", "2027-03-01 AR>"] } else { [] }
+  unstamped = trips.filter(it => it.first < today and (it.country == "BR" or not has_stamps))
+
+  tab = open_with(lines, if has_limit { [generous] } else { [] }, trips)
   for at, trip in trips {
     tab.click(css(".trip-lane:nth-child({at + 1} of .trip-lane) .plain"))
     others = trips.filter(it => it.id != trip.id)
     warnings = in_the_way(trip.first, trip.last, others, today)
       .map(it => "It overlaps your trip to {destinations[it.id - 10].1}, {words.dates(it.span())}.")
-    expect said(tab).filter(it => it.starts_with("It overlaps")) == warnings
-    expect said(tab).has(it_fits) == (has_limit and trip.first >= today and warnings.is_empty())
+    lacking = unstamped
+      .filter(it => it.id != trip.id)
+      .sorted_by(it => (it.first, it.id))
+      .map(it => left_out(destinations[it.id - 10].1, words.date(it.first)))
+    expect said(tab).filter(it => it.starts_with("It overlaps") or it.ends_with("that trip."))
+      == if trip.last < today { [] } else { lacking + warnings }
+    expect said(tab).has(it_fits)
+      == (has_limit and trip.last >= today and unstamped.is_empty() and warnings.is_empty())
 
     var free = today
     while not in_the_way(free, free + crowd[at].1, others, today).is_empty() { free += 1 }
-    expect offered(tab) == if has_limit { words.date(free) } else { "" }
+    expect offered(tab) == if has_limit and lacking.is_empty() { words.date(free) } else { "" }
   }
 }
 
 // The form refuses such a stamp, but a backup or a wrong clock can bring one in.
 test "a stamp from the last days that can be entered leaves the trips working" {
   tab = open_with(
-    ["2199-12-25 >IT"],
+    ["2199-12-25 AR>IT"],
     [generous],
     [trip_to("AR", "2199-12-26", "2199-12-31"), argentina],
   )
@@ -481,4 +493,42 @@ test "nor until a trip that's under way has them" {
   tab.click("I haven’t left since")
   tab.click("Save")
   expect said(tab) == [it_fits] and offered(tab) == "10 Mar 2027"
+}
+
+test "other trips' crossings come after its own and before overlaps, by the trips' first days" {
+  tab = settled(
+    away,
+    [
+      trip_to("BR", "2026-10-05", "2026-10-08"),
+      trip_to("AR", "2026-10-01", "2026-12-20"),
+      spain,
+      trip_to("UY", "2027-02-25", "2027-06-30"),
+    ],
+    ["2026-10-01 IT>AR", "2026-10-10 AR>IT"],
+  )
+  expect said(tab) == [
+    "Your crossings don’t have you in Uruguay on 25 Feb 2027. Enter them, or change its dates.",
+    left_out("Argentina", "11 Oct 2026"),
+    left_out("Brazil", "5 Oct 2026"),
+    "It overlaps your trip to Spain, 1 Apr 2027 – 15 May 2027.",
+    "It would exceed “Away” on 23 May 2027.",
+  ]
+}
+
+test "an ended trip has no line about another, and is offered a start unless that one is left out" {
+  (later, start) = each(("2026-10-01 IT>AR", "1 Mar 2027"), ("2026-10-02 IT>AR", ""))
+  tab = settled(
+    away,
+    [trip_to("AR", "2026-10-01", "2026-10-10"), trip_to("BR", "2027-01-05", "2027-01-09")],
+    [later, "2026-10-10 AR>IT"],
+  )
+  expect said(tab) == ["Its days before today don’t count until you enter its crossings."]
+  expect offered(tab) == start
+}
+
+test "a day that a missing stamp makes possible is enough, until a document rules it out" {
+  trips = [trip_to("ES", "2026-11-01", "2026-11-30"), trip_to("BR", "2027-04-01", "2027-04-10")]
+  expect said(open_madrid_to_rome([], [generous], trips)) == [it_fits]
+  expect said(open_madrid_to_rome([receipt], [generous], trips))
+    == [left_out("Spain", "26 Nov 2026")]
 }
