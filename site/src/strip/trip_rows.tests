@@ -1,7 +1,7 @@
 import test_tabs { BrowserTab, css, open_blank_tab, open_tab, role }
 import ../pages { fill_crossing, open_madrid_to_rome, open_with, receipt }
 import ../rules/helpers { on, on_italy, rolling }
-import ../rules/limits { Limit }
+import ../rules/limits { Length, Limit }
 
 with test_tabs
 
@@ -531,4 +531,38 @@ test "a day that a missing stamp makes possible is enough, until a document rule
   expect said(open_madrid_to_rome([], [generous], trips)) == [it_fits]
   expect said(open_madrid_to_rome([receipt], [generous], trips))
     == [left_out("Spain", "26 Nov 2026")]
+}
+
+const ten_years = Limit {
+  ..on_italy(:residence(Length { amount: 10, unit: :years }), 90, since: "2024-01-01"),
+  name: "Residence",
+}
+
+test "a start or a fit that rests on a short stop at home says so" {
+  tab = settled(ten_years, [
+    trip_to("AR", "2027-04-01", "2027-06-15"),
+    trip_to("UY", "2027-06-15", "2027-08-31"),
+  ])
+  that_start = "That start has you in Italy, 15 Jun 2027 – 16 Jun 2027."
+  expect said(tab) == ["It would break “Residence” on 1 Jul 2027.", that_start]
+  expect offered(tab) == "16 Jun 2027" and tab.texts(css(".verdict .tone-doubt")) == [that_start]
+
+  tab.click("Move it there")
+  one_night = "This has you in Italy, 15 Jun 2027 – 16 Jun 2027."
+  expect said(tab) == [it_fits, one_night] and tab.texts(css(".verdict .tone-doubt")) == [one_night]
+  tab.click("Check this trip")
+  expect said(tab) == [it_fits, one_night]
+
+  for _ in 0..5 { tab.press_in("Dates of the trip to Uruguay", "right") }
+  expect said(tab) == [it_fits, "This has you in Italy, 15 Jun 2027 – 21 Jun 2027.", that_start]
+  tab.press_in("Dates of the trip to Uruguay", "right")
+  expect said(tab) == [it_fits, that_start]
+}
+
+test "tomorrow at home is a short stop, unless her crossings can have her there today" {
+  abroad = settled(ten_years, [trip_to("AR", "2027-03-01", "2027-05-20")], ["2027-01-01 IT>AR"])
+  expect said(abroad)
+    == ["It would break “Residence” on 2 Apr 2027.", "That start has you in Italy, 2 Mar 2027."]
+  expect offered(abroad) == "2 Mar 2027"
+  expect said(settled(ten_years, [trip_to("AR", "2027-03-02", "2027-05-21")])) == [it_fits]
 }
