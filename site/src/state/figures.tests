@@ -2,7 +2,7 @@
 // answers, against a slow model that counts one day at a time and shares no rule with them.
 import test_tabs { css }
 import ../pages { open_with }
-import ../rules/days
+import ../rules/days { Span }
 import ../rules/helpers { on, rolling }
 import ../rules/limits { Limit, Rule }
 import ../rules/words
@@ -14,6 +14,7 @@ const today = on("2027-03-01")
 const horizon = 60
 
 type Short = Int where 0 <= it <= 5
+type Gap = Int where 0 <= it <= 8
 type Near = Int where -12 <= it <= 12
 type Kind = present | absent | residence
 
@@ -29,11 +30,20 @@ fn Visit.place(self) -> Text {
   if @is_italy { "Italy" } else { "Argentina" }
 }
 
+fn Visit.starting(self, first: Int) -> Visit {
+  Visit { ..self, first, last: first + @last - @first }
+}
+
+fn Visit.is_in_italy(self, day: Int) -> Bool { @is_italy and @first <= day <= @last }
+
 fn Life.is_in_italy(self, day: Int) -> Bool {
-  visits = if day < 0 { @stays } else { @stays + @trips }
+  @stays.any(it => it.is_in_italy(day)) or @plans_italy(day)
+}
+
+fn Life.plans_italy(self, day: Int) -> Bool {
   is_home_for_a_night =
     [day - 1, day].any(night => not @trips.any(it => it.first <= night < it.last))
-  visits.any(it => it.is_italy and it.first <= day <= it.last)
+  (day >= 0 and @trips.any(it => it.is_in_italy(day)))
     or (day > 0 and @lives_in_italy and is_home_for_a_night)
 }
 
@@ -43,6 +53,29 @@ fn Life.first_unstamped(self, trip: Visit) -> Int? {
   there = @stays.filter(it => it.is_italy == trip.is_italy)
   from_to(trip.first, min(trip.last, -1))
     .first_where(day => not there.any(it => it.first <= day <= it.last))
+}
+
+// The lines about the short stops that a trip would have.
+fn Life.stops(self, trip: Visit, subject: Str) -> List<Text> {
+  if trip.is_italy or not @lives_in_italy { return [] }
+  life = @with_trip(trip)
+  var lines = List<Text>(), run = List<Int>()
+  for day in 0..=horizon {
+    if life.plans_italy(day) {
+      run.push(day)
+      continue
+    }
+
+    if run.size <= 7 and (run.has(trip.first) or run.has(trip.last)) {
+      is_there_already = run[0] <= 1 and @stays.any(it => it.is_in_italy(0))
+      dates = words.dates(Span { first: today + run[0], last: today + day - 1 })
+      if not is_there_already { lines.push("{subject} has you in Italy, {dates}.") }
+    }
+
+    run.clear()
+  }
+
+  lines
 }
 
 fn Cap.window(self) -> Int {
@@ -129,7 +162,11 @@ fn verdict_on(trip: Visit, without: Life, named: [(Text, Cap)]) -> List<Text> {
     warnings.push((day, "It would {verb} “{name}” on {date(day)}."))
   }
 
-  if lacking.is_empty() and warnings.is_empty() { return ["This trip fits your limits."] }
+  if lacking.is_empty() and warnings.is_empty() {
+    fine: List<Text> = ["This trip fits your limits."]
+    return fine + without.stops(trip, "This")
+  }
+
   lacking + warnings.sorted_by(it => it.0).map(it => it.1)
 }
 
@@ -140,7 +177,7 @@ fn from_to(first: Int, last: Int) -> List<Int> {
 fn date(day: Int) -> Text { words.date(today + day) }
 
 // Each is whether it's to Italy, the days between it and the one next to it, and its nights.
-type Leg = (Bool, Short, Short)
+type Leg = (Bool, Gap, Short)
 type Legs = List<Leg> where 1 <= it.size <= 3
 
 test "the page's counts, standings and verdict are those of a day-by-day model" (
@@ -193,14 +230,19 @@ test "the page's counts, standings and verdict are those of a day-by-day model" 
 
   expect tab.texts(css(".remarks .remark")) == caps.0.remarks(life) + caps.1.remarks(life)
 
-  expect tab.texts(css(".verdict .remark")) == verdict_on(trip, without, named)
-
   earliest = from_to(0, 40).first_where(first => {
-    moved = Visit { ..trip, first, last: first + trip.last - trip.first }
+    moved = trip.starting(first)
     without.first_unstamped(other) is none
       and (moved.last <= other.first or other.last <= moved.first)
       and named.all(((_, cap)) => cap.first_exceeded_by(moved, without) is none)
   })
 
   expect tab.texts(css(".earliest strong")).first() == earliest.map(day => date(day))
+
+  var lines = verdict_on(trip, without, named)
+  if earliest is some(day) and day != trip.first {
+    lines += without.stops(trip.starting(day), "That start")
+  }
+
+  expect tab.texts(css(".verdict .remark")) == lines
 }
