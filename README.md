@@ -84,6 +84,14 @@ silent, the page does this:
   These come before the lines about limits, and show even when there are no limits.
 - The earliest start is the first on which the trip fits every limit and overlaps no other trip.
   It's only shown once you have a limit.
+- A *short stop* is a whole run of seven days or fewer that your plans have you in the Between trips
+  country, and that includes the first or last day of a trip elsewhere. It's that trip's stop, so a
+  trip to the Between trips country has none. A run that begins today or tomorrow isn't one if your
+  crossings can have you there today.
+- After "This trip fits your limits", each of the trip's short stops has an amber line. An earliest
+  start that the trip isn't already on has one for each that it would have. A longer stop gets no
+  line, though a fit can rest on it just as much. No stop changes which trips fit, or which start is
+  offered.
 
 ### Documents, and going straight
 
@@ -272,6 +280,11 @@ reading can be wrong in three ways, and then nothing below promises that a figur
 - The earliest start is the first from today that fits and overlaps nothing, with the whole trip
   inside the five years. None is given only if there's none, if you have no limit, or if your
   crossings lack a past day of another trip (verdict.stet, fitting.stet).
+- A trip's short stops are found just as the rule says, each once and in order. So if your plans
+  have you in the Between trips country on its first or last day, for up to a week between two whole
+  days away after today, that stop is found (short_stops.stet). A trip that fits has one amber line
+  for each, and so has a start (verdict.stet). That the lines name those stops, and that a start's
+  are hidden once the trip is on it, is only tested.
 - A trip that fits leaves the highest count within each limit, or no higher than it was without the
   trip. Days away before residence begins don't come into that (fitting_proofs.stet).
 - Moving a trip keeps its length, and a plan never changes the past (plan.stet).
@@ -291,8 +304,8 @@ No claim covers a view, so this includes all that the page passes to the rules a
 it makes of their answers.
 
 - Which stamps, documents, limits, trips and days each rule is given. Generated records are put on
-  the page, and its counts, remarks, verdict and earliest start are compared with a day-by-day
-  model. Those records have every stamp, and windows of days. Others lack stamps and have documents
+  the page, and its counts, remarks, verdict, earliest start and short stops are compared with a
+  day-by-day model. Those records have every stamp, and windows of days. Others lack stamps and have documents
   and answers, and their totals of days present, their warnings and their absences are compared with
   a second model. The other kinds have examples.
 - That the ranges in the line about absences are the lowest and highest that real dates could give.

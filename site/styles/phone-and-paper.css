@@ -14,6 +14,7 @@
   .trip-lane.selected .lane-label { box-shadow: none }
   .verdict { gap: 0.3rem; padding-block: 0.5rem }
   .earliest { flex: 1 1 100%; justify-content: space-between }
+  .earliest ~ .remark { justify-content: start }
   .editor .segmented button { min-width: 0; height: auto; padding-inline: 0.25rem; white-space: normal }
   .aside { flex-basis: 100%; text-align: start }
   .tables [role=tablist] { justify-content: space-between; max-width: 24rem; gap: 0.25rem }

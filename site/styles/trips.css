@@ -25,3 +25,4 @@
 .verdict { grid-column: -2; display: flex; flex-wrap: wrap; align-items: center; gap: 0 1rem; min-height: 2.3rem; padding: 0.2rem 0.6rem; font-size: 0.85rem }
 .verdict .remark { font-weight: 600 }
 .earliest { display: flex; align-items: center; gap: 0.6rem; margin-inline-start: auto }
+.earliest ~ .remark { flex-basis: 100%; justify-content: end }

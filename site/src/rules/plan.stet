@@ -71,13 +71,28 @@ fn Plan.is_away_all_day(self, day: Int) -> Bool {
     and @trips.any(trip => trip.first <= day < trip.last)
 }
 
+// Whether the plan may have her in a country on all of these days, and on neither day next to them.
+pub spec fn Plan.is_whole_run(self, country: Country, run: Span) -> Bool {
+  run.first <= run.last
+    and (every day in run.first..=run.last { @places_her([country], day, :highest) })
+    and not @places_her([country], run.first - 1, :highest)
+    and not @places_her([country], run.last + 1, :highest)
+}
+
 // The runs of days from today up to `last` that the plan may have her in a country.
 pub fn Plan.spans_in(self, country: Country, last: Int) -> List<Span> {
   claim every day: Int {
     result.any(span => span.has(day)) == (day <= last and @places_her([country], day, :highest))
   }
 
-  claim every i in 1..result.size { result[i - 1].last + 1 < result[i].first }
+  claim every later in 0..result.size {
+    every earlier in 0..later { result[earlier].last + 1 < result[later].first }
+  }
+
+  // Only a run that reaches `last` may be cut short.
+  claim every run: Span {
+    if run.last < last { result.has(run) == @is_whole_run(country, run) }
+  }
 
   var spans = List<Span>()
   for day in @today..last + 1 {

@@ -7,6 +7,7 @@ import ./limit_words { Remark }
 import ./limits { Limit }
 import ./meter { Meter }
 import ./plan { Trip }
+import ./short_stops
 import ./standing { Excess }
 import ./stays { Stay }
 import ./words
@@ -15,8 +16,11 @@ pub data Objection { limit: Limit, excess: Excess }
 
 pub data Verdict { objections: List<Objection>, remarks: List<Remark> }
 
-// `others` are in the order that she entered them, and `recorded` is what her crossings show.
-pub fn of(meters: [Meter], trip: Trip, others: [Trip], recorded: [Stay], today: Int) -> Verdict {
+// `without` has what her crossings show, and her other trips in the order that she entered them.
+pub fn of(meters: [Meter], trip: Trip, without: Itinerary) -> Verdict {
+  spec others = without.plan.trips
+  spec recorded = without.stays
+  spec today = without.plan.today
   spec has_ended = trip.last < today
   spec is_stamped = is_first_unstamped(none, trip, recorded, today)
   claim are_objections(result.objections, meters, trip)
@@ -37,22 +41,23 @@ pub fn of(meters: [Meter], trip: Trip, others: [Trip], recorded: [Stay], today: 
   }
 
   // Otherwise there's a line for each trip that lacks crossings, one for each trip in the way, and
-  // one for each limit or for having none. A trip that has ended only says so.
+  // one for each limit or for having none. A trip that has ended only says so, and one that fits
+  // has an amber line for each short stop.
   spec warnings = Int(not is_stamped)
     + others.count(it => not is_first_unstamped(none, it, recorded, today))
     + others.count(it => trip.overlaps(it, today))
     + result.objections.size
     + Int(meters.is_empty())
-  claim result.remarks.size == if has_ended { 1 } else { max(warnings, 1) }
+  spec stops = short_stops.of(trip, without).size
+  claim result.remarks.size
+    == if has_ended { 1 } else if warnings == 0 { 1 + stops } else { warnings }
+  claim if warnings == 0 { result.remarks[1..].all(it => it.tone is :doubt) }
   claim if has_ended or not is_stamped or not are_stamped(others, recorded, today) {
     result.remarks[0].tone is :doubt
   }
 
   found = objections(meters, trip)
-  Verdict {
-    objections: found,
-    remarks: remarks(trip, others, recorded, today, found, not meters.is_empty()),
-  }
+  Verdict { objections: found, remarks: remarks(trip, without, found, not meters.is_empty()) }
 }
 
 // Whether the highest counts have her in the trip's country on every one of its days, whatever else
@@ -111,20 +116,16 @@ fn objections(meters: [Meter], trip: Trip) -> List<Objection> {
 }
 
 // A start is withheld if there's no limit to try it against, or if the counts can't be relied on.
-pub type Offer = withheld | none_fits | start(day: Int)
+pub type Offer = withheld | none_fits | start(day: Int, stops: List<Remark>)
 
 // The earliest start that fits, with the whole trip inside `future`, which begins today.
-pub fn earliest_start(
-  meters: [Meter],
-  trip: Trip,
-  others: [Trip],
-  recorded: [Stay],
-  future: Span,
-) -> Offer {
+pub fn earliest_start(meters: [Meter], trip: Trip, without: Itinerary, future: Span) -> Offer {
+  spec others = without.plan.trips
+  spec recorded = without.stays
   spec nights = trip.last - trip.first
   claim (result is :withheld)
     == (meters.is_empty() or not are_stamped(others, recorded, future.first))
-  claim if result is :start(day) {
+  claim if result is :start(day, _) {
     future.has(day)
       and future.has(day + nights)
       and can_start(meters, trip, others, future.first, day)
@@ -132,22 +133,28 @@ pub fn earliest_start(
 
   claim every day in future.first..=future.last - nights {
     if result is not :withheld and can_start(meters, trip, others, future.first, day) {
-      result is :start(first) and first <= day
+      result is :start(first, _) and first <= day
     }
   }
 
   // No start is offered while a day of another trip is left out of the counts.
-  claim if result is :start(_) {
+  claim if result is :start(_, _) {
     every other in others { is_counted_in_full(other, recorded, future.first) }
   }
 
-  today = future.first
-  if meters.is_empty() or others.any(it => first_unstamped(it, recorded, today) is not none) {
+  claim if result is :start(day, stops) {
+    stops.size == short_stops.of(trip.starting(day), without).size
+      and stops.all(it => it.tone is :doubt)
+  }
+
+  (trips, today) = (without.plan.trips, future.first)
+  if meters.is_empty() or trips.any(it => first_unstamped(it, without.stays, today) is not none) {
     return :withheld
   }
 
   starts = Span { ..future, last: future.last - (trip.last - trip.first) }
-  :start(fitting.earliest_start(meters, trip, others, today, starts) else return :none_fits)
+  day = fitting.earliest_start(meters, trip, trips, today, starts) else return :none_fits
+  :start(day, stop_warnings("That start", trip.starting(day), without))
 }
 
 pub spec fn can_start(meters: [Meter], trip: Trip, others: [Trip], today: Int, day: Int) -> Bool {
@@ -179,23 +186,20 @@ fn first_unstamped(trip: Trip, recorded: [Stay], today: Int) -> Int? {
   first_elsewhere(recorded, trip.country, past)
 }
 
-// The crossings that it lacks come first, then those that other trips lack, and then the trips that it overlaps.
-fn remarks(
-  trip: Trip,
-  others: [Trip],
-  recorded: [Stay],
-  today: Int,
-  found: [Objection],
-  has_limits: Bool,
-) -> List<Remark> {
+// The crossings that it lacks come first, then those that other trips lack, and then the trips that
+// it overlaps.
+fn remarks(trip: Trip, without: Itinerary, found: [Objection], has_limits: Bool) -> List<Remark> {
   claim result.any(it => it.tone is :fine)
     == (has_limits
-      and trip.last >= today
-      and is_first_unstamped(none, trip, recorded, today)
-      and are_stamped(others, recorded, today)
+      and trip.last >= without.plan.today
+      and is_first_unstamped(none, trip, without.stays, without.plan.today)
+      and are_stamped(without.plan.trips, without.stays, without.plan.today)
       and found.is_empty()
-      and trip.is_clear_of(others, today))
+      and trip.is_clear_of(without.plan.trips, without.plan.today))
 
+  others = without.plan.trips
+  recorded = without.stays
+  today = without.plan.today
   if trip.last < today {
     return [
       Remark {
@@ -219,6 +223,7 @@ fn remarks(
 
   if warnings.is_empty() and found.is_empty() {
     return [Remark { tone: :fine, text: "This trip fits your limits." }]
+      + stop_warnings("This", trip, without)
   }
 
   warnings + found.map(limit_warning)
@@ -240,6 +245,14 @@ fn left_out_warnings(others: [Trip], recorded: [Stay], today: Int) -> List<Remar
 
 fn unstamped_warning(trip: Trip, day: Int, remedy: Str) -> Remark {
   Remark { tone: :doubt, text: "{words.not_there(trip.country, day)} Enter them, or {remedy}." }
+}
+
+fn stop_warnings(subject: Str, trip: Trip, without: Itinerary) -> List<Remark> {
+  base = without.plan.base else return []
+  short_stops.of(trip, without).map(stop => Remark {
+    tone: :doubt,
+    text: "{subject} has you in {countries.name(base.country)}, {words.dates(stop)}.",
+  })
 }
 
 fn overlap_warning(other: Trip) -> Remark {

@@ -19,22 +19,21 @@ pub live crossings = in_order(@entered)
 pub live by_stamps = Itinerary(@crossings, session.today, session.current.base, [])
 pub live findings = documents.weigh(@by_stamps.stays, @papers)
 live answers = @answered.map(it => it.as_counted(@entered, @crossings))
-pub live narrowed = going_straight.joined(@findings.stays, @by_stamps.stays, @answers)
+live narrowed = going_straight.joined(@findings.stays, @by_stamps.stays, @answers)
 pub live calendar = session.current.calendar(session.today, @findings.counted)
 pub live journey = journey_with(dragging.trips)
-pub live meters = session.current.limits.map(limit => Meter(limit, @journey, @calendar))
+pub live meters = meters_on(@journey)
 pub live doubtful = @journey.stays.filter(it => it.lacks_stamp())
 
 // The countries that she has been to, in the order of her first visits.
 pub live visited = Set.of(@journey.stays.map(it => it.country)).keys()
 
-fn journey_with(trips: [Trip]) -> Itinerary {
+// The journey as it would be if these were her only trips.
+pub fn journey_with(trips: [Trip]) -> Itinerary {
   Itinerary { stays: @narrowed, plan: Plan { ..@by_stamps.plan, trips } }
 }
 
-// The meters as they'd be if these were her only trips.
-pub fn meters_with(trips: [Trip]) -> List<Meter> {
-  planned = journey_with(trips)
+pub fn meters_on(planned: Itinerary) -> List<Meter> {
   session.current.limits.map(limit => Meter(limit, planned, @calendar))
 }
 

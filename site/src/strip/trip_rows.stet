@@ -2,6 +2,7 @@ import ../forms/editor
 import ../forms/parts { EditButton }
 import ../rules/countries
 import ../rules/days
+import ../rules/itinerary { Itinerary }
 import ../rules/limit_words { Remark }
 import ../rules/meter { Meter }
 import ../rules/plan { Grip, Trip }
@@ -39,8 +40,9 @@ view TripRow(trip: Trip, is_selected: Bool) {
   // drag.
   live id = trip.id
   live others = if is_selected { dragging.trips.filter(it => it.id != @id) } else { [] }
-  live meters = if is_selected { figures.meters_with(@others) } else { [] }
-  live found = verdict.of(@meters, trip, @others, figures.journey.stays, session.today)
+  live without = figures.journey_with(@others)
+  live meters = if is_selected { figures.meters_on(@without) } else { [] }
+  live found = verdict.of(@meters, trip, @without)
 
   <div class="lane trip-lane ink-{figures.ink(trip.country)}" class.selected={is_selected}>
     <div class="lane-label">
@@ -66,7 +68,7 @@ view TripRow(trip: Trip, is_selected: Bool) {
     </Track>
     <div class="verdict" role="status">
       if is_selected {
-        <Verdict trip={trip} others={@others} meters={@meters} remarks={@found.remarks}/>
+        <Verdict trip={trip} without={@without} meters={@meters} remarks={@found.remarks}/>
       } else {
         <button class="link" on.click={show(trip)}>"Check this trip"</button>
       }
@@ -119,23 +121,25 @@ fn put(trip: Trip) {
   viewport.bring_into_view(trip.span())
 }
 
-view Verdict(trip: Trip, others: [Trip], meters: [Meter], remarks: [Remark]) {
+view Verdict(trip: Trip, without: Itinerary, meters: [Meter], remarks: [Remark]) {
   // The search depends only on where the trip goes and how long it is, so moving it costs nothing.
   live undated = trip.starting(days.earliest)
-  live earliest =
-    verdict.earliest_start(meters, @undated, others, figures.narrowed, dragging.future)
+  live earliest = verdict.earliest_start(meters, @undated, without, dragging.future)
 
   for at, remark in remarks key at { <RemarkLine remark={remark}/> }
-  if @earliest is not :withheld {
-    <p class="earliest">
-      if @earliest is :start(day) {
+  match @earliest {
+    :withheld => {}
+    :none_fits => <p class="earliest"><span>"No start fits in the next five years."</span></p>
+    :start(day, stops) => {
+      <p class="earliest">
         <span>"Earliest start that fits: " <strong>{words.date(day)}</strong></span>
         <button class="small" disabled={day == trip.first} on.click={put(trip.starting(day))}>
           "Move it there"
         </button>
-      } else {
-        <span>"No start fits in the next five years."</span>
+      </p>
+      if day != trip.first {
+        for at, stop in stops key at { <RemarkLine remark={stop}/> }
       }
-    </p>
+    }
   }
 }
