@@ -1,5 +1,8 @@
 import test_tabs { BrowserTab, css, open_tab, role }
 import ../pages { fill_crossing, open_with }
+import ../rules/helpers { on, on_italy, rolling }
+import ../rules/limits { Limit }
+import ../rules/plan { Trip }
 
 with test_tabs
 
@@ -79,4 +82,61 @@ test "an example's limit that's open when another tab begins her record can't be
   fill_crossing(own, "2027-02-20", "", "Italy")
   own.click("Save")
   expect example.count(css("dialog form")) == 0 and example.count(css(".limit-lane")) == 0
+}
+
+// She lives in Argentina, and plans 150 days in Spain.
+fn open_with_trip(entered_limits: [Limit] = []) -> BrowserTab {
+  trip = Trip { id: 0, country: "ES", first: on("2027-04-01"), last: on("2027-08-28") }
+  tab = open_with(["2025-01-01 >AR"], entered_limits, [trip])
+  tab.click("I’m still there")
+  tab
+}
+
+// The form has 90 days in any 180, and Italy is chosen.
+fn open_form_for_italy(is_new: Bool) -> BrowserTab {
+  if not is_new {
+    tab = open_with_trip([on_italy(:present(rolling(180, :days)), 90)])
+    tab.click("Edit Days in Italy")
+    return tab
+  }
+
+  tab = open_with_trip()
+  tab.click("Add a limit")
+  tab.type("Countries", "Italy")
+  tab.press("enter")
+  tab.type("Most days allowed", "90")
+  tab.type("Period’s length", "180")
+  tab
+}
+
+test "a country's whole name that's left in Countries counts as chosen" {
+  tab = open_form_for_italy(each(true, false))
+  (typed, presses_tab) = each(("Spain", true), ("spain", false))
+  tab.type("Countries", typed)
+  if presses_tab { tab.press("tab") }
+  expect tab.is_visible("At most 90 days in Italy or Spain in any 180 days.")
+  tab.click("Save")
+  expect tab.texts(css(".verdict .remark"))
+    == ["It would exceed “Days in Italy or Spain” on 30 Jun 2027."]
+}
+
+test "any other text there is refused, until it's cleared" {
+  tab = open_form_for_italy(each(true, false))
+  before = tab.stored(:unsent, "dossier")
+  tab.type("Countries", "Spa")
+  tab.press("tab")
+  tab.click("Save")
+  expect tab.texts(role(:alert)) == ["Choose a country from the list, or clear what you typed."]
+  expect tab.value("Countries") == "Spa" and tab.stored(:unsent, "dossier") == before
+  tab.type("Countries", "")
+  tab.click("Save")
+  expect tab.count(css("dialog form")) == 0
+    and tab.texts(css(".limit-lane h2")) == ["Days in Italy"]
+}
+
+test "a country that's typed a second time is in the limit once" {
+  tab = open_form_for_italy(true)
+  tab.type("Countries", "Italy")
+  tab.click("Save")
+  expect tab.texts(css(".limit-lane h2")) == ["Days in Italy"]
 }
