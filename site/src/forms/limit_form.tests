@@ -140,3 +140,59 @@ test "a country that's typed a second time is in the limit once" {
   tab.click("Save")
   expect tab.texts(css(".limit-lane h2")) == ["Days in Italy"]
 }
+
+table Typed | text: Str  | whole_name: Str? {
+  spain     | "Spain"    | "Spain"
+  france    | " fRANCE " | "France"
+  italy     | "Italy"    | "Italy"
+  part      | "Spa"      | none
+  nonsense  | "Atlantis" | none
+  blank     | " "        | none
+}
+
+type Key = enter | tab | escape | backspace
+type Move = write(Typed) | press(Key) | pick | remove | save
+type Moves = List<Move> where it.size <= 6
+
+fn chips(tab: BrowserTab) -> List<Text> {
+  tab.texts(css("dialog .chip")).map(it => it.replace(" ×", ""))
+}
+
+fn make(tab: BrowserTab, move: Move) {
+  match move {
+    :write(typed) => tab.type("Countries", typed.text)
+    :press(key) => tab.press_in("Countries", key.name)
+    :pick => if tab.count(css("dialog [role=option]")) == 1 {
+      tab.click(css("dialog [role=option]"))
+    }
+    :remove => if chips(tab).first() is some(name) { tab.click("Remove: {name}") }
+    :save => tab.click("Save")
+  }
+}
+
+test "whatever she does in Countries, a limit is only saved with all that it shows" (moves: Moves) {
+  set_time_limit(120s)
+  tab = open_with([], [Limit { ..on_italy(:present(:calendar_year), 90), name: "Visa" }])
+  tab.click("Edit Visa")
+  for move in moves + [:save] {
+    var shown = chips(tab)
+    text = tab.value("Countries")
+    name = Typed.all.first_where(it => it.text == text)?.whole_name
+    if name is some(typed) and not shown.has(typed) { shown.push(typed) }
+    is_sound = not shown.is_empty() and (name is not none or text.is_blank())
+
+    make(tab, move)
+    is_open = tab.count(css("dialog form")) == 1
+    if move is :save { expect is_open == not is_sound }
+    if is_open { continue }
+
+    tab.click("Edit Visa")
+    if move is :press(:escape) {
+      expect chips(tab) == ["Italy"]
+    } else {
+      expect is_sound and chips(tab) == shown
+    }
+
+    return
+  }
+}
