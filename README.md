@@ -41,6 +41,8 @@ silent, the page does this:
 
 - Any part of a day is a day present, so the day that you cross counts for both countries. A day
   absent is a whole day away.
+- A limit has every country that its form showed. A country's whole name that's left in Countries
+  counts as chosen, and with any other text there, Save refuses.
 - A rolling period ends on the day that's counted. Months and years go by the calendar, as an age
   does: a year from 10 March ends on 9 March, and one from 29 February ends on 28 February.
 - A missing exit may be on any day from the entry to the next crossing, and likewise a missing
@@ -310,6 +312,8 @@ it makes of their answers.
   a second model. The other kinds have examples.
 - That the ranges in the line about absences are the lowest and highest that real dates could give.
   Small generated records have their missing stamps filled in, in every way.
+- That a saved limit has just the countries that its form showed, after generated runs of typing,
+  keys and clicks in Countries.
 - That choosing a country for Absences changes no count and nothing in your record.
 - That the stays which are taken for a pair are those of two crossings in a row, and which pair an
   answer is about once its crossings have been corrected, repeated or deleted.

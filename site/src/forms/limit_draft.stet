@@ -22,7 +22,8 @@ pub data LimitDraft {
   id: Int = unsaved,
   name: Text = "",
   kind: Kind = :present,
-  area: List<Country> = [],
+  chosen: List<Country> = [],
+  typed: Text = "",  // What's left in Countries, beside those that she has chosen.
   most: Text = "",
   period: PeriodKind = :rolling,
   amount: Text = "",
@@ -41,7 +42,7 @@ pub fn LimitDraft.of(limit: Limit) -> LimitDraft {
     id: limit.id,
     name: limit.name,
     kind,
-    area: limit.area,
+    chosen: limit.area,
     most: "{limit.most}",
     period,
     amount: length.map(it => "{it.amount}") else "",
@@ -61,12 +62,26 @@ fn parts_of(period: Period) -> (PeriodKind, Length?) {
 // With no first day, these would count all the time before she ever came.
 pub fn LimitDraft.needs_first_day(self) -> Bool { @kind is not :present or @period is :in_total }
 
+// A country's whole name counts as chosen.
+pub fn LimitDraft.area(self) -> List<Country> {
+  if countries.named(@typed) is some(country) and not @chosen.has(country) {
+    @chosen + [country]
+  } else {
+    @chosen
+  }
+}
+
 pub fn LimitDraft.finish(self) -> Limit {
-  if @area.is_empty() { fail Mistake { advice: "Choose a country from the list." } }
+  if not @typed.is_blank() and countries.named(@typed) is none {
+    fail Mistake { advice: "Choose a country from the list, or clear what you typed." }
+  }
+
+  area = @area()
+  if area.is_empty() { fail Mistake { advice: "Choose a country from the list." } }
   typed = entries.whole_number(@most, "Enter the most days that are allowed, as a whole number.")
   most = DayCount.of(typed)
     else fail Mistake { advice: "The days that are allowed can be from none to a century." }
-  Limit { id: @id, name: @name.trim(), area: @area, rule: @rule(), most, since: @first_day() }
+  Limit { id: @id, name: @name.trim(), area, rule: @rule(), most, since: @first_day() }
 }
 
 fn LimitDraft.rule(self) -> Rule {

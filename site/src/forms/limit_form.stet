@@ -32,7 +32,7 @@ pub view LimitForm(initial: LimitDraft) {
         </button>
       }
     </div>
-    <AreaField area={edit @draft.area}/>
+    <AreaField chosen={edit @draft.chosen} typed={edit @draft.typed}/>
     <RuleFields draft={edit @draft}/>
     <FirstDayField draft={edit @draft}/>
     <label>"Name" <input placeholder="Optional" value={edit @draft.name}/></label>
@@ -44,17 +44,15 @@ fn read_back(draft: LimitDraft) -> Text? {
   limit_words.sentence(draft.finish() catch _ { return none })
 }
 
-view AreaField(edit area: List<Country>) {
-  var typed = ""
-
+view AreaField(edit chosen: List<Country>, edit typed: Text) {
   <div class="field">
     <label for="area">"Countries"</label>
     <combobox.MultiSelect
       id="area"
-      chosen={@area.map(as_option)}
+      chosen={@chosen.map(as_option)}
       options={if @typed.is_blank() { [] } else { countries.search(@typed).map(as_option) }}
       on.search={@typed = value}
-      on.change={@area = value.map(it => it.value)}
+      on.change={@chosen = value.map(it => it.value)}
     />
     <small class="muted">"Choose several if they count as one area."</small>
   </div>
@@ -102,9 +100,9 @@ view RuleFields(edit draft: LimitDraft) {
 }
 
 view FirstDayField(edit draft: LimitDraft) {
-  live arrival = figures.crossings.first_where(
-    it => it.entered is some(country) and @draft.area.has(country)
-  )?.day
+  live area = @draft.area()
+  live arrival =
+    figures.crossings.first_where(it => it.entered is some(country) and @area.has(country))?.day
 
   <div class="field">
     <label>"Count from" <input type="date" value={edit @draft.since}/></label>

@@ -134,6 +134,16 @@ test "any other text there is refused, until it's cleared" {
     and tab.texts(css(".limit-lane h2")) == ["Days in Italy"]
 }
 
+test "a name that's only typed is enough for a limit, and for her first entry" {
+  tab = start_limit("Days absent", [])
+  tab.type("Countries", "France")
+  tab.type("Most days allowed", "8")
+  tab.type("Within", "In total")
+  tab.click("Use my first entry, 10 Jan 2027")
+  tab.click("Save")
+  expect tab.texts(css(".rule")) == ["At most 8 days away from France in total, from 10 Jan 2027"]
+}
+
 test "a country that's typed a second time is in the limit once" {
   tab = open_form_for_italy(true)
   tab.type("Countries", "Italy")
@@ -141,14 +151,16 @@ test "a country that's typed a second time is in the limit once" {
   expect tab.texts(css(".limit-lane h2")) == ["Days in Italy"]
 }
 
-table Typed | text: Str  | whole_name: Str? {
-  spain     | "Spain"    | "Spain"
-  france    | " fRANCE " | "France"
-  italy     | "Italy"    | "Italy"
-  part      | "Spa"      | none
-  nonsense  | "Atlantis" | none
-  blank     | " "        | none
+table Typed | text: Str {
+  spain     | "Spain"
+  france    | " fRANCE "
+  italy     | "Italy"
+  part      | "Spa"
+  nonsense  | "Atlantis"
+  blank     | " "
 }
+
+const whole_names: List<Text> = ["Spain", "France", "Italy"]
 
 type Key = enter | tab | escape | backspace
 type Move = write(Typed) | press(Key) | pick | remove | save
@@ -177,7 +189,7 @@ test "whatever she does in Countries, a limit is only saved with all that it sho
   for move in moves + [:save] {
     var shown = chips(tab)
     text = tab.value("Countries")
-    name = Typed.all.first_where(it => it.text == text)?.whole_name
+    name = whole_names.first_where(it => it.equals_no_case_ascii(text.trim()))
     if name is some(typed) and not shown.has(typed) { shown.push(typed) }
     is_sound = not shown.is_empty() and (name is not none or text.is_blank())
 
