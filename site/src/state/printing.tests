@@ -1,0 +1,46 @@
+import test_tabs { BrowserTab, css }
+import ../pages { open_with }
+import ../rules/helpers { on_italy }
+import ../rules/limits { Length }
+
+with test_tabs
+
+fn open_resident() -> BrowserTab {
+  tab = open_with(
+    ["2024-01-01 >IT"],
+    [
+      on_italy(:present(:in_total), 1000, since: "2024-01-01"),
+      on_italy(:residence(Length { amount: 10, unit: :years }), 90, since: "2024-01-01"),
+    ],
+  )
+  tab.click("I’m still there")
+  tab
+}
+
+// The strip shows the 1,552 days from 1 December 2023, and this is the middle of 15 January 2026.
+// The track is tall enough to stay under the pointer when the print styles move it up.
+fn rest_pointer(tab: BrowserTab) {
+  track = css(".limit-lane:has(.margin) .track")
+  tab.point_at(track, tab.bounding_box(track).width * 776.5 / 1552.0, 2.0)
+}
+
+fn counts(tab: BrowserTab) -> List<Text> { tab.texts(css(".reading strong, .margin")) }
+
+test "the printout has the counts of the day under Counts on, wherever the pointer rests" {
+  (day, count, margin, last) = each(
+    ("2027-03-01", "1,156", "156 over", "1 Mar 2027"),
+    ("2024-12-31", "366", "634 to spare", "31 Dec 2024"),
+  )
+  tab = open_resident()
+  tab.type("Counts on", day)
+  rest_pointer(tab)
+  expect counts(tab) == ["746", "254 to spare", "746"]
+
+  tab.set_printing(true)
+  expect tab.value("Counts on") == day and counts(tab) == [count, margin, count]
+  expect tab.texts(css(".aside"))[0] == "Counting 1 Jan 2024 – {last}"
+
+  tab.set_printing(false)
+  rest_pointer(tab)
+  expect counts(tab) == ["746", "254 to spare", "746"]
+}
