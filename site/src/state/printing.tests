@@ -1,7 +1,9 @@
 import test_tabs { BrowserTab, css }
 import ../pages { open_with }
-import ../rules/helpers { on_italy }
+import ../rules/helpers { on, on_italy }
 import ../rules/limits { Length }
+import ../rules/plan { Trip }
+import ../rules/words
 
 with test_tabs
 
@@ -12,6 +14,7 @@ fn open_resident() -> BrowserTab {
       on_italy(:present(:in_total), 1000, since: "2024-01-01"),
       on_italy(:residence(Length { amount: 10, unit: :years }), 90, since: "2024-01-01"),
     ],
+    [Trip { id: 0, country: "AR", first: on("2027-06-01"), last: on("2027-08-31") }],
   )
   tab.click("I’m still there")
   tab
@@ -43,4 +46,36 @@ test "the printout has the counts of the day under Counts on, wherever the point
   tab.set_printing(false)
   rest_pointer(tab)
   expect counts(tab) == ["746", "254 to spare", "746"]
+}
+
+// All the ways that the screen's counts can be for another day than the one in the field.
+type Doing = pointing | dragging_a_trip | typing_a_far_date | clearing_the_date
+
+test "whatever she's doing, and however she prints, the paper's counts are for the paper's day" {
+  tab = open_resident()
+  pinned = each("2027-03-01", "2024-12-31")
+  tab.type("Counts on", pinned)
+  match each(Doing.all) {
+    :pointing => rest_pointer(tab)
+    :dragging_a_trip => {
+      tab.hover("Dates of the trip to Argentina")
+      tab.pointer_down()
+    }
+    :typing_a_far_date => tab.type("Counts on", "2010-06-01")
+    :clearing_the_date => tab.type("Counts on", "")
+  }
+
+  is_from_menu = each(false, true)
+  if is_from_menu {
+    tab.press_in("Export", "enter")
+    tab.press_in("Print", "enter")
+  }
+
+  tab.set_printing(true)
+  expect tab.value("Counts on") == pinned
+  there = on(pinned) + 1 - on("2024-01-01")
+  margin = if there > 1000 { "{there - 1000} over" } else { "{1000 - there} to spare" }
+  expect counts(tab) == [there.with_commas(), margin, there.with_commas()]
+  expect tab.attribute(css(".window[role=img]"), "aria-label")
+    == "Window: 1 Jan 2024 – {words.date(on(pinned))}"
 }
