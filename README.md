@@ -43,6 +43,8 @@ silent, the page does this:
   absent is a whole day away.
 - A limit has every country that its form showed. A country's whole name that's left in Countries
   counts as chosen, and with any other text there, Save refuses.
+- However you print, each limit's count, margin and window are those of the day under Counts on. A
+  date there that's half typed, or off the calendar, goes back to the pinned day.
 - A rolling period ends on the day that's counted. Months and years go by the calendar, as an age
   does: a year from 10 March ends on 9 March, and one from 29 February ends on 28 February.
 - A missing exit may be on any day from the entry to the next crossing, and likewise a missing

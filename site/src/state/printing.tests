@@ -61,7 +61,7 @@ test "whatever she's doing, and however she prints, the paper's counts are for t
       tab.hover("Dates of the trip to Argentina")
       tab.pointer_down()
     }
-    :typing_a_far_date => tab.type("Counts on", "2010-06-01")
+    :typing_a_far_date => tab.type("Counts on", "2010{pinned[4..]}")
     :clearing_the_date => tab.type("Counts on", "")
   }
 
@@ -78,4 +78,12 @@ test "whatever she's doing, and however she prints, the paper's counts are for t
   expect counts(tab) == [there.with_commas(), margin, there.with_commas()]
   expect tab.attribute(css(".window[role=img]"), "aria-label")
     == "Window: 1 Jan 2024 – {words.date(on(pinned))}"
+}
+
+test "printing leaves her in Counts on, if it has the pinned day" {
+  tab = open_resident()
+  tab.type("Counts on", "2024-12-31")
+  tab.set_printing(true)
+  tab.set_printing(false)
+  expect tab.is_focused("Counts on")
 }

@@ -6,6 +6,7 @@ import ../guide { NoCrossings, NoLimits }
 import ../rules/days
 import ../rules/words
 import ../state/figures
+import ../state/printing
 import ../state/session
 import ./base_row { BaseRow }
 import ./limit_rows { LimitRows }
@@ -108,6 +109,7 @@ view TickLabels() {
 // A date that's half typed, such as one in the year 0002, stays in the field and moves nothing.
 view DayField() {
   var typed = some(days.to_date(viewport.pinned_day))
+  var resets = 0
 
   fn show_pinned_day() { @typed = days.to_date(viewport.pinned_day) }
 
@@ -117,9 +119,20 @@ view DayField() {
     show_pinned_day()
   }
 
+  // Such a date mustn't be printed over another day's counts. A field that she's typing in only takes a new date if its key changes.
+  task reset_for_paper {
+    run while printing.is_printing
+
+    if @typed?.day_number() != viewport.pinned_day {
+      show_pinned_day()
+      @resets += 1
+    }
+  }
+
   <label class="day-field">
     "Counts on"
     <input
+      key={@resets}
       type="date"
       min="{days.to_date(figures.calendar.first)}"
       max="{days.to_date(figures.calendar.last)}"

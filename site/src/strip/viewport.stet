@@ -3,6 +3,7 @@ import extra/gestures
 import ../rules/days { Span }
 import ../state/dragging
 import ../state/figures
+import ../state/printing
 import ../state/session
 import ./frame { Frame }
 
@@ -24,9 +25,10 @@ pub live ticks = @shown.ticks()
 
 pub live pinned_day = in_calendar(@chosen_day else session.today)
 
-// While a trip is dragged, the counts are those of its last day.
-pub live day =
+// While a trip is dragged, the counts are those of its last day. On paper they're always those of the day under Counts on.
+pub live day = if printing.is_printing { @pinned_day } else {
   in_calendar(dragging.dragged.map(it => Int(it.last)) else @hovered_day else @pinned_day)
+}
 
 task start_over_with_dossier {
   restart on session.is_example
