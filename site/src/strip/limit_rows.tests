@@ -1,7 +1,7 @@
 import test_tabs { BrowserTab, css, role }
 import ../pages { open_with }
 import ../rules/helpers { on, on_italy, rolling }
-import ../rules/limits { Length }
+import ../rules/limits { Length, Limit, Period }
 import ../rules/plan { Trip }
 
 with test_tabs
@@ -153,4 +153,17 @@ test "one day of residence is a day, and any other count is days" {
     tab.type("Counts on", date)
     expect tab.texts(css(".reading > *")) == [count, unit]
   }
+}
+
+test "a first excess has no earliest date if it may be from before her first stamp" {
+  cases: List<(Period, Int, Str?, Str)> = [
+    (:calendar_year, 183, none, "on or before 3 Jul 2026"),
+    (rolling(180, :days), 90, none, "on or before 1 Apr 2026"),
+    (:calendar_year, 183, "2024-01-01", "between 2 Jul 2024 and 3 Jul 2026"),
+  ]
+  (period, most, since, when) = each(cases)
+  limit = Limit { ..on_italy(:present(period), most, since: since), area: ["AR"] }
+  tab = open_with(["2025-01-10 AR>IT", "2026-01-01 IT>AR"], [limit])
+  tab.click("I’m still there")
+  expect tab.texts(css(".remarks .remark"))[0] == "It was first exceeded {when}."
 }
