@@ -1,8 +1,12 @@
 import test_tabs { BrowserTab, css, role }
+import time
 import ../pages { open_with }
+import ../rules/days
+import ../rules/documents { Document }
 import ../rules/helpers { on, on_italy, rolling }
 import ../rules/limits { Length, Limit, Period }
 import ../rules/plan { Trip }
+import ../rules/words
 
 with test_tabs
 
@@ -166,4 +170,56 @@ test "a first excess has no earliest date if it may be from before her first sta
   tab = open_with(["2025-01-10 AR>IT", "2026-01-01 IT>AR"], [limit])
   tab.click("I’m still there")
   expect tab.texts(css(".remarks .remark"))[0] == "It was first exceeded {when}."
+}
+
+type LongStay = Int where 0 <= it <= 500
+type Few = Int where 0 <= it <= 40
+
+// Reads a date such as "3 Jul 2026".
+fn day_of(date: Str) -> Int {
+  [day, month, year] = date.words().list() else panic("that isn't a date")
+  time.Date {
+    year: year.to_int() else panic("that isn't a year"),
+    month: 1 + (words.month_names.find(month) else panic("that isn't a month")),
+    day: day.to_int() else panic("that isn't a day"),
+  }.day_number()
+}
+
+test "however long she was there before her first stamp, her true first excess fits the line" (
+  nights: LongStay,
+  most: Few,
+  spare: Few?,
+  document_age: Few?,
+) {
+  set_time_limit(120s)
+
+  // Her entry is lost. She came back for a stay that's certainly too long.
+  (left, back, left_again) = (on("2025-01-10"), on("2026-01-01"), on("2026-03-01"))
+  came = left - nights
+  period = spare.map(it => rolling(most + 1 + it, :days)) else :calendar_year
+  papers: List<Document> = match document_age {
+    some(age) if age <= nights => [
+      Document { id: 0, country: "IT", first: left - age, last: left - age },
+    ]
+    else => []
+  }
+
+  there =
+    List.filled_by(left_again + 1 - came, i => came + i).filter(it => it <= left or it >= back)
+  truth = there.first_where(day => {
+    first = spare.map(it => day - most - it) else day + 1 - days.to_date(day).day_of_year()
+    there.count(it => first <= it <= day) > most
+  }) else panic("her second stay is too long")
+
+  lines = ["2025-01-10 IT>", "2026-01-01 >IT", "2026-03-01 IT>"]
+  tab = open_with(lines, [on_italy(:present(period), most)], papers: papers)
+  line = tab.texts(css(".remarks .remark"))[0].replace(".", "")
+  if line.strip_prefix("It was first exceeded on or before ") is some(latest) {
+    expect truth <= day_of(latest)
+  } else if line.strip_prefix("It was first exceeded between ") is some(dates) {
+    (earliest, some(latest)) = dates.cut_text(" and ") else panic("it has one date")
+    expect day_of(earliest) <= truth <= day_of(latest)
+  } else {
+    expect line == "It was first exceeded on {words.date(truth)}"
+  }
 }
