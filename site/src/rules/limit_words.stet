@@ -84,7 +84,7 @@ pub fn goal_date(goal: Length, run: Range, day: Int) -> Text? {
   "If unbroken, it reaches {length(goal)} {when}."
 }
 
-pub fn remarks(limit: Limit, it: Standing) -> List<Remark> {
+pub fn remarks(limit: Limit, it: Standing, first_stamp: Int?) -> List<Remark> {
   // The first line is about the past, and a second is about her plans.
   claim result.map(line => line.tone)
     == [tone_of(it.past)] + if it.future is none { [] } else { [tone_of(it.future)] }
@@ -92,6 +92,13 @@ pub fn remarks(limit: Limit, it: Standing) -> List<Remark> {
   is_residence = limit.rule is :residence(_)
   (past_verb, verb) = if is_residence { ("broken", "break") } else { ("exceeded", "exceed") }
   so_far = match it.past {
+    // Nothing bounds the days before her first stamp, so a date there only shows where the search
+    // began.
+    some(Excess { possible, certain: some(latest) })
+      if limit.since is none and first_stamp is some(stamp) and possible < stamp => Remark {
+        tone: :over,
+        text: "It was first {past_verb} on or before {words.date(latest)}.",
+      }
     some(excess) => about(excess, "It was first {past_verb}", "It may have been {past_verb}")
     none if is_residence => Remark { tone: :fine, text: "Never broken so far." }
     none => Remark {

@@ -1,8 +1,8 @@
-import ./helpers { measured, on, on_italy, rolling }
+import ./helpers { measured, on, on_italy, rolling, stamps }
 
 fn said(lines: [Str]) -> List<Text> {
   meter = measured(on_italy(:present(rolling(30, :days)), 10), lines)
-  remarks(meter.limit, standing.of(meter)).map(it => it.text)
+  remarks(meter.limit, standing.of(meter), stamps(lines)[0].day).map(it => it.text)
 }
 
 test "a limit's past is told apart from what's only possible" {
@@ -58,7 +58,7 @@ test "a limit is read back as she entered it" {
 
 fn said_of_residence(lines: [Str], since: Str?) -> Text {
   meter = measured(on_italy(:residence(none), 5, since: since), lines)
-  remarks(meter.limit, standing.of(meter))[0].text
+  remarks(meter.limit, standing.of(meter), stamps(lines)[0].day)[0].text
 }
 
 test "a certain absence is only a possible break until she has certainly been there" {
@@ -73,4 +73,18 @@ test "residence from a backup that has no Count from begins on her first day the
   expect said_of_residence(["2024-01-01 >AR"], none) == "Never broken so far."
   expect said_of_residence(["2024-01-01 >IT", "2024-01-10 IT>"], none)
     == "It was first broken on 16 Jan 2024."
+}
+
+test "a first excess keeps its earliest date if that's the day of her first stamp" {
+  lines: List<Str> = ["2024-01-01 >IT", "2024-01-01 IT>"]
+  meter = measured(on_italy(:present(:calendar_year), 0), lines)
+  expect remarks(meter.limit, standing.of(meter), on("2024-01-01"))[0].text
+    == "It was first exceeded on 1 Jan 2024."
+}
+
+test "a break that may be from before her first stamp only has an earliest date with a Count from" {
+  lines: List<Str> = ["2024-01-10 IT>AR"]
+  expect said_of_residence(lines, none) == "It was first broken on or before 16 Jan 2024."
+  expect said_of_residence(lines, "2023-06-01")
+    == "It was first broken between 7 Jun 2023 and 16 Jan 2024."
 }

@@ -129,7 +129,8 @@ view Chart(steps: [Step], line: Int?, is_ceiling: Bool, count: Range) {
 fn share(part: Int, whole: Int) -> F64 { F64(part) / F64(whole) * 100.0 }
 
 view Remarks(meter: Meter, children: view()) {
-  live remarks = limit_words.remarks(meter.limit, standing.of(meter))
+  live remarks =
+    limit_words.remarks(meter.limit, standing.of(meter), figures.crossings.first()?.day)
 
   <div class="remarks">
     for at, remark in @remarks key at { <RemarkLine remark={remark}/> }

@@ -190,10 +190,12 @@ test "however long she was there before her first stamp, her true first excess f
   most: Few,
   spare: Few?,
   document_age: Few?,
+  has_entry: Bool,
+  has_count_from: Bool,
 ) {
   set_time_limit(120s)
 
-  // Her entry is lost. She came back for a stay that's certainly too long.
+  // Her first entry may be lost. She came back for a stay that's certainly too long.
   (left, back, left_again) = (on("2025-01-10"), on("2026-01-01"), on("2026-03-01"))
   came = left - nights
   period = spare.map(it => rolling(most + 1 + it, :days)) else :calendar_year
@@ -211,11 +213,13 @@ test "however long she was there before her first stamp, her true first excess f
     there.count(it => first <= it <= day) > most
   }) else panic("her second stay is too long")
 
-  lines = ["2025-01-10 IT>", "2026-01-01 >IT", "2026-03-01 IT>"]
-  tab = open_with(lines, [on_italy(:present(period), most)], papers: papers)
+  entry = "{days.to_date(came)} >IT"
+  lines: List<Str> = [entry, "2025-01-10 IT>", "2026-01-01 >IT", "2026-03-01 IT>"]
+  limit = on_italy(:present(period), most, since: if has_count_from { "2023-01-01" } else { none })
+  tab = open_with(lines[Int(not has_entry)..], [limit], papers: papers)
   line = tab.texts(css(".remarks .remark"))[0].replace(".", "")
   if line.strip_prefix("It was first exceeded on or before ") is some(latest) {
-    expect truth <= day_of(latest)
+    expect truth <= day_of(latest) and not has_entry and not has_count_from
   } else if line.strip_prefix("It was first exceeded between ") is some(dates) {
     (earliest, some(latest)) = dates.cut_text(" and ") else panic("it has one date")
     expect day_of(earliest) <= truth <= day_of(latest)
