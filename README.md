@@ -164,9 +164,21 @@ These must always hold:
     That's 1–60 days in Italy, but exactly 1 if you type Italy's stamp first.
   - With an entry on 1 January, an entry and an exit on 1 February, and an exit on 1 March, it sees
     two stays with every stamp, though you may have made three and lost two stamps.
+- **A day's true order can be overruled, and the page doesn't say so.** You left Italy in January
+  with no stamp, and on 1 June crossed from Switzerland to Italy and back. If your next stamp is an
+  entry to Italy, the page swaps that day's two crossings, since fewer stamps are then missing. Your
+  four months away are hidden, and residence reads as unbroken.
 - **The page doesn't ask whether a second record is a repeat.** It goes by the rule above. If you
   enter the way out of a day trip twice, and have no later stamp, it leaves you abroad with a
-  missing exit.
+  missing exit. Absences then has you away ever since, with no mark or range.
+- **An entry that's dated before its exit loses the stay.** That happens on a flight east over the
+  date line. If you left New Zealand on 11 March and entered Chile on 10 March, your days in Chile
+  from then on aren't counted, and stamps are listed as missing. Give both stamps one date.
+- **A stay that has neither stamp counts for nothing, even with a document.** The document is set
+  aside with its warning, but the counts still read as exact, a trip can be said to fit, and
+  Absences leaves those days out.
+- **Days before a first entry are certain days away.** If Count from is earlier than that, a limit
+  on days absent can be exceeded, in red, on days when nothing says where you were.
 - **A stay with no known start isn't searched further back.** After a first exit in June 2022, a
   limit of 365 days in any one year is never exceeded, though you may have been there for all 366 of
   2020.
@@ -179,6 +191,13 @@ These must always hold:
 - **A document from before your first stamp has more days searched.** So it can bring a higher peak
   or an earlier excess to light. It also lengthens a residence that has no Count from, which only a
   backup that was edited by hand can have.
+- **Part of a name can be saved as another country.** The forms for a crossing, a document and a
+  trip take the only match when you leave the field, so Switzerland's code "CHE" becomes Seychelles.
+- **Sorted with the oldest first, Crossings lists each day's crossings backward.** No count changes.
+- **A very long word cuts off notes on paper.** A link of 135 characters in a note, or a long file
+  name in Documents, runs its table off the page, and other rows' notes are cut too. No date or
+  count is lost.
+- **A wide margin runs into its chart,** as "994–1,028 to spare" does, most of all on paper.
 
 ## What's proved
 
@@ -187,13 +206,14 @@ Stet's own calendar as right. That the page gives each rule the right stamps, li
 shows its answer, is only tested.
 
 Every count, absence and verdict rests on your stays as the page reads them from your stamps. That
-reading can be wrong in three ways, and then nothing below promises that a figure is the true one:
+reading can be wrong in four ways, and then nothing below promises that a figure is the true one:
 
 - A stay or an absence has lost both of its stamps. A real stamp that's ignored as a repeat counts
   as lost.
 - A day's crossings are read in an order that they didn't happen in. Entering the true order isn't
   always enough, since the page takes another if that leaves fewer stamps missing.
 - A crossing was entered twice, and the rule above counts it twice.
+- An entry is dated before the exit that led to it.
 
 **Reading the stamps**
 
@@ -231,7 +251,7 @@ reading can be wrong in three ways, and then nothing below promises that a figur
 
 **The truth is in the range**
 
-- Take any real journey, and lose any of its stamps. Apart from the three cases above, the true days
+- Take any real journey, and lose any of its stamps. Apart from the four cases above, the true days
   present, days absent and unbroken residence are between the lowest and the highest, on past and
   future days (lost_stamps.stet, bounds.stet). That takes each day's crossings to be entered in the
   order that they happened. The days may come in any order, and the Between trips country needn't
@@ -252,7 +272,7 @@ reading can be wrong in three ways, and then nothing below promises that a figur
 - True or not, documents and answers leave each day's range of days present, days absent and
   unbroken residence within the one that the stamps alone give. With neither, the stays are
   unchanged. Their order changes no stay and no warning (narrowing.stet).
-- Apart from the three cases above, if all your documents and answers are true, no document is set
+- Apart from the four cases above, if all your documents and answers are true, no document is set
   aside, and the true counts are within the narrowed ranges (narrowing.stet).
 
 **Absences**
