@@ -76,9 +76,9 @@ silent, the page does this:
   first stamp. If that stamp is an exit, a limit on your days there in each calendar year is
   searched from the end of the year before, unless it has a Count from. A document that counts and
   is older than that exit takes its place in both, and Days by year begins with its year.
-- If a limit has no Count from, and the first day that it may have been exceeded is before your first
-  stamp, that day only shows where the search began. So a certain excess is said to be "on or before"
-  its first certain day, even if the two days are the same.
+- If a limit has no Count from, and the first day that it may have been exceeded is before your
+  first stamp, that day only shows where the search began. So a certain excess is said to be "on or
+  before" its first certain day, even if the two days are the same.
 - The trip form takes a first day before today only if it's unchanged, or if the trip is under way
   and you move it later.
 - A trip exceeds a limit on a day that's over, if that's one of its own counted days or it has
@@ -332,9 +332,9 @@ it makes of their answers.
 
 - Which stamps, documents, limits, trips and days each rule is given. Generated records are put on
   the page, and its counts, remarks, verdict, earliest start and short stops are compared with a
-  day-by-day model. Those records have every stamp, and windows of days. Others lack stamps and have documents
-  and answers, and their totals of days present, their warnings and their absences are compared with
-  a second model. The other kinds have examples.
+  day-by-day model. Those records have every stamp, and windows of days. Others lack stamps and have
+  documents and answers, and their totals of days present, their warnings and their absences are
+  compared with a second model. The other kinds have examples.
 - That the ranges in the line about absences are the lowest and highest that real dates could give.
   Small generated records have their missing stamps filled in, in every way.
 - That your true first excess is within the dates that its line gives, when your first stamp is an
