@@ -41,10 +41,6 @@ silent, the page does this:
 
 - Any part of a day is a day present, so the day that you cross counts for both countries. A day
   absent is a whole day away.
-- A limit has every country that its form showed. A country's whole name that's left in Countries
-  counts as chosen, and with any other text there, Save refuses.
-- However you print, each limit's count, margin and window are those of the day under Counts on. A
-  date there that's half typed, or off the calendar, goes back to the pinned day.
 - A rolling period ends on the day that's counted. Months and years go by the calendar, as an age
   does: a year from 10 March ends on 9 March, and one from 29 February ends on 28 February.
 - A missing exit may be on any day from the entry to the next crossing, and likewise a missing
@@ -99,6 +95,16 @@ silent, the page does this:
   start that the trip isn't already on has one for each that it would have. A longer stop gets no
   line, though a fit can rest on it just as much. No stop changes which trips fit, or which start is
   offered.
+- A country's whole name that's left in a limit's Countries counts as chosen. With any other text
+  there, Save refuses.
+- When you print, a date under Counts on that's half typed, or off the calendar, goes back to the
+  pinned day.
+
+These must always hold:
+
+- No trip is said to fit while a past day of any of your trips is left out of the counts.
+- A saved limit has every country that its form showed.
+- However you print, each limit's count, margin and window are those of the day under Counts on.
 
 ### Documents, and going straight
 

@@ -119,7 +119,8 @@ view DayField() {
     show_pinned_day()
   }
 
-  // Such a date mustn't be printed over another day's counts. A field that she's typing in only takes a new date if its key changes.
+  // Such a date mustn't be printed over another day's counts. A field that she's typing in only
+  // takes a new date if its key changes.
   task reset_for_paper {
     run while printing.is_printing
 

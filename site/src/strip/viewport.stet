@@ -25,8 +25,11 @@ pub live ticks = @shown.ticks()
 
 pub live pinned_day = in_calendar(@chosen_day else session.today)
 
-// While a trip is dragged, the counts are those of its last day. On paper they're always those of the day under Counts on.
-pub live day = if printing.is_printing { @pinned_day } else {
+// While a trip is dragged, the counts are those of its last day. On paper they're always those of
+// the day under Counts on.
+pub live day = if printing.is_printing {
+  @pinned_day
+} else {
   in_calendar(dragging.dragged.map(it => Int(it.last)) else @hovered_day else @pinned_day)
 }
 
