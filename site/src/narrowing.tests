@@ -111,7 +111,7 @@ test "a document from before her first stamp takes the record back, unless it's 
 
 test "an excess that only an old document shows is found" {
   tab = open_with(["2026-01-10 IT>"], [italy], papers: [document("IT", "2020-01-01")])
-  expect tab.is_visible("It was first exceeded between 1 Dec 2019 and 31 Mar 2020.")
+  expect tab.is_visible("It was first exceeded on or before 31 Mar 2020.")
 }
 
 test "a document for today doesn't say that she's still there" {
