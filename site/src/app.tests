@@ -36,6 +36,23 @@ test "the arrow keys move the day, and a day off the calendar doesn't" {
   expect tab.value("Counts on") == "2027-03-01"
 }
 
+test "with Shift, an arrow key moves the day by 30" {
+  tab = open_with(["2027-01-01 >IT", "2027-01-10 IT>"])
+  tab.press_in("Day on the strip", "shift+left")
+  expect tab.texts(css(".cursor-date")) == ["30 Jan 2027"]
+  expect tab.value("Counts on") == "2027-01-30"
+}
+
+test "the plus key zooms in as the button does, and the minus key zooms back out" {
+  tab = open_with(["2027-01-01 >IT", "2027-01-10 IT>"])
+  overview = tab.texts(css(".tick"))
+  if each(true, false) { tab.press_in("Day on the strip", "+") } else { tab.click("Zoom in") }
+  expect tab.texts(css(".tick"))
+    == ["Sep", "Oct", "Nov", "Dec", "2027", "Feb", "Mar", "Apr", "May", "Jun", "Jul", "Aug"]
+  tab.press_in("Day on the strip", "-")
+  expect tab.texts(css(".tick")) == overview
+}
+
 test "a drag pans the strip, and a click pins the day under it" {
   tab = open_tab("/")
   lugano = css(".stay-lane.ink-3 .bar")

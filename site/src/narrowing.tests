@@ -224,3 +224,15 @@ test "the answer outlasts fuller records of its crossings, and can still be take
   tab.click(css(".gap:nth-of-type(2) button", text: "Take it back"))
   expect readings(tab) == ["2–102"]
 }
+
+test "going straight makes a trip's excess certain, and leaves its earliest start" {
+  trip = Trip { id: 0, country: "IT", first: on("2027-04-01"), last: on("2027-04-07") }
+  tab = open_madrid_to_rome([], [europe], [trip])
+  expect tab.texts(css(".verdict .remark"))
+    == ["It may exceed “Europe” on 1 Apr 2027, as a stamp is missing."]
+  expect tab.texts(css(".earliest strong")) == ["12 May 2027"]
+
+  tab.click("I went straight to Italy")
+  expect tab.texts(css(".verdict .remark")) == ["It would exceed “Europe” on 1 Apr 2027."]
+  expect tab.texts(css(".earliest strong")) == ["12 May 2027"]
+}

@@ -37,6 +37,21 @@ test "a rolling limit counts several countries as one, and can be edited and del
   expect tab.count(css(".limit-lane")) == 0
 }
 
+test "an empty form asks for a country, then the most days, and then a period that can be meant" {
+  tab = open_with([])
+  tab.click("Add a limit")
+  tab.click("Save")
+  expect tab.texts(role(:alert)) == ["Choose a country from the list."]
+  tab.type("Countries", "Italy")
+  tab.press("enter")
+  tab.click("Save")
+  expect tab.texts(role(:alert)) == ["Enter the most days that are allowed, as a whole number."]
+  tab.type("Most days allowed", "90")
+  tab.type("Period’s length", "0")
+  tab.click("Save")
+  expect tab.texts(role(:alert)) == ["A period can be from one day to a century."]
+}
+
 test "days absent need a day to count from" {
   tab = start_limit("Days absent", ["Italy"])
   tab.type("Most days allowed", "8")

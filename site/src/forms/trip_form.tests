@@ -4,6 +4,19 @@ import ../rules/helpers { on }
 
 with test_tabs
 
+test "an empty form asks for the country, then the first day, and then the last" {
+  tab = open_with([])
+  tab.click("Plan a trip")
+  tab.click("Save")
+  expect tab.texts(role(:alert)) == ["Enter where you’re going."]
+  tab.type("Going to", "Italy")
+  tab.click("Save")
+  expect tab.texts(role(:alert)) == ["Enter the trip’s first day."]
+  tab.type("First day", "2027-04-01")
+  tab.click("Save")
+  expect tab.texts(role(:alert)) == ["Enter the trip’s last day."]
+}
+
 test "a trip has to lie between today and five years on" {
   tab = open_with([])
   tab.click("Plan a trip")

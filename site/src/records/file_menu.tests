@@ -90,6 +90,22 @@ test "a record and a backup from before there were documents still open" {
   expect tab.texts(css(".bar")) == ["60"]
 }
 
+test "her files are named for today, and the spreadsheet has a byte order mark and a header" {
+  tab = open_with(["2027-01-01 >IT", "2027-01-10 IT>"])
+  _ = exported(tab, "Download a backup")
+  expect exported(tab, "Download the stays as CSV").lines()
+    == ["Country,Entered,Left,Fewest days,Most days,Remark", "Italy,2027-01-01,2027-01-10,10,10,"]
+  expect tab.downloads()[1].body.starts_with("\u{feff}Country")
+  expect tab.downloads().map(it => it.name)
+    == ["days-here-and-away-2027-03-01.json", "days-here-and-away-2027-03-01.csv"]
+}
+
+test "the example's backup is named as the example" {
+  tab = open_tab("/")
+  _ = exported(tab, "Download a backup")
+  expect tab.downloads().map(it => it.name) == ["days-here-and-away-example.json"]
+}
+
 test "the spreadsheet leaves a missing stamp's date blank" {
   tab = open_with(["2027-01-01 AR>IT", "2027-01-10 IT>FR"])
   expect exported(tab, "Download the stays as CSV").lines()[1..] == [

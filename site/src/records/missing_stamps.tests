@@ -77,3 +77,18 @@ test "an exit that's added to a stay ends that one, and not the next to begin th
   tab.reload()
   expect tab.is_visible(role(:img, "Italy, 1 Jan 2027 – 1 Feb 2027: 32 days"))
 }
+
+test "a deleted exit is missing, the toolbar leads to it, and the keys undo and redo that" {
+  tab = open_with(["2027-01-01 >IT", "2027-01-10 IT>"])
+  tab.click("Edit the crossing of 10 Jan 2027")
+  tab.click("Delete")
+  expect tab.is_visible("The crossing was deleted. Undo brings it back.")
+  tab.click("1 missing stamp")
+  expect tab.is_focused(css("#missing"))
+
+  tab.press("ctrl+z")
+  expect tab.texts(css("#missing p")) == ["None. Every count is a single, exact number."]
+  tab.press("ctrl+shift+z")
+  expect tab.texts(css(".gap h3")) == ["Entered Italy on 1 Jan 2027"]
+  expect tab.is_visible("Add the exit") and tab.is_visible("1 missing stamp")
+}

@@ -80,6 +80,18 @@ test "the printout has all 80 crossings and every year, and leaves the screen as
   expect tab.screen() == screen
 }
 
+test "a note is kept without the spaces around it, in the table, in its form and on paper" {
+  tab = open_with(["2027-01-01 >IT", "2027-01-10 IT>"])
+  tab.click("Edit the crossing of 10 Jan 2027")
+  tab.type("Note", "  Page 12  ")
+  tab.click("Save")
+  tab.reload()
+  expect tab.texts(css("tbody td"))[..4] == ["10 Jan 2027", "Italy", "", "Page 12"]
+  expect printed(tab, "Crossings", 4) == ["10 Jan 2027|Italy||Page 12", "1 Jan 2027||Italy|"]
+  tab.click("Edit the crossing of 10 Jan 2027")
+  expect tab.value("Note") == "Page 12"
+}
+
 // The browser's print dialog stays open here, so the tables are still there to be counted.
 test "Print draws the tables before it asks the browser, and they never show on the screen" {
   tab = open_with(["2027-01-01 >IT", "2027-01-10 IT>"])

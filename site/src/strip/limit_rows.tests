@@ -93,6 +93,19 @@ test "a margin and a remark are green, amber or red by what they say" {
   expect tab.count(css(".remarks .remark:first-child.tone-{tone}")) == 1
 }
 
+test "a limit counts nothing before its Count from, but her plans are checked against it" {
+  tab = open_with(["2027-01-01 >IT"], [on_italy(:present(:in_total), 30, since: "2027-04-01")])
+  tab.click("I’m still there")
+  expect tab.texts(css(".reading > *")) == ["0", "of 30 days", "30 to spare"]
+  expect tab.texts(css(".aside")) == ["Not counting yet"]
+  expect tab.texts(css(".remarks .remark"))
+    == ["Never exceeded so far. Its peak was 0 days.", "Your plans would exceed it on 1 May 2027."]
+
+  tab.type("Counts on", "2027-04-10")
+  expect tab.texts(css(".reading strong")) == ["10"]
+  expect tab.texts(css(".aside")) == ["Counting 1 Apr 2027 – 10 Apr 2027"]
+}
+
 const two_years = on_italy(:residence(Length { amount: 2, unit: :years }), 90, since: "2024-06-01")
 
 // She hasn't left since her latest entry.

@@ -566,3 +566,11 @@ test "tomorrow at home is a short stop, unless her crossings can have her there 
   expect offered(abroad) == "2 Mar 2027"
   expect said(settled(ten_years, [trip_to("AR", "2027-03-02", "2027-05-21")])) == [it_fits]
 }
+
+test "an entry with no exit is enough for a short stop, and after an exit there's none" {
+  limit = Limit { ..on_italy(:present(rolling(180, :days)), 90), area: ["AR"] }
+  trips = [trip_to("AR", "2027-04-01", "2027-04-10"), trip_to("BR", "2027-04-12", "2027-04-20")]
+  expect said(open_with(["2027-01-01 >IT"], [limit], trips))
+    == [it_fits, "This has you in Italy, 10 Apr 2027 – 12 Apr 2027."]
+  expect said(open_with(["2027-01-01 >IT", "2027-02-01 IT>"], [limit], trips)) == [it_fits]
+}
