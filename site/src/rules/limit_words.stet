@@ -84,31 +84,46 @@ pub fn goal_date(goal: Length, run: Range, day: Int) -> Text? {
   "If unbroken, it reaches {length(goal)} {when}."
 }
 
+// What's done to a limit when a count goes over it.
+table Verb | plain: Str | past: Str {
+  exceed   | "exceed"   | "exceeded"
+  break_it | "break"    | "broken"
+}
+
+fn verb_for(limit: Limit) -> Verb {
+  if limit.rule is :residence(_) { :break_it } else { :exceed }
+}
+
 pub fn remarks(limit: Limit, it: Standing, first_stamp: Int?) -> List<Remark> {
   // The first line is about the past, and a second is about her plans.
   claim result.map(line => line.tone)
     == [tone_of(it.past)] + if it.future is none { [] } else { [tone_of(it.future)] }
 
-  is_residence = limit.rule is :residence(_)
-  (past_verb, verb) = if is_residence { ("broken", "break") } else { ("exceeded", "exceed") }
+  verb = verb_for(limit)
   so_far = match it.past {
     // Nothing bounds the days before her first stamp, so a date there only shows where the search
     // began.
     some(Excess { possible, certain: some(latest) })
       if limit.since is none and first_stamp is some(stamp) and possible < stamp => Remark {
         tone: :over,
-        text: "It was first {past_verb} on or before {words.date(latest)}.",
+        text: "It was first {verb.past} on or before {words.date(latest)}.",
       }
-    some(excess) => about(excess, "It was first {past_verb}", "It may have been {past_verb}")
-    none if is_residence => Remark { tone: :fine, text: "Never broken so far." }
+    some(excess) => about(excess, "It was first {verb.past}", "It may have been {verb.past}")
+    none if limit.rule is :residence(_) => Remark { tone: :fine, text: "Never {verb.past} so far." }
     none => Remark {
       tone: :fine,
-      text: "Never exceeded so far. Its peak was {words.day_range(it.peak.lowest, it.peak.highest)}.",
+      text: "Never {verb.past} so far. Its peak was {words.day_range(it.peak.lowest, it.peak.highest)}.",
     }
   }
 
   ahead = it.future else return [so_far]
-  [so_far, about(ahead, "Your plans would {verb} it", "Your plans may {verb} it")]
+  [so_far, about(ahead, "Your plans would {verb.plain} it", "Your plans may {verb.plain} it")]
+}
+
+// The line that a trip gets for a limit that it may take her over.
+pub fn trip_warning(limit: Limit, excess: Excess) -> Remark {
+  deed = "{verb_for(limit).plain} “{title(limit)}”"
+  about(excess, "It would {deed}", "It may {deed}")
 }
 
 pub spec fn tone_of(found: Excess?) -> Tone {
@@ -116,7 +131,7 @@ pub spec fn tone_of(found: Excess?) -> Tone {
   if excess.certain is none { :doubt } else { :over }
 }
 
-pub fn about(excess: Excess, if_certain: Str, if_possible: Str) -> Remark {
+fn about(excess: Excess, if_certain: Str, if_possible: Str) -> Remark {
   claim result.tone == tone_of(excess)
 
   earliest = words.date(excess.possible)

@@ -124,7 +124,7 @@ fn put(trip: Trip) {
 view Verdict(trip: Trip, without: Itinerary, meters: [Meter], remarks: [Remark]) {
   // The search depends only on where the trip goes and how long it is, so moving it costs nothing.
   live undated = trip.starting(days.earliest)
-  live earliest = verdict.earliest_start(meters, @undated, without, dragging.future)
+  live earliest = verdict.earliest_start(meters, @undated, without, dragging.future.last)
 
   for at, remark in remarks key at { <RemarkLine remark={remark}/> }
   match @earliest {
