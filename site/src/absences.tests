@@ -2,7 +2,7 @@
 import test_tabs { BrowserTab, css, open_tab, wait }
 import ./pages { bill, europe, italy, open_madrid_to_rome, open_with, readings, receipt }
 import ./rules/days
-import ./rules/helpers { document, on }
+import ./rules/helpers { document, on, trip_to }
 import ./rules/limits { Limit }
 import ./rules/plan { Trip }
 import ./rules/words
@@ -44,8 +44,7 @@ const from_argentina: List<Text> = [
 ]
 
 test "her absences from Italy are listed latest first, and no trip changes them" {
-  trip = Trip { id: 0, country: "AR", first: on("2027-04-01"), last: on("2027-04-30") }
-  trips = [trip, Trip { ..trip, country: "ES", first: on("2027-02-20"), last: on("2027-03-05") }]
+  trips = [trip_to("AR", "2027-04-01", "2027-04-30"), trip_to("ES", "2027-02-20", "2027-03-05")]
   tab = open_absences(two_years, [], trips[..each(0, 1, 2)])
   expect tab.texts(css("th")) == ["Left", "Came back", "Days away"]
   expect tab.value("Away from") == "IT" and shown(tab) == from_italy

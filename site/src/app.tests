@@ -1,5 +1,5 @@
 import test_tabs { css, open_blank_tab, open_tab, role, wait }
-import ./pages { open_with }
+import ./pages { open_with, readings }
 import ./rules/helpers { on_italy }
 
 with test_tabs
@@ -73,7 +73,7 @@ test "each limit's count follows the chosen day" {
   tab = open_tab("/")
 
   // She was in Argentina from 2 October to 6 December, and moved to Italy 1,289 days ago.
-  expect tab.texts(css(".reading strong")) == ["64", "66", "1,290"]
+  expect readings(tab) == ["64", "66", "1,290"]
   expect tab.texts(css(".margin")) == ["51 to spare", "24 to spare"]
   expect tab.texts(css(".aside")) == [
     "Counting 2 Mar 2026 – 1 Mar 2027",
@@ -83,7 +83,7 @@ test "each limit's count follows the chosen day" {
 
   // That's 59 and 29 whole days in Argentina, and up to 34 in the United Kingdom.
   tab.type("Counts on", "2026-01-30")
-  expect tab.texts(css(".reading strong")) == ["88–122", "31", "895"]
+  expect readings(tab) == ["88–122", "31", "895"]
   expect tab.texts(css(".margin")) == ["may be over", "59 to spare"]
 }
 
@@ -128,7 +128,7 @@ test "a day whose order is in doubt is read as she entered it, and the guide say
     ["2027-01-01 >{first}", "2027-01-01 >{second}", "2027-03-01 >AR"],
     [on_italy(:present(:calendar_year), 90)],
   )
-  expect tab.texts(css(".reading strong")) == [days]
+  expect readings(tab) == [days]
   expect tab.has_text(css(".guide"), "is read as you entered it, and doesn’t widen the counts.")
 }
 

@@ -1,12 +1,11 @@
 // What documents, and going straight, do to the figures, all over the page.
 import test_tabs { BrowserTab, css, open_tab, role }
 import ./pages {
-  bill, europe, exported, fill_crossing, italy, open_file, open_madrid_to_rome, open_with, readings,
-  receipt,
+  add_crossing, bill, europe, exported, italy, limit_lines, offered_start, open_file,
+  open_madrid_to_rome, open_with, readings, receipt, trip_lines,
 }
-import ./rules/helpers { document, on, on_italy }
+import ./rules/helpers { document, on, on_italy, trip_to }
 import ./rules/limits { Length, Limit }
-import ./rules/plan { Trip }
 
 with test_tabs
 
@@ -41,10 +40,10 @@ test "a trip is judged by the narrowed days" {
     (2, "2027-04-07", "This trip fits your limits.", "1 Mar 2027"),
     (2, "2027-04-10", "It may exceed “Italy” on 8 Apr 2027, as a stamp is missing.", "12 May 2027"),
   )
-  trip = Trip { id: 0, country: "IT", first: on("2027-04-01"), last: on(last) }
+  trip = trip_to("IT", "2027-04-01", last)
   tab = open_madrid_to_rome([bill, receipt][..papers], [italy], [trip])
-  expect tab.texts(css(".verdict .remark")) == [line]
-  expect tab.texts(css(".earliest strong")) == [earliest]
+  expect trip_lines(tab) == [line]
+  expect offered_start(tab) == earliest
 }
 
 test "documents that are set aside are listed with their warnings, and change no count" {
@@ -94,7 +93,7 @@ test "a document can show that residence wasn't broken" {
     papers: [document("IT", "2024-02-05")][..papers],
   )
   tab.click("I’m still there")
-  expect readings(tab) == [count] and tab.texts(css(".remarks .remark")) == [line]
+  expect readings(tab) == [count] and limit_lines(tab) == [line]
 }
 
 test "a document from before her first stamp takes the record back, unless it's set aside" {
@@ -132,12 +131,6 @@ test "a stamp that's added to a stay completes it, even on a day that a document
 }
 
 const went_straight = "You went straight from Spain to Italy."
-
-fn add_crossing(tab: BrowserTab, date: Str, left: Str, entered: Str) {
-  tab.click("Add a crossing")
-  fill_crossing(tab, date, left, entered)
-  tab.click("Save")
-}
 
 test "going straight settles a limit that has both countries, and nothing else" {
   (papers, in_italy) = each((0, "1–102"), (2, "78–83"))
@@ -226,13 +219,12 @@ test "the answer outlasts fuller records of its crossings, and can still be take
 }
 
 test "going straight makes a trip's excess certain, and leaves its earliest start" {
-  trip = Trip { id: 0, country: "IT", first: on("2027-04-01"), last: on("2027-04-07") }
+  trip = trip_to("IT", "2027-04-01", "2027-04-07")
   tab = open_madrid_to_rome([], [europe], [trip])
-  expect tab.texts(css(".verdict .remark"))
-    == ["It may exceed “Europe” on 1 Apr 2027, as a stamp is missing."]
-  expect tab.texts(css(".earliest strong")) == ["12 May 2027"]
+  expect trip_lines(tab) == ["It may exceed “Europe” on 1 Apr 2027, as a stamp is missing."]
+  expect offered_start(tab) == "12 May 2027"
 
   tab.click("I went straight to Italy")
-  expect tab.texts(css(".verdict .remark")) == ["It would exceed “Europe” on 1 Apr 2027."]
-  expect tab.texts(css(".earliest strong")) == ["12 May 2027"]
+  expect trip_lines(tab) == ["It would exceed “Europe” on 1 Apr 2027."]
+  expect offered_start(tab) == "12 May 2027"
 }

@@ -49,12 +49,45 @@ pub fn open_madrid_to_rome(
   tab
 }
 
+// Each limit's count, on the day that's shown.
 pub fn readings(tab: BrowserTab) -> List<Text> { tab.texts(css(".reading strong")) }
+
+// The lines under the limits, about her past and her plans.
+pub fn limit_lines(tab: BrowserTab) -> List<Text> { tab.texts(css(".remarks .remark")) }
+
+// The lines under the trip that's being checked.
+pub fn trip_lines(tab: BrowserTab) -> List<Text> { tab.texts(css(".verdict .remark")) }
+
+// That trip's earliest start, which is blank if none is offered.
+pub fn offered_start(tab: BrowserTab) -> Text { tab.texts(css(".earliest strong")).join("; ") }
+
+pub fn trip_dates(tab: BrowserTab) -> Text { tab.texts(css(".trip-dates")).join("; ") }
 
 pub fn fill_crossing(tab: BrowserTab, date: Str, left: Str, entered: Str) {
   tab.type("Left", left)
   tab.type("Entered", entered)
   tab.type("Date", date)
+}
+
+pub fn add_crossing(
+  tab: BrowserTab,
+  date: Str,
+  left: Str,
+  entered: Str,
+  is_still_there: Bool = false,
+) {
+  tab.click("Add a crossing")
+  fill_crossing(tab, date, left, entered)
+  if is_still_there { tab.click("I haven’t left since") }
+  tab.click("Save")
+}
+
+pub fn plan_trip(tab: BrowserTab, country: Str, first: Str, last: Str) {
+  tab.click("Plan a trip")
+  tab.type("Going to", country)
+  tab.type("First day", first)
+  tab.type("Last day", last)
+  tab.click("Save")
 }
 
 pub fn open_file(tab: BrowserTab, text: Str) {

@@ -1,6 +1,6 @@
 import json
 import test_tabs { BrowserTab, css, open_tab, role }
-import ../pages { exported, fill_crossing, open_with }
+import ../pages { add_crossing, exported, fill_crossing, open_with }
 import ../records/exports
 import ../rules/days { Day }
 import ../rules/dossier { Dossier }
@@ -12,10 +12,7 @@ test "her own record has none of the example in it, and outlasts a reload" {
   tab = open_tab("/")
   expect tab.count(css(".limit-lane")) == 3
   tab.click("Go to my own record")
-  tab.click("Add a crossing")
-  fill_crossing(tab, "2027-02-20", "", "italy")
-  tab.click("I haven’t left since")
-  tab.click("Save")
+  add_crossing(tab, "2027-02-20", "", "italy", is_still_there: true)
   tab.reload()
   expect tab.is_visible(role(:img, "Italy, since 20 Feb 2027: 10 days"))
   expect tab.count(css(".stay-lane .bar")) == 1 and tab.count(css(".limit-lane")) == 0
@@ -62,9 +59,7 @@ test "a mistake is explained, and saves nothing" {
 
 test "a crossing can be undone and redone" {
   tab = open_with(["2024-01-01 >IT"])
-  tab.click("Add a crossing")
-  fill_crossing(tab, "2024-01-05", "Italy", "")
-  tab.click("Save")
+  add_crossing(tab, "2024-01-05", "Italy", "")
   tab.press("ctrl+z")
   expect tab.texts(css(".stay-lane .bar")) == ["?"]
   tab.click("Redo")
@@ -94,9 +89,7 @@ test "a country is completed on leaving its field, if only one matches" {
 
 test "UK isn't saved as Ukraine" {
   tab = open_with([])
-  tab.click("Add a crossing")
-  fill_crossing(tab, "2024-01-01", "", "UK")
-  tab.click("Save")
+  add_crossing(tab, "2024-01-01", "", "UK")
   expect tab.texts(css(".stay-lane .country")) == ["United Kingdom"]
 }
 

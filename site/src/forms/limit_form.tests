@@ -1,8 +1,7 @@
 import test_tabs { BrowserTab, css, open_tab, role }
-import ../pages { fill_crossing, open_with }
-import ../rules/helpers { on, on_italy, rolling }
+import ../pages { add_crossing, open_with, readings, trip_lines }
+import ../rules/helpers { on_italy, rolling, trip_to }
 import ../rules/limits { Limit }
-import ../rules/plan { Trip }
 
 with test_tabs
 
@@ -24,13 +23,13 @@ test "a rolling limit counts several countries as one, and can be edited and del
   tab.type("Period’s length", "180")
   expect tab.is_visible("At most 90 days in Italy or France in any 180 days.")
   tab.click("Save")
-  expect tab.texts(css(".reading strong")) == ["60"]
+  expect readings(tab) == ["60"]
 
   tab.click("Edit Days in Italy or France")
   tab.type("Period’s length", "1")
   tab.type("Unit", "months")
   tab.click("Save")
-  expect tab.texts(css(".reading strong")) == ["28"]
+  expect readings(tab) == ["28"]
 
   tab.click("Edit Days in Italy or France")
   tab.click("Delete")
@@ -60,7 +59,7 @@ test "days absent need a day to count from" {
   expect tab.texts(role(:alert)) == ["Enter the day to count from."]
   tab.click("Use my first entry, 1 Jan 2027")
   tab.click("Save")
-  expect tab.texts(css(".reading strong")) == ["9"] and tab.texts(css(".margin")) == ["1 over"]
+  expect readings(tab) == ["9"] and tab.texts(css(".margin")) == ["1 over"]
   expect tab.is_visible("It was first exceeded on 19 Jan 2027.")
 }
 
@@ -71,7 +70,7 @@ test "residence starts again after too long an absence" {
   tab.type("Unit", "years")
   tab.type("Count from", "2027-01-01")
   tab.click("Save")
-  expect tab.texts(css(".reading strong")) == ["41"]
+  expect readings(tab) == ["41"]
   expect tab.is_visible("It was first broken on 19 Jan 2027.")
   expect tab.is_visible("If unbroken, it reaches 2 years on 19 Jan 2029.")
 }
@@ -85,7 +84,7 @@ test "a first day that's half typed isn't taken for a blank" {
   expect tab.count(css(".limit-lane")) == 0
   tab.type("Count from", "2027-02-01")
   tab.click("Save")
-  expect tab.texts(css(".reading strong")) == ["29"]
+  expect readings(tab) == ["29"]
 }
 
 test "an example's limit that's open when another tab begins her record can't be saved into it" {
@@ -93,15 +92,13 @@ test "an example's limit that's open when another tab begins her record can't be
   example.click("Edit Time abroad")
   expect example.count(css("dialog form")) == 1
   own.click("Go to my own record")
-  own.click("Add a crossing")
-  fill_crossing(own, "2027-02-20", "", "Italy")
-  own.click("Save")
+  add_crossing(own, "2027-02-20", "", "Italy")
   expect example.count(css("dialog form")) == 0 and example.count(css(".limit-lane")) == 0
 }
 
 // She lives in Argentina, and plans 150 days in Spain.
 fn open_with_trip(entered_limits: [Limit] = []) -> BrowserTab {
-  trip = Trip { id: 0, country: "ES", first: on("2027-04-01"), last: on("2027-08-28") }
+  trip = trip_to("ES", "2027-04-01", "2027-08-28")
   tab = open_with(["2025-01-01 >AR"], entered_limits, [trip])
   tab.click("I’m still there")
   tab
@@ -131,8 +128,7 @@ test "a country's whole name that's left in Countries counts as chosen" {
   if presses_tab { tab.press("tab") }
   expect tab.is_visible("At most 90 days in Italy or Spain in any 180 days.")
   tab.click("Save")
-  expect tab.texts(css(".verdict .remark"))
-    == ["It would exceed “Days in Italy or Spain” on 30 Jun 2027."]
+  expect trip_lines(tab) == ["It would exceed “Days in Italy or Spain” on 30 Jun 2027."]
 }
 
 test "any other text there is refused, until it's cleared" {

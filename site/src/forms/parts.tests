@@ -1,32 +1,21 @@
 import json
 import test_tabs { BrowserTab, css, open_tab, role }
-import ../pages { fill_crossing, open_file, open_with }
+import ../pages { add_crossing, open_file, open_with, plan_trip, trip_dates }
 import ../records/exports
 import ../rules/crossings { Crossing }
 import ../rules/dossier { Change, Dossier }
-import ../rules/helpers { on, on_italy }
-import ../rules/plan { Trip }
+import ../rules/helpers { on, on_italy, trip_to }
 
 with test_tabs
 
-fn plan_trip(tab: BrowserTab) {
-  tab.click("Plan a trip")
-  tab.type("Going to", "Italy")
-  tab.type("First day", "2027-03-10")
-  tab.type("Last day", "2027-03-19")
-  tab.click("Save")
-}
-
 test "deleting a crossing that another tab has undone leaves that tab's new trip alone" {
   (first, second) = (open_with([]), open_tab("/"))
-  first.click("Add a crossing")
-  fill_crossing(first, "2027-01-05", "Italy", "")
-  first.click("Save")
+  add_crossing(first, "2027-01-05", "Italy", "")
   second.click("Edit the crossing of 5 Jan 2027")
   first.click("Undo")
-  plan_trip(first)
+  plan_trip(first, "Italy", "2027-03-10", "2027-03-19")
   second.click("Delete")
-  expect first.texts(css(".trip-dates")) == ["10 Mar 2027 – 19 Mar 2027 · 10 days"]
+  expect trip_dates(first) == "10 Mar 2027 – 19 Mar 2027 · 10 days"
 }
 
 test "no open form harms a backup that another tab opens, whatever has its id there" {
@@ -34,14 +23,14 @@ test "no open form harms a backup that another tab opens, whatever has its id th
   form = each("the crossing of 5 Jan 2027", "Days in Italy", "the trip to Italy")
   (button, turn) = (each("Save", "Delete"), each(0..3))
   first = open_with(["2027-01-05 IT>"], [on_italy(:present(:calendar_year), 90)])
-  plan_trip(first)
+  plan_trip(first, "Italy", "2027-03-10", "2027-03-19")
   second = open_tab("/")
   second.click("Edit {form}")
 
   changes: List<Change> = [
     :put_crossing(Crossing { id: unsaved, day: on("2026-06-01"), entered: "AR" }),
     :put_limit(on_italy(:present(:calendar_year), 30)),
-    :put_trip(Trip { id: unsaved, country: "UY", first: on("2027-06-01"), last: on("2027-06-09") }),
+    :put_trip(trip_to("UY", "2027-06-01", "2027-06-09")),
   ]
   var backup = Dossier {}
   for at in 0..3 { backup.apply(changes[(at + turn) % 3]) }

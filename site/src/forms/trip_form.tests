@@ -1,6 +1,6 @@
 import test_tabs { css, role }
-import ../pages { open_with }
-import ../rules/helpers { on }
+import ../pages { open_with, trip_dates }
+import ../rules/helpers { trip_to }
 
 with test_tabs
 
@@ -34,7 +34,7 @@ test "a trip has to lie between today and five years on" {
   tab.type("First day", "2027-03-01")
   tab.type("Last day", "2032-03-01")
   tab.click("Save")
-  expect tab.texts(css(".trip-dates")) == ["1 Mar 2027 – 1 Mar 2032 · 1,828 days"]
+  expect trip_dates(tab) == "1 Mar 2027 – 1 Mar 2032 · 1,828 days"
 }
 
 test "a trip under way can begin on a later day that has passed, but not on an earlier one" {
@@ -46,7 +46,7 @@ test "a trip under way can begin on a later day that has passed, but not on an e
     // This one has ended.
     ("2027-02-28", "2027-02-25", ""),
   )
-  tab = open_with([], [], [Trip { id: 0, country: "IT", first: on("2027-02-20"), last: on(last) }])
+  tab = open_with([], [], [trip_to("IT", "2027-02-20", last)])
   tab.click("Edit the trip to Italy")
   tab.type("First day", first)
   tab.click("Save")
@@ -54,6 +54,6 @@ test "a trip under way can begin on a later day that has passed, but not on an e
     expect tab.texts(role(:alert))
       == ["A trip starts today or later. Enter past travel as crossings."]
   } else {
-    expect tab.texts(css(".trip-dates")) == [shown] and tab.count(css("dialog form")) == 0
+    expect trip_dates(tab) == shown and tab.count(css("dialog form")) == 0
   }
 }

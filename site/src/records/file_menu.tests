@@ -1,7 +1,6 @@
 import test_tabs { css, open_tab }
-import ../pages { bill, exported, open_file, open_madrid_to_rome, open_with, readings }
-import ../rules/helpers { on, on_italy }
-import ../rules/plan { Trip }
+import ../pages { bill, exported, open_file, open_madrid_to_rome, open_with, readings, trip_lines }
+import ../rules/helpers { on_italy, trip_to }
 
 with test_tabs
 
@@ -10,21 +9,17 @@ test "a backup carries the record to another browser" {
   phone = open_tab("/", browser: "phone")
   open_file(phone, exported(tab, "Download a backup"))
   phone.reload()
-  expect phone.texts(css(".reading strong")) == ["10"]
+  expect readings(phone) == ["10"]
 }
 
 test "a backup with trips that overlap opens, and their shared days count once" {
-  trips = [
-    Trip { id: 0, country: "IT", first: on("2027-04-01"), last: on("2027-04-10") },
-    Trip { id: 0, country: "IT", first: on("2027-04-06"), last: on("2027-04-15") },
-  ]
+  trips = [trip_to("IT", "2027-04-01", "2027-04-10"), trip_to("IT", "2027-04-06", "2027-04-15")]
   tab = open_with([], [on_italy(:present(:calendar_year), 90)], trips)
   phone = open_tab("/", browser: "phone")
   open_file(phone, exported(tab, "Download a backup"))
-  expect phone.texts(css(".verdict .remark"))
-    == ["It overlaps your trip to Italy, 1 Apr 2027 – 10 Apr 2027."]
+  expect trip_lines(phone) == ["It overlaps your trip to Italy, 1 Apr 2027 – 10 Apr 2027."]
   phone.type("Counts on", "2027-04-30")
-  expect phone.texts(css(".reading strong")) == ["15"]
+  expect readings(phone) == ["15"]
 }
 
 test "a backup only replaces her record if she agrees" {

@@ -1,5 +1,5 @@
 import test_tabs { css, role }
-import ../pages { fill_crossing, open_with }
+import ../pages { add_crossing, open_with, readings }
 import ../rules/helpers { on_italy }
 
 with test_tabs
@@ -12,25 +12,25 @@ test "an entry with no exit is exposed, and finding the exit settles the count" 
   expect tab.texts(css(".gap h3")) == ["Entered Italy on 1 Jan 2027"]
   expect tab.texts(css(".gap p"))
     == ["There’s no exit. It was between 1 Jan 2027 and 20 Jan 2027. The stay counts as 1–20 days."]
-  expect tab.texts(css(".reading strong")) == ["1–20"] and tab.is_visible("1 missing stamp")
+  expect readings(tab) == ["1–20"] and tab.is_visible("1 missing stamp")
 
   tab.click("Add the exit")
   tab.type(css("#crossing-date"), "2027-01-12")
   tab.click("Save")
-  expect tab.texts(css(".reading strong")) == ["12"] and tab.count(css(".gap")) == 0
+  expect readings(tab) == ["12"] and tab.count(css(".gap")) == 0
 }
 
 test "the latest entry is settled by saying that she's still there" {
   tab = open_with(["2027-01-01 >IT"], [on_italy(:present(:calendar_year), 90)])
-  expect tab.texts(css(".reading strong")) == ["1–60"]
+  expect readings(tab) == ["1–60"]
   tab.click("I’m still there")
-  expect tab.texts(css(".reading strong")) == ["60"] and tab.count(css(".gap")) == 0
+  expect readings(tab) == ["60"] and tab.count(css(".gap")) == 0
 }
 
 test "an exit with no entry is exposed too" {
   tab = open_with(["2027-01-10 IT>"], [on_italy(:present(:calendar_year), 90)])
   expect tab.texts(css(".gap h3")) == ["Left Italy on 10 Jan 2027"]
-  expect tab.texts(css(".reading strong")) == ["1–10"]
+  expect readings(tab) == ["1–10"]
   tab.click("Add the entry")
   expect tab.value("Entered") == "Italy" and tab.value("Left") == ""
 }
@@ -52,17 +52,15 @@ test "a return on the same day isn't taken for a repeat when the way out has no 
     ["2026-12-01 >CH", "2027-01-01 {there}", "2027-01-01 {back}", "2027-01-01 {there}"],
     [on_italy(:present(:calendar_year), 40)],
   )
-  expect tab.texts(css(".reading strong")) == ["1–60"]
+  expect readings(tab) == ["1–60"]
   expect tab.is_visible("It may have been exceeded on 10 Feb 2027, as a stamp is missing.")
 }
 
 test "she's still there after a fuller record of that entry is added" {
   tab = open_with(["2026-12-01 >AR", "2027-01-01 >IT"], [on_italy(:present(:calendar_year), 90)])
   tab.click("I’m still there")
-  tab.click("Add a crossing")
-  fill_crossing(tab, "2027-01-01", "Argentina", "Italy")
-  tab.click("Save")
-  expect tab.texts(css(".reading strong")) == ["60"] and tab.count(css(".gap")) == 0
+  add_crossing(tab, "2027-01-01", "Argentina", "Italy")
+  expect readings(tab) == ["60"] and tab.count(css(".gap")) == 0
 }
 
 test "an exit that's added to a stay ends that one, and not the next to begin that day" {
@@ -73,7 +71,7 @@ test "an exit that's added to a stay ends that one, and not the next to begin th
   tab.click(css(".gap:last-child button"))
   tab.type(css("#crossing-date"), "2027-02-01")
   tab.click("Save")
-  expect tab.texts(css(".reading strong")) == ["32–59"]
+  expect readings(tab) == ["32–59"]
   tab.reload()
   expect tab.is_visible(role(:img, "Italy, 1 Jan 2027 – 1 Feb 2027: 32 days"))
 }

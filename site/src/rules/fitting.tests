@@ -1,8 +1,4 @@
-import ./helpers { measured, on, on_italy, rolling, span }
-
-fn trip_to(country: Str, first: Str, last: Str) -> Trip {
-  Trip { id: 0, country, first: on(first), last: on(last) }
-}
+import ./helpers { measured, on, on_italy, rolling, span, trip_to }
 
 // She has just spent 61 days in Italy, of the 90 in any 180 that she may.
 fn visitor(trips: [Trip] = []) -> Meter {

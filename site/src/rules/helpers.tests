@@ -29,6 +29,10 @@ pub fn document(country: Str, first: Str, last: Str? = none) -> Document {
   Document { id: 0, country, first: on(first), last: on(last else first) }
 }
 
+pub fn trip_to(country: Str, first: Str, last: Str) -> Trip {
+  Trip { id: 0, country, first: on(first), last: on(last) }
+}
+
 pub fn rolling(amount: Int, unit: Unit) -> Period { :rolling(Length { amount, unit }) }
 
 pub fn on_italy(rule: Rule, most: Int, since: Str? = none) -> Limit {

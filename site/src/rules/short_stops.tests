@@ -1,8 +1,4 @@
-import ./helpers { on, span, stamps }
-
-fn trip_to(country: Str, first: Str, last: Str) -> Trip {
-  Trip { id: 0, country, first: on(first), last: on(last) }
-}
+import ./helpers { on, span, stamps, trip_to }
 
 // Today is 1 March 2027, and Italy is under Between trips.
 fn planning(others: [Trip], lines: [Str] = []) -> Itinerary {

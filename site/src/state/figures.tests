@@ -1,7 +1,7 @@
 // The proofs stop at the rules' functions. This checks what the page feeds them and shows of their
 // answers, against a slow model that counts one day at a time and shares no rule with them.
 import test_tabs { css }
-import ../pages { open_with }
+import ../pages { limit_lines, offered_start, open_with, readings, trip_lines }
 import ../rules/days { Span }
 import ../rules/helpers { on, rolling }
 import ../rules/limits { Limit, Rule }
@@ -224,11 +224,11 @@ test "the page's counts, standings and verdict are those of a day-by-day model" 
   if lives_in_italy { tab.type("Between trips", "Italy") }
   tab.type("Counts on", "{days.to_date(today + chosen_day)}")
 
-  expect tab.texts(css(".reading strong")) == named.map(((_, cap)) => {
+  expect readings(tab) == named.map(((_, cap)) => {
     "{if cap.kind is :residence { cap.unbroken(life, chosen_day) } else { cap.count(life, chosen_day) }}"
   })
 
-  expect tab.texts(css(".remarks .remark")) == caps.0.remarks(life) + caps.1.remarks(life)
+  expect limit_lines(tab) == caps.0.remarks(life) + caps.1.remarks(life)
 
   earliest = from_to(0, 40).first_where(first => {
     moved = trip.starting(first)
@@ -237,12 +237,12 @@ test "the page's counts, standings and verdict are those of a day-by-day model" 
       and named.all(((_, cap)) => cap.first_exceeded_by(moved, without) is none)
   })
 
-  expect tab.texts(css(".earliest strong")).first() == earliest.map(day => date(day))
+  expect offered_start(tab) == (earliest.map(day => date(day)) else "")
 
   var lines = verdict_on(trip, without, named)
   if earliest is some(day) and day != trip.first {
     lines += without.stops(trip.starting(day), "That start")
   }
 
-  expect tab.texts(css(".verdict .remark")) == lines
+  expect trip_lines(tab) == lines
 }

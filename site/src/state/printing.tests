@@ -1,8 +1,7 @@
 import test_tabs { BrowserTab, css }
 import ../pages { open_with }
-import ../rules/helpers { on, on_italy }
+import ../rules/helpers { on, on_italy, trip_to }
 import ../rules/limits { Length }
-import ../rules/plan { Trip }
 import ../rules/words
 
 with test_tabs
@@ -14,7 +13,7 @@ fn open_resident() -> BrowserTab {
       on_italy(:present(:in_total), 1000, since: "2024-01-01"),
       on_italy(:residence(Length { amount: 10, unit: :years }), 90, since: "2024-01-01"),
     ],
-    [Trip { id: 0, country: "AR", first: on("2027-06-01"), last: on("2027-08-31") }],
+    [trip_to("AR", "2027-06-01", "2027-08-31")],
   )
   tab.click("I’m still there")
   tab

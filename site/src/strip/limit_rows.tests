@@ -1,9 +1,9 @@
 import test_tabs { BrowserTab, css, role }
 import time
-import ../pages { open_with }
+import ../pages { limit_lines, offered_start, open_with, readings, trip_lines }
 import ../rules/days
 import ../rules/documents { Document }
-import ../rules/helpers { on, on_italy, rolling }
+import ../rules/helpers { on, on_italy, rolling, trip_to }
 import ../rules/limits { Length, Limit, Period }
 import ../rules/plan { Trip }
 import ../rules/words
@@ -58,9 +58,9 @@ test "the count follows the pointer, and goes back when it leaves" {
   tab = open_short_stays()
   for _ in 0..2 { tab.click("Zoom in") }
   tab.hover(role(:img, "Italy, 13 Dec 2026 – 15 Dec 2026: 3 days"))
-  expect tab.texts(css(".reading strong")) == ["2"]
+  expect readings(tab) == ["2"]
   tab.hover(css("h1"))
-  expect tab.texts(css(".reading strong")) == ["0"]
+  expect readings(tab) == ["0"]
 }
 
 test "residence is drawn and read at both of its bounds" {
@@ -69,7 +69,7 @@ test "residence is drawn and read at both of its bounds" {
     [on_italy(:residence(none), 0, since: "2026-12-13")],
   )
   tab.type("Counts on", "2026-12-16")
-  expect tab.texts(css(".reading strong")) == ["2–4"]
+  expect readings(tab) == ["2–4"]
   expect tab.attribute(css("path.lowest"), "d")
     == "M20513 0H20800V-1H20801V0H20802V-1H20803V-2H20804V0H21244V0Z"
   expect tab.attribute(css("path.highest"), "d")
@@ -78,8 +78,7 @@ test "residence is drawn and read at both of its bounds" {
 
 test "a stay before her first stamp may have filled the year before it" {
   tab = open_with(["2020-03-01 IT>AR"], [on_italy(:present(:calendar_year), 182)])
-  expect tab.texts(css(".remarks .remark"))
-    == ["It may have been exceeded on 31 Dec 2019, as a stamp is missing."]
+  expect limit_lines(tab) == ["It may have been exceeded on 31 Dec 2019, as a stamp is missing."]
 }
 
 test "a margin and a remark are green, amber or red by what they say" {
@@ -98,11 +97,11 @@ test "a limit counts nothing before its Count from, but her plans are checked ag
   tab.click("I’m still there")
   expect tab.texts(css(".reading > *")) == ["0", "of 30 days", "30 to spare"]
   expect tab.texts(css(".aside")) == ["Not counting yet"]
-  expect tab.texts(css(".remarks .remark"))
+  expect limit_lines(tab)
     == ["Never exceeded so far. Its peak was 0 days.", "Your plans would exceed it on 1 May 2027."]
 
   tab.type("Counts on", "2027-04-10")
-  expect tab.texts(css(".reading strong")) == ["10"]
+  expect readings(tab) == ["10"]
   expect tab.texts(css(".aside")) == ["Counting 1 Apr 2027 – 10 Apr 2027"]
 }
 
@@ -115,12 +114,12 @@ fn applicant(lines: [Str], trips: [Trip] = []) -> BrowserTab {
   tab
 }
 
-fn reading(tab: BrowserTab) -> List<Text> { tab.texts(css(".reading strong, .remarks .remark")) }
+fn count_and_lines(tab: BrowserTab) -> List<Text> { readings(tab) + limit_lines(tab) }
 
 test "residence isn't broken before she came, and a later break is dated" {
   arrival = ["2024-01-01 >AR", "2025-01-10 AR>IT"]
-  expect reading(applicant(arrival)) == ["781", "Never broken so far."]
-  expect reading(applicant(arrival + ["2025-06-01 IT>AR", "2025-10-01 AR>IT"]))
+  expect count_and_lines(applicant(arrival)) == ["781", "Never broken so far."]
+  expect count_and_lines(applicant(arrival + ["2025-06-01 IT>AR", "2025-10-01 AR>IT"]))
     == ["517", "It was first broken on 31 Aug 2025."]
 }
 
@@ -134,17 +133,17 @@ test "only a day there on or after Count from begins residence, and one in doubt
       "It may have been broken on 31 Aug 2024, as a stamp is missing.",
     ),
   )
-  expect reading(applicant(["2024-01-01 >IT", stamp, "2025-01-10 AR>IT"])) == [count, line]
+  expect count_and_lines(applicant(["2024-01-01 >IT", stamp, "2025-01-10 AR>IT"])) == [count, line]
 }
 
 test "no trip breaks a residence that hasn't begun, and nor does the trip that begins it" {
   (country, size) = each(("BR", 2), ("IT", 3))
-  trip = Trip { id: 0, country, first: on("2027-04-01"), last: on("2027-04-10") }
+  trip = trip_to(country, "2027-04-01", "2027-04-10")
   tab = applicant(["2024-01-01 >AR"], [trip])
   lines: List<Text> = ["0", "Never broken so far.", "Your plans would break it on 10 Jul 2027."]
-  expect reading(tab) == lines[..size]
-  expect tab.texts(css(".verdict .remark")) == ["This trip fits your limits."]
-  expect tab.texts(css(".earliest strong")) == ["1 Mar 2027"]
+  expect count_and_lines(tab) == lines[..size]
+  expect trip_lines(tab) == ["This trip fits your limits."]
+  expect offered_start(tab) == "1 Mar 2027"
 }
 
 test "a long trip only breaks residence if her plans have her there before it" {
@@ -153,11 +152,11 @@ test "a long trip only breaks residence if her plans have her there before it" {
     ("2027-03-01", "This trip fits your limits."),
     ("2027-03-02", "It would break “Residence” on 1 Jun 2027."),
   )
-  trip = Trip { id: 0, country: "BR", first: on(first), last: on("2027-09-01") }
+  trip = trip_to("BR", first, "2027-09-01")
   tab = applicant(["2024-01-01 >AR"], [trip])
   tab.type("Between trips", "Italy")
-  expect tab.texts(css(".verdict .remark")) == [line]
-  expect tab.texts(css(".earliest strong")) == ["1 Mar 2027"]
+  expect trip_lines(tab) == [line]
+  expect offered_start(tab) == "1 Mar 2027"
 }
 
 test "one day of residence is a day, and any other count is days" {
@@ -182,7 +181,7 @@ test "a first excess has no earliest date if it may be from before her first sta
   limit = Limit { ..on_italy(:present(period), most, since: since), area: ["AR"] }
   tab = open_with(["2025-01-10 AR>IT", "2026-01-01 IT>AR"], [limit])
   tab.click("I’m still there")
-  expect tab.texts(css(".remarks .remark"))[0] == "It was first exceeded {when}."
+  expect limit_lines(tab)[0] == "It was first exceeded {when}."
 }
 
 type LongStay = Int where 0 <= it <= 500
@@ -230,7 +229,7 @@ test "however long she was there before her first stamp, her true first excess f
   lines: List<Str> = [entry, "2025-01-10 IT>", "2026-01-01 >IT", "2026-03-01 IT>"]
   limit = on_italy(:present(period), most, since: if has_count_from { "2023-01-01" } else { none })
   tab = open_with(lines[Int(not has_entry)..], [limit], papers: papers)
-  line = tab.texts(css(".remarks .remark"))[0].replace(".", "")
+  line = limit_lines(tab)[0].replace(".", "")
   if line.strip_prefix("It was first exceeded on or before ") is some(latest) {
     expect truth <= day_of(latest) and not has_entry and not has_count_from
   } else if line.strip_prefix("It was first exceeded between ") is some(dates) {

@@ -1,7 +1,6 @@
 import test_tabs { css }
-import ../pages { open_with }
-import ../rules/helpers { on, on_italy, rolling }
-import ../rules/plan { Trip }
+import ../pages { open_with, readings }
+import ../rules/helpers { on, on_italy, rolling, trip_to }
 
 with test_tabs
 
@@ -16,11 +15,11 @@ test "twenty years of weekly crossings can be planned against" {
     on_italy(:present(:calendar_year), 366),
     on_italy(:present(rolling(140, :days)), 90),
   ]
-  trip = Trip { id: 0, country: "IT", first: on("2027-04-01"), last: on("2027-06-29") }
+  trip = trip_to("IT", "2027-04-01", "2027-06-29")
   tab = open_with(lines.map(line => line[..]), entered, [trip])
 
   // She's there for eight days of every fortnight.
-  expect tab.texts(css(".reading strong"))[2] == "80"
+  expect readings(tab)[2] == "80"
   tab.press_in("Dates of the trip to Italy", "right")
   expect tab.count(css(".earliest strong")) == 1
   tab.press_in("Dates of the trip to Italy", "up")

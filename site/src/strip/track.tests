@@ -1,9 +1,8 @@
 // Reads the drawings back from the screen, as the days that they cover.
 import test_tabs { BrowserTab, css, open_blank_tab, open_tab, role }
-import ../pages { bill, open_with }
-import ../rules/helpers { document, on, on_italy, rolling }
+import ../pages { bill, open_with, readings }
+import ../rules/helpers { document, on, on_italy, rolling, trip_to }
 import ../rules/limits { Length }
-import ../rules/plan { Trip }
 
 with test_tabs
 
@@ -35,10 +34,6 @@ fn begun(tab: BrowserTab, selector: Str) -> List<Text> {
 
 fn centered_on(tab: BrowserTab, selector: Str) -> List<Text> {
   tab.bounding_boxes(css(selector)).map(box => date_at(along_axis(tab, box.x + box.width / 2.0)))
-}
-
-fn trip_to(country: Str, first: Str, last: Str) -> Trip {
-  Trip { id: 0, country, first: on(first), last: on(last) }
 }
 
 test "each stay covers its days, and one that lacks a stamp is hatched with its lone stamp marked" {
@@ -219,5 +214,5 @@ test "the printout keeps the drawings and the counts, and drops the buttons" {
   expect tab.is_visible("Add a crossing")
   tab.set_printing(true)
   expect covered(tab, ".bar") == ["2027-01-01 2027-01-30"]
-  expect tab.texts(css(".reading strong")) == ["30"] and not tab.is_visible("Add a crossing")
+  expect readings(tab) == ["30"] and not tab.is_visible("Add a crossing")
 }

@@ -1,6 +1,9 @@
 import test_tabs { BrowserTab, css, open_blank_tab, open_tab, role }
-import ../pages { fill_crossing, open_madrid_to_rome, open_with, receipt }
-import ../rules/helpers { on, on_italy, rolling }
+import ../pages {
+  add_crossing, limit_lines, offered_start, open_madrid_to_rome, open_with, plan_trip, readings,
+  receipt, trip_dates, trip_lines,
+}
+import ../rules/helpers { on, on_italy, rolling, trip_to }
 import ../rules/limits { Length, Limit }
 
 with test_tabs
@@ -9,7 +12,7 @@ const bar = "Dates of the trip to Italy"
 
 // She has used 59 of her 90 days, and plans 40 more.
 fn visitor(device: BrowserTab? = none) -> BrowserTab {
-  trip = Trip { id: 0, country: "IT", first: on("2027-04-01"), last: on("2027-05-10") }
+  trip = trip_to("IT", "2027-04-01", "2027-05-10")
   open_with(
     ["2027-01-01 >IT", "2027-02-28 IT>"],
     [on_italy(:present(rolling(180, :days)), 90)],
@@ -17,8 +20,6 @@ fn visitor(device: BrowserTab? = none) -> BrowserTab {
     device,
   )
 }
-
-fn dates(tab: BrowserTab) -> Text { tab.texts(css(".trip-dates")).join("; ") }
 
 // Presses on the middle of something, and moves by this many days without letting go.
 fn pull(tab: BrowserTab, target: Str, by_days: F64) {
@@ -34,47 +35,47 @@ fn pull(tab: BrowserTab, target: Str, by_days: F64) {
 
 test "a trip shows its first day over, and can be moved to the earliest start that fits" {
   tab = visitor()
-  expect tab.texts(css(".verdict .remark")) == ["It would exceed “Days in Italy” on 2 May 2027."]
+  expect trip_lines(tab) == ["It would exceed “Days in Italy” on 2 May 2027."]
 
   // Its last window may hold only 50 of the old days, so it's 10 January to 8 July.
-  expect tab.texts(css(".earliest strong")) == ["30 May 2027"]
+  expect offered_start(tab) == "30 May 2027"
   tab.click("Move it there")
-  expect dates(tab) == "30 May 2027 – 8 Jul 2027 · 40 days"
-  expect tab.texts(css(".verdict .remark")) == ["This trip fits your limits."]
+  expect trip_dates(tab) == "30 May 2027 – 8 Jul 2027 · 40 days"
+  expect trip_lines(tab) == ["This trip fits your limits."]
   tab.press_in(bar, "left")
-  expect tab.texts(css(".verdict .remark")) == ["It would exceed “Days in Italy” on 29 Jun 2027."]
+  expect trip_lines(tab) == ["It would exceed “Days in Italy” on 29 Jun 2027."]
 }
 
 test "the verdict follows a drag, which is saved as one step when it's let go" {
   tab = visitor()
   pull(tab, bar, 10.0)
-  expect tab.texts(css(".verdict .remark")) == ["It would exceed “Days in Italy” on 12 May 2027."]
+  expect trip_lines(tab) == ["It would exceed “Days in Italy” on 12 May 2027."]
   expect tab.is_visible("Your plans would exceed it on 12 May 2027.") and tab.is_disabled("Undo")
-  expect tab.texts(css(".earliest strong")) == ["30 May 2027"]
+  expect offered_start(tab) == "30 May 2027"
   tab.pointer_up()
-  expect dates(tab) == "11 Apr 2027 – 20 May 2027 · 40 days"
+  expect trip_dates(tab) == "11 Apr 2027 – 20 May 2027 · 40 days"
   tab.click("Undo")
-  expect dates(tab) == "1 Apr 2027 – 10 May 2027 · 40 days" and tab.is_disabled("Undo")
+  expect trip_dates(tab) == "1 Apr 2027 – 10 May 2027 · 40 days" and tab.is_disabled("Undo")
 }
 
 test "a drag stops at today, and Escape gives it up" {
   tab = visitor()
   pull(tab, bar, -100.0)
-  expect dates(tab) == "1 Mar 2027 – 9 Apr 2027 · 40 days"
+  expect trip_dates(tab) == "1 Mar 2027 – 9 Apr 2027 · 40 days"
   tab.press("escape")
   tab.pointer_up()
-  expect dates(tab) == "1 Apr 2027 – 10 May 2027 · 40 days" and tab.is_disabled("Undo")
+  expect trip_dates(tab) == "1 Apr 2027 – 10 May 2027 · 40 days" and tab.is_disabled("Undo")
 }
 
 test "dragging an end changes the length, until no start fits" {
   tab = visitor()
   pull(tab, css(".grip-end"), 51.0)
   tab.pointer_up()
-  expect dates(tab) == "1 Apr 2027 – 30 Jun 2027 · 91 days"
+  expect trip_dates(tab) == "1 Apr 2027 – 30 Jun 2027 · 91 days"
   expect tab.is_visible("No start fits in the next five years.")
   pull(tab, css(".grip-start"), 200.0)
   tab.pointer_up()
-  expect dates(tab) == "30 Jun 2027 · 1 day"
+  expect trip_dates(tab) == "30 Jun 2027 · 1 day"
 }
 
 test "a trip that another tab deletes during a drag stays deleted" {
@@ -84,21 +85,17 @@ test "a trip that another tab deletes during a drag stays deleted" {
   other.click("Edit the trip to Italy")
   other.click("Delete")
   tab.pointer_up()
-  expect dates(tab) == "" and dates(other) == ""
+  expect trip_dates(tab) == "" and trip_dates(other) == ""
 }
 
 test "a new trip is checked along with those that are already planned" {
   tab = visitor()
-  tab.click("Plan a trip")
-  tab.type("Going to", "Italy")
-  tab.type("First day", "2027-03-10")
-  tab.type("Last day", "2027-03-09")
-  tab.click("Save")
+  plan_trip(tab, "Italy", "2027-03-10", "2027-03-09")
   expect tab.texts(role(:alert)) == ["The last day can’t be before the first."]
   tab.type("Last day", "2027-03-14")
   tab.click("Save")
   expect tab.texts(css(".selected .trip-dates")) == ["10 Mar 2027 – 14 Mar 2027 · 5 days"]
-  expect tab.texts(css(".verdict .remark")) == ["It would exceed “Days in Italy” on 27 Apr 2027."]
+  expect trip_lines(tab) == ["It would exceed “Days in Italy” on 27 Apr 2027."]
 }
 
 test "the days between trips are spent where she says" {
@@ -108,11 +105,10 @@ test "the days between trips are spent where she says" {
 }
 
 test "a trip whose dates have passed counts for nothing, and says so" {
-  trip = Trip { id: 0, country: "IT", first: on("2027-02-01"), last: on("2027-02-20") }
+  trip = trip_to("IT", "2027-02-01", "2027-02-20")
   tab = open_with([], [on_italy(:present(:calendar_year), 5)], [trip])
-  expect tab.texts(css(".reading strong")) == ["0"]
-  expect tab.texts(css(".verdict .remark"))
-    == ["Its days before today don’t count until you enter its crossings."]
+  expect readings(tab) == ["0"]
+  expect trip_lines(tab) == ["Its days before today don’t count until you enter its crossings."]
 }
 
 test "a finger drags a trip, and one that's interrupted leaves it where it was" {
@@ -123,9 +119,9 @@ test "a finger drags a trip, and one that's interrupted leaves it where it was" 
   x = tab.bounding_box(bar).x - tab.bounding_box(track).x + 20.0
   tab.finger_down(track, x, 15.0)
   tab.finger_move(track, x - 200.0, 15.0)
-  expect dates(tab) == "1 Mar 2027 – 9 Apr 2027 · 40 days"
+  expect trip_dates(tab) == "1 Mar 2027 – 9 Apr 2027 · 40 days"
   tab.cancel_touch()
-  expect dates(tab) == "1 Apr 2027 – 10 May 2027 · 40 days"
+  expect trip_dates(tab) == "1 Apr 2027 – 10 May 2027 · 40 days"
 }
 
 test "a trip's label brings it back into view" {
@@ -143,18 +139,13 @@ test "the mark on a trip is in the middle of its 32nd day, which is the first th
 }
 
 test "a trip that's only over at the highest count is said to be in doubt" {
-  trip = Trip { id: 0, country: "IT", first: on("2027-04-01"), last: on("2027-05-10") }
+  trip = trip_to("IT", "2027-04-01", "2027-05-10")
   tab = open_with(
     ["2027-01-01 >IT", "2027-02-28 >AR"],
     [on_italy(:present(rolling(180, :days)), 90)],
     [trip],
   )
-  expect tab.texts(css(".verdict .remark"))
-    == ["It may exceed “Days in Italy” on 2 May 2027, as a stamp is missing."]
-}
-
-fn trip_to(country: Str, first: Str, last: Str) -> Trip {
-  Trip { id: 0, country, first: on(first), last: on(last) }
+  expect trip_lines(tab) == ["It may exceed “Days in Italy” on 2 May 2027, as a stamp is missing."]
 }
 
 const argentina = trip_to("AR", "2027-04-01", "2027-05-30")
@@ -170,16 +161,12 @@ fn resident(most: Int, trips: [Trip]) -> BrowserTab {
   tab
 }
 
-fn said(tab: BrowserTab) -> List<Text> { tab.texts(css(".verdict .remark")) }
-
-fn offered(tab: BrowserTab) -> Text { tab.texts(css(".earliest strong")).join("; ") }
-
 test "the earliest start doesn't put a trip on top of another" {
   tab = resident(70, [argentina, trip_to("GB", "2027-09-01", "2027-09-30")])
-  expect said(tab) == ["It would exceed “Abroad” on 14 Sep 2027."]
-  expect offered(tab) == "19 Mar 2028"
+  expect trip_lines(tab) == ["It would exceed “Abroad” on 14 Sep 2027."]
+  expect offered_start(tab) == "19 Mar 2028"
   tab.click("Move it there")
-  expect said(tab) == [it_fits]
+  expect trip_lines(tab) == [it_fits]
 }
 
 test "nor on top of another to the same country" {
@@ -189,23 +176,23 @@ test "nor on top of another to the same country" {
     [trip_to("IT", "2027-04-01", "2027-06-19"), trip_to("IT", "2027-08-01", "2027-09-29")],
   )
   tab.click("I’m still there")
-  expect offered(tab) == "18 Sep 2027"
+  expect offered_start(tab) == "18 Sep 2027"
 }
 
 test "two trips that overlap each say so, and neither is said to fit" {
   tab = resident(70, [argentina, trip_to("GB", "2027-03-20", "2027-04-18")])
-  expect said(tab) == [overlaps_argentina] and offered(tab) == "19 Mar 2028"
+  expect trip_lines(tab) == [overlaps_argentina] and offered_start(tab) == "19 Mar 2028"
   tab.click("Check this trip")
-  expect said(tab) == ["It overlaps your trip to United Kingdom, 20 Mar 2027 – 18 Apr 2027."]
-  expect offered(tab) == "6 Feb 2028"
+  expect trip_lines(tab) == ["It overlaps your trip to United Kingdom, 20 Mar 2027 – 18 Apr 2027."]
+  expect offered_start(tab) == "6 Feb 2028"
 }
 
 test "an overlap comes before the limits, and shows without any" {
   tab = resident(70, [argentina, trip_to("GB", "2027-05-20", "2027-06-18")])
-  expect said(tab) == [overlaps_argentina, "It would exceed “Abroad” on 11 Jun 2027."]
+  expect trip_lines(tab) == [overlaps_argentina, "It would exceed “Abroad” on 11 Jun 2027."]
   tab.click("Edit Abroad")
   tab.click("Delete")
-  expect said(tab) == [overlaps_argentina, "There’s no limit to check it against yet."]
+  expect trip_lines(tab) == [overlaps_argentina, "There’s no limit to check it against yet."]
 }
 
 test "a trip may begin on the day that another ends, but no sooner" {
@@ -213,15 +200,15 @@ test "a trip may begin on the day that another ends, but no sooner" {
     trip_to("AR", "2027-03-10", "2027-04-10"),
     trip_to("BR", "2027-04-10", "2027-04-30"),
   ])
-  expect said(tab) == [it_fits] and offered(tab) == "10 Apr 2027"
+  expect trip_lines(tab) == [it_fits] and offered_start(tab) == "10 Apr 2027"
   tab.press_in("Dates of the trip to Brazil", "left")
-  expect said(tab) == ["It overlaps your trip to Argentina, 10 Mar 2027 – 10 Apr 2027."]
+  expect trip_lines(tab) == ["It overlaps your trip to Argentina, 10 Mar 2027 – 10 Apr 2027."]
 }
 
 test "a day trip overlaps a longer one, unless it's on its first or last day" {
   (day, remark) =
     each(("2027-04-15", overlaps_argentina), ("2027-04-01", it_fits), ("2027-05-30", it_fits))
-  expect said(resident(200, [argentina, trip_to("UY", day, day)])) == [remark]
+  expect trip_lines(resident(200, [argentina, trip_to("UY", day, day)])) == [remark]
 }
 
 test "warnings go by first day, and in a tie as entered" {
@@ -235,7 +222,7 @@ test "warnings go by first day, and in a tie as entered" {
       argentina,
     ],
   )
-  expect said(tab)[..3] == [
+  expect trip_lines(tab)[..3] == [
     overlaps_argentina,
     "It overlaps your trip to Uruguay, 10 Apr 2027 – 20 Apr 2027.",
     "It overlaps your trip to Brazil, 10 Apr 2027.",
@@ -248,31 +235,31 @@ test "a side trip fits once the longer trip is split around it" {
     trip_to("AR", "2027-04-17", "2027-05-30"),
     trip_to("UY", "2027-04-15", "2027-04-17"),
   ])
-  expect said(tab) == [it_fits]
+  expect trip_lines(tab) == [it_fits]
 
   // She's away from 2 April to 29 May, just as on the one long trip.
   tab.type("Counts on", "2027-06-30")
-  expect tab.texts(css(".reading strong")) == ["58"]
+  expect readings(tab) == ["58"]
 }
 
 test "the warning follows a drag across another trip, and the trip can be saved there" {
   tab = open_with([], [generous], [argentina, trip_to("GB", "2027-06-10", "2027-06-29")])
-  expect said(tab) == [it_fits]
+  expect trip_lines(tab) == [it_fits]
   pull(tab, "Dates of the trip to United Kingdom", -20.0)
-  expect said(tab) == [overlaps_argentina]
+  expect trip_lines(tab) == [overlaps_argentina]
   tab.pointer_up()
   tab.reload()
   expect tab.texts(css(".selected .trip-dates")) == ["21 May 2027 – 9 Jun 2027 · 20 days"]
-  expect said(tab) == [overlaps_argentina]
+  expect trip_lines(tab) == [overlaps_argentina]
 }
 
 test "a trip that's checked in the middle of another's drag goes by where that one is now" {
   tab = open_with([], [generous], [argentina, trip_to("GB", "2027-06-10", "2027-06-29")])
   pull(tab, "Dates of the trip to United Kingdom", -20.0)
   tab.focus("Dates of the trip to Argentina")
-  expect said(tab) == ["It overlaps your trip to United Kingdom, 21 May 2027 – 9 Jun 2027."]
+  expect trip_lines(tab) == ["It overlaps your trip to United Kingdom, 21 May 2027 – 9 Jun 2027."]
   tab.press("escape")
-  expect said(tab) == [it_fits]
+  expect trip_lines(tab) == [it_fits]
 }
 
 // The days are few and close to today, so that trips often touch, tie or have ended.
@@ -319,14 +306,15 @@ test "however trips lie, each is warned of just those in its way, and offered th
       .filter(it => it.id != trip.id)
       .sorted_by(it => (it.first, it.id))
       .map(it => left_out(destinations[it.id - 10].1, words.date(it.first)))
-    expect said(tab).filter(it => it.starts_with("It overlaps") or it.ends_with("that trip."))
+    expect trip_lines(tab).filter(it => it.starts_with("It overlaps") or it.ends_with("that trip."))
       == if trip.last < today { [] } else { lacking + warnings }
-    expect said(tab).has(it_fits)
+    expect trip_lines(tab).has(it_fits)
       == (has_limit and trip.last >= today and unstamped.is_empty() and warnings.is_empty())
 
     var free = today
     while not in_the_way(free, free + crowd[at].1, others, today).is_empty() { free += 1 }
-    expect offered(tab) == if has_limit and lacking.is_empty() { words.date(free) } else { "" }
+    expect offered_start(tab)
+      == if has_limit and lacking.is_empty() { words.date(free) } else { "" }
   }
 }
 
@@ -340,21 +328,21 @@ test "a stamp from the last days that can be entered leaves the trips working" {
   expect tab.is_visible("No start fits in the next five years.")
   tab.press_in(css(".trip"), "right")
   expect tab.texts(css(".selected .trip-dates")) == ["26 Dec 2199 – 31 Dec 2199 · 6 days"]
-  expect said(tab) == [it_fits] and offered(tab) == "25 Dec 2199"
+  expect trip_lines(tab) == [it_fits] and offered_start(tab) == "25 Dec 2199"
 }
 
 test "during a drag, the counts are those of the trip's last day" {
   tab = visitor()
   pull(tab, bar, 10.0)
   expect tab.texts(css(".cursor-date")) == ["20 May 2027"]
-  expect tab.texts(css(".reading strong")) == ["99"]
+  expect readings(tab) == ["99"]
 }
 
 test "with Shift, an arrow key moves a trip or its end by a week" {
   tab = visitor()
   tab.press_in(bar, "shift+right")
   tab.press_in(bar, "shift+down")
-  expect dates(tab) == "8 Apr 2027 – 10 May 2027 · 33 days"
+  expect trip_dates(tab) == "8 Apr 2027 – 10 May 2027 · 33 days"
 }
 
 test "a trip that's under way is checked from today, and its earlier days count once stamped" {
@@ -365,12 +353,9 @@ test "a trip that's under way is checked from today, and its earlier days count 
     [on_italy(:present(:calendar_year), 5)],
     [trip_to("IT", "2027-02-20", "2027-03-10")],
   )
-  expect said(tab) == [unstamped, "It would exceed “Days in Italy” on 6 Mar 2027."]
-  tab.click("Add a crossing")
-  fill_crossing(tab, "2027-02-20", "", "Italy")
-  tab.click("I haven’t left since")
-  tab.click("Save")
-  expect said(tab) == ["It would exceed “Days in Italy” on 1 Mar 2027."]
+  expect trip_lines(tab) == [unstamped, "It would exceed “Days in Italy” on 6 Mar 2027."]
+  add_crossing(tab, "2027-02-20", "", "Italy", is_still_there: true)
+  expect trip_lines(tab) == ["It would exceed “Days in Italy” on 1 Mar 2027."]
   expect tab.is_visible("It was first exceeded on 25 Feb 2027.")
 }
 
@@ -380,18 +365,20 @@ test "a trip that has ended has no mark for a day over" {
     [on_italy(:present(:calendar_year), 40)],
     [trip_to("BR", "2027-02-20", "2027-02-25")],
   )
-  expect said(tab) == ["Its days before today don’t count until you enter its crossings."]
+  expect trip_lines(tab) == ["Its days before today don’t count until you enter its crossings."]
   expect tab.count(css(".first-excess")) == 0
 }
 
 test "wherever a trip lies, it has a mark just when a line names a limit" {
-  (last, most) = (on("2027-03-01") + each(-1, 0, 1, 5), each(10, 365))
-  tab = open_with(
-    ["2027-01-01 >IT"],
-    [on_italy(:present(:calendar_year), most)],
-    [Trip { id: 0, country: "IT", first: last - 3, last }],
+  trip = each(
+    trip_to("IT", "2027-02-25", "2027-02-28"),
+    trip_to("IT", "2027-02-26", "2027-03-01"),
+    trip_to("IT", "2027-02-27", "2027-03-02"),
+    trip_to("IT", "2027-03-03", "2027-03-06"),
   )
-  expect tab.count(css(".first-excess")) == said(tab).count(it => it.contains("“Days in Italy”"))
+  tab = open_with(["2027-01-01 >IT"], [on_italy(:present(:calendar_year), each(10, 365))], [trip])
+  expect tab.count(css(".first-excess"))
+    == trip_lines(tab).count(it => it.contains("“Days in Italy”"))
 }
 
 const under_way = trip_to("IT", "2027-01-20", "2027-03-20")
@@ -401,15 +388,15 @@ fn italy_at(most: Int) -> Limit {
 }
 
 test "a trip under way that her crossings don't show is never said to fit" {
-  (most, limit_lines) = each((40, 0), (10, 1))
+  (most, over_lines) = each((40, 0), (10, 1))
   tab = open_with(["2025-01-01 >AR"], [italy_at(most)], [under_way])
   tab.click("I’m still there")
-  expect tab.texts(css(".reading strong")) == ["1"]
+  expect readings(tab) == ["1"]
   lines: List<Text> = [
     "Your crossings don’t have you in Italy on 20 Jan 2027. Enter them, or change its dates.",
     "It would exceed “Italy” on 11 Mar 2027.",
   ]
-  expect said(tab) == lines[..1 + limit_lines]
+  expect trip_lines(tab) == lines[..1 + over_lines]
   expect tab.texts(css(".verdict .tone-doubt")) == lines[..1]
 }
 
@@ -422,7 +409,7 @@ test "a trip under way that her crossings show, or allow, is judged like any oth
   tab = open_with(["2025-01-01 >AR", "2027-01-20 AR>IT"], [italy_at(most)], [under_way])
   if is_still_there { tab.click("I’m still there") }
   tab.type("Between trips", "Argentina")
-  expect tab.texts(css(".reading strong")) == [count] and said(tab) == [line]
+  expect readings(tab) == [count] and trip_lines(tab) == [line]
 }
 
 test "the first day that her crossings lack is named before any overlap, and with no limits" {
@@ -431,7 +418,7 @@ test "the first day that her crossings lack is named before any overlap, and wit
     [],
     [trip_to("BR", "2027-03-10", "2027-03-30"), under_way],
   )
-  expect said(tab) == [
+  expect trip_lines(tab) == [
     "Your crossings don’t have you in Italy on 11 Feb 2027. Enter them, or change its dates.",
     "It overlaps your trip to Brazil, 10 Mar 2027 – 30 Mar 2027.",
     "There’s no limit to check it against yet.",
@@ -445,8 +432,8 @@ test "the trip that took her out of Italy isn't blamed for her days there" {
     [trip_to("AR", "2027-02-01", "2027-03-20")],
   )
   tab.click("I’m still there")
-  expect said(tab) == [it_fits] and tab.count(css(".first-excess")) == 0
-  expect tab.texts(css(".remarks .remark"))[0] == "It was first exceeded on 30 Dec 2026."
+  expect trip_lines(tab) == [it_fits] and tab.count(css(".first-excess")) == 0
+  expect limit_lines(tab)[0] == "It was first exceeded on 30 Dec 2026."
 }
 
 const away = Limit {
@@ -472,27 +459,25 @@ fn left_out(place: Str, date: Str) -> Text {
 test "no trip fits, or is offered a start, until an ended one has its crossings or is deleted" {
   trips = [trip_to("AR", "2026-10-01", "2026-12-20"), spain]
   tab = settled(away, trips)
-  expect said(tab) == [left_out("Argentina", "1 Oct 2026")]
-  expect tab.texts(css(".verdict .tone-doubt")) == said(tab)
-  expect tab.count(css(".earliest")) == 0 and tab.texts(css(".reading strong")) == ["0"]
+  expect trip_lines(tab) == [left_out("Argentina", "1 Oct 2026")]
+  expect tab.texts(css(".verdict .tone-doubt")) == trip_lines(tab)
+  expect tab.count(css(".earliest")) == 0 and readings(tab) == ["0"]
 
   tab.click("Edit the trip to Argentina")
   tab.click("Delete")
-  expect said(tab) == [it_fits] and offered(tab) == "1 Mar 2027"
+  expect trip_lines(tab) == [it_fits] and offered_start(tab) == "1 Mar 2027"
 
   stamped = settled(away, trips, ["2026-10-01 IT>AR", "2026-12-20 AR>IT"])
-  expect said(stamped) == ["It would exceed “Away” on 13 Apr 2027."]
-  expect offered(stamped) == "20 Sep 2027"
+  expect trip_lines(stamped) == ["It would exceed “Away” on 13 Apr 2027."]
+  expect offered_start(stamped) == "20 Sep 2027"
 }
 
 test "nor until a trip that's under way has them" {
   tab = settled(away, [trip_to("AR", "2027-02-20", "2027-03-10"), spain])
-  expect said(tab) == [left_out("Argentina", "20 Feb 2027")] and tab.count(css(".earliest")) == 0
-  tab.click("Add a crossing")
-  fill_crossing(tab, "2027-02-20", "Italy", "Argentina")
-  tab.click("I haven’t left since")
-  tab.click("Save")
-  expect said(tab) == [it_fits] and offered(tab) == "10 Mar 2027"
+  expect trip_lines(tab) == [left_out("Argentina", "20 Feb 2027")]
+    and tab.count(css(".earliest")) == 0
+  add_crossing(tab, "2027-02-20", "Italy", "Argentina", is_still_there: true)
+  expect trip_lines(tab) == [it_fits] and offered_start(tab) == "10 Mar 2027"
 }
 
 test "other trips' crossings come after its own and before overlaps, by the trips' first days" {
@@ -506,7 +491,7 @@ test "other trips' crossings come after its own and before overlaps, by the trip
     ],
     ["2026-10-01 IT>AR", "2026-10-10 AR>IT"],
   )
-  expect said(tab) == [
+  expect trip_lines(tab) == [
     "Your crossings don’t have you in Uruguay on 25 Feb 2027. Enter them, or change its dates.",
     left_out("Argentina", "11 Oct 2026"),
     left_out("Brazil", "5 Oct 2026"),
@@ -522,14 +507,14 @@ test "an ended trip has no line about another, and is offered a start unless tha
     [trip_to("AR", "2026-10-01", "2026-10-10"), trip_to("BR", "2027-01-05", "2027-01-09")],
     [later, "2026-10-10 AR>IT"],
   )
-  expect said(tab) == ["Its days before today don’t count until you enter its crossings."]
-  expect offered(tab) == start
+  expect trip_lines(tab) == ["Its days before today don’t count until you enter its crossings."]
+  expect offered_start(tab) == start
 }
 
 test "a day that a missing stamp makes possible is enough, until a document rules it out" {
   trips = [trip_to("ES", "2026-11-01", "2026-11-30"), trip_to("BR", "2027-04-01", "2027-04-10")]
-  expect said(open_madrid_to_rome([], [generous], trips)) == [it_fits]
-  expect said(open_madrid_to_rome([receipt], [generous], trips))
+  expect trip_lines(open_madrid_to_rome([], [generous], trips)) == [it_fits]
+  expect trip_lines(open_madrid_to_rome([receipt], [generous], trips))
     == [left_out("Spain", "26 Nov 2026")]
 }
 
@@ -544,33 +529,36 @@ test "a start or a fit that rests on a short stop at home says so" {
     trip_to("UY", "2027-06-15", "2027-08-31"),
   ])
   that_start = "That start has you in Italy, 15 Jun 2027 – 16 Jun 2027."
-  expect said(tab) == ["It would break “Residence” on 1 Jul 2027.", that_start]
-  expect offered(tab) == "16 Jun 2027" and tab.texts(css(".verdict .tone-doubt")) == [that_start]
+  expect trip_lines(tab) == ["It would break “Residence” on 1 Jul 2027.", that_start]
+  expect offered_start(tab) == "16 Jun 2027"
+    and tab.texts(css(".verdict .tone-doubt")) == [that_start]
 
   tab.click("Move it there")
   one_night = "This has you in Italy, 15 Jun 2027 – 16 Jun 2027."
-  expect said(tab) == [it_fits, one_night] and tab.texts(css(".verdict .tone-doubt")) == [one_night]
+  expect trip_lines(tab) == [it_fits, one_night]
+    and tab.texts(css(".verdict .tone-doubt")) == [one_night]
   tab.click("Check this trip")
-  expect said(tab) == [it_fits, one_night]
+  expect trip_lines(tab) == [it_fits, one_night]
 
   for _ in 0..5 { tab.press_in("Dates of the trip to Uruguay", "right") }
-  expect said(tab) == [it_fits, "This has you in Italy, 15 Jun 2027 – 21 Jun 2027.", that_start]
+  expect trip_lines(tab)
+    == [it_fits, "This has you in Italy, 15 Jun 2027 – 21 Jun 2027.", that_start]
   tab.press_in("Dates of the trip to Uruguay", "right")
-  expect said(tab) == [it_fits, that_start]
+  expect trip_lines(tab) == [it_fits, that_start]
 }
 
 test "tomorrow at home is a short stop, unless her crossings can have her there today" {
   abroad = settled(ten_years, [trip_to("AR", "2027-03-01", "2027-05-20")], ["2027-01-01 IT>AR"])
-  expect said(abroad)
+  expect trip_lines(abroad)
     == ["It would break “Residence” on 2 Apr 2027.", "That start has you in Italy, 2 Mar 2027."]
-  expect offered(abroad) == "2 Mar 2027"
-  expect said(settled(ten_years, [trip_to("AR", "2027-03-02", "2027-05-21")])) == [it_fits]
+  expect offered_start(abroad) == "2 Mar 2027"
+  expect trip_lines(settled(ten_years, [trip_to("AR", "2027-03-02", "2027-05-21")])) == [it_fits]
 }
 
 test "an entry with no exit is enough for a short stop, and after an exit there's none" {
   limit = Limit { ..on_italy(:present(rolling(180, :days)), 90), area: ["AR"] }
   trips = [trip_to("AR", "2027-04-01", "2027-04-10"), trip_to("BR", "2027-04-12", "2027-04-20")]
-  expect said(open_with(["2027-01-01 >IT"], [limit], trips))
+  expect trip_lines(open_with(["2027-01-01 >IT"], [limit], trips))
     == [it_fits, "This has you in Italy, 10 Apr 2027 – 12 Apr 2027."]
-  expect said(open_with(["2027-01-01 >IT", "2027-02-01 IT>"], [limit], trips)) == [it_fits]
+  expect trip_lines(open_with(["2027-01-01 >IT", "2027-02-01 IT>"], [limit], trips)) == [it_fits]
 }
