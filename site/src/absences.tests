@@ -1,6 +1,9 @@
 // The Absences table, on the screen and on paper.
 import test_tabs { BrowserTab, css, open_tab, wait }
-import ./pages { bill, europe, italy, open_madrid_to_rome, open_with, readings, receipt }
+import ./pages {
+  bill, europe, italy, open_madrid_to_rome, open_still_there, open_with, readings, receipt,
+  table_rows,
+}
 import ./rules/days
 import ./rules/helpers { document, on, trip_to }
 import ./rules/limits { Limit }
@@ -9,19 +12,15 @@ import ./rules/words
 
 with test_tabs
 
-// She hasn't left since her latest entry.
 fn open_absences(lines: [Str], entered_limits: [Limit] = [], trips: [Trip] = []) -> BrowserTab {
-  tab = open_with(lines, entered_limits, trips)
-  tab.click("I’m still there")
+  tab = open_still_there(lines, entered_limits, trips)
   tab.reload()  // That leaves nothing to undo.
   tab.click("Absences")
   tab
 }
 
 // The line, and then the rows.
-fn shown(tab: BrowserTab) -> List<Text> {
-  tab.texts(css(".summed-up")) + tab.texts(css("tbody td")).chunks(3).map(row => row.join("|"))
-}
+fn shown(tab: BrowserTab) -> List<Text> { tab.texts(css(".summed-up")) + table_rows(tab) }
 
 const two_years: List<Str> = [
   "2025-01-01 >AR", "2025-03-10 AR>IT", "2025-06-01 IT>AR", "2025-06-10 AR>IT", "2025-11-01 IT>CH",
@@ -211,9 +210,9 @@ fn on_paper(tab: BrowserTab) -> List<Text> {
   tab.set_printing(true)
   title = tab.texts(css(".printed h2")).last() else panic("no table was printed")
   line = tab.texts(css(".summed-up"))
-  cells = tab.texts(css(".printed:has(.summed-up) tbody td"))
+  rows = table_rows(tab, ".printed:has(.summed-up)")
   tab.set_printing(false)
-  [title] + line + cells.chunks(3).map(row => row.join("|"))
+  [title] + line + rows
 }
 
 test "the printout's tables end with the chosen country's absences, whichever table is open" {

@@ -1,5 +1,5 @@
 import test_tabs { css, open_blank_tab, open_tab, role, wait }
-import ./pages { open_with, readings }
+import ./pages { open_still_there, open_with, readings }
 import ./rules/helpers { on_italy }
 
 with test_tabs
@@ -108,8 +108,7 @@ test "the page fits a phone" {
 test "today is the device's own, and moves on at its midnight" {
   device = open_blank_tab()
   device.set_time_zone("Pacific/Honolulu")
-  tab = open_with(["2027-02-20 >IT"], device: device)
-  tab.click("I’m still there")
+  tab = open_still_there(["2027-02-20 >IT"], device: device)
   expect tab.texts(css(".bar")) == ["9"]
   wait(62m)
   expect tab.texts(css(".bar")) == ["10"] and tab.value("Counts on") == "2027-03-01"

@@ -2,7 +2,7 @@
 import test_tabs { BrowserTab, css, open_tab, role }
 import ./pages {
   add_crossing, bill, europe, exported, italy, limit_lines, offered_start, open_file,
-  open_madrid_to_rome, open_with, readings, receipt, trip_lines,
+  open_madrid_to_rome, open_still_there, open_with, readings, receipt, table_rows, trip_lines,
 }
 import ./rules/helpers { document, on, on_italy, trip_to }
 import ./rules/limits { Length, Limit }
@@ -11,7 +11,7 @@ with test_tabs
 
 fn years(tab: BrowserTab) -> List<Text> {
   tab.click("Days by year")
-  tab.texts(css("tbody td")).chunks(3).map(row => row.join(" "))
+  table_rows(tab)
 }
 
 test "a bill narrows both stays of a pair" {
@@ -29,7 +29,7 @@ test "a bill and a receipt narrow the limits, the stays, the years and the sprea
     "There’s no entry. It was between 20 Nov 2026 and 25 Nov 2026. The stay counts as 78–83 days.",
     "There’s no exit. It was between 20 Nov 2026 and 25 Nov 2026. The stay counts as 20–25 days.",
   ]
-  expect years(tab).filter(it => it.contains("Italy")) == ["2027 Italy 41", "2026 Italy 37–42"]
+  expect years(tab).filter(it => it.contains("Italy")) == ["2027|Italy|41", "2026|Italy|37–42"]
   expect exported(tab, "Download the stays as CSV").lines()[2..4]
     == ["Spain,2026-11-01,,20,25,No exit stamp", "Italy,,2027-02-10,78,83,No entry stamp"]
 }
@@ -76,8 +76,7 @@ test "documents that are set aside are listed with their warnings, and change no
 test "a document for a day that two stays allow changes nothing, and has no warning" {
   (date, count, length) = each(("2026-12-01", "92–152", "1–62"), ("2026-10-15", "106–152", "1–48"))
   lines = ["2026-01-01 >AR", "2026-10-01 AR>IT", "2026-12-01 AR>IT"]
-  tab = open_with(lines, [italy], papers: [document("IT", date)])
-  tab.click("I’m still there")
+  tab = open_still_there(lines, [italy], papers: [document("IT", date)])
   expect readings(tab) == [count] and tab.count(css("#missing .remark")) == 0
   expect tab.is_visible(role(:img, "Argentina, left 1 Dec 2026 with no entry: {length} days"))
 }
@@ -87,25 +86,23 @@ test "a document can show that residence wasn't broken" {
     (0, "807–1,125", "It may have been broken on 2 May 2024, as a stamp is missing."),
     (1, "1,121–1,125", "Never broken so far."),
   )
-  tab = open_with(
+  tab = open_still_there(
     ["2023-01-01 >AR", "2024-02-01 AR>ES", "2024-12-15 IT>AR", "2025-01-20 AR>IT"],
     [on_italy(:residence(Length { amount: 2, unit: :years }), 90, since: "2024-02-01")],
     papers: [document("IT", "2024-02-05")][..papers],
   )
-  tab.click("I’m still there")
   expect readings(tab) == [count] and limit_lines(tab) == [line]
 }
 
 test "a document from before her first stamp takes the record back, unless it's set aside" {
   papers = [document("AR", "2023-03-01"), document("FR", "2019-03-01")]
-  tab = open_with(["2025-01-10 AR>IT"], papers: papers)
-  tab.click("I’m still there")
+  tab = open_still_there(["2025-01-10 AR>IT"], papers: papers)
   expect tab.is_visible(
     "There’s no entry. It was on or before 1 Mar 2023. The stay counts as 682 days or more."
   )
   expect tab.attribute("Counts on", "min") == "2023-01-29"
   expect years(tab).filter(it => it.contains("Argentina"))
-    == ["2025 Argentina 10", "2024 Argentina 366", "2023 Argentina 306–365"]
+    == ["2025|Argentina|10", "2024|Argentina|366", "2023|Argentina|306–365"]
 }
 
 test "an excess that only an old document shows is found" {

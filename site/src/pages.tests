@@ -32,6 +32,19 @@ pub fn open_with(
   tab
 }
 
+// The same, once she has said that she hasn't left since her latest entry.
+pub fn open_still_there(
+  lines: [Str],
+  entered_limits: [Limit] = [],
+  trips: [Trip] = [],
+  device: BrowserTab? = none,
+  papers: [Document] = [],
+) -> BrowserTab {
+  tab = open_with(lines, entered_limits, trips, device, papers)
+  tab.click("I’m still there")
+  tab
+}
+
 pub const italy = Limit { ..on_italy(:present(rolling(180, :days)), 90), name: "Italy" }
 pub const europe = Limit { ..italy, name: "Europe", area: ["ES", "IT"] }
 pub const bill = Document { ..document("ES", "2026-11-01", "2026-11-20"), what: "Hotel bill" }
@@ -44,9 +57,7 @@ pub fn open_madrid_to_rome(
   trips: [Trip] = [],
 ) -> BrowserTab {
   lines = ["2026-01-01 >AR", "2026-11-01 AR>ES", "2027-02-10 IT>AR"]
-  tab = open_with(lines, entered_limits, trips, papers: papers)
-  tab.click("I’m still there")
-  tab
+  open_still_there(lines, entered_limits, trips, papers: papers)
 }
 
 // Each limit's count, on the day that's shown.
@@ -62,6 +73,14 @@ pub fn trip_lines(tab: BrowserTab) -> List<Text> { tab.texts(css(".verdict .rema
 pub fn offered_start(tab: BrowserTab) -> Text { tab.texts(css(".earliest strong")).join("; ") }
 
 pub fn trip_dates(tab: BrowserTab) -> Text { tab.texts(css(".trip-dates")).join("; ") }
+
+// The rows of the table that's inside `within`, with a "|" between cells. The Edit column has no
+// text, so a row that has one ends in "|".
+pub fn table_rows(tab: BrowserTab, within: Str = ".tables") -> List<Text> {
+  cells = tab.texts(css("{within} tbody td"))
+  if cells.is_empty() { return [] }
+  cells.chunks(tab.count(css("{within} thead th"))).map(row => row.join("|"))
+}
 
 pub fn fill_crossing(tab: BrowserTab, date: Str, left: Str, entered: Str) {
   tab.type("Left", left)

@@ -1,6 +1,6 @@
 import json
 import test_tabs { BrowserTab, css, open_tab, role }
-import ../pages { add_crossing, exported, fill_crossing, open_with }
+import ../pages { add_crossing, exported, fill_crossing, open_with, table_rows }
 import ../records/exports
 import ../rules/days { Day }
 import ../rules/dossier { Dossier }
@@ -104,7 +104,7 @@ test "a crossing that there's no room for isn't called saved, but stays on the p
   expect tab.is_visible("Saved the crossing of 1 Feb 2027.") == not is_full
 
   tab.click("Cancel")
-  expect tab.texts(css("tbody td"))[..3] == ["1 Feb 2027", "Italy", "Argentina"]
+  expect table_rows(tab)[0].starts_with("1 Feb 2027|Italy|Argentina|")
   backup = exports.read_backup(exported(tab, "Download a backup")) else panic("it's unreadable")
   expect backup.crossings.map(it => it.day) == [on("2027-01-01"), on("2027-02-01")]
 }

@@ -1,5 +1,5 @@
 import test_tabs { BrowserTab, css, open_tab, role }
-import ../pages { bill, exported, open_file, open_madrid_to_rome, open_with, readings }
+import ../pages { bill, exported, open_file, open_madrid_to_rome, open_with, readings, table_rows }
 
 with test_tabs
 
@@ -14,7 +14,7 @@ fn add_document(tab: BrowserTab, country: Str, first: Str, last: Str = "") {
 
 fn listed(tab: BrowserTab) -> List<Text> {
   tab.click("Documents")
-  tab.texts(css("tbody td")).chunks(5).map(row => row[..4].join("|"))
+  table_rows(tab)
 }
 
 test "two documents for one day settle a pair, and outlast a reload and a backup" {
@@ -29,7 +29,7 @@ test "two documents for one day settle a pair, and outlast a reload and a backup
   open_file(phone, exported(tab, "Download a backup"))
   expect readings(phone) == ["83", "102"]
   expect listed(phone)
-    == ["20 Nov 2026|20 Nov 2026|Italy|Ticket", "20 Nov 2026|20 Nov 2026|Spain|Ticket"]
+    == ["20 Nov 2026|20 Nov 2026|Italy|Ticket|", "20 Nov 2026|20 Nov 2026|Spain|Ticket|"]
 }
 
 test "the form refuses days after today, and a last day before the first" {
@@ -48,16 +48,16 @@ test "the form refuses days after today, and a last day before the first" {
   }
 
   add_document(tab, "Argentina", "2027-03-01", "2027-03-01")
-  expect listed(tab) == ["1 Mar 2027|1 Mar 2027|Argentina|Ticket"]
+  expect listed(tab) == ["1 Mar 2027|1 Mar 2027|Argentina|Ticket|"]
 }
 
 test "a document can be corrected and deleted, and each is undone" {
   tab = open_madrid_to_rome([bill])
-  expect listed(tab) == ["1 Nov 2026|20 Nov 2026|Spain|Hotel bill"]
+  expect listed(tab) == ["1 Nov 2026|20 Nov 2026|Spain|Hotel bill|"]
   tab.click("Edit the document for Spain, 1 Nov 2026 – 20 Nov 2026")
   tab.type("Last day", "2026-11-30")
   tab.click("Save")
-  expect listed(tab) == ["1 Nov 2026|30 Nov 2026|Spain|Hotel bill"]
+  expect listed(tab) == ["1 Nov 2026|30 Nov 2026|Spain|Hotel bill|"]
   expect readings(tab) == ["1–73", "31–102"]
   tab.click("Edit the document for Spain, 1 Nov 2026 – 30 Nov 2026")
   tab.click("Delete")
@@ -78,7 +78,7 @@ test "a form neither saves nor deletes a document that another tab has changed" 
   first.type("What it is", "Rent")
   first.click("Save")
   second.click(each("Save", "Delete"))
-  expect listed(first) == ["1 Nov 2026|20 Nov 2026|Spain|Rent"]
+  expect listed(first) == ["1 Nov 2026|20 Nov 2026|Spain|Rent|"]
 }
 
 test "a record that has only a document isn't replaced without asking" {

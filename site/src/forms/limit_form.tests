@@ -1,5 +1,5 @@
 import test_tabs { BrowserTab, css, open_tab, role }
-import ../pages { add_crossing, open_with, readings, trip_lines }
+import ../pages { add_crossing, open_still_there, open_with, readings, trip_lines }
 import ../rules/helpers { on_italy, rolling, trip_to }
 import ../rules/limits { Limit }
 
@@ -96,23 +96,16 @@ test "an example's limit that's open when another tab begins her record can't be
   expect example.count(css("dialog form")) == 0 and example.count(css(".limit-lane")) == 0
 }
 
-// She lives in Argentina, and plans 150 days in Spain.
-fn open_with_trip(entered_limits: [Limit] = []) -> BrowserTab {
-  trip = trip_to("ES", "2027-04-01", "2027-08-28")
-  tab = open_with(["2025-01-01 >AR"], entered_limits, [trip])
-  tab.click("I’m still there")
-  tab
-}
-
-// The form has 90 days in any 180, and Italy is chosen.
+// She lives in Argentina, and plans 150 days in Spain. The form has 90 days in any 180, and Italy
+// is chosen.
 fn open_form_for_italy(is_new: Bool) -> BrowserTab {
+  saved: List<Limit> = if is_new { [] } else { [on_italy(:present(rolling(180, :days)), 90)] }
+  tab = open_still_there(["2025-01-01 >AR"], saved, [trip_to("ES", "2027-04-01", "2027-08-28")])
   if not is_new {
-    tab = open_with_trip([on_italy(:present(rolling(180, :days)), 90)])
     tab.click("Edit Days in Italy")
     return tab
   }
 
-  tab = open_with_trip()
   tab.click("Add a limit")
   tab.type("Countries", "Italy")
   tab.press("enter")

@@ -1,5 +1,7 @@
 import test_tabs { css, open_tab }
-import ../pages { bill, exported, open_file, open_madrid_to_rome, open_with, readings, trip_lines }
+import ../pages {
+  bill, exported, open_file, open_madrid_to_rome, open_still_there, open_with, readings, trip_lines,
+}
 import ../rules/helpers { on_italy, trip_to }
 
 with test_tabs
@@ -111,8 +113,7 @@ test "the spreadsheet leaves a missing stamp's date blank" {
 }
 
 test "the spreadsheet gives no exit for a stay that she's still on" {
-  tab = open_with(["2027-02-20 >IT"])
-  tab.click("I’m still there")
+  tab = open_still_there(["2027-02-20 >IT"])
   expect exported(tab, "Download the stays as CSV").lines()[1..]
     == ["Italy,2027-02-20,,10,10,Still there"]
 }

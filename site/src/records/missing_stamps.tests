@@ -1,5 +1,5 @@
 import test_tabs { css, role }
-import ../pages { add_crossing, open_with, readings }
+import ../pages { add_crossing, open_still_there, open_with, readings }
 import ../rules/helpers { on_italy }
 
 with test_tabs
@@ -57,8 +57,10 @@ test "a return on the same day isn't taken for a repeat when the way out has no 
 }
 
 test "she's still there after a fuller record of that entry is added" {
-  tab = open_with(["2026-12-01 >AR", "2027-01-01 >IT"], [on_italy(:present(:calendar_year), 90)])
-  tab.click("I’m still there")
+  tab = open_still_there(
+    ["2026-12-01 >AR", "2027-01-01 >IT"],
+    [on_italy(:present(:calendar_year), 90)],
+  )
   add_crossing(tab, "2027-01-01", "Argentina", "Italy")
   expect readings(tab) == ["60"] and tab.count(css(".gap")) == 0
 }

@@ -1,5 +1,5 @@
 import test_tabs { BrowserTab, css, role }
-import ../pages { open_madrid_to_rome, open_with }
+import ../pages { open_madrid_to_rome, open_still_there, open_with, table_rows }
 import ../rules/days
 import ../rules/helpers { document, on }
 
@@ -7,11 +7,11 @@ with test_tabs
 
 test "crossings are listed latest first, with what each lacks" {
   tab = open_with(["2024-03-01 CH>IT", "2024-01-01 AR>IT", "2024-03-01 IT>CH", "2024-01-01 >IT"])
-  expect tab.texts(css("tbody td")).chunks(5).map(row => row[..4].join("|")) == [
-    "1 Mar 2024|Switzerland|Italy|no exit",
-    "1 Mar 2024|Italy|Switzerland|",
-    "1 Jan 2024||Italy|repeat, counted once",
-    "1 Jan 2024|Argentina|Italy|no entry",
+  expect table_rows(tab) == [
+    "1 Mar 2024|Switzerland|Italy|no exit|",
+    "1 Mar 2024|Italy|Switzerland||",
+    "1 Jan 2024||Italy|repeat, counted once|",
+    "1 Jan 2024|Argentina|Italy|no entry|",
   ]
 }
 
@@ -29,15 +29,15 @@ test "a crossing can be corrected, and deleted" {
 test "each year counts a day once, and gives a range where a stamp is missing" {
   tab = open_with(["2026-12-20 >IT", "2026-12-25 IT>CH", "2026-12-25 CH>IT", "2027-01-10 IT>AR"])
   tab.click("Days by year")
-  expect tab.texts(css("tbody td")).chunks(3).map(row => row.join(" "))
-    == ["2027 Argentina 1–51", "2027 Italy 10", "2026 Italy 12", "2026 Switzerland 1"]
+  expect table_rows(tab)
+    == ["2027|Argentina|1–51", "2027|Italy|10", "2026|Italy|12", "2026|Switzerland|1"]
 }
 
 test "a year is listed from its first day, even if she's only possibly there in it" {
   tab = open_with(["2026-03-01 IT>", "2026-12-20 >AR", "2027-01-10 >FR", "2027-01-12 FR>"])
   tab.click("Days by year")
-  expect tab.texts(css("tbody td")).chunks(3).map(row => row.join(" "))
-    == ["2027 Argentina 0–10", "2027 France 3", "2026 Italy 1–60", "2026 Argentina 1–12"]
+  expect table_rows(tab)
+    == ["2027|Argentina|0–10", "2027|France|3", "2026|Italy|1–60", "2026|Argentina|1–12"]
 }
 
 // One every 30 days from 1 January 2020, from Argentina to Italy and back in turn.
@@ -46,21 +46,17 @@ fn open_eighty() -> BrowserTab {
     "{days.to_date(on("2020-01-01") + 30 * at)} {if at % 2 == 0 { "AR>IT" } else { "IT>AR" }}"
   })
 
-  tab = open_with(lines.map(line => line[..]))
-  tab.click("I’m still there")
-  tab
+  open_still_there(lines.map(line => line[..]))
 }
 
-// The rows that are under a title on paper, each with this many cells.
-fn printed(tab: BrowserTab, title: Str, width: Int) -> List<Text> {
+// The rows that are under a title on paper.
+fn printed(tab: BrowserTab, title: Str) -> List<Text> {
   tab.set_printing(true)
-  (titles, texts) = (tab.texts(css("h2")), tab.texts(css("h2, tbody td")))
+  at = tab.texts(css(".printed h2")).find(title) else panic("the printout lacks a title")
+  rows = table_rows(tab, ".printed:nth-child({at + 1} of .printed)")
   expect not tab.is_visible(css("dialog"))  // It would cover every sheet.
   tab.set_printing(false)
-  start = texts.find(title) else panic("the printout lacks a title")
-  under = texts[start + 1..]
-  end = under.find_where(it => titles.has(it)) else under.size
-  under[..end].chunks(width).map(row => row.join("|"))
+  rows
 }
 
 test "the printout has all 80 crossings and every year, and leaves the screen as it was" {
@@ -68,10 +64,10 @@ test "the printout has all 80 crossings and every year, and leaves the screen as
   if each(true, false) { tab.click("Next page") } else { tab.type("Search", "2024") }
   screen = tab.screen()
 
-  crossings = printed(tab, "Crossings", 4)
+  crossings = printed(tab, "Crossings")
   expect crossings.size == 80 and crossings[0] == "28 Jun 2026|Italy|Argentina|"
   expect crossings[79] == "1 Jan 2020|Argentina|Italy|no entry"
-  expect printed(tab, "Days by year", 3) == [
+  expect printed(tab, "Days by year") == [
     "2027|Argentina|60", "2026|Argentina|278", "2026|Italy|93", "2025|Italy|190",
     "2025|Argentina|188", "2024|Italy|192", "2024|Argentina|186", "2023|Italy|191",
     "2023|Argentina|186", "2022|Italy|191", "2022|Argentina|186", "2021|Italy|191",
@@ -86,8 +82,8 @@ test "a note is kept without the spaces around it, in the table, in its form and
   tab.type("Note", "  Page 12  ")
   tab.click("Save")
   tab.reload()
-  expect tab.texts(css("tbody td"))[..4] == ["10 Jan 2027", "Italy", "", "Page 12"]
-  expect printed(tab, "Crossings", 4) == ["10 Jan 2027|Italy||Page 12", "1 Jan 2027||Italy|"]
+  expect table_rows(tab)[0] == "10 Jan 2027|Italy||Page 12|"
+  expect printed(tab, "Crossings") == ["10 Jan 2027|Italy||Page 12", "1 Jan 2027||Italy|"]
   tab.click("Edit the crossing of 10 Jan 2027")
   expect tab.value("Note") == "Page 12"
 }
@@ -136,8 +132,8 @@ test "whatever the screen shows, the printout has every row of both tables" {
   tab = open_with(lines.map(line => line[..]))
   set_up(tab, Screen.all[each(0..Screen.all.size)])
   before = tab.screen()
-  expect printed(tab, "Crossings", 4) == crossings
-  expect printed(tab, "Days by year", 3) == years
+  expect printed(tab, "Crossings") == crossings
+  expect printed(tab, "Days by year") == years
   expect tab.screen() == before
 }
 
@@ -154,7 +150,7 @@ test "the printout has every document, whatever the screen shows" {
     expect tab.count(css("tbody tr")) == 1
   }
 
-  listed = printed(tab, "Documents", 4)
+  listed = printed(tab, "Documents")
   expect listed.size == 123 and listed[122] == "1 Jan 2026|1 Jan 2026|Argentina|"
   expect listed[..3] == [
     "3 Dec 2026|3 Dec 2026|France|set aside",

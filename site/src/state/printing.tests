@@ -1,5 +1,5 @@
 import test_tabs { BrowserTab, css }
-import ../pages { open_with }
+import ../pages { open_still_there }
 import ../rules/helpers { on, on_italy, trip_to }
 import ../rules/limits { Length }
 import ../rules/words
@@ -7,7 +7,7 @@ import ../rules/words
 with test_tabs
 
 fn open_resident() -> BrowserTab {
-  tab = open_with(
+  open_still_there(
     ["2024-01-01 >IT"],
     [
       on_italy(:present(:in_total), 1000, since: "2024-01-01"),
@@ -15,8 +15,6 @@ fn open_resident() -> BrowserTab {
     ],
     [trip_to("AR", "2027-06-01", "2027-08-31")],
   )
-  tab.click("I’m still there")
-  tab
 }
 
 // The strip shows the 1,552 days from 1 December 2023, and this is the middle of 15 January 2026.

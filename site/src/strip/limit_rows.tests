@@ -1,11 +1,10 @@
 import test_tabs { BrowserTab, css, role }
 import time
-import ../pages { limit_lines, offered_start, open_with, readings, trip_lines }
+import ../pages { limit_lines, offered_start, open_still_there, open_with, readings, trip_lines }
 import ../rules/days
 import ../rules/documents { Document }
 import ../rules/helpers { on, on_italy, rolling, trip_to }
 import ../rules/limits { Length, Limit, Period }
-import ../rules/plan { Trip }
 import ../rules/words
 
 with test_tabs
@@ -93,8 +92,10 @@ test "a margin and a remark are green, amber or red by what they say" {
 }
 
 test "a limit counts nothing before its Count from, but her plans are checked against it" {
-  tab = open_with(["2027-01-01 >IT"], [on_italy(:present(:in_total), 30, since: "2027-04-01")])
-  tab.click("I’m still there")
+  tab = open_still_there(
+    ["2027-01-01 >IT"],
+    [on_italy(:present(:in_total), 30, since: "2027-04-01")],
+  )
   expect tab.texts(css(".reading > *")) == ["0", "of 30 days", "30 to spare"]
   expect tab.texts(css(".aside")) == ["Not counting yet"]
   expect limit_lines(tab)
@@ -105,22 +106,18 @@ test "a limit counts nothing before its Count from, but her plans are checked ag
   expect tab.texts(css(".aside")) == ["Counting 1 Apr 2027 – 10 Apr 2027"]
 }
 
-const two_years = on_italy(:residence(Length { amount: 2, unit: :years }), 90, since: "2024-06-01")
-
-// She hasn't left since her latest entry.
-fn applicant(lines: [Str], trips: [Trip] = []) -> BrowserTab {
-  tab = open_with(lines, [Limit { ..two_years, name: "Residence" }], trips)
-  tab.click("I’m still there")
-  tab
+const two_years = Limit {
+  ..on_italy(:residence(Length { amount: 2, unit: :years }), 90, since: "2024-06-01"),
+  name: "Residence",
 }
 
 fn count_and_lines(tab: BrowserTab) -> List<Text> { readings(tab) + limit_lines(tab) }
 
 test "residence isn't broken before she came, and a later break is dated" {
   arrival = ["2024-01-01 >AR", "2025-01-10 AR>IT"]
-  expect count_and_lines(applicant(arrival)) == ["781", "Never broken so far."]
-  expect count_and_lines(applicant(arrival + ["2025-06-01 IT>AR", "2025-10-01 AR>IT"]))
-    == ["517", "It was first broken on 31 Aug 2025."]
+  expect count_and_lines(open_still_there(arrival, [two_years])) == ["781", "Never broken so far."]
+  tab = open_still_there(arrival + ["2025-06-01 IT>AR", "2025-10-01 AR>IT"], [two_years])
+  expect count_and_lines(tab) == ["517", "It was first broken on 31 Aug 2025."]
 }
 
 test "only a day there on or after Count from begins residence, and one in doubt may have" {
@@ -133,13 +130,14 @@ test "only a day there on or after Count from begins residence, and one in doubt
       "It may have been broken on 31 Aug 2024, as a stamp is missing.",
     ),
   )
-  expect count_and_lines(applicant(["2024-01-01 >IT", stamp, "2025-01-10 AR>IT"])) == [count, line]
+  tab = open_still_there(["2024-01-01 >IT", stamp, "2025-01-10 AR>IT"], [two_years])
+  expect count_and_lines(tab) == [count, line]
 }
 
 test "no trip breaks a residence that hasn't begun, and nor does the trip that begins it" {
   (country, size) = each(("BR", 2), ("IT", 3))
   trip = trip_to(country, "2027-04-01", "2027-04-10")
-  tab = applicant(["2024-01-01 >AR"], [trip])
+  tab = open_still_there(["2024-01-01 >AR"], [two_years], [trip])
   lines: List<Text> = ["0", "Never broken so far.", "Your plans would break it on 10 Jul 2027."]
   expect count_and_lines(tab) == lines[..size]
   expect trip_lines(tab) == ["This trip fits your limits."]
@@ -153,7 +151,7 @@ test "a long trip only breaks residence if her plans have her there before it" {
     ("2027-03-02", "It would break “Residence” on 1 Jun 2027."),
   )
   trip = trip_to("BR", first, "2027-09-01")
-  tab = applicant(["2024-01-01 >AR"], [trip])
+  tab = open_still_there(["2024-01-01 >AR"], [two_years], [trip])
   tab.type("Between trips", "Italy")
   expect trip_lines(tab) == [line]
   expect offered_start(tab) == "1 Mar 2027"
@@ -179,8 +177,7 @@ test "a first excess has no earliest date if it may be from before her first sta
   ]
   (period, most, since, when) = each(cases)
   limit = Limit { ..on_italy(:present(period), most, since: since), area: ["AR"] }
-  tab = open_with(["2025-01-10 AR>IT", "2026-01-01 IT>AR"], [limit])
-  tab.click("I’m still there")
+  tab = open_still_there(["2025-01-10 AR>IT", "2026-01-01 IT>AR"], [limit])
   expect limit_lines(tab)[0] == "It was first exceeded {when}."
 }
 

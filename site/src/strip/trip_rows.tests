@@ -1,7 +1,7 @@
 import test_tabs { BrowserTab, css, open_blank_tab, open_tab, role }
 import ../pages {
-  add_crossing, limit_lines, offered_start, open_madrid_to_rome, open_with, plan_trip, readings,
-  receipt, trip_dates, trip_lines,
+  add_crossing, limit_lines, offered_start, open_madrid_to_rome, open_still_there, open_with,
+  plan_trip, readings, receipt, trip_dates, trip_lines,
 }
 import ../rules/helpers { on, on_italy, rolling, trip_to }
 import ../rules/limits { Length, Limit }
@@ -156,9 +156,7 @@ const generous = on_italy(:present(rolling(30, :days)), 30)
 // She lives in Italy, and may be away for this many days in any 365.
 fn resident(most: Int, trips: [Trip]) -> BrowserTab {
   limit = on_italy(:absent(rolling(365, :days)), most, since: "2025-01-10")
-  tab = open_with(["2025-01-10 >IT"], [Limit { ..limit, name: "Abroad" }], trips)
-  tab.click("I’m still there")
-  tab
+  open_still_there(["2025-01-10 >IT"], [Limit { ..limit, name: "Abroad" }], trips)
 }
 
 test "the earliest start doesn't put a trip on top of another" {
@@ -170,12 +168,11 @@ test "the earliest start doesn't put a trip on top of another" {
 }
 
 test "nor on top of another to the same country" {
-  tab = open_with(
+  tab = open_still_there(
     ["2026-06-01 >AR"],
     [on_italy(:present(rolling(180, :days)), 90)],
     [trip_to("IT", "2027-04-01", "2027-06-19"), trip_to("IT", "2027-08-01", "2027-09-29")],
   )
-  tab.click("I’m still there")
   expect offered_start(tab) == "18 Sep 2027"
 }
 
@@ -389,8 +386,7 @@ fn italy_at(most: Int) -> Limit {
 
 test "a trip under way that her crossings don't show is never said to fit" {
   (most, over_lines) = each((40, 0), (10, 1))
-  tab = open_with(["2025-01-01 >AR"], [italy_at(most)], [under_way])
-  tab.click("I’m still there")
+  tab = open_still_there(["2025-01-01 >AR"], [italy_at(most)], [under_way])
   expect readings(tab) == ["1"]
   lines: List<Text> = [
     "Your crossings don’t have you in Italy on 20 Jan 2027. Enter them, or change its dates.",
@@ -426,12 +422,11 @@ test "the first day that her crossings lack is named before any overlap, and wit
 }
 
 test "the trip that took her out of Italy isn't blamed for her days there" {
-  tab = open_with(
+  tab = open_still_there(
     ["2026-10-01 AR>IT", "2027-02-01 IT>AR"],
     [italy_at(90)],
     [trip_to("AR", "2027-02-01", "2027-03-20")],
   )
-  tab.click("I’m still there")
   expect trip_lines(tab) == [it_fits] and tab.count(css(".first-excess")) == 0
   expect limit_lines(tab)[0] == "It was first exceeded on 30 Dec 2026."
 }
@@ -446,8 +441,7 @@ const spain = trip_to("ES", "2027-04-01", "2027-05-15")
 // She entered Italy on 1 January 2024, and has chosen it under Between trips.
 fn settled(limit: Limit, trips: [Trip], later: [Str] = []) -> BrowserTab {
   first: List<Str> = ["2024-01-01 >IT"]
-  tab = open_with(first + later, [limit], trips)
-  tab.click("I’m still there")
+  tab = open_still_there(first + later, [limit], trips)
   tab.type("Between trips", "Italy")
   tab
 }
