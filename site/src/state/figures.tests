@@ -49,7 +49,7 @@ fn Life.plans_italy(self, day: Int) -> Bool {
 
 fn Life.with_trip(self, trip: Visit) -> Life { Life { ..self, trips: @trips + [trip] } }
 
-fn Life.first_unstamped(self, trip: Visit) -> Int? {
+fn Life.first_unrecorded(self, trip: Visit) -> Int? {
   there = @stays.filter(it => it.is_italy == trip.is_italy)
   from_to(trip.first, min(trip.last, -1))
     .first_where(day => not there.any(it => it.first <= day <= it.last))
@@ -146,11 +146,11 @@ fn verdict_on(trip: Visit, without: Life, named: [(Text, Cap)]) -> List<Text> {
     return ["Its days before today don’t count until you enter its crossings."]
   }
 
-  var lacking = List<Text>()
+  var unrecorded = List<Text>()
   for at, it in [trip, without.trips[0]] {
-    day = without.first_unstamped(it) else continue
+    day = without.first_unrecorded(it) else continue
     remedy = if at == 0 { "change its dates" } else { "change or delete that trip" }
-    lacking.push(
+    unrecorded.push(
       "Your crossings don’t have you in {it.place()} on {date(day)}. Enter them, or {remedy}."
     )
   }
@@ -162,12 +162,12 @@ fn verdict_on(trip: Visit, without: Life, named: [(Text, Cap)]) -> List<Text> {
     warnings.push((day, "It would {verb} “{name}” on {date(day)}."))
   }
 
-  if lacking.is_empty() and warnings.is_empty() {
+  if unrecorded.is_empty() and warnings.is_empty() {
     fine: List<Text> = ["This trip fits your limits."]
     return fine + without.stops(trip, "This")
   }
 
-  lacking + warnings.sorted_by(it => it.0).map(it => it.1)
+  unrecorded + warnings.sorted_by(it => it.0).map(it => it.1)
 }
 
 fn from_to(first: Int, last: Int) -> List<Int> {
@@ -232,7 +232,7 @@ test "the page's counts, standings and verdict are those of a day-by-day model" 
 
   earliest = from_to(0, 40).first_where(first => {
     moved = trip.starting(first)
-    without.first_unstamped(other) is none
+    without.first_unrecorded(other) is none
       and (moved.last <= other.first or other.last <= moved.first)
       and named.all(((_, cap)) => cap.first_exceeded_by(moved, without) is none)
   })
