@@ -24,7 +24,7 @@ pub view FileMenu() {
     <menus.MenuItem on.click={download(exports.write_backup(session.current), "json")}>
       "Download a backup"
     </menus.MenuItem>
-    <menus.MenuItem on.click={download(exports.stays_as_csv(figures.journey.stays), "csv")}>
+    <menus.MenuItem on.click={download(exports.stays_as_csv(figures.stays), "csv")}>
       "Download the stays as CSV"
     </menus.MenuItem>
     <menus.MenuItem on.click={printing.print()}>"Print"</menus.MenuItem>

@@ -13,9 +13,8 @@ import ../strip/limit_rows { RemarkLine }
 import ./rows
 
 pub view MissingStamps() {
-  live gaps = rows.of_gaps(figures.journey.stays, figures.by_stamps.stays)
-  live set_aside =
-    figures.findings.set_aside.sorted_by(it => (-it.document.first, it.document.country))
+  live gaps = rows.of_gaps(figures.stays, figures.stamped_stays)
+  live set_aside = figures.set_aside.sorted_by(it => (-it.document.first, it.document.country))
 
   <section id="missing" class="panel" tabindex="-1">
     <h2>"Missing stamps"</h2>

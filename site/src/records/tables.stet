@@ -24,7 +24,7 @@ pub view Tables() {
   var listing = Listing.crossings
   var chosen: Country? = none
 
-  live away_from = absences.country_to_show(@chosen, session.current.limits, figures.findings.stays)
+  live away_from = absences.country_to_show(@chosen, session.current.limits, figures.stays)
 
   <section class="panel tables" aria-label="Records">
     <tabs.Tabs
@@ -106,8 +106,7 @@ view CrossingTable(is_printed: Bool = false) {
     data_table.column("note", "Note", cell_class: "wrap", also_shows: ["warning"]),
     data_table.actions_column("Edit"),
   ].filter(column => not (is_printed and column.is_actions))
-  live listed =
-    rows.of_crossings(session.current.crossings, figures.crossings, figures.journey.stays)
+  live listed = rows.of_crossings(session.current.crossings, figures.crossings, figures.stays)
   live table = data_table.table(
     @listed,
     row => "{row.id}",
@@ -144,11 +143,11 @@ view YearTable(is_printed: Bool = false) {
     data_table.column("highest", "Days there"),
   ]
   live record = Span {
-    first: session.current.first_day(figures.findings.counted) else session.today,
+    first: session.current.first_day(figures.counted_documents) else session.today,
     last: session.today,
   }
 
-  live listed = rows.of_years(figures.journey.stays, figures.visited, @record)
+  live listed = rows.of_years(figures.stays, figures.visited, @record)
   live table = data_table.table(
     @listed,
     row => "{row.year} {row.country}",
@@ -175,7 +174,7 @@ view DocumentTable(is_printed: Bool = false) {
     data_table.column("what", "What it is", cell_class: "wrap", also_shows: ["warning"]),
     data_table.actions_column("Edit"),
   ].filter(column => not (is_printed and column.is_actions))
-  live listed = rows.of_documents(session.current.documents, figures.findings.set_aside)
+  live listed = rows.of_documents(session.current.documents, figures.set_aside)
   live table = data_table.table(
     @listed,
     row => "{row.id}",
@@ -227,7 +226,7 @@ view AbsenceTable(country: Country, is_printed: Bool = false) {
     data_table.column("came_back", "Came back", cell_class: "wrap"),
     data_table.column("highest", "Days away"),
   ]
-  live found = absences.from_country(figures.findings.stays, country, session.today)
+  live found = absences.from_country(figures.stays, country, session.today)
   live listed = rows.of_absences(@found)
   live table = data_table.table(
     @listed,

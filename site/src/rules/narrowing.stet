@@ -56,10 +56,10 @@ proof fn each_stay_narrows(it: Narrowing) {
   }
 }
 
-// So what's proved of absences holds with documents too.
+// So what's proved of absences holds with documents and answers too.
 pub proof fn stays_still_follow_each_other(it: Narrowing, today: Day) {
   require it.is_by_the_rules() and follow_each_other(it.stamped, today)
-  claim follow_each_other(it.findings.stays, today)
+  claim follow_each_other(it.findings.stays, today) and follow_each_other(it.stays, today)
 
   each_stay_narrows(it)
 }

@@ -192,12 +192,12 @@ test "the page's counts, standings and verdict are those of a day-by-day model" 
   set_time_limit(120s)
 
   // She enters her latest stamp first, so each day's are in the wrong order.
-  var stays = List<Visit>(), stamps = List<Text>(), reached = 0
+  var stayed = List<Visit>(), stamps = List<Text>(), reached = 0
   for (is_italy, gap, nights) in past {
     stay = Visit { is_italy, first: reached - gap - nights, last: reached - gap }
     stamps.push("{days.to_date(today + stay.last)} {stay.country()}>")
     stamps.push("{days.to_date(today + stay.first)} >{stay.country()}")
-    stays.push(stay)
+    stayed.push(stay)
     reached = stay.first
   }
 
@@ -207,7 +207,7 @@ test "the page's counts, standings and verdict are those of a day-by-day model" 
   start = sooner.last + planned.1.1
   later = Visit { is_italy: planned.1.0, first: start, last: start + planned.1.2 }
   (trip, other) = if is_other_sooner { (later, sooner) } else { (sooner, later) }
-  without = Life { stays, trips: [other], lives_in_italy }
+  without = Life { stays: stayed, trips: [other], lives_in_italy }
   life = without.with_trip(trip)
   named: List<(Text, Cap)> = [("One", caps.0), ("Two", caps.1)]
 

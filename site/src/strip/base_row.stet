@@ -21,8 +21,8 @@ pub view BaseRow() {
       </select>
     </label>
     <Track>
-      if figures.journey.plan.base is some(base) {
-        for span in figures.journey.plan.spans_in(base.country, figures.calendar.last)
+      if figures.itinerary.plan.base is some(base) {
+        for span in figures.itinerary.plan.spans_in(base.country, figures.calendar.last)
             key span.first {
           <Block
             class="at-base ink-{figures.ink(base.country)}"

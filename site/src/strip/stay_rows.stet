@@ -8,21 +8,20 @@ import ./track { Block, Track }
 
 pub view StayRows() {
   // A document that's set aside may be for a country that she has no stay in.
-  live lanes = Set.of(
-    figures.visited + figures.findings.set_aside.map(it => it.document.country).sorted()
-  ).keys()
+  live lanes =
+    Set.of(figures.visited + figures.set_aside.map(it => it.document.country).sorted()).keys()
 
   for country in @lanes {
     <div class="lane stay-lane ink-{figures.ink(country)}">
       <div class="lane-label"><CountryName country={country}/></div>
       <Track>
-        for at, stay in figures.journey.stays if stay.country == country key at {
+        for at, stay in figures.stays if stay.country == country key at {
           <StayBar stay={stay}/>
         }
-        for document in figures.findings.counted if document.country == country {
+        for document in figures.counted_documents if document.country == country {
           <DocumentMark document={document}/>
         }
-        for it in figures.findings.set_aside if it.document.country == country key it.document.id {
+        for it in figures.set_aside if it.document.country == country key it.document.id {
           <DocumentMark document={it.document} warning={words.document_warning(it)}/>
         }
       </Track>

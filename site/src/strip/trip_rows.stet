@@ -40,7 +40,7 @@ view TripRow(trip: Trip, is_selected: Bool) {
   // drag.
   live id = trip.id
   live others = if is_selected { dragging.trips.filter(it => it.id != @id) } else { [] }
-  live without = figures.journey_with(@others)
+  live without = figures.itinerary_with(@others)
   live meters = if is_selected { figures.meters_on(@without) } else { [] }
   live found = verdict.of(@meters, trip, @without)
 
