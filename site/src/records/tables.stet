@@ -1,5 +1,4 @@
-import fields { Fields }
-import extra/data_table { Query }
+import extra/data_table
 import widgets/tabs
 import ../forms/crossing_draft { CrossingDraft }
 import ../forms/editor
@@ -11,6 +10,7 @@ import ../rules/words
 import ../state/figures
 import ../state/printing
 import ../state/session
+import ./record_table { Medium, RecordTable, WarningBadge }
 import ./rows
 
 table Listing | title: Str {
@@ -19,6 +19,8 @@ table Listing | title: Str {
   documents   | "Documents"
   absences    | "Absences"
 }
+
+const no_crossings = "No crossings yet."
 
 pub view Tables() {
   var listing = Listing.crossings
@@ -38,16 +40,16 @@ pub view Tables() {
     </tabs.Tabs>
     <tabs.Panel id="records">
       match @listing {
-        :crossings => <CrossingTable/>
-        :years => <YearTable/>
-        :documents => <DocumentTable/>
+        :crossings => <CrossingTable medium={:screen}/>
+        :years => <YearTable medium={:screen}/>
+        :documents => <DocumentTable medium={:screen}/>
         :absences => if @away_from is some(country) {
           <div class="absences">
             <AwayFrom country={country} on.choose={@chosen = value}/>
-            <AbsenceTable key={country} country={country}/>
+            <AbsenceTable key={country} medium={:screen} country={country}/>
           </div>
         } else {
-          <p class="empty">"No crossings yet."</p>
+          <p class="empty">{no_crossings}</p>
         }
       }
     </tabs.Panel>
@@ -59,76 +61,56 @@ pub view Tables() {
 // drawn for a printout, since a long record would slow the page.
 view PrintedTables(away_from: Country?) {
   if printing.is_printing {
-    <section class="panel printed">
-      <h2>{Listing.crossings.title}</h2>
-      <CrossingTable is_printed={true}/>
-    </section>
-    <section class="panel printed">
-      <h2>{Listing.years.title}</h2>
-      <YearTable is_printed={true}/>
-    </section>
+    <Printed title={Listing.crossings.title}><CrossingTable medium={:paper}/></Printed>
+    <Printed title={Listing.years.title}><YearTable medium={:paper}/></Printed>
     if not session.current.documents.is_empty() {
-      <section class="panel printed">
-        <h2>{Listing.documents.title}</h2>
-        <DocumentTable is_printed={true}/>
-      </section>
+      <Printed title={Listing.documents.title}><DocumentTable medium={:paper}/></Printed>
     }
     if away_from is some(country) {
-      <section class="panel printed">
-        <h2>"Absences from {countries.name(country)}"</h2>
-        <AbsenceTable country={country} is_printed={true}/>
-      </section>
+      <Printed title="Absences from {countries.name(country)}">
+        <AbsenceTable medium={:paper} country={country}/>
+      </Printed>
     }
   }
 }
 
-fn on_one_page(row_count: Int) -> Query { Query { page_size: max(row_count, 1) } }
-
-view Rows<T: Fields + Owned + Copy>(
-  table: data_table.table<T>,
-  label: Str,
-  is_printed: Bool,
-  cell: view(T, Text),
-  empty: Str = "No crossings yet.",
-) {
-  if is_printed {
-    <data_table.Table table={table} label={label} empty={empty} cell={cell} cards={false}/>
-  } else {
-    <data_table.DataTable table={table} label={label} empty={empty} cell={cell}/>
-  }
+view Printed(title: Str, children: view()) {
+  <section class="panel printed"><h2>{title}</h2> children()</section>
 }
 
-view CrossingTable(is_printed: Bool = false) {
+view CrossingTable(medium: Medium) {
   live columns = [
     data_table.column("date", "Date"),
     data_table.column("left", "Left"),
     data_table.column("entered", "Entered"),
     data_table.column("note", "Note", cell_class: "wrap", also_shows: ["warning"]),
     data_table.actions_column("Edit"),
-  ].filter(column => not (is_printed and column.is_actions))
+  ]
   live listed = rows.of_crossings(session.current.crossings, figures.crossings, figures.stays)
-  live table = data_table.table(
-    @listed,
-    row => "{row.id}",
-    @columns,
-    if is_printed { on_one_page(@listed.size) } else { none },
-    default_sort: "-date",
-  )
 
-  <Rows table={@table} label="All crossings" is_printed={is_printed}>
+  <RecordTable
+    medium={medium}
+    label="All crossings"
+    rows={@listed}
+    id_of={row => "{row.id}"}
+    columns={@columns}
+    default_sort="-date"
+    empty={no_crossings}
+  >
     view cell(row, field) {
       date = words.date(row.date.day_number())
       match field {
         "date" => "{date}"
+        "left" => "{row.left}"
+        "entered" => "{row.entered}"
         "note" => {
-          if not row.warning.is_empty() { <span class="badge warning">{row.warning}</span> " " }
+          <WarningBadge text={row.warning}/>
           {row.note}
         }
-        "actions" => <EditButton what="the crossing of {date}" on.click={edit_crossing(row.id)}/>
-        else => "{@table.cell_text(row, field)}"
+        else => <EditButton what="the crossing of {date}" on.click={edit_crossing(row.id)}/>
       }
     }
-  </Rows>
+  </RecordTable>
 }
 
 fn edit_crossing(id: Int) {
@@ -136,7 +118,7 @@ fn edit_crossing(id: Int) {
   editor.open(:crossing(CrossingDraft.of(crossing)))
 }
 
-view YearTable(is_printed: Bool = false) {
+view YearTable(medium: Medium) {
   live columns = [
     data_table.column("year", "Year"),
     data_table.column("country", "Country", filter: true),
@@ -148,59 +130,62 @@ view YearTable(is_printed: Bool = false) {
   }
 
   live listed = rows.of_years(figures.stays, figures.visited, @record)
-  live table = data_table.table(
-    @listed,
-    row => "{row.year} {row.country}",
-    @columns,
-    if is_printed { on_one_page(@listed.size) } else { none },
-    default_sort: "-year,-highest",
-  )
 
-  <Rows table={@table} label="Days in each country" is_printed={is_printed}>
+  <RecordTable
+    medium={medium}
+    label="Days in each country"
+    rows={@listed}
+    id_of={row => "{row.year} {row.country}"}
+    columns={@columns}
+    default_sort="-year,-highest"
+    empty={no_crossings}
+  >
     view cell(row, field) {
       match field {
-        "highest" => "{words.number_range(row.lowest, row.highest)}"
-        else => "{@table.cell_text(row, field)}"
+        "year" => "{row.year}"
+        "country" => "{row.country}"
+        else => "{words.number_range(row.lowest, row.highest)}"
       }
     }
-  </Rows>
+  </RecordTable>
 }
 
-view DocumentTable(is_printed: Bool = false) {
+view DocumentTable(medium: Medium) {
   live columns = [
     data_table.column("first", "First day"),
     data_table.column("last", "Last day"),
     data_table.column("country", "Country"),
     data_table.column("what", "What it is", cell_class: "wrap", also_shows: ["warning"]),
     data_table.actions_column("Edit"),
-  ].filter(column => not (is_printed and column.is_actions))
+  ]
   live listed = rows.of_documents(session.current.documents, figures.set_aside)
-  live table = data_table.table(
-    @listed,
-    row => "{row.id}",
-    @columns,
-    if is_printed { on_one_page(@listed.size) } else { none },
-    default_sort: "-first",
-  )
 
-  <Rows table={@table} label="All documents" is_printed={is_printed} empty="No documents yet.">
+  <RecordTable
+    medium={medium}
+    label="All documents"
+    rows={@listed}
+    id_of={row => "{row.id}"}
+    columns={@columns}
+    default_sort="-first"
+    empty="No documents yet."
+  >
     view cell(row, field) {
       span = Span { first: row.first.day_number(), last: row.last.day_number() }
       match field {
         "first" => "{words.date(span.first)}"
         "last" => "{words.date(span.last)}"
+        "country" => "{row.country}"
         "what" => {
-          if not row.warning.is_empty() { <span class="badge warning">{row.warning}</span> " " }
+          <WarningBadge text={row.warning}/>
           {row.what}
         }
-        "actions" => <EditButton
+        else => <EditButton
           what="the document for {row.country}, {words.dates(span)}"
           on.click={edit_document(row.id)}
         />
-        else => "{@table.cell_text(row, field)}"
       }
     }
-  </Rows>
+  </RecordTable>
 }
 
 fn edit_document(id: Int) {
@@ -219,8 +204,8 @@ view AwayFrom(country: Country, on.choose: Country) {
   </label>
 }
 
-// It has no search, since the line would then sum up rows that aren't there.
-view AbsenceTable(country: Country, is_printed: Bool = false) {
+// It has no toolbar, since after a search the line would sum up rows that aren't there.
+view AbsenceTable(medium: Medium, country: Country) {
   live columns = [
     data_table.column("left", "Left", cell_class: "wrap"),
     data_table.column("came_back", "Came back", cell_class: "wrap"),
@@ -228,33 +213,32 @@ view AbsenceTable(country: Country, is_printed: Bool = false) {
   ]
   live found = absences.from_country(figures.stays, country, session.today)
   live listed = rows.of_absences(@found)
-  live table = data_table.table(
-    @listed,
-    row => "{row.left}",
-    @columns,
-    if is_printed { on_one_page(@listed.size) } else { none },
-    default_sort: "-left",
-  )
 
   <p class="summed-up">{words.absences_summary(@found, country)}</p>
-  if not @found.is_empty() {
-    <data_table.Table table={@table} label="All absences" cards={not is_printed}>
-      view cell(row, field) { <AbsenceCell absence={row.absence} field={field}/> }
-    </data_table.Table>
-    if not is_printed { <data_table.Footer table={@table}/> }
-  }
+  <RecordTable
+    medium={medium}
+    label="All absences"
+    rows={@listed}
+    id_of={row => "{row.left}"}
+    columns={@columns}
+    default_sort="-left"
+    empty={none}
+    has_toolbar={false}
+  >
+    view cell(row, field) { <AbsenceCell absence={row.absence} field={field}/> }
+  </RecordTable>
 }
 
 view AbsenceCell(absence: Absence, field: Str) {
   match field {
     "left" => {
       evidence = absence.before.evidence
-      if evidence is :no_exit | :no_exit_yet { <span class="badge warning">"no exit"</span> " " }
+      if evidence is :no_exit | :no_exit_yet { <WarningBadge text="no exit"/> }
       "{words.dates(absence.left())}"
       if evidence is :no_exit_yet { ", if you left" }
     }
     "came_back" => {
-      if absence.after?.evidence == :no_entry { <span class="badge warning">"no entry"</span> " " }
+      if absence.after?.evidence == :no_entry { <WarningBadge text="no entry"/> }
       if absence.came_back() is some(span) { "{words.dates(span)}" } else { "Not yet" }
     }
     else => "{words.number_range(absence.days_away(:lowest), absence.days_away(:highest))}"
