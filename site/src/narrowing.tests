@@ -35,26 +35,26 @@ test "a bill and a receipt narrow the limits, the stays, the years and the sprea
 }
 
 test "a trip is judged by the narrowed days" {
-  (papers, last, line, earliest) = each(
+  (document_count, last, line, earliest) = each(
     (0, "2027-04-07", "It may exceed “Italy” on 1 Apr 2027, as a stamp is missing.", "12 May 2027"),
     (2, "2027-04-07", "This trip fits your limits.", "1 Mar 2027"),
     (2, "2027-04-10", "It may exceed “Italy” on 8 Apr 2027, as a stamp is missing.", "12 May 2027"),
   )
   trip = trip_to("IT", "2027-04-01", last)
-  tab = open_madrid_to_rome([bill, receipt][..papers], [italy], [trip])
+  tab = open_madrid_to_rome([bill, receipt][..document_count], [italy], [trip])
   expect trip_lines(tab) == [line]
   expect offered_start(tab) == earliest
 }
 
 test "documents that are set aside are listed with their warnings, and change no count" {
-  papers = [
+  documents = [
     bill,
     receipt,
     document("ES", "2026-12-20"),
     document("FR", "2026-12-03"),
     document("IT", "2027-02-05", "2027-02-12"),
   ]
-  tab = open_madrid_to_rome(if each(true, false) { papers } else { papers.reversed() })
+  tab = open_madrid_to_rome(if each(true, false) { documents } else { documents.reversed() })
   expect tab.texts(css("#missing .set-aside h3, #missing .tone-doubt")) == [
     "Document for Italy, 5 Feb 2027 – 12 Feb 2027",
     "Your crossings don’t have you in Italy on 11 Feb 2027.",
@@ -76,27 +76,27 @@ test "documents that are set aside are listed with their warnings, and change no
 test "a document for a day that two stays allow changes nothing, and has no warning" {
   (date, count, length) = each(("2026-12-01", "92–152", "1–62"), ("2026-10-15", "106–152", "1–48"))
   lines = ["2026-01-01 >AR", "2026-10-01 AR>IT", "2026-12-01 AR>IT"]
-  tab = open_still_there(lines, [italy], papers: [document("IT", date)])
+  tab = open_still_there(lines, [italy], documents: [document("IT", date)])
   expect readings(tab) == [count] and tab.count(css("#missing .remark")) == 0
   expect tab.is_visible(role(:img, "Argentina, left 1 Dec 2026 with no entry: {length} days"))
 }
 
 test "a document can show that residence wasn't broken" {
-  (papers, count, line) = each(
+  (document_count, count, line) = each(
     (0, "807–1,125", "It may have been broken on 2 May 2024, as a stamp is missing."),
     (1, "1,121–1,125", "Never broken so far."),
   )
   tab = open_still_there(
     ["2023-01-01 >AR", "2024-02-01 AR>ES", "2024-12-15 IT>AR", "2025-01-20 AR>IT"],
     [on_italy(:residence(Length { amount: 2, unit: :years }), 90, since: "2024-02-01")],
-    papers: [document("IT", "2024-02-05")][..papers],
+    documents: [document("IT", "2024-02-05")][..document_count],
   )
   expect readings(tab) == [count] and limit_lines(tab) == [line]
 }
 
 test "a document from before her first stamp takes the record back, unless it's set aside" {
-  papers = [document("AR", "2023-03-01"), document("FR", "2019-03-01")]
-  tab = open_still_there(["2025-01-10 AR>IT"], papers: papers)
+  documents = [document("AR", "2023-03-01"), document("FR", "2019-03-01")]
+  tab = open_still_there(["2025-01-10 AR>IT"], documents: documents)
   expect tab.is_visible(
     "There’s no entry. It was on or before 1 Mar 2023. The stay counts as 682 days or more."
   )
@@ -106,12 +106,12 @@ test "a document from before her first stamp takes the record back, unless it's 
 }
 
 test "an excess that only an old document shows is found" {
-  tab = open_with(["2026-01-10 IT>"], [italy], papers: [document("IT", "2020-01-01")])
+  tab = open_with(["2026-01-10 IT>"], [italy], documents: [document("IT", "2020-01-01")])
   expect tab.is_visible("It was first exceeded on or before 31 Mar 2020.")
 }
 
 test "a document for today doesn't say that she's still there" {
-  tab = open_with(["2027-02-20 >IT"], [italy], papers: [document("IT", "2027-03-01")])
+  tab = open_with(["2027-02-20 >IT"], [italy], documents: [document("IT", "2027-03-01")])
   expect tab.texts(css(".gap p"))
     == ["There’s no exit. If you left, it was on 1 Mar 2027. The stay counts as 10 days."]
   tab.type("Counts on", "2027-03-05")
@@ -120,7 +120,7 @@ test "a document for today doesn't say that she's still there" {
 
 test "a stamp that's added to a stay completes it, even on a day that a document ruled out" {
   lines = ["2027-01-01 >IT", "2027-02-01 CH>IT", "2027-02-28 >AR"]
-  tab = open_with(lines, papers: [document("CH", "2027-01-10")])
+  tab = open_with(lines, documents: [document("CH", "2027-01-10")])
   tab.click(css(".gap:last-child button", text: "Add the exit"))
   tab.type(css("#crossing-date"), "2027-02-01")
   tab.click("Save")
@@ -130,8 +130,8 @@ test "a stamp that's added to a stay completes it, even on a day that a document
 const went_straight = "You went straight from Spain to Italy."
 
 test "going straight settles a limit that has both countries, and nothing else" {
-  (papers, in_italy) = each((0, "1–102"), (2, "78–83"))
-  tab = open_madrid_to_rome([bill, receipt][..papers])
+  (document_count, in_italy) = each((0, "1–102"), (2, "78–83"))
+  tab = open_madrid_to_rome([bill, receipt][..document_count])
   before = (years(tab), exported(tab, "Download the stays as CSV"), tab.texts(css(".gap .muted")))
   expect tab.texts(css(".gap button"))
     == ["Add the entry", "Add the exit", "I went straight to Italy"]

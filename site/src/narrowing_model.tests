@@ -22,7 +22,9 @@ table Place | code: Str {
 }
 
 data Stamp { day: Int, left: Place?, entered: Place? }
-data Paper { place: Place, days: List<Int> }
+
+// The model's own kind of document.
+data Bill { place: Place, days: List<Int> }
 
 // `at` is the crossing that begins it, or else the one that ends it.
 data Visit { place: Place, at: Int, has_entry: Bool, has_exit: Bool, allowed: List<Int> }
@@ -57,37 +59,37 @@ fn pairs_of(visits: [Visit]) -> List<(Visit, Visit)> {
   )
 }
 
-fn Paper.choices(self, visits: [Visit], day: Int) -> List<Visit> {
+fn Bill.choices(self, visits: [Visit], day: Int) -> List<Visit> {
   visits.filter(it => it.place == @place and it.allowed.has(day))
 }
 
-fn Paper.days_in(self, visit: Visit, visits: [Visit]) -> List<Int> {
+fn Bill.days_in(self, visit: Visit, visits: [Visit]) -> List<Int> {
   @days.filter(day => @choices(visits, day) == [visit])
 }
 
-fn Paper.first_ruled_out(self, visits: [Visit]) -> Int? {
+fn Bill.first_ruled_out(self, visits: [Visit]) -> Int? {
   @days.first_where(day => @choices(visits, day).is_empty())
 }
 
-fn Paper.is_later_than(self, other: Paper, visits: [Visit]) -> Bool {
+fn Bill.is_later_than(self, other: Bill, visits: [Visit]) -> Bool {
   pairs_of(visits).any(
     ((first, second)) => @days_in(first, visits)
       .any(day => other.days_in(second, visits).any(it => it < day))
   )
 }
 
-fn Paper.warning(self, papers: [Paper], visits: [Visit]) -> Text? {
+fn Bill.warning(self, bills: [Bill], visits: [Visit]) -> Text? {
   if @first_ruled_out(visits) is some(day) {
     place = "{countries.name(@place.code)} on {words.date(day_zero + day)}"
     return "Your crossings don’t have you in {place}."
   }
 
-  rest = papers.filter(it => it.first_ruled_out(visits) is none)
+  rest = bills.filter(it => it.first_ruled_out(visits) is none)
   clashes = rest.any(it => @is_later_than(it, visits) or it.is_later_than(self, visits))
   if clashes { "It clashes with another document." } else { none }
 }
 
-fn Visit.certain(self, counted: [Paper], visits: [Visit]) -> List<Int> {
+fn Visit.certain(self, counted: [Bill], visits: [Visit]) -> List<Int> {
   shown = counted.flat_map(it => it.days_in(self, visits))
   if @has_entry and @has_exit { return @allowed }
   if @has_entry {
@@ -97,14 +99,14 @@ fn Visit.certain(self, counted: [Paper], visits: [Visit]) -> List<Int> {
   @allowed.filter(day => @allowed.last() == day or shown.any(it => it <= day))
 }
 
-fn Visit.possible(self, counted: [Paper], visits: [Visit]) -> List<Int> {
+fn Visit.possible(self, counted: [Bill], visits: [Visit]) -> List<Int> {
   @allowed.filter(day => pairs_of(visits).all(((first, second)) => {
     (self != first or second.certain(counted, visits).all(it => day <= it))
       and (self != second or first.certain(counted, visits).all(it => it <= day))
   }))
 }
 
-fn reading(area: [Place], counted: [Paper], visits: [Visit], straight: [(Visit, Visit)]) -> Text {
+fn reading(area: [Place], counted: [Bill], visits: [Visit], straight: [(Visit, Visit)]) -> Text {
   there = visits.filter(it => area.has(it.place))
   crossed = straight.filter(((first, second)) => area.has(first.place) and area.has(second.place))
   certain = there.flat_map(it => it.certain(counted, visits))
@@ -114,7 +116,7 @@ fn reading(area: [Place], counted: [Paper], visits: [Visit], straight: [(Visit, 
 }
 
 // The fewest and most days of each run that she may have been away for, with the latest first.
-fn absences_from(place: Place, counted: [Paper], visits: [Visit]) -> List<(Int, Int)> {
+fn absences_from(place: Place, counted: [Bill], visits: [Visit]) -> List<(Int, Int)> {
   there = visits.filter(it => it.place == place)
   certain = there.flat_map(it => it.certain(counted, visits))
   possible = there.flat_map(it => it.possible(counted, visits))
@@ -145,12 +147,12 @@ type Pick = Int where 0 <= it <= 59
 type Steps = List<(Few, Place?, Place?)> where it.size <= 2
 
 // Each picks a stay and one of its days, and may run on past the end of that stay.
-type Papers = List<(Pick, Pick, Few)> where 3 <= it.size <= 8
+type Drawn = List<(Pick, Pick, Few)> where 3 <= it.size <= 8
 
 test "the page's ranges, warnings and absences are those of a day-by-day model" (
   before: Steps,
   after: Steps,
-  drawn: Papers,
+  drawn: Drawn,
   went_straight: Bool,
 ) {
   set_time_limit(120s)
@@ -165,10 +167,10 @@ test "the page's ranges, warnings and absences are those of a day-by-day model" 
   }
 
   visits = visits_of(stamps)
-  papers = drawn.map(((which, when, more)) => {
+  bills = drawn.map(((which, when, more)) => {
     visit = visits[which % visits.size]
     first = visit.allowed[when % visit.allowed.size]
-    Paper { place: visit.place, days: from_to(first, first + more) }
+    Bill { place: visit.place, days: from_to(first, first + more) }
   })
 
   areas: List<List<Place>> = [[:italy], [:spain, :italy], [:spain, :argentina]]
@@ -185,7 +187,7 @@ test "the page's ranges, warnings and absences are those of a day-by-day model" 
       most: 90,
       since: day_zero,
     }),
-    papers: papers.map(it => Document {
+    documents: bills.map(it => Document {
       id: 0,
       country: it.place.code,
       first: day_zero + it.days[0],
@@ -205,10 +207,10 @@ test "the page's ranges, warnings and absences are those of a day-by-day model" 
     tab.click(css(".gap:nth-last-child({earlier + 1}) button:last-child"))
   }
 
-  counted = papers.filter(it => it.warning(papers, visits) is none)
+  counted = bills.filter(it => it.warning(bills, visits) is none)
   expect readings(tab) == areas.map(area => reading(area, counted, visits, straight))
   expect tab.texts(css("#missing .remark")).sorted()
-    == papers.filter_map(it => it.warning(papers, visits)).sorted()
+    == bills.filter_map(it => it.warning(bills, visits)).sorted()
 
   tab.click("Absences")
   for place in Place.all {

@@ -14,14 +14,14 @@ pub fn open_with(
   entered_limits: [Limit] = [],
   trips: [Trip] = [],
   device: BrowserTab? = none,
-  papers: [Document] = [],
+  documents: [Document] = [],
 ) -> BrowserTab {
   var own = Dossier {}
   for crossing in stamps(lines) {
     own.apply(:put_crossing(Crossing { ..crossing, id: unsaved }))
   }
 
-  for paper in papers { own.apply(:put_document(paper)) }
+  for it in documents { own.apply(:put_document(it)) }
   for limit in entered_limits { own.apply(:put_limit(limit)) }
   for trip in trips { own.apply(:put_trip(trip)) }
 
@@ -38,9 +38,9 @@ pub fn open_still_there(
   entered_limits: [Limit] = [],
   trips: [Trip] = [],
   device: BrowserTab? = none,
-  papers: [Document] = [],
+  documents: [Document] = [],
 ) -> BrowserTab {
-  tab = open_with(lines, entered_limits, trips, device, papers)
+  tab = open_with(lines, entered_limits, trips, device, documents)
   tab.click("I’m still there")
   tab
 }
@@ -52,12 +52,12 @@ pub const receipt = Document { ..document("IT", "2026-11-25"), what: "Receipt" }
 
 // She flew into Madrid and home from Rome, and nobody stamped her in between.
 pub fn open_madrid_to_rome(
-  papers: [Document] = [],
+  documents: [Document] = [],
   entered_limits: [Limit] = [italy, europe],
   trips: [Trip] = [],
 ) -> BrowserTab {
   lines = ["2026-01-01 >AR", "2026-11-01 AR>ES", "2027-02-10 IT>AR"]
-  open_still_there(lines, entered_limits, trips, papers: papers)
+  open_still_there(lines, entered_limits, trips, documents: documents)
 }
 
 // Each limit's count, on the day that's shown.

@@ -82,7 +82,7 @@ test "a form neither saves nor deletes a document that another tab has changed" 
 }
 
 test "a record that has only a document isn't replaced without asking" {
-  tab = open_with([], papers: [bill])
+  tab = open_with([], documents: [bill])
   open_file(tab, `{"days_here_and_away":{}}`)
   expect tab.is_visible("Replace your record with this backup?")
 }

@@ -1,18 +1,18 @@
 import ./crossings { Crossing }
-import ./documents { Document }
+import ./documents { Document, weigh }
 import ./helpers { document, on, on_italy, stamps }
 import ./stays
 import ./words
 
 const last_day = on("2024-12-31")
 
-fn stays_of(lines: [Str], papers: [Document] = []) -> List<Stay> {
-  documents.weigh(stays.along(stamps(lines), last_day), papers).stays
+fn stays_of(lines: [Str], documents: [Document] = []) -> List<Stay> {
+  weigh(stays.along(stamps(lines), last_day), documents).stays
 }
 
 // Each absence from Italy, and then the line that sums them up.
-fn listing(lines: [Str], papers: [Document] = []) -> List<Text> {
-  listed = from_country(stays_of(lines, papers), "IT", last_day)
+fn listing(lines: [Str], documents: [Document] = []) -> List<Text> {
+  listed = from_country(stays_of(lines, documents), "IT", last_day)
   rows = listed.map(it => {
     back = it.came_back().map(span => words.dates(span)) else "-"
     length = words.number_range(it.days_away(:lowest), it.days_away(:highest))

@@ -20,17 +20,17 @@ pub fn Crossing.repeats(self, other: Crossing) -> Bool {
 }
 
 // Whether this is a record of the same entry as `other`, and says that she hasn't left since.
-pub fn Crossing.answers_for(self, other: Crossing) -> Bool {
+pub fn Crossing.says_still_there_for(self, other: Crossing) -> Bool {
   @is_still_there and @entered == other.entered and @repeats(other)
 }
 
-pub fn Crossing.with_answer(self, is_still_there: Bool) -> Crossing {
+pub fn Crossing.with_still_there(self, is_still_there: Bool) -> Crossing {
   Crossing { ..self, is_still_there: @is_still_there or is_still_there }
 }
 
-// Whether `counted` is this record, which may have taken her answer from a repeat.
+// Whether `counted` is this record, which may have taken "I haven't left since" from a repeat.
 pub spec fn Crossing.is_same_record(self, counted: Crossing) -> Bool {
-  counted == @with_answer(counted.is_still_there)
+  counted == @with_still_there(counted.is_still_there)
 }
 
 pub spec fn is_in_date_order(route: [Crossing]) -> Bool {

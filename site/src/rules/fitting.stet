@@ -10,9 +10,9 @@ import ./tally { Tally }
 part fitting_proofs
 
 // A trip exceeds a limit on a day when the count is over and the trip has a share in that: the day
-// is one of its own and counts, or it has raised that day's count. So it answers for a later trip
-// that it pushes over, but not for an excess that it has nothing to do with, or for a day
-// before today.
+// is one of its own and counts, or it has raised that day's count. So it's blamed for a later trip
+// that it pushes over, but not for an excess that it has nothing to do with, or for a day before
+// today.
 pub spec fn exceeds(meter: Meter, trip: Trip, day: Int, bound: Bound) -> Bool {
   require meter.calendar.first <= day <= meter.calendar.last
 

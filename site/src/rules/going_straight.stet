@@ -4,7 +4,8 @@ import ./countries { Country }
 import ./crossings { Crossing }
 import ./stays { Stay, is_pair }
 
-// The ids are those of the crossing that entered `from`, and the one that left `to`.
+// Her word that she went straight. The ids are those of the crossing that entered `from`, and the
+// one that left `to`.
 pub data Answer { entry_id: Int, exit_id: Int, from: Country, to: Country }
 
 // What she'd be saying of the pair that begins with the stay at `at`, or none if no pair does.

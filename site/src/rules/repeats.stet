@@ -23,7 +23,7 @@ pub fn counted_by_day(crossings: [Crossing]) -> List<List<Crossing>> {
   }
 
   claim every counted in result {
-    has_same_answers(counted, crossings.filter(it => it.day == counted[0].day))
+    has_same_still_there(counted, crossings.filter(it => it.day == counted[0].day))
   }
 
   by_day(crossings).map(same_day => without_repeats(same_day))
@@ -38,7 +38,7 @@ pub spec fn has_same_nights(counted: [Crossing], same_day: [Crossing]) -> Bool {
 }
 
 // Whether she's said to be still in just the countries that she said she was.
-pub spec fn has_same_answers(counted: [Crossing], same_day: [Crossing]) -> Bool {
+pub spec fn has_same_still_there(counted: [Crossing], same_day: [Crossing]) -> Bool {
   every country: Country {
     counted.any(it => it.is_still_there and it.entered == country)
       == same_day.any(it => it.is_still_there and it.entered == country)
@@ -79,8 +79,8 @@ pub spec fn not_ignored(same_day: [Crossing]) -> [Crossing] {
 
 pub spec fn as_counted(same_day: [Crossing]) -> [Crossing] {
   kept = not_ignored(same_day)
-  kept.map(it => it.with_answer(any other in same_day {
-    other.answers_for(it) and not kept.has(other)
+  kept.map(it => it.with_still_there(any other in same_day {
+    other.says_still_there_for(it) and not kept.has(other)
   }))
 }
 
@@ -89,24 +89,26 @@ fn without_repeats(same_day: [Crossing]) -> List<Crossing> {
   claim every it in result { same_day.any(crossing => crossing.is_same_record(it)) }
   claim every crossing in same_day { result.any(it => crossing.repeats(it)) }
   claim has_same_nights(result, same_day)
-  claim has_same_answers(result, same_day)
+  claim has_same_still_there(result, same_day)
 
   first = same_day.first() else return []
   last = same_day[same_day.size - 1]
   var kept = without_second_records(same_day)
   if first.left is not none and first.left != kept.first()?.left { kept.insert(0, first) }
   if last.entered is not none and last.entered != kept.last()?.entered { kept.push(last) }
-  with_answers(kept, same_day)
+  with_still_there_carried(kept, same_day)
 }
 
-// "I haven't left since" may be on a record that's ignored.
-fn with_answers(kept: [Crossing], same_day: [Crossing]) -> List<Crossing> {
+// "I haven't left since" may be on a record that's ignored, and then goes to the one that's kept.
+fn with_still_there_carried(kept: [Crossing], same_day: [Crossing]) -> List<Crossing> {
   proved require kept.all(it => same_day.has(it))
   proved require same_day.all(crossing => kept.any(it => crossing.repeats(it)))
-  claim has_same_answers(result, same_day)
+  claim has_same_still_there(result, same_day)
 
   kept.map(
-    it => it.with_answer(same_day.any(other => other.answers_for(it) and not kept.has(other)))
+    it => it.with_still_there(
+      same_day.any(other => other.says_still_there_for(it) and not kept.has(other))
+    )
   )
 }
 

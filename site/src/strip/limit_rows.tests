@@ -208,7 +208,7 @@ test "however long she was there before her first stamp, her true first excess f
   (left, back, left_again) = (on("2025-01-10"), on("2026-01-01"), on("2026-03-01"))
   came = left - nights
   period = spare.map(it => rolling(most + 1 + it, :days)) else :calendar_year
-  papers: List<Document> = match document_age {
+  documents: List<Document> = match document_age {
     some(age) if age <= nights => [
       Document { id: 0, country: "IT", first: left - age, last: left - age },
     ]
@@ -225,7 +225,7 @@ test "however long she was there before her first stamp, her true first excess f
   entry = "{days.to_date(came)} >IT"
   lines: List<Str> = [entry, "2025-01-10 IT>", "2026-01-01 >IT", "2026-03-01 IT>"]
   limit = on_italy(:present(period), most, since: if has_count_from { "2023-01-01" } else { none })
-  tab = open_with(lines[Int(not has_entry)..], [limit], papers: papers)
+  tab = open_with(lines[Int(not has_entry)..], [limit], documents: documents)
   line = limit_lines(tab)[0].replace(".", "")
   if line.strip_prefix("It was first exceeded on or before ") is some(latest) {
     expect truth <= day_of(latest) and not has_entry and not has_count_from

@@ -51,12 +51,12 @@ test "each stay covers its days, and one that lacks a stamp is hatched with its 
 }
 
 test "documents are marked on their lanes, and a narrowed stay shows its certain days" {
-  papers = [
+  documents = [
     bill,
     document("IT", "2026-12-01", "2026-12-15"),
     document("FR", "2026-06-01", "2026-06-30"),
   ]
-  tab = open_with(["2026-05-01 >AR", "2026-11-01 AR>ES", "2027-02-10 IT>"], papers: papers)
+  tab = open_with(["2026-05-01 >AR", "2026-11-01 AR>ES", "2027-02-10 IT>"], documents: documents)
   expect tab.texts(css(".stay-lane .country")) == ["Argentina", "Spain", "Italy", "France"]
   expect covered(tab, ".ink-1 .document:not(.set-aside)") == ["2026-11-01 2026-11-20"]
   expect covered(tab, ".ink-2 .document:not(.set-aside)") == ["2026-12-01 2026-12-15"]
