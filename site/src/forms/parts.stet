@@ -1,12 +1,11 @@
 // The views that the forms share.
-import icons { Icon }
 import widgets/combobox
 import widgets/dialog
 import widgets/toasts
+import ../common_views { CountryName }
 import ../rules/countries
 import ../rules/dossier { unsaved }
 import ../state/session
-import ../strip/stay_rows { CountryName }
 import ./editor
 
 // `noun` says what the form is for, and `id` which one it edits.
@@ -56,12 +55,6 @@ pub view FormDialog(
       </footer>
     </form>
   </dialog.AlertDialog>
-}
-
-pub view EditButton(what: Str, ...button) {
-  <button class="ghost icon small edit" aria-label="Edit {what}" ...>
-    <Icon name={icons.pencil}/>
-  </button>
 }
 
 pub view CountryField(label: Str, edit typed: Text) {

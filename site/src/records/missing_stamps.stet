@@ -1,15 +1,16 @@
+import ../common_views { RemarkLine }
 import ../forms/crossing_draft { CrossingDraft }
 import ../forms/editor
 import ../rules/countries
 import ../rules/crossings { Crossing }
 import ../rules/documents { SetAside }
 import ../rules/going_straight { Answer }
-import ../rules/limit_words { Remark }
+import ../rules/record_words
+import ../rules/remarks { Remark }
 import ../rules/stays { Stay }
 import ../rules/words
 import ../state/figures
 import ../state/session
-import ../strip/limit_rows { RemarkLine }
 import ./rows
 
 pub view MissingStamps() {
@@ -32,8 +33,8 @@ view SetAsideDocument(it: SetAside) {
   <div class="gap set-aside">
     <div class="blank-stamp" aria-hidden="true"><b>{it.document.country}</b> "aside"</div>
     <div>
-      <h3>{words.document_summary(it.document)}</h3>
-      <RemarkLine remark={Remark { tone: :doubt, text: words.document_warning(it) }}/>
+      <h3>{record_words.document_summary(it.document)}</h3>
+      <RemarkLine remark={Remark { tone: :doubt, text: record_words.document_warning(it) }}/>
       <p class="muted">"It’s set aside, and changes no count."</p>
       <div class="row">
         <button class="small" on.click={editor.open(:document(it.document))}>
@@ -58,7 +59,7 @@ view Gap(stay: Stay, stamped: Stay, pair: Answer?) {
       </h3>
       <p class="muted">
         "There’s no {@lacking}. {when_missing(stay)} The stay counts as "
-        <strong>{words.stay_length(stay)}</strong>"."
+        <strong>{record_words.stay_length(stay)}</strong>"."
       </p>
       if @is_straight and pair is some(answer) {
         <p>

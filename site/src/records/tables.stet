@@ -1,8 +1,8 @@
 import extra/data_table
 import widgets/tabs
+import ../common_views { EditButton }
 import ../forms/crossing_draft { CrossingDraft }
 import ../forms/editor
-import ../forms/parts { EditButton }
 import ../rules/absences { Absence }
 import ../rules/countries { Country }
 import ../rules/days { Span }
@@ -12,6 +12,7 @@ import ../state/printing
 import ../state/session
 import ./record_table { Medium, RecordTable, WarningBadge }
 import ./rows
+import ../rules/record_words
 
 table Listing | title: Str {
   crossings   | "Crossings"
@@ -214,7 +215,7 @@ view AbsenceTable(medium: Medium, country: Country) {
   live found = absences.from_country(figures.stays, country, session.today)
   live listed = rows.of_absences(@found)
 
-  <p class="summed-up">{words.absences_summary(@found, country)}</p>
+  <p class="summed-up">{record_words.absences_summary(@found, country)}</p>
   <RecordTable
     medium={medium}
     label="All absences"

@@ -3,6 +3,7 @@ import ./documents { Document, weigh }
 import ./helpers { document, on, on_italy, stamps }
 import ./stays
 import ./words
+import ./record_words
 
 const last_day = on("2024-12-31")
 
@@ -19,7 +20,7 @@ fn listing(lines: [Str], documents: [Document] = []) -> List<Text> {
     "{words.dates(it.left())}|{back}|{length}"
   })
 
-  rows + [words.absences_summary(listed, "IT")]
+  rows + [record_words.absences_summary(listed, "IT")]
 }
 
 test "only whole days away count, from her first stay there through today" {

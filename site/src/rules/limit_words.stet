@@ -2,13 +2,10 @@
 import ./countries
 import ./limits { Length, Limit, Period }
 import ./meter { Range }
+import ./remarks { Remark, Tone }
 import ./residence
 import ./standing { Excess, Standing }
 import ./words
-
-pub type Tone = fine | doubt | over
-
-pub data Remark { tone: Tone, text: Text }
 
 pub fn title(limit: Limit) -> Text {
   if not limit.name.is_blank() { return limit.name }

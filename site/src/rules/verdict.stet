@@ -4,10 +4,12 @@ import ./countries
 import ./days { Span }
 import ./fitting { first_excess, fits, is_first_excess }
 import ./itinerary { Itinerary }
-import ./limit_words { Remark }
+import ./limit_words
 import ./limits { Limit }
 import ./meter { Meter }
 import ./plan { Trip }
+import ./record_words
+import ./remarks { Remark }
 import ./short_stops
 import ./standing { Excess }
 import ./unrecorded { first_unrecorded_day, has_unrecorded_day, is_counted_in_full }
@@ -185,7 +187,7 @@ fn unrecorded_warnings(trips: [Trip], without: Itinerary, remedy: Str) -> List<R
 
   found.sorted_by(((trip, _)) => trip.first).map(((trip, day)) => Remark {
     tone: :doubt,
-    text: "{words.not_there(trip.country, day)} Enter them, or {remedy}.",
+    text: "{record_words.not_there(trip.country, day)} Enter them, or {remedy}.",
   })
 }
 

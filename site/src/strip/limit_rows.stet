@@ -1,9 +1,8 @@
-import icons { Icon }
+import ../common_views { EditButton, RemarkLine }
 import ../forms/editor
 import ../forms/limit_draft { LimitDraft }
-import ../forms/parts { EditButton }
 import ../rules/days { Span }
-import ../rules/limit_words { Remark }
+import ../rules/limit_words
 import ../rules/limits { Limit }
 import ../rules/meter { Meter, Range }
 import ../rules/residence
@@ -136,15 +135,4 @@ view Remarks(meter: Meter, children: view()) {
     for at, remark in @remarks key at { <RemarkLine remark={remark}/> }
     <p class="aside muted">children()</p>
   </div>
-}
-
-pub view RemarkLine(remark: Remark) {
-  <p class="remark tone-{remark.tone.name}">
-    match remark.tone {
-      :fine => <Icon name={icons.circle_check}/>
-      :doubt => <Icon name={icons.circle_question_mark}/>
-      :over => <Icon name={icons.triangle_alert}/>
-    }
-    {remark.text}
-  </p>
 }

@@ -1,10 +1,10 @@
-import ../rules/countries
+import ../common_views { CountryName }
 import ../rules/days { Span }
 import ../rules/documents { Document }
 import ../rules/stays { Stay }
-import ../rules/words
 import ../state/figures
 import ./track { Block, Track }
+import ../rules/record_words
 
 pub view StayRows() {
   // A document that's set aside may be for a country that she has no stay in.
@@ -22,7 +22,7 @@ pub view StayRows() {
           <DocumentMark document={document}/>
         }
         for it in figures.set_aside if it.document.country == country key it.document.id {
-          <DocumentMark document={it.document} warning={words.document_warning(it)}/>
+          <DocumentMark document={it.document} warning={record_words.document_warning(it)}/>
         }
       </Track>
     </div>
@@ -30,7 +30,7 @@ pub view StayRows() {
 }
 
 view StayBar(stay: Stay) {
-  live summary = words.stay_summary(stay)
+  live summary = record_words.stay_summary(stay)
 
   if stay.lacks_stamp() and stay.sure.size() > 1 { <Block class="certain" span={stay.sure}/> }
   <Block
@@ -51,7 +51,7 @@ view StayBar(stay: Stay) {
 }
 
 view DocumentMark(document: Document, warning: Text? = none) {
-  live summary = words.document_summary(document) + (warning.map(it => ". {it}") else "")
+  live summary = record_words.document_summary(document) + (warning.map(it => ". {it}") else "")
 
   <Block
     class="document"
@@ -61,8 +61,4 @@ view DocumentMark(document: Document, warning: Text? = none) {
     aria-label={@summary}
     data-tip={@summary}
   />
-}
-
-pub view CountryName(country: Str) {
-  <span class="country" data-flag={countries.flag(country)}>{countries.name(country)}</span>
 }

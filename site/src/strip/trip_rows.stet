@@ -1,18 +1,16 @@
+import ../common_views { CountryName, EditButton, RemarkLine }
 import ../forms/editor
-import ../forms/parts { EditButton }
 import ../rules/countries
 import ../rules/days
 import ../rules/itinerary { Itinerary }
-import ../rules/limit_words { Remark }
 import ../rules/meter { Meter }
 import ../rules/plan { Grip, Trip }
+import ../rules/remarks { Remark }
 import ../rules/verdict
 import ../rules/words
 import ../state/dragging
 import ../state/figures
 import ../state/session
-import ./limit_rows { RemarkLine }
-import ./stay_rows { CountryName }
 import ./track { Block, Track }
 import ./viewport
 
