@@ -23,26 +23,8 @@ pub spec fn fills_in(found: [Stay], recorded: [Stay]) -> Bool {
   }
 }
 
-pub proof fn truth_is_within_bounds(
-  limit: Limit,
-  known: Itinerary,
-  truth: Itinerary,
-  day: Int,
-  bound: Bound,
-) {
-  require fills_in(truth.stays, known.stays) and truth.plan == known.plan
-  require days.earliest <= day <= days.latest
-  claim limit.exact_count(known, day, :lowest) <= limit.exact_count(truth, day, bound)
-  claim limit.exact_count(truth, day, bound) <= limit.exact_count(known, day, :highest)
-
-  // Each day that she surely was there is a real one, and each real one is a possible one.
-  filling_in_keeps_to_the_brackets(known, truth, limit.area)
-
-  // What's true of each day is true of a window's count.
-  window_is_within_bounds(limit, known, truth, limit.window_start(day), day, bound)
-}
-
-proof fn filling_in_keeps_to_the_brackets(known: Itinerary, truth: Itinerary, area: [Country]) {
+// So `counts_are_within_bounds` holds for any such filling in.
+pub proof fn filling_in_keeps_to_the_brackets(known: Itinerary, truth: Itinerary, area: [Country]) {
   require fills_in(truth.stays, known.stays) and truth.plan == known.plan
   claim brackets(known, truth, area)
 }

@@ -140,6 +140,9 @@ pub proof fn the_truth_stays_within_bounds(
   claim is_within_bounds(limit, known, truth, since, day, bound)
 
   the_real_stays_still_fit(it, truth.stays)
+
+  // Each day that she surely was there is a real one, and each real one is a possible one.
+  bounds.filling_in_keeps_to_the_brackets(known, truth, limit.area)
   counts_are_within_bounds(limit, known, truth, since, day, bound)
 }
 
