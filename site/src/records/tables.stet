@@ -6,13 +6,13 @@ import ../forms/editor
 import ../rules/absences { Absence }
 import ../rules/countries { Country }
 import ../rules/days { Span }
+import ../rules/record_words
 import ../rules/words
 import ../state/figures
 import ../state/printing
 import ../state/session
 import ./record_table { Medium, RecordTable, WarningBadge }
 import ./rows
-import ../rules/record_words
 
 table Listing | title: Str {
   crossings   | "Crossings"

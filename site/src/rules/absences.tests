@@ -1,9 +1,9 @@
 import ./crossings { Crossing }
 import ./documents { Document, weigh }
 import ./helpers { document, on, on_italy, stamps }
+import ./record_words
 import ./stays
 import ./words
-import ./record_words
 
 const last_day = on("2024-12-31")
 

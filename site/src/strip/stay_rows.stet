@@ -1,10 +1,10 @@
 import ../common_views { CountryName }
 import ../rules/days { Span }
 import ../rules/documents { Document }
+import ../rules/record_words
 import ../rules/stays { Stay }
 import ../state/figures
 import ./track { Block, Track }
-import ../rules/record_words
 
 pub view StayRows() {
   // A document that's set aside may be for a country that she has no stay in.
